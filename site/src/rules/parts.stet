@@ -1,0 +1,88 @@
+// The things that go in a kiln, and how they lie next to each other. The kiln is a grid of squares,
+// counted from its bottom left corner, and each part fills a rectangle of them.
+import ./pots { Length, Pot }
+
+pub data Square { column: Int, row: Int }
+
+pub type Kind = pot(Pot) | shelf(width: Length) | post(height: Length)
+
+// Pots and shelves are the pieces that the player moves. A post has the id of the shelf it holds.
+pub data Part { id: Int, kind: Kind, left: Int = 0, bottom: Int = 0 }
+
+pub fn Part.width(self) -> Length {
+  match @kind {
+    :pot(pot) => pot.shape.width
+    :shelf(width) => width
+    :post(_) => 1
+  }
+}
+
+pub fn Part.height(self) -> Length {
+  match @kind {
+    :pot(pot) => pot.shape.height
+    :shelf(_) => 1
+    :post(height) => height
+  }
+}
+
+pub fn Part.right(self) -> Int { @left + @width() }
+pub fn Part.top(self) -> Int { @bottom + @height() }
+
+pub fn Part.is_pot(self) -> Bool { @kind is :pot(_) }
+pub fn Part.is_shelf(self) -> Bool { @kind is :shelf(_) }
+pub fn Part.is_post(self) -> Bool { @kind is :post(_) }
+pub fn Part.is_bowl(self) -> Bool { @kind is :pot(pot) and pot.shape.is_bowl }
+pub fn Part.is_glazed(self) -> Bool { @kind is :pot(pot) and pot.glaze is not none }
+
+pub fn Part.at(self, left: Int, bottom: Int) -> Part { Part { ..self, left, bottom } }
+
+pub fn Part.spans(self, column: Int) -> Bool { @left <= column < @right() }
+
+pub fn Part.covers(self, square: Square) -> Bool {
+  @spans(square.column) and @bottom <= square.row < @top()
+}
+
+// Where a side is an even number of units long, this leans left and down.
+pub fn Part.middle(self) -> Square {
+  claim @covers(result)
+
+  Square { column: @left + (@width() - 1) / 2, row: @bottom + (@height() - 1) / 2 }
+}
+
+// Whether the whole of this part's base is on the shelf.
+pub fn Part.stands_on(self, shelf: Part) -> Bool {
+  shelf.is_shelf() and @bottom == shelf.top() and shelf.left <= @left and @right() <= shelf.right()
+}
+
+// A bowl nests in the middle of one that's at least as wide, and sits one unit higher.
+pub fn Part.nests_in(self, outer: Part) -> Bool {
+  @is_bowl()
+    and outer.is_bowl()
+    and @width() <= outer.width()
+    and @left + @right() == outer.left + outer.right()
+    and @bottom == outer.bottom + 1
+}
+
+// Whether this is a post directly under the shelf, in that column.
+pub fn Part.props(self, shelf: Part, column: Int) -> Bool {
+  @is_post() and @left == column and @top() == shelf.bottom
+}
+
+// The units of clear space between two parts. It's 0 if they touch, even at a corner, and negative
+// if they overlap.
+pub fn gap(a: Part, b: Part) -> Int {
+  claim (result < 0) == overlap(a, b)
+  claim (result <= 0) == touch(a, b)
+
+  across = max(a.left - b.right(), b.left - a.right())
+  upward = max(a.bottom - b.top(), b.bottom - a.top())
+  max(across, upward)
+}
+
+pub spec fn overlap(a: Part, b: Part) -> Bool {
+  a.left < b.right() and b.left < a.right() and a.bottom < b.top() and b.bottom < a.top()
+}
+
+pub spec fn touch(a: Part, b: Part) -> Bool {
+  a.left <= b.right() and b.left <= a.right() and a.bottom <= b.top() and b.bottom <= a.top()
+}
