@@ -4,10 +4,13 @@ import ./pots { Length, Pot }
 
 pub data Square { column: Int, row: Int }
 
+// A part that's being moved can stick out of the kiln, but never by this much.
+pub type Position = Int where -999 <= it <= 999
+
 pub type Kind = pot(Pot) | shelf(width: Length) | post(height: Length)
 
 // Pots and shelves are the pieces that the player moves. A post has the id of the shelf it holds.
-pub data Part { id: Int, kind: Kind, left: Int = 0, bottom: Int = 0 }
+pub data Part { id: Int, kind: Kind, left: Position = 0, bottom: Position = 0 }
 
 pub fn Part.width(self) -> Length {
   match @kind {
@@ -34,7 +37,7 @@ pub fn Part.is_post(self) -> Bool { @kind is :post(_) }
 pub fn Part.is_bowl(self) -> Bool { @kind is :pot(pot) and pot.shape.is_bowl }
 pub fn Part.is_glazed(self) -> Bool { @kind is :pot(pot) and pot.glaze is not none }
 
-pub fn Part.at(self, left: Int, bottom: Int) -> Part { Part { ..self, left, bottom } }
+pub fn Part.at(self, left: Position, bottom: Position) -> Part { Part { ..self, left, bottom } }
 
 pub fn Part.spans(self, column: Int) -> Bool { @left <= column < @right() }
 

@@ -1,0 +1,26 @@
+// The studio's kilns. Each is hottest on the floor by a fire, where it reaches `peak`, and it loses
+// `per_row` degrees for each unit upward and `per_column` for each unit sideways.
+import ./parts { Part }
+import ./pots { Length }
+
+pub table Kiln | label: Str | width: Length | height: Length | peak: Int | per_row: Int
+    | per_column: Int {
+  small  | "The little kiln" | 15 | 11 | 1336 | 14 | 9
+  gas    | "The gas kiln"    | 22 | 15 | 1350 | 10 | 9
+  wood   | "The wood kiln"   | 26 | 13 | 1380 | 4  | 8
+  bottle | "The bottle kiln" | 17 | 19 | 1356 | 10 | 4
+}
+
+// The columns that have a fire under them.
+pub fn Kiln.fires(self) -> List<Int> {
+  match self {
+    :small => [7]
+    :gas => [1, 20]
+    :wood => [1]
+    :bottle => [8]
+  }
+}
+
+pub fn Kiln.contains(self, part: Part) -> Bool {
+  0 <= part.left and part.right() <= @width and 0 <= part.bottom and part.top() <= @height
+}

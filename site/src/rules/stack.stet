@@ -1,0 +1,105 @@
+// A kiln with things in it. The claims below hold for every Stack, since only `Stack.of` makes one.
+import ./kilns { Kiln }
+import ./parts { Part, gap, overlap, touch }
+
+pub type Stack { pub readonly kiln: Kiln, pub readonly parts: List<Part> }
+  claim is_inside(@kiln, @parts)
+  claim is_supported(@parts)
+  claim is_apart(@parts)
+
+spec fn is_inside(kiln: Kiln, parts: [Part]) -> Bool {
+  every part in parts {
+    0 <= part.left and part.right() <= kiln.width and 0 <= part.bottom and part.top() <= kiln.height
+  }
+}
+
+// A shelf has a post under each end. Anything else is on the floor, on a shelf or in a bowl.
+spec fn is_supported(parts: [Part]) -> Bool {
+  every part in parts {
+    if part.is_shelf() {
+      (any post in parts { post.props(part, part.left) })
+        and (any post in parts { post.props(part, part.right() - 1) })
+    } else {
+      part.bottom == 0 or any base in parts { part.stands_on(base) or part.nests_in(base) }
+    }
+  }
+}
+
+// Only nested bowls share any space.
+spec fn is_apart(parts: [Part]) -> Bool {
+  every i, a in parts {
+    every j, b in parts {
+      i == j or not overlap(a, b) or a.nests_in(b) or b.nests_in(a)
+    }
+  }
+}
+
+// Why some parts can't be stacked.
+pub type Fault = outside(Part) | collision(Part, Part) | unsupported(Part)
+
+pub fn Stack.empty(kiln: Kiln) -> Stack { Stack { kiln, parts: [] } }
+
+pub fn Stack.of(kiln: Kiln, take parts: List<Part>) -> Stack {
+  claim succeeds == (is_inside(kiln, parts) and is_supported(parts) and is_apart(parts))
+  claim if succeeds { result.kiln == kiln and result.parts == parts }
+
+  if parts.first_where(part => not kiln.contains(part)) is some(part) { fail Fault.outside(part) }
+  if first_collision(parts) is some((a, b)) { fail Fault.collision(a, b) }
+  if parts.first_where(part => not has_support(part, parts)) is some(part) {
+    fail Fault.unsupported(part)
+  }
+
+  Stack { kiln, parts }
+}
+
+fn has_support(part: Part, parts: [Part]) -> Bool {
+  if part.is_shelf() {
+    return parts.any(post => post.props(part, part.left))
+      and parts.any(post => post.props(part, part.right() - 1))
+  }
+
+  part.bottom == 0 or parts.any(base => part.stands_on(base) or part.nests_in(base))
+}
+
+fn first_collision(parts: [Part]) -> (Part, Part)? {
+  claim (result is none) == is_apart(parts)
+
+  for i, a in parts {
+    for b in parts[..i] {
+      if gap(a, b) < 0 and not a.nests_in(b) and not b.nests_in(a) { return (b, a) }
+    }
+  }
+
+  none
+}
+
+// Nothing floats: whatever is off the floor has something lower that it rests on, so following
+// those down always ends at the floor.
+pub proof fn nothing_floats(stack: Stack, part: Part) {
+  require stack.parts.has(part) and part.bottom != 0
+  claim any base in stack.parts { 0 <= base.bottom < part.bottom and touch(base, part) }
+}
+
+// The heights add up: each end of a shelf is as high as its post, plus the floor or the shelf that
+// the post stands on.
+pub proof fn heights_add_up(stack: Stack, shelf: Part, column: Int) {
+  require stack.parts.has(shelf) and shelf.is_shelf()
+  require column == shelf.left or column == shelf.right() - 1
+  claim any post in stack.parts {
+    post.is_post()
+      and post.left == column
+      and (shelf.bottom == post.height() or any base in stack.parts {
+        base.is_shelf() and base.spans(column) and shelf.bottom == base.bottom + 1 + post.height()
+      })
+  }
+}
+
+// The pots and shelves, without the posts.
+pub fn Stack.pieces(self) -> List<Part> { @parts.filter(part => not part.is_post()) }
+
+pub fn Stack.pots(self) -> List<Part> { @parts.filter(part => part.is_pot()) }
+pub fn Stack.shelves(self) -> List<Part> { @parts.filter(part => part.is_shelf()) }
+
+pub fn Stack.piece(self, id: Int) -> Part? {
+  @parts.first_where(part => part.id == id and not part.is_post())
+}
