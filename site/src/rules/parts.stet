@@ -1,6 +1,6 @@
 // The things that go in a kiln, and how they lie next to each other. The kiln is a grid of squares,
 // counted from its bottom left corner, and each part fills a rectangle of them.
-import ./pots { Length, Pot }
+import ./pots { Glaze, Length, Pot }
 
 pub data Square { column: Int, row: Int }
 
@@ -36,6 +36,10 @@ pub fn Part.is_shelf(self) -> Bool { @kind is :shelf(_) }
 pub fn Part.is_post(self) -> Bool { @kind is :post(_) }
 pub fn Part.is_bowl(self) -> Bool { @kind is :pot(pot) and pot.shape.is_bowl }
 pub fn Part.is_glazed(self) -> Bool { @kind is :pot(pot) and pot.glaze is not none }
+
+pub fn Part.glaze(self) -> Glaze? {
+  if @kind is :pot(pot) { pot.glaze } else { none }
+}
 
 pub fn Part.at(self, left: Position, bottom: Position) -> Part { Part { ..self, left, bottom } }
 

@@ -1,0 +1,44 @@
+import ./moves { arrange, put }
+import ./pots { Shape }
+import ./samples { bare, shelf }
+
+fn heat(stack: Stack, column: Int, row: Int) -> Int { heat_at(stack, Square { column, row }) }
+
+test "an empty kiln cools with height, and with distance from the nearest fire" {
+  small = Stack.empty(:small)
+  expect [heat(small, 7, 0), heat(small, 7, 3), heat(small, 5, 0), heat(small, 9, 3)]
+    == [1336, 1294, 1318, 1276]
+  gas = Stack.empty(:gas)
+  expect [heat(gas, 0, 0), heat(gas, 10, 0), heat(gas, 19, 2)] == [1341, 1269, 1321]
+}
+
+test "a shelf that's half covered holds back nothing" {
+  stack = arrange(:small, [shelf(0, 8, 0, 3), bare(1, :planter, 0, 4)])
+  expect heat(stack, 7, 6) == 1252
+}
+
+test "a crowded shelf cools its own pots and all above it, but nothing beside or below" {
+  stack = arrange(:small, [shelf(0, 8, 0, 3), bare(1, :planter, 0, 4), bare(2, :cup, 5, 4)])
+  expect [heat(stack, 7, 4), heat(stack, 7, 10)] == [1280 - 25, 1196 - 25]
+  expect [heat(stack, 8, 4), heat(stack, 7, 3)] == [1271, 1294]
+}
+
+test "a crowded floor and a crowded shelf add up, and a nest counts once" {
+  stack = arrange(:small, [
+    shelf(0, 8, 0, 3), bare(1, :soup_bowl, 0, 4), bare(2, :soup_bowl, 0, 5),
+    bare(3, :moon_jar, 9, 0), bare(4, :planter, 2, 0),
+  ])
+  expect heat(stack, 7, 0) == 1336 - 10
+  expect heat(stack, 7, 4) == 1280 - 10 - 12
+}
+
+type Column = Int where 0 <= it <= 14
+
+test "adding a pot never warms any square" (pots: List<(Shape, Column, Bool)>, column: Column) {
+  var stack = arrange(:small, [shelf(-2, 12, 1, 4)])
+  for id, (shape, left, is_on_shelf) in pots {
+    fuller = put(stack, bare(id, shape, left, if is_on_shelf { 5 } else { 0 })) catch _ { continue }
+    for row in 0..11 { expect heat(fuller, column, row) <= heat(stack, column, row) }
+    stack = fuller
+  }
+}
