@@ -9,7 +9,7 @@ test "an empty kiln cools with height, and with distance from the nearest fire" 
   expect [heat(small, 7, 0), heat(small, 7, 3), heat(small, 5, 0), heat(small, 9, 3)]
     == [1336, 1294, 1318, 1276]
   gas = Stack.empty(:gas)
-  expect [heat(gas, 0, 0), heat(gas, 10, 0), heat(gas, 19, 2)] == [1341, 1269, 1321]
+  expect [heat(gas, 0, 0), heat(gas, 10, 0), heat(gas, 19, 2)] == [1330, 1266, 1310]
 }
 
 test "a shelf that's half covered holds back nothing" {

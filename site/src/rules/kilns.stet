@@ -6,9 +6,9 @@ import ./pots { Length }
 pub table Kiln | label: Str | width: Length | height: Length | peak: Int | per_row: Int
     | per_column: Int {
   small  | "The little kiln" | 15 | 11 | 1336 | 14 | 9
-  gas    | "The gas kiln"    | 22 | 15 | 1350 | 10 | 9
-  wood   | "The wood kiln"   | 26 | 13 | 1380 | 4  | 8
-  bottle | "The bottle kiln" | 17 | 19 | 1356 | 10 | 4
+  gas    | "The gas kiln"    | 22 | 15 | 1338 | 10 | 8
+  wood   | "The wood kiln"   | 26 | 13 | 1339 | 5  | 7
+  bottle | "The bottle kiln" | 17 | 19 | 1338 | 9  | 4
 }
 
 // The columns that have a fire under them.

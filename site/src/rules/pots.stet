@@ -3,18 +3,18 @@ import ./zones { Cone }
 
 pub type Length = Int where 1 <= it <= 99
 
-pub table Shape | label: Str   | width: Length | height: Length | is_bowl: Bool {
-  cup           | "cup"        | 2             | 2              | false
-  mug           | "mug"        | 3             | 3              | false
-  bud_vase      | "bud vase"   | 2             | 4              | false
-  planter       | "planter"    | 4             | 3              | false
-  teapot        | "teapot"     | 5             | 3              | false
-  jug           | "jug"        | 4             | 5              | false
-  moon_jar      | "moon jar"   | 5             | 5              | false
-  tall_vase     | "tall vase"  | 3             | 7              | false
-  rice_bowl     | "rice bowl"  | 3             | 2              | true
-  soup_bowl     | "soup bowl"  | 5             | 2              | true
-  salad_bowl    | "salad bowl" | 7             | 2              | true
+pub table Shape | label: Str   | width: Length | height: Length | is_bowl: Bool | points: Int {
+  cup           | "cup"        | 2             | 2              | false         | 2
+  mug           | "mug"        | 3             | 3              | false         | 3
+  bud_vase      | "bud vase"   | 2             | 4              | false         | 3
+  planter       | "planter"    | 4             | 3              | false         | 4
+  teapot        | "teapot"     | 5             | 3              | false         | 4
+  jug           | "jug"        | 4             | 5              | false         | 5
+  moon_jar      | "moon jar"   | 5             | 5              | false         | 6
+  tall_vase     | "tall vase"  | 3             | 7              | false         | 6
+  rice_bowl     | "rice bowl"  | 3             | 2              | true          | 2
+  soup_bowl     | "soup bowl"  | 5             | 2              | true          | 3
+  salad_bowl    | "salad bowl" | 7             | 2              | true          | 4
 }
 
 // A glaze melts properly in the zone that begins at its cone.
@@ -29,6 +29,11 @@ pub table Glaze | cone: Cone {
 
 // A pot with no glaze is bare.
 pub data Pot { maker: Text, shape: Shape, glaze: Glaze? = none }
+
+// A glazed pot is nearer to being finished, so it's worth three bare ones.
+pub fn Pot.points(self) -> Int {
+  if @glaze is none { @shape.points } else { 3 * @shape.points }
+}
 
 // Such as "cobalt mug".
 pub fn Pot.name(self) -> Text { "{@glaze?.name else "bare"} {@shape.label}" }

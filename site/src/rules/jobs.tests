@@ -1,0 +1,30 @@
+import ./firing { fire }
+import ./job { plan_of }
+import ./score { score }
+
+// The totals are those of the search that found the examples, which had its own copy of the rules.
+test "each job's example earns three stars, and still leaves pots waiting" {
+  var totals = List<Int>()
+  for job in jobs {
+    stack = job.stack_from(job.example) else panic("the example can't stand")
+    earned = score(fire(stack), job.goals)
+    expect earned.stars == 3
+    expect job.waiting(stack).any(piece => piece.is_pot())
+    expect plan_of(stack) == job.example
+    totals.push(earned.points)
+  }
+
+  expect totals == [60, 49, 105, 105, 108, 105, 97, 119]
+}
+
+test "no two jobs share a name" { expect Set.of(jobs.map(job => job.name)).size == jobs.size }
+
+test "a plan is refused if it uses a piece twice, invents one or can't stand" {
+  job = jobs[0]
+  expect job.stack_from([(1, 1, 0), (2, 5, 0)]) is not none
+  expect job.stack_from([(1, 1, 0), (1, 5, 0)]) is none
+  expect job.stack_from([(99, 1, 0)]) is none
+  expect job.stack_from([(-1, 1, 0)]) is none
+  expect job.stack_from([(1, 1, 5)]) is none
+  expect job.stack_from([(0, 999, 999)]) is none
+}
