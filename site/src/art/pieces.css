@@ -1,0 +1,30 @@
+.paints { position: absolute; width: 0; height: 0 }
+
+.pot { --coat: var(--glaze); --clay: #c98c58 }
+.pot.is-raw { --coat: color-mix(in oklab, var(--glaze) 62%, #f1e6da); --clay: #cdbfae }
+.pot.is-raw[data-glaze="none"] { --coat: #cdbfae }
+.pot[data-outcome="underdone"] { --coat: color-mix(in oklab, var(--glaze) 35%, #99908a) }
+.pot[data-outcome="overfired"] { --coat: color-mix(in oklab, var(--glaze) 55%, #2b1d10) }
+
+.body { fill: var(--coat); stroke: #1a0f0a; stroke-opacity: 0.6; stroke-width: 0.5; stroke-linejoin: round }
+.handle { fill: none; stroke: color-mix(in oklab, var(--coat) 82%, #000); stroke-width: 3.2 }
+.foot { fill: var(--clay) }
+.runs { fill: var(--coat) }
+
+.surface { fill: url(#melt) }
+.is-raw .surface { fill: none }
+[data-glaze="none"] .surface { fill: url(#rings) }
+[data-outcome="underdone"] .surface { fill: url(#crust) }
+[data-outcome="overfired"] .surface { fill: url(#blisters) }
+
+.glint { fill: none; stroke: #fff; stroke-width: 1.7; stroke-linecap: round; opacity: 0 }
+[data-outcome="glossy"] .glint,
+[data-outcome="fused"]:not([data-glaze="none"]) .glint { opacity: 0.8 }
+
+/* The kiln sets --glow while it's firing. */
+.ember { fill: #ffd98a; opacity: var(--glow, 0) }
+
+.board { fill: #b39d7c; stroke: #1a0f0a; stroke-opacity: 0.6; stroke-width: 0.5 }
+.wash { fill: #efe5d2 }
+.block { fill: #a8957a; stroke: #1a0f0a; stroke-opacity: 0.7; stroke-width: 0.5 }
+.stamp { fill: #4a3a29; font-size: 5px; font-weight: 700; text-anchor: middle; dominant-baseline: central }
