@@ -1,10 +1,22 @@
 import ./art/pieces { Paints }
+import ./hand
 import ./kiln { KilnPicture }
+import ./rack { Carried, Rack }
+import ./studio
 
 view Page() {
-  <div class="dark">
+  <div class="studio dark">
     <Paints/>
-    <h1>"Stacking the Kiln"</h1>
-    <main style.width="50rem"><KilnPicture/></main>
+    <header><h1>"Stacking the Kiln"</h1></header>
+    <main>
+      <hgroup class="brief">
+        <h2>{studio.job.title}</h2>
+        <p>{studio.job.brief}</p>
+      </hgroup>
+      <div class="stage"><KilnPicture/></div>
+      <div class="bench"><Rack/></div>
+      <div class="readout"><p role="status">{hand.refusal else hand.notice}</p></div>
+    </main>
+    <Carried/>
   </div>
 }

@@ -1,6 +1,6 @@
 // What the page tests share.
 import json
-import test_tabs { BrowserTab, open_blank_tab }
+import test_tabs { BrowserTab, css, open_blank_tab }
 import ./rules/job { Placement }
 
 pub const storage_key = "stacking-the-kiln"
@@ -15,4 +15,32 @@ pub fn open_job(name: Str, plan: List<Placement> = []) -> BrowserTab {
   )
   tab.visit("/")
   tab
+}
+
+// Each piece in the kiln as a screen reader would hear it, in the order of the stock.
+pub fn loaded(tab: BrowserTab) -> List<Text> {
+  var names = List<Text>()
+  for id in 0..40 {
+    if tab.count(css("#piece-{id}")) > 0 { names.push(tab.name_of(css("#piece-{id}"))) }
+  }
+
+  names
+}
+
+// Moves the pointer to a point that's this many units across the kiln and up it.
+pub fn point(tab: BrowserTab, across: F64, up: F64) {
+  tab.point_at(css("#kiln"), across * 10.0, -up * 10.0)
+}
+
+pub fn click_at(tab: BrowserTab, across: F64, up: F64) {
+  point(tab, across, up)
+  tab.pointer_down()
+  tab.pointer_up()
+}
+
+pub fn drag_in(tab: BrowserTab, lot: Str, across: F64, up: F64) {
+  tab.hover(lot)
+  tab.pointer_down()
+  point(tab, across, up)
+  tab.pointer_up()
 }

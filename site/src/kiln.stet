@@ -2,26 +2,76 @@
 import ./art/heat_map { HeatMap }
 import ./art/masonry { Masonry, view_box }
 import ./art/pieces { PartArt }
-import ./art/scale { at_base, x_of, y_of }
+import ./art/scale { at_base, unit, x_of, y_of }
+import ./hand
+import ./pointer
 import ./rules/parts { Part }
-import ./studio
+import ./words
 
 pub view KilnPicture() {
-  live kiln = studio.stack.kiln
+  live stack = hand.shown
+  live kiln = @stack.kiln
 
-  <svg id="kiln" viewBox={view_box(@kiln)} role="group" aria-label={@kiln.label}>
+  <svg
+    id="kiln"
+    viewBox={view_box(@kiln)}
+    role="group"
+    aria-label={@kiln.label}
+    class.is-holding={hand.held is not none}
+    on.pointerdown={pointer.press_in_kiln(event)}
+    on.pointermove={pointer.follow(event)}
+    on.pointerup={pointer.release_in_kiln(event)}
+    on.pointerleave={pointer.leave_kiln(event)}
+    on.pointercancel={pointer.cancel()}
+  >
     <Masonry kiln={@kiln}/>
-    <HeatMap stack={studio.stack}/>
+    <HeatMap stack={@stack}/>
     <rect
       fill="url(#squares)"
       y={y_of(@kiln.height)}
       width={x_of(@kiln.width)}
       height={-y_of(@kiln.height)}
     />
+    for post in @stack.parts.filter(part => part.is_post()) key (post.id, post.left) {
+      <g class="post" transform={at_base(post)}><PartArt part={post}/></g>
+    }
     // The highest are drawn first, so that each bowl is behind the one that it nests in.
-    for part in studio.stack.parts.sorted_by(part => -part.bottom)
-        key (part.id, part.is_post(), part.left) {
-      <g class="piece" transform={at_base(part)}><PartArt part={part}/></g>
+    for piece in @stack.pieces().sorted_by(piece => (-piece.bottom, piece.id)) key piece.id {
+      <Piece piece={piece}/>
+    }
+    if hand.aimed is some(piece) and hand.preview is none {
+      <g class="misfit" transform={at_base(piece)}><PartArt part={piece}/></g>
+      <Frame piece={piece} class="refused"/>
+    } else if hand.current is some(piece) {
+      <Frame piece={piece}/>
     }
   </svg>
+}
+
+view Piece(piece: Part) {
+  <g
+    id="piece-{piece.id}"
+    class="piece"
+    class.is-lifted={hand.held?.id == piece.id and hand.preview is none}
+    transform={at_base(piece)}
+    role="button"
+    tabindex="0"
+    aria-label="{words.title_of(piece)}, {piece.left} across and {piece.bottom} up"
+    on.focus={if hand.held is none { hand.select(piece.id) }}
+  >
+    <PartArt part={piece}/>
+  </g>
+}
+
+// Outlines the squares that a piece fills.
+view Frame(piece: Part, ...rect) {
+  <rect
+    class="frame"
+    x={x_of(piece.left)}
+    y={y_of(piece.top())}
+    width={piece.width() * unit}
+    height={piece.height() * unit}
+    rx="1"
+    ...
+  />
 }

@@ -15,3 +15,8 @@ pub live job = jobs.first_where(job => job.name == @store.value.job) else jobs[0
 
 pub live stack =
   @job.stack_from(@store.value.plans.get(@job.name) else []) else Stack.empty(@job.kiln)
+
+pub fn change_to(changed: Stack) {
+  name = copy @job.name
+  @store.change(saved => saved.plans[name] = plan_of(changed))
+}

@@ -1,6 +1,6 @@
 // The studio's kilns. Each is hottest on the floor by a fire, where it reaches `peak`, and it loses
 // `per_row` degrees for each unit upward and `per_column` for each unit sideways.
-import ./parts { Part }
+import ./parts { Part, Square }
 import ./pots { Length }
 
 pub table Kiln | label: Str | width: Length | height: Length | peak: Int | per_row: Int
@@ -23,4 +23,8 @@ pub fn Kiln.fires(self) -> List<Int> {
 
 pub fn Kiln.contains(self, part: Part) -> Bool {
   0 <= part.left and part.right() <= @width and 0 <= part.bottom and part.top() <= @height
+}
+
+pub fn Kiln.has_square(self, square: Square) -> Bool {
+  0 <= square.column < @width and 0 <= square.row < @height
 }

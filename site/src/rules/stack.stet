@@ -1,6 +1,6 @@
 // A kiln with things in it. The claims below hold for every Stack, since only `Stack.of` makes one.
 import ./kilns { Kiln }
-import ./parts { Part, gap, overlap, touch }
+import ./parts { Part, Square, gap, overlap, touch }
 
 pub type Stack { pub readonly kiln: Kiln, pub readonly parts: List<Part> }
   claim is_inside(@kiln, @parts)
@@ -102,4 +102,9 @@ pub fn Stack.shelves(self) -> List<Part> { @parts.filter(part => part.is_shelf()
 
 pub fn Stack.piece(self, id: Int) -> Part? {
   @parts.first_where(part => part.id == id and not part.is_post())
+}
+
+// Where bowls are nested, this is the one in front, which is the lowest.
+pub fn Stack.part_at(self, square: Square) -> Part? {
+  @parts.filter(part => part.covers(square)).min_by(part => part.bottom)
 }

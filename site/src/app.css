@@ -1,0 +1,33 @@
+.studio {
+  display: grid;
+  grid-template-rows: auto minmax(0, 1fr);
+  gap: 10px;
+  height: 100dvh;
+  min-height: 600px;
+  max-width: 1500px;
+  margin: 0 auto;
+  padding: 12px 24px 16px;
+  background: none;
+}
+
+header { display: flex; flex-wrap: wrap; align-items: center; gap: 8px 20px }
+h1 { margin: 0; font-size: 1.6rem; color: var(--chalk) }
+
+main {
+  display: grid;
+  grid-template:
+    "stage brief" auto
+    "stage bench" minmax(0, 1fr)
+    "readout controls" 112px
+    / minmax(0, 1fr) 27rem;
+  gap: 10px 32px;
+  padding: 0;
+}
+
+.brief { grid-area: brief; margin: 0 }
+.brief h2 { margin: 0 0 2px; font-size: 1.45rem; color: var(--chalk) }
+.brief p { margin: 0; font-size: 0.92rem; line-height: 1.4; color: #cdbdad }
+
+.stage { grid-area: stage; min-height: 0 }
+.bench { grid-area: bench; overflow: auto; scrollbar-width: thin }
+.readout { grid-area: readout }

@@ -1,0 +1,88 @@
+import test_tabs { BrowserTab, css, role }
+import ./driving { click_at, drag_in, loaded, open_job, point }
+
+with test_tabs
+
+const mug = "Ines's oxblood mug"
+
+fn drag(tab: BrowserTab, from: (F64, F64), to: (F64, F64)) {
+  point(tab, from.0, from.1)
+  tab.pointer_down()
+  point(tab, to.0, to.1)
+  tab.pointer_up()
+}
+
+test "a shelf and a pot are dragged in from the rack, and are still there after a reload" {
+  tab = open_job("first-firing")
+  drag_in(tab, "Shelf, 15 wide", 7.5, 4.5)
+  drag_in(tab, mug, 5.5, 8.0)
+  expect tab.attribute(mug, "aria-pressed") == "false"
+  expect tab.attribute(mug, "aria-description") == "1 waiting"
+  tab.reload()
+  expect loaded(tab) == ["Shelf, 15 wide, 0 across and 4 up", "{mug}, 4 across and 5 up"]
+}
+
+test "a click picks a pot up and another puts it down, until its lot runs out" {
+  tab = open_job("first-firing")
+  for across in [2.5, 7.5, 12.5] {
+    tab.click(mug)
+    click_at(tab, across, 1.0)
+  }
+
+  expect loaded(tab) == ["{mug}, 1 across and 0 up", "{mug}, 6 across and 0 up"]
+}
+
+test "a shelf is raised by its post, and takes its pot along" {
+  tab = open_job("first-firing", [(0, 0, 4), (1, 4, 5)])
+  drag(tab, (0.5, 1.5), (0.5, 3.5))
+  expect loaded(tab) == ["Shelf, 15 wide, 0 across and 6 up", "{mug}, 4 across and 7 up"]
+}
+
+test "a move that doesn't fit changes nothing, and says why" {
+  tab = open_job("first-firing", [(0, 0, 4), (1, 4, 5), (2, 8, 0)])
+  before = loaded(tab)
+  drag(tab, (2.5, 4.5), (2.5, 9.5))
+  expect tab.has_text(role(:status), "That would push {mug} through the roof.")
+  drag(tab, (2.5, 4.5), (2.5, 2.5))
+  expect tab.has_text(role(:status), "Shelf, 15 wide didn't fit. It would run into {mug}.")
+  expect loaded(tab) == before
+}
+
+test "a pot that's dragged out of the kiln goes back to the rack, but a click leaves it" {
+  tab = open_job("first-firing", [(1, 4, 0)])
+  click_at(tab, 5.5, 1.5)
+  expect loaded(tab).size == 1
+  drag(tab, (5.5, 1.5), (19.0, 1.5))
+  expect loaded(tab).is_empty()
+  expect tab.attribute(mug, "aria-description") == "2 waiting"
+}
+
+test "a bowl is dropped into another, and the nest then moves as one" {
+  tab = open_job("bowl-night")
+  drag_in(tab, "Bo's bare soup bowl", 4.5, 1.0)
+  drag_in(tab, "Noor's bare rice bowl", 5.5, 3.0)
+  drag(tab, (4.5, 0.5), (9.5, 0.5))
+  expect loaded(tab)
+    == ["Bo's bare soup bowl, 7 across and 0 up", "Noor's bare rice bowl, 8 across and 1 up"]
+}
+
+test "a touch that's interrupted leaves the pot where it was, and a second finger is ignored" {
+  tab = open_job("first-firing", [(1, 4, 0)])
+  kiln = css("#kiln")
+  tab.finger_down(kiln, 55.0, -15.0)
+  tab.finger_move(kiln, 105.0, -15.0)
+  expect loaded(tab) == ["{mug}, 9 across and 0 up"]
+  tab.finger_down(kiln, 15.0, -55.0, finger: 2)
+  tab.finger_up(finger: 2)
+  expect loaded(tab) == ["{mug}, 9 across and 0 up"]
+  tab.cancel_touch()
+  expect loaded(tab) == ["{mug}, 4 across and 0 up"]
+}
+
+test "a finger taps a pot on the rack, and then its place" {
+  tab = open_job("first-firing")
+  tab.tap(mug)
+  tab.finger_down(css("#kiln"), 75.0, -15.0)
+  tab.finger_up()
+  expect loaded(tab) == ["{mug}, 6 across and 0 up"]
+}

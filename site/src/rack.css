@@ -1,0 +1,41 @@
+.rack { display: grid; gap: 6px; align-content: start }
+
+.plank {
+  display: grid;
+  grid-template-columns: 5.4rem 1fr;
+  align-items: end;
+  /* The board runs behind the captions, so that the pots stand on it. */
+  background: linear-gradient(#7a5234 2px, #4f3421 2px) bottom / 100% 20px no-repeat;
+  border-radius: 0 0 4px 4px;
+}
+
+h3 { margin: 0; padding-left: 8px; font: 600 0.95rem / 1.6 var(--font-sans); color: var(--zone, var(--chalk)) }
+h3 small { display: block; color: var(--chalk); font-size: 0.68rem; font-weight: 400; line-height: 19px; white-space: nowrap }
+
+.lots { display: flex; align-items: end; gap: 2px; min-width: 0 }
+
+.lot {
+  display: grid;
+  justify-items: center;
+  align-content: end;
+  gap: 0;
+  min-width: 44px;
+  min-height: 50px;
+  padding: 6px 6px 0;
+  border-radius: 8px 8px 0 0;
+  cursor: grab;
+  user-select: none;
+  touch-action: pan-x;
+}
+
+.lot svg { display: block; max-width: 100%; height: auto; overflow: visible; font-size: 11px }
+.lot:hover { background: #ffffff14 }
+.lot[aria-pressed="true"] { background: #ffffff26; box-shadow: inset 0 0 0 2px var(--chalk) }
+.lot[aria-disabled="true"] { background: none; cursor: default }
+.caption { color: var(--chalk); font-size: 0.72rem; line-height: 20px; white-space: nowrap }
+
+.stocked { transition: opacity 0.2s }
+.is-gone { opacity: 0.13 }
+
+.carried { position: fixed; z-index: 10; translate: -50% -70%; font-size: 20px; pointer-events: none }
+.carried svg { display: block; overflow: visible; filter: drop-shadow(0 6px 6px #000a) }

@@ -1,0 +1,117 @@
+// The work that's waiting, sorted by the heat that it needs, and the spare shelves.
+import ./art/pieces { PartArt }
+import ./art/scale { unit }
+import ./hand
+import ./pointer
+import ./rules/firing { bare_heat }
+import ./rules/parts { Part }
+import ./rules/score { worth }
+import ./rules/zones { Cone }
+import ./studio
+import ./words
+
+pub view Rack() {
+  live stock = studio.job.stock()
+
+  <section class="rack" aria-label="The rack">
+    <Row title="Shelves" need="posts included" pieces={@stock.filter(piece => piece.is_shelf())}/>
+    for cone in Cone.all.reversed() {
+      <Row
+        title={cone.zone.label}
+        need={words.range_of(cone)}
+        pieces={@stock.filter(piece => piece.glaze()?.cone == cone)}
+        data-zone={cone.zone.name}
+      />
+    }
+    <Row
+      title="Bare"
+      need="{bare_heat}° or more"
+      pieces={@stock.filter(piece => piece.is_pot() and not piece.is_glazed())}
+    />
+  </section>
+}
+
+view Row(title: Str, need: Str, pieces: [Part], ...div) {
+  live firsts =
+    pieces.filter(piece => pieces.all(other => other.kind != piece.kind or other.id >= piece.id))
+
+  if not pieces.is_empty() {
+    <div class="plank" ...>
+      <h3>{title} " " <small>{need}</small></h3>
+      <div class="lots">
+        for first in @firsts key first.id {
+          <Lot pieces={pieces.filter(piece => piece.kind == first.kind)}/>
+        }
+      </div>
+    </div>
+  }
+}
+
+// Some pieces that are all alike. There's always at least one.
+view Lot(pieces: [Part]) {
+  live waiting = pieces.filter(piece => studio.stack.piece(piece.id) is none)
+  live is_held = @waiting.any(piece => piece.id == hand.held?.id)
+
+  // From the keyboard, the first press offers a place, and the second takes it.
+  fn choose(is_by_key: Bool) {
+    if pointer.has_just_dragged and not is_by_key { return }
+    if @is_held {
+      return if is_by_key and hand.aimed is not none { hand.put_down() } else { hand.clear() }
+    }
+
+    hand.pick_up(@waiting.first() else return)
+    if is_by_key { hand.aim_anywhere() }
+  }
+
+  <button
+    class="lot plain"
+    aria-label={words.title_of(pieces[0])}
+    aria-description="{@waiting.size} waiting"
+    aria-pressed={@is_held}
+    aria-disabled={@waiting.is_empty()}
+    title={words.title_of(pieces[0])}
+    on.click={choose(event.click_count == 0)}
+    on.pointerdown={if @waiting.first() is some(piece) { pointer.press_on_rack(event, piece) }}
+    on.pointermove={pointer.follow_from_rack(event)}
+    on.pointerup={pointer.release(event)}
+    on.pointercancel={pointer.cancel()}
+  >
+    <Pile piece={pieces[0]} count={pieces.size} waiting={@waiting.size}/>
+    <span class="caption">
+      if pieces[0].is_shelf() { "{pieces[0].width()} wide" } else { "{worth(pieces[0])} pts" }
+    </span>
+  </button>
+}
+
+// Pots stand in an overlapping line and shelves lie in a heap. Those in the kiln leave a shadow.
+view Pile(piece: Part, count: Int, waiting: Int) {
+  live spacing = if piece.is_shelf() { (0, unit + 4) } else { (14, 0) }
+  live width = piece.width() * unit + (count - 1) * @spacing.0
+  live height = piece.height() * unit + (count - 1) * @spacing.1
+  live zoom = if piece.is_shelf() { 0.045 } else { 0.1 }
+
+  <svg
+    viewBox="0 {-@height} {@width} {@height}"
+    style.width="{F64(@width) * @zoom}em"
+    aria-hidden="true"
+  >
+    for i in reverse 0..count {
+      <g
+        class="stocked"
+        class.is-gone={i >= waiting}
+        transform="translate({piece.width() * unit / 2 + i * @spacing.0} {-i * @spacing.1})"
+      >
+        <PartArt part={piece}/>
+      </g>
+    }
+  </svg>
+}
+
+// The piece that's being dragged, while it isn't over the kiln.
+pub view Carried() {
+  if hand.held is some(piece) and pointer.dragged_to is some((x, y)) and hand.aimed is none {
+    <div class="carried" style.left="{x}px" style.top="{y}px">
+      <Pile piece={piece} count={1} waiting={1}/>
+    </div>
+  }
+}
