@@ -1,5 +1,5 @@
 import ./art/pieces { Paints }
-import ./hand
+import ./inspector { Inspector }
 import ./kiln { KilnPicture }
 import ./rack { Carried, Rack }
 import ./studio
@@ -15,7 +15,7 @@ view Page() {
       </hgroup>
       <div class="stage"><KilnPicture/></div>
       <div class="bench"><Rack/></div>
-      <div class="readout"><p role="status">{hand.refusal else hand.notice}</p></div>
+      <div class="readout"><Inspector/></div>
     </main>
     <Carried/>
   </div>

@@ -28,14 +28,14 @@ h3 small { display: block; color: var(--chalk); font-size: 0.68rem; font-weight:
   touch-action: pan-x;
 }
 
-.lot svg { display: block; max-width: 100%; height: auto; overflow: visible; font-size: 11px }
+.lot svg { display: block; max-width: 100%; height: auto; overflow: visible; font-size: clamp(10px, 1.65vh, 15px) }
 .lot:hover { background: #ffffff14 }
 .lot[aria-pressed="true"] { background: #ffffff26; box-shadow: inset 0 0 0 2px var(--chalk) }
 .lot[aria-disabled="true"] { background: none; cursor: default }
 .caption { color: var(--chalk); font-size: 0.72rem; line-height: 20px; white-space: nowrap }
 
 .stocked { transition: opacity 0.2s }
-.is-gone { opacity: 0.13 }
+.is-gone { opacity: 0.2; filter: grayscale(1) }
 
 .carried { position: fixed; z-index: 10; translate: -50% -70%; font-size: 20px; pointer-events: none }
 .carried svg { display: block; overflow: visible; filter: drop-shadow(0 6px 6px #000a) }

@@ -1,6 +1,9 @@
 // The sentences in which the page explains its rules.
+import ./rules/firing { bare_heat, outcome_at, sticks_to, walls_touched }
+import ./rules/heat { covered_percent, heat_at, held_back_by, held_back_from, roomy_percent }
 import ./rules/parts { Part }
-import ./rules/stack { Fault }
+import ./rules/posts { blocks_for }
+import ./rules/stack { Fault, Stack }
 import ./rules/zones { Cone, zone_span }
 
 // Such as "Ines's cobalt mug", "a shelf" or "a post".
@@ -43,3 +46,55 @@ fn collision(moved: Part, other: Part, id: Int) -> Text {
 
 // The heat that a glaze of this cone needs, such as "1220–1279°".
 pub fn range_of(cone: Cone) -> Text { "{cone.heat}–{cone.heat + zone_span - 1}°" }
+
+pub fn need_of(pot: Part) -> Text {
+  cone = pot.glaze()?.cone else return "needs {bare_heat}° or more"
+  "needs {range_of(cone)} (cone {cone.number})"
+}
+
+pub fn heat_report(stack: Stack, pot: Part) -> Text {
+  heat = heat_at(stack, pot.middle())
+  held_back = held_back_from(stack, pot.middle())
+  crowding = if held_back > 0 { " Crowding holds back {held_back}°." } else { "" }
+  "The heat here is {heat}°, which is {verdict(pot, heat)}.{crowding}"
+}
+
+// Such as "12° too cool".
+pub fn verdict(pot: Part, heat: Int) -> Text {
+  least = pot.glaze()?.cone.heat else bare_heat
+  match outcome_at(pot.glaze(), heat) {
+    :underdone => "{least - heat}° too cool"
+    :overfired => "{heat - (least + zone_span - 1)}° too hot"
+    else => "right for it"
+  }
+}
+
+// Such as "a post and the wall", or none if the pot is clear of everything.
+pub fn stuck_to(stack: Stack, pot: Part) -> Text? {
+  names = stack.parts.filter(other => sticks_to(pot, other)).map(name_of)
+    + walls_touched(stack.kiln, pot).map(wall => Text(wall.label))
+  last = try names.last()
+  if names.size == 1 { last } else { "{names[..names.size - 1].join(", ")} and {last}" }
+}
+
+// Adds up the heights under the shelf's left end, and under its right if those differ.
+pub fn height_report(stack: Stack, shelf: Part) -> Text {
+  sums = stack.parts.filter(part => part.is_post() and part.id == shelf.id).map(height_sum)
+  if sums[0] == sums[1] { return "Its top is at {shelf.top()}: {sums[0]}." }
+  "Its top is at {shelf.top()}. Left: {sums[0]}. Right: {sums[1]}."
+}
+
+fn height_sum(post: Part) -> Text {
+  base = if post.bottom > 0 { "{post.bottom} below + " } else { "" }
+  "{base}{blocks_for(post.height()).map(block => "{block}").join(" + ")} of post + 1 of shelf"
+}
+
+pub fn crowding_report(stack: Stack, shelf: Part) -> Text {
+  covered = "Pots cover {covered_percent(stack, shelf)}% of it"
+  degrees = held_back_by(stack, shelf)
+  if degrees == 0 {
+    return "{covered}. Past {roomy_percent}%, it would hold back heat."
+  }
+
+  "{covered}, so it holds back {degrees}° from everything above."
+}

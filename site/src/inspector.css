@@ -1,0 +1,16 @@
+.inspector {
+  display: flex;
+  align-items: center;
+  gap: 8px 16px;
+  height: 100%;
+  padding: 8px 18px;
+  border: 1px solid var(--edge);
+  border-radius: 12px;
+  background: var(--panel);
+}
+
+.facts { flex: 1; min-width: 0; max-height: 100%; overflow: auto }
+h3 { margin: 0; font: 600 1.15rem / 1.4 var(--font-heading); color: var(--chalk) }
+h3 small { margin-left: 6px; font: 400 0.82rem var(--font-sans); color: #b9a898; white-space: nowrap }
+p { margin: 0; font-size: 0.9rem; line-height: 1.4; color: #dccdbd }
+.trouble { color: #ff9aa9 }

@@ -1,0 +1,48 @@
+// Says all that decides the fate of the piece that's held or selected.
+import ./hand
+import ./rules/parts { Part }
+import ./rules/stack { Stack }
+import ./studio
+import ./words
+
+pub view Inspector() {
+  live trouble = hand.refusal else hand.notice
+
+  <section class="inspector" aria-label="Inspector">
+    <div class="facts" role="status">
+      if hand.current is some(piece) and hand.refusal is none {
+        <Facts stack={hand.shown} piece={piece}/>
+      } else if hand.held is some(piece) {
+        <h3>{words.title_of(piece)}</h3>
+        if @trouble.is_empty() { <p>"Choose its place in the kiln."</p> }
+      } else {
+        <Hint/>
+      }
+      if not @trouble.is_empty() { <p class="trouble">{@trouble}</p> }
+    </div>
+  </section>
+}
+
+view Facts(stack: Stack, piece: Part) {
+  if piece.is_shelf() {
+    <h3>{words.title_of(piece)}</h3>
+    <p>{words.height_report(stack, piece)}</p>
+    <p>{words.crowding_report(stack, piece)}</p>
+  } else {
+    <h3>{words.title_of(piece)} " " <small>{words.need_of(piece)}</small></h3>
+    <p>{words.heat_report(stack, piece)}</p>
+    if words.stuck_to(stack, piece) is some(neighbors) {
+      <p class="trouble">"It's touching {neighbors}, and will fuse."</p>
+    }
+  }
+}
+
+view Hint() {
+  if studio.stack.parts.is_empty() {
+    <h3>"The kiln is empty"</h3>
+    <p>"Drag in shelves and pots from the rack, or pick one and then its place."</p>
+  } else {
+    <h3>"Nothing is selected"</h3>
+    <p>"Pick any pot or shelf to inspect it, or point at a square to read its heat."</p>
+  }
+}

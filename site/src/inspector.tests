@@ -1,0 +1,68 @@
+import test_tabs { BrowserTab, css }
+import ./driving { open_job, point }
+
+with test_tabs
+
+fn inspect(tab: BrowserTab, id: Int) -> List<Text> {
+  tab.focus(css("#piece-{id}"))
+  tab.texts(css(".facts > *"))
+}
+
+// The floor has 10 of its 15 units covered, which is 66%, so it holds back 16 degrees.
+fn open_crowded() -> BrowserTab {
+  open_job("first-firing", [(0, 0, 4), (1, 2, 0), (4, 6, 0), (8, 10, 0), (2, 0, 5), (3, 3, 5)])
+}
+
+test "a pot's heat is that of its middle square, less what crowding holds back" {
+  tab = open_crowded()
+
+  // 1336 - 14 for a row - 9 each for four columns - 16.
+  expect inspect(tab, 1) == [
+    "Ines's oxblood mug needs 1280–1339° (cone 10)",
+    "The heat here is 1270°, which is 10° too cool. Crowding holds back 16°.",
+  ]
+  expect inspect(tab, 4)[1]
+    == "The heat here is 1306°, which is 27° too hot. Crowding holds back 16°."
+  expect inspect(tab, 8) == [
+    "Bo's bare planter needs 1130° or more",
+    "The heat here is 1270°, which is right for it. Crowding holds back 16°.",
+  ]
+  expect tab.texts(css(".crowding")) == ["crowded −16°"]
+}
+
+test "a badge on each glazed pot shows its square's zone, and whether that suits it" {
+  tab = open_crowded()
+  expect tab.attribute(css(".heat-badge[data-outcome=overfired]"), "transform")
+    == "translate(75 -15)"
+  expect tab.attribute(css(".heat-badge[data-outcome=overfired]"), "data-zone") == "hot"
+  expect tab.count(css(".heat-badge[data-outcome=underdone]")) == 3
+  expect tab.count(css(".heat-badge")) == 4
+}
+
+test "a pot names all that it's touching, and each contact is marked" {
+  tab = open_crowded()
+  expect inspect(tab, 2)[2] == "It's touching Ines's plum cup and the wall, and will fuse."
+  expect tab.count(css(`.warning-mark [d="M0 -50L0 -80"]`)) == 1
+  expect tab.count(css(`.warning-mark [d="M30 -50L30 -70"]`)) == 2
+  expect tab.count(css(".warning-mark")) == 3
+}
+
+test "a shelf shows how its height adds up, and how crowded it is" {
+  tab = open_job("bowl-night", [(0, 0, 3), (1, 8, 7), (2, 0, 4), (3, 0, 5), (4, 9, 8)])
+  expect inspect(tab, 0)[1..] == [
+    "Its top is at 4: 2 + 1 of post + 1 of shelf.",
+    "Pots cover 53% of it, so it holds back 3° from everything above.",
+  ]
+  expect inspect(tab, 1)[1]
+    == "Its top is at 8. Left: 4 below + 2 + 1 of post + 1 of shelf. Right: 4 + 2 + 1 of post + 1 of shelf."
+  expect tab.texts(css(".crowding")) == ["crowded −3°", "crowded −21°"]
+}
+
+test "the plate over the door reads the heat of any square that's pointed at" {
+  tab = open_crowded()
+  expect tab.texts(css(".pyrometer")) == ["The little kiln"]
+  point(tab, 7.5, 3.5)
+  expect tab.texts(css(".pyrometer")) == ["1278° warm"]
+  point(tab, 14.5, 10.5)
+  expect tab.texts(css(".pyrometer")) == ["1117° cold"]
+}
