@@ -84,14 +84,16 @@ pub fn put_down() {
 // the kiln goes to the rack.
 pub fn let_go() {
   piece = @held else return
-  if @aimed is none { return unload(piece.id) }
+  if @aimed is none { return unload() }
   reason = copy @refusal else return put_down()
   select(piece.id)
   @notice = "{words.title_of(piece)} didn't fit. {reason}"
 }
 
-pub fn unload(id: Int) {
-  studio.change_to(remove(studio.stack, id))
+// Sends the held or the selected piece back to the rack, with whatever rests on it.
+pub fn unload() {
+  piece = @held else @selected else return
+  studio.change_to(remove(studio.stack, piece.id))
   clear()
 }
 

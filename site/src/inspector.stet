@@ -1,5 +1,8 @@
 // Says all that decides the fate of the piece that's held or selected.
+import icons { Icon }
+import ./commands
 import ./hand
+import ./rules/aiming { Direction }
 import ./rules/parts { Part }
 import ./rules/stack { Stack }
 import ./studio
@@ -20,7 +23,33 @@ pub view Inspector() {
       }
       if not @trouble.is_empty() { <p class="trouble">{@trouble}</p> }
     </div>
+    if commands.is_available(:unload) { <Handling/> }
   </section>
+}
+
+// Does by buttons all that a drag or the keys can.
+view Handling() {
+  <div class="handling">
+    <div class="segmented" role="group" aria-label="Move">
+      for direction in Direction.all {
+        <button class="icon" aria-label="Move {direction.name}" on.click={hand.nudge(direction)}>
+          <Icon name={arrow_for(direction)}/>
+        </button>
+      }
+    </div>
+    if hand.preview is not none {
+      <button class="small" on.click={hand.put_down()}>"Put it here"</button>
+    } else {
+      <button class="small" on.click={hand.unload()}>"Back to the rack"</button>
+    }
+  </div>
+}
+
+table arrow_for(direction: Direction) -> icons.Drawing {
+  :left  => icons.arrow_left
+  :up    => icons.arrow_up
+  :down  => icons.arrow_down
+  :right => icons.arrow_right
 }
 
 view Facts(stack: Stack, piece: Part) {

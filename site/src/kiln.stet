@@ -5,6 +5,7 @@ import ./art/heat_map { HeatMap }
 import ./art/masonry { Masonry, view_box }
 import ./art/pieces { PartArt }
 import ./art/scale { at_base, unit, x_of, y_of }
+import ./commands
 import ./hand
 import ./pointer
 import ./rules/heat { heat_at }
@@ -33,7 +34,7 @@ pub view KilnPicture() {
     on.pointercancel={pointer.cancel()}
   >
     <Masonry kiln={@kiln}/>
-    <HeatMap stack={@stack}/>
+    if commands.shows_heat { <HeatMap stack={@stack}/> }
     <rect
       fill="url(#squares)"
       y={y_of(@kiln.height)}
@@ -47,8 +48,10 @@ pub view KilnPicture() {
     for piece in @stack.pieces().sorted_by(piece => (-piece.bottom, piece.id)) key piece.id {
       <Piece piece={piece}/>
     }
-    <CrowdingLabels stack={@stack}/>
-    <HeatBadges stack={@stack}/>
+    if commands.shows_heat {
+      <CrowdingLabels stack={@stack}/>
+      <HeatBadges stack={@stack}/>
+    }
     <Warnings stack={@stack}/>
     <Pyrometer kiln={@kiln} heat={@probed.map(square => heat_at(@stack, square))}/>
     if hand.aimed is some(piece) and hand.preview is none {
