@@ -16,6 +16,8 @@
   --edge: #45362e;
 }
 
+@property --glow { syntax: "<number>"; inherits: true; initial-value: 0 }
+
 body {
   background: #1b1512 radial-gradient(ellipse 70% 70% at 34% 68%, #3b271c, transparent) fixed;
 }

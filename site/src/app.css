@@ -31,3 +31,4 @@ main {
 .stage { grid-area: stage; min-height: 0 }
 .bench { grid-area: bench; overflow: auto; scrollbar-width: thin }
 .readout { grid-area: readout }
+.controls { grid-area: controls; display: grid; align-content: end; gap: 8px }

@@ -1,7 +1,9 @@
 import widgets/tooltips
 import ./art/pieces { Paints }
+import ./burn
 import ./commands
-import ./controls { Tools }
+import ./controls { FiringButtons, Tools }
+import ./fired_kiln { FiredKiln }
 import ./inspector { Inspector }
 import ./kiln { KilnPicture }
 import ./rack { Carried, Rack }
@@ -12,15 +14,20 @@ view Page() {
     <Paints/>
     <header>
       <h1>"Stacking the Kiln"</h1>
-      <Tools/>
+      if burn.firing is none { <Tools/> }
     </header>
     <main>
       <hgroup class="brief">
         <h2>{studio.job.title}</h2>
         <p>{studio.job.brief}</p>
       </hgroup>
-      <div class="stage"><KilnPicture/></div>
-      <div class="bench"><Rack/></div>
+      if burn.firing is some(firing) {
+        <div class="stage"><FiredKiln firing={firing}/></div>
+      } else {
+        <div class="stage"><KilnPicture/></div>
+        <div class="bench"><Rack/></div>
+      }
+      <div class="controls"><FiringButtons/></div>
       <div class="readout"><Inspector/></div>
     </main>
     <Carried/>

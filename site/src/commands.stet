@@ -1,5 +1,6 @@
 // The keyboard's shortcuts.
 import widgets/shortcuts { Command }
+import ./burn
 import ./hand
 import ./pointer
 import ./rules/aiming { Direction }
@@ -31,6 +32,7 @@ pub fn press(event: KeyEvent) {
 }
 
 pub fn is_available(action: Action) -> Bool {
+  if burn.firing is not none { return false }
   has_piece = hand.held is not none or hand.selected is not none
   match action {
     :nudge(_) | :unload => has_piece and pointer.dragged_to is none

@@ -1,5 +1,6 @@
 // The buttons that act on the whole kiln.
 import icons { Icon }
+import ./burn
 import ./commands
 import ./rules/stack { Stack }
 import ./studio
@@ -47,5 +48,24 @@ pub view Tools() {
     >
       <Icon name={icons.thermometer}/>
     </button>
+  </div>
+}
+
+pub view FiringButtons() {
+  fn light() {
+    commands.drop_everything()
+    burn.light(studio.stack)
+  }
+
+  <div class="buttons">
+    if burn.is_heating {
+      <button autofocus on.click={burn.open()}>"Skip the wait"</button>
+    } else if burn.is_open {
+      <button autofocus on.click={burn.restack()}>"Restack"</button>
+    } else {
+      <button class="primary" disabled={studio.stack.pots().is_empty()} on.click={light()}>
+        <Icon name={icons.flame}/>"Fire the kiln"
+      </button>
+    }
   </div>
 }

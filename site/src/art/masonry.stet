@@ -30,6 +30,10 @@ pub view Masonry(kiln: Kiln) {
       <stop offset="0.5" stop-color="#120804" stop-opacity="0"/>
       <stop offset="1" stop-color="#120804" stop-opacity="0.6"/>
     </radialGradient>
+    <linearGradient id="blaze" x2="0" y2="1">
+      <stop offset="0" stop-color="#d9400f"/>
+      <stop offset="1" stop-color="#ffa63d"/>
+    </linearGradient>
   </defs>
   <path d={@shell} fill="url(#bricks)"/>
   <path class="shell" d={@shell} fill="url(#soot)"/>

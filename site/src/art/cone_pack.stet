@@ -1,0 +1,52 @@
+// Three test cones in a pat of clay, drawn from the middle of its base.
+import math { pi }
+import ../rules/cones { Pack, Percent, slump }
+import ../rules/zones { Cone }
+import ./scale { at_square }
+
+const length = 9.0
+const segments = 8
+
+pub view Niches(packs: [Pack]) {
+  for pack in packs {
+    <g class="niche" transform="{at_square(pack.square)} scale(0.72) translate(0 6)">
+      <path class="recess" d="M-15 0V-7Q-15-13 0-13T15-7V0Z"/>
+      <ConePack heat={pack.heat}/>
+    </g>
+  }
+}
+
+// The softest cone is on the right, so that each falls clear of the next.
+pub view ConePack(heat: Int) {
+  for i, cone in Cone.all key cone {
+    <path
+      class="cone"
+      data-zone={cone.zone.name}
+      data-slump={slump(cone, heat)}
+      transform="translate({3 - 7 * Int(i)} -1)"
+      d={cone_outline(slump(cone, heat))}
+    />
+  }
+  <rect class="pat" x="-13.5" y="-1.6" width="27" height="1.6" rx="0.8"/>
+}
+
+// A tapering spike, whose spine curls further over the more it has slumped.
+fn cone_outline(slumped: Percent) -> Text {
+  curl = F64(slumped) / 100.0 * pi * 1.17
+  var (x, y) = (0.0, 0.0)
+  var back = List<Text>(), front = List<Text>()
+  for i in 0..=segments {
+    along = F64(i) / F64(segments)
+    angle = 0.12 + curl * along
+    half_width = 1.3 - 1.05 * along
+    (across, down) = (half_width * angle.cos(), half_width * angle.sin())
+    back.push(point(x - across, y - down))
+    front.push(point(x + across, y + down))
+    x += angle.sin() * length / F64(segments)
+    y -= angle.cos() * length / F64(segments)
+  }
+
+  "M{(back + front.reversed()).join("L")}Z"
+}
+
+fn point(x: F64, y: F64) -> Text { "{x.to_fixed(2)} {y.to_fixed(2)}" }

@@ -1,0 +1,66 @@
+// A firing, from lighting the kiln until the player goes back to stacking.
+import ./rules/cones { Pack }
+import ./rules/firing { Fired, fire }
+import ./rules/score { Score, score }
+import ./rules/stack { Stack }
+import ./studio
+
+// Everything is decided as the kiln is lit, and the wait is only for show.
+pub data Firing { stack: Stack, results: List<Fired>, score: Score }
+
+const heating_ms = 4000.0
+const room_heat = 20
+
+pub var firing: Firing? = none
+
+// How far the kiln has heated, from 0 to 1.
+pub var progress = 0.0
+
+pub var inspected: Fired? = none
+
+pub live is_heating = @firing is not none and @progress < 1.0
+pub live is_open = @firing is not none and @progress >= 1.0
+
+pub fn light(stack: Stack) {
+  results = fire(stack)
+  @firing = Firing { stack, results, score: score(results, studio.job.goals) }
+  @progress = 0.0
+  @inspected = none
+  if Window.matches_media("(prefers-reduced-motion: reduce)") { open() }
+}
+
+task heat_up {
+  run while @is_heating
+
+  var last_frame = await Window.next_frame()
+  loop {
+    now = await Window.next_frame()
+    next = @progress + (now - last_frame) / heating_ms
+    if next >= 1.0 { return open() }
+    @progress = next
+    last_frame = now
+  }
+}
+
+pub fn open() { @progress = 1.0 }
+
+pub fn inspect(fired: Fired) {
+  if @is_open { @inspected = fired }
+}
+
+pub fn restack() { @firing = none }
+
+task restack_for_each_job {
+  restart on studio.job.name
+
+  restack()
+}
+
+// The heat so far, of a place that will reach `peak`. It climbs slowly toward the end, which gives
+// the cones time to be seen falling.
+pub fn heat_so_far(peak: Int) -> Int {
+  left = 1.0 - @progress
+  peak - (F64(peak - room_heat) * left * left * left).round().to_int_clamped(0, peak)
+}
+
+pub fn pack_so_far(pack: Pack) -> Pack { Pack { ..pack, heat: heat_so_far(pack.heat) } }

@@ -1,0 +1,53 @@
+import test_tabs { BrowserTab, css, wait }
+import ./driving { loaded, open_job }
+
+with test_tabs
+
+// On the floor, two mugs touch and a honey mug is too hot. On the shelf are a bud vase in the right
+// place, a plum cup that's too cool, and a bare planter.
+fn open_mixed() -> BrowserTab {
+  open_job("first-firing", [
+    (0, 0, 4), (1, 2, 0), (2, 5, 0), (4, 9, 0), (6, 1, 5), (3, 6, 5), (8, 10, 5),
+  ])
+}
+
+test "an empty kiln can't be fired, and nor can one with only a shelf" {
+  expect open_job("first-firing").is_disabled("Fire the kiln")
+  expect open_job("first-firing", [(0, 0, 4)]).is_disabled("Fire the kiln")
+}
+
+test "the cones fall as the kiln heats, and the pots change only once it's opened" {
+  tab = open_mixed()
+  tab.set_frame_rate(5)
+  tab.click("Fire the kiln")
+  expect tab.count(css(`.niche [data-slump="0"]`)) == 27
+  wait(3s)
+  expect tab.count(css(`.niche [data-slump="100"]`)) > 0
+  expect tab.count(css("#kiln [data-outcome]")) == 0
+  wait(2s)
+  expect tab.count(css("#kiln [data-glaze=oxblood][data-outcome=fused]")) == 2
+  expect tab.count(css("#kiln [data-glaze=honey][data-outcome=overfired]")) == 1
+  expect tab.count(css("#kiln [data-glaze=turquoise][data-outcome=glossy]")) == 1
+  expect tab.count(css("#kiln [data-glaze=plum][data-outcome=underdone]")) == 1
+  expect tab.count(css("#kiln [data-glaze=none][data-outcome=sound]")) == 1
+  expect tab.count(css(`.weld [d="M50 -15v6"]`)) == 2 and tab.count(css(".weld")) == 2
+}
+
+test "keys can't change a kiln that's firing, and restacking finds it as it was" {
+  tab = open_mixed()
+  tab.press_in(css("#piece-8"), "right")
+  before = loaded(tab)
+  tab.click("Fire the kiln")
+  tab.press("ctrl+z")
+  tab.press("delete")
+  tab.click("Skip the wait")
+  tab.click("Restack")
+  expect loaded(tab) == before
+}
+
+test "a pot that's still in the hand isn't fired" {
+  tab = open_job("first-firing", [(1, 6, 0)])
+  tab.press_in("Ines's plum cup", "enter")
+  tab.click("Fire the kiln")
+  expect tab.count(css(".fired")) == 1
+}
