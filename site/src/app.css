@@ -32,3 +32,4 @@ main {
 .bench { grid-area: bench; overflow: auto; scrollbar-width: thin }
 .readout { grid-area: readout }
 .controls { grid-area: controls; display: grid; align-content: end; gap: 8px }
+.results { grid-area: brief / brief / bench / bench; overflow: auto; scrollbar-width: thin; contain: size }

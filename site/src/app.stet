@@ -6,7 +6,9 @@ import ./controls { FiringButtons, Tools }
 import ./fired_kiln { FiredKiln }
 import ./inspector { Inspector }
 import ./kiln { KilnPicture }
+import ./meter { Meter }
 import ./rack { Carried, Rack }
+import ./report { Report }
 import ./studio
 
 view Page() {
@@ -17,17 +19,21 @@ view Page() {
       if burn.firing is none { <Tools/> }
     </header>
     <main>
-      <hgroup class="brief">
-        <h2>{studio.job.title}</h2>
-        <p>{studio.job.brief}</p>
-      </hgroup>
       if burn.firing is some(firing) {
         <div class="stage"><FiredKiln firing={firing}/></div>
+        <div class="results"><Report firing={firing}/></div>
       } else {
+        <hgroup class="brief">
+          <h2>{studio.job.title}</h2>
+          <p>{studio.job.brief}</p>
+        </hgroup>
         <div class="stage"><KilnPicture/></div>
         <div class="bench"><Rack/></div>
       }
-      <div class="controls"><FiringButtons/></div>
+      <div class="controls">
+        if burn.firing is none { <Meter/> }
+        <FiringButtons/>
+      </div>
       <div class="readout"><Inspector/></div>
     </main>
     <Carried/>

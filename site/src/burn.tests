@@ -1,15 +1,7 @@
-import test_tabs { BrowserTab, css, wait }
-import ./driving { loaded, open_job }
+import test_tabs { css, wait }
+import ./driving { loaded, open_job, open_mixed }
 
 with test_tabs
-
-// On the floor, two mugs touch and a honey mug is too hot. On the shelf are a bud vase in the right
-// place, a plum cup that's too cool, and a bare planter.
-fn open_mixed() -> BrowserTab {
-  open_job("first-firing", [
-    (0, 0, 4), (1, 2, 0), (2, 5, 0), (4, 9, 0), (6, 1, 5), (3, 6, 5), (8, 10, 5),
-  ])
-}
 
 test "an empty kiln can't be fired, and nor can one with only a shelf" {
   expect open_job("first-firing").is_disabled("Fire the kiln")

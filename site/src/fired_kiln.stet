@@ -47,6 +47,7 @@ pub view FiredKiln(firing: Firing) {
 view FiredPot(fired: Fired) {
   <g
     class="fired"
+    role="presentation"
     class.is-inspected={burn.inspected?.pot.id == fired.pot.id}
     transform={at_base(fired.pot)}
     on.click={burn.inspect(fired)}

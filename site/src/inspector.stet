@@ -1,5 +1,6 @@
 // Says all that decides the fate of the piece that's held or selected.
 import icons { Icon }
+import ./burn
 import ./commands
 import ./hand
 import ./rules/aiming { Direction }
@@ -13,7 +14,9 @@ pub view Inspector() {
 
   <section class="inspector" aria-label="Inspector">
     <div class="facts" role="status">
-      if hand.current is some(piece) and hand.refusal is none {
+      if burn.firing is some(firing) {
+        <Aftermath stack={firing.stack}/>
+      } else if hand.current is some(piece) and hand.refusal is none {
         <Facts stack={hand.shown} piece={piece}/>
       } else if hand.held is some(piece) {
         <h3>{words.title_of(piece)}</h3>
@@ -63,6 +66,20 @@ view Facts(stack: Stack, piece: Part) {
     if words.stuck_to(stack, piece) is some(neighbors) {
       <p class="trouble">"It's touching {neighbors}, and will fuse."</p>
     }
+  }
+}
+
+view Aftermath(stack: Stack) {
+  if burn.inspected is some(fired) {
+    <h3>{words.title_of(fired.pot)} " " <small>{words.need_of(fired.pot)}</small></h3>
+    <p>{words.heat_report(stack, fired.pot)}</p>
+    <p class.trouble={not fired.outcome.is_good}>{words.explanation(stack, fired)}</p>
+  } else if burn.is_open {
+    <h3>"The kiln is open"</h3>
+    <p>"Pick any pot to see the heat that it had, and why it came out as it did."</p>
+  } else {
+    <h3>"The kiln is heating"</h3>
+    <p>"There's nothing to do now but wait."</p>
   }
 }
 

@@ -1,8 +1,9 @@
 // The sentences in which the page explains its rules.
-import ./rules/firing { bare_heat, outcome_at, sticks_to, walls_touched }
+import ./rules/firing { Fired, bare_heat, outcome_at, sticks_to, walls_touched }
 import ./rules/heat { covered_percent, heat_at, held_back_by, held_back_from, roomy_percent }
 import ./rules/parts { Part }
 import ./rules/posts { blocks_for }
+import ./rules/score { Score }
 import ./rules/stack { Fault, Stack }
 import ./rules/zones { Cone, zone_span }
 
@@ -97,4 +98,31 @@ pub fn crowding_report(stack: Stack, shelf: Part) -> Text {
   }
 
   "{covered}, so it holds back {degrees}° from everything above."
+}
+
+pub fn summary(score: Score, pots: Int, goals: [Int]) -> Text {
+  count = if score.spoiled == 0 {
+    "Every pot came out well."
+  } else {
+    "{pots - score.spoiled} of {pots} came out well."
+  }
+
+  goal = goals.get(score.stars) else return "{count} The studio couldn't ask for more."
+  if score.points >= goal {
+    return "{count} The third star needs a firing with nothing spoiled."
+  }
+
+  "{count} The next star takes {goal} points."
+}
+
+// Why a pot came out as it did.
+pub fn explanation(stack: Stack, fired: Fired) -> Text {
+  match fired.outcome {
+    :glossy => "Glossy. The glaze melted smooth."
+    :sound => "Sound. The bare clay rings when it's tapped."
+    :underdone => "Underdone. It's still dry and chalky."
+    :overfired => "Overfired. The glaze blistered and ran."
+    :fused =>
+      "Fused to {stuck_to(stack, fired.pot) else panic("a fused pot is stuck to something")}."
+  }
 }

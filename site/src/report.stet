@@ -1,0 +1,72 @@
+// What came of a firing: the score, the cones and each pot.
+import ./art/cone_pack { ConePack }
+import ./art/pieces { PartArt }
+import ./art/scale { unit }
+import ./art/stars { Stars }
+import ./burn { Firing }
+import ./rules/cones { Pack, packs }
+import ./rules/firing { Fired }
+import ./rules/score { worth }
+import ./rules/zones { zone_of }
+import ./studio
+import ./words
+
+pub view Report(firing: Firing) {
+  <section class="report" aria-label="The firing">
+    <div class="verdict" role="status">
+      if burn.is_open {
+        <h2>
+          {firing.score.points.with_noun("point", "points")} <Stars earned={firing.score.stars}/>
+        </h2>
+        <p>{words.summary(firing.score, firing.results.size, studio.job.goals)}</p>
+      } else {
+        <h2>"Firing…"</h2>
+        <p>"Watch the cones. Each one slumps flat when it has had its heat."</p>
+      }
+    </div>
+    <h3>"Test cones " <small>"10, 6 and 4, which fall at 1280°, 1220° and 1160°"</small></h3>
+    <ul class="packs">
+      for pack in packs(firing.stack) { <PackCard pack={burn.pack_so_far(pack)}/> }
+    </ul>
+    if burn.is_open {
+      <h3>"The pots " <small>"Pick one to see why."</small></h3>
+      <div class="gallery">
+        for fired in firing.results.sorted_by(fired => (fired.outcome.is_good, fired.pot.id))
+            key fired.pot.id {
+          <PotCard fired={fired}/>
+        }
+      </div>
+    }
+  </section>
+}
+
+view PackCard(pack: Pack) {
+  <li data-zone={zone_of(pack.heat).name}>
+    <svg viewBox="-14 -11 28 11" aria-hidden="true"><ConePack heat={pack.heat}/></svg>
+    <span>
+      <span class="sr-only">"{pack.place}: "</span><b>"{pack.heat}° "</b>{zone_of(pack.heat).name}
+    </span>
+  </li>
+}
+
+view PotCard(fired: Fired) {
+  live pot = fired.pot
+
+  // A small pot is shown a little smaller than a large one, but not to scale.
+  live side = max(@pot.width(), @pot.height()) * unit * 2 / 3 + 24
+
+  <button
+    class="plain"
+    class.is-spoiled={not fired.outcome.is_good}
+    aria-label="{words.name_of(@pot)}: {fired.outcome.name}"
+    aria-pressed={burn.inspected == fired}
+    on.click={burn.inspect(fired)}
+  >
+    <svg viewBox="{-@side / 2} {-@side} {@side} {@side}" aria-hidden="true">
+      <PartArt part={@pot} outcome={fired.outcome}/>
+    </svg>
+    <span>
+      if fired.outcome.is_good { "+{worth(@pot)}" } else { {fired.outcome.label} }
+    </span>
+  </button>
+}
