@@ -18,6 +18,8 @@
 
 @property --glow { syntax: "<number>"; inherits: true; initial-value: 0 }
 
+h2 { font-family: var(--font-heading) }
+
 body {
   background: #1b1512 radial-gradient(ellipse 70% 70% at 34% 68%, #3b271c, transparent) fixed;
 }

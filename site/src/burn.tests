@@ -22,7 +22,9 @@ test "the cones fall as the kiln heats, and the pots change only once it's opene
   expect tab.count(css("#kiln [data-glaze=turquoise][data-outcome=glossy]")) == 1
   expect tab.count(css("#kiln [data-glaze=plum][data-outcome=underdone]")) == 1
   expect tab.count(css("#kiln [data-glaze=none][data-outcome=sound]")) == 1
-  expect tab.count(css(`.weld [d="M50 -15v6"]`)) == 2 and tab.count(css(".weld")) == 2
+  expect tab.count(css(`.weld[transform="translate(50 -15)"]`)) == 2
+    and tab.count(css(".weld")) == 2
+  expect tab.texts(css(".tag")) == ["fused", "fused", "overfired", "underdone"]
 }
 
 test "keys can't change a kiln that's firing, and restacking finds it as it was" {

@@ -1,5 +1,6 @@
 /* Registering --glow in style.css lets it ease from one value to the next. */
 #kiln {
+  --pilot: 0;
   display: block;
   width: 100%;
   height: 100%;
@@ -8,7 +9,7 @@
   filter: drop-shadow(0 0 40px rgb(255 120 30 / calc(var(--glow) * 0.45)));
 }
 
-#kiln.is-heating { animation: heat 4s ease-in-out forwards }
+#kiln.is-heating { --pilot: 0.6; animation: heat 4s ease-in-out forwards }
 
 @keyframes heat { to { --glow: 0.92 } }
 @keyframes cool { from { --glow: 0.92 } }
@@ -20,3 +21,13 @@
 @media (prefers-reduced-motion: reduce) {
   #kiln { animation: none }
 }
+
+.tag { pointer-events: none }
+.tag rect { fill: #2b0d12; stroke: var(--alarm); stroke-width: 0.4 }
+.tag text { fill: #ffd6dc; font-size: 3.9px; font-weight: 600; text-anchor: middle; dominant-baseline: central }
+
+/* Pointing at the report's cones shows where they stood. */
+.niches, .load { transition: opacity 0.4s }
+#kiln:not(.is-heating) .niches { opacity: 0.3 }
+:global(main:has(.packs:hover)) #kiln .niches { opacity: 1 }
+:global(main:has(.packs:hover)) #kiln .load { opacity: 0.15 }

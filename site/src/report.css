@@ -1,6 +1,6 @@
 .report { display: grid; gap: 6px; align-content: start }
 
-.verdict { min-height: 5.4rem }
+.verdict { min-height: 5rem }
 h2 { display: flex; align-items: center; justify-content: space-between; margin: 0; font-size: 2rem; color: var(--chalk) }
 p { margin: 2px 0 0; font-size: 0.92rem; line-height: 1.4; color: #dccdbd }
 h3 { margin: 6px 0 0; font: 600 0.95rem var(--font-sans); color: var(--chalk) }

@@ -1,5 +1,4 @@
 // Three test cones in a pat of clay, drawn from the middle of its base.
-import math { pi }
 import ../rules/cones { Pack, Percent, slump }
 import ../rules/zones { Cone }
 import ./scale { at_square }
@@ -23,21 +22,27 @@ pub view ConePack(heat: Int) {
       class="cone"
       data-zone={cone.zone.name}
       data-slump={slump(cone, heat)}
-      transform="translate({3 - 7 * Int(i)} -1)"
+      transform="translate({5 - 8 * Int(i)} -1)"
       d={cone_outline(slump(cone, heat))}
     />
   }
   <rect class="pat" x="-13.5" y="-1.6" width="27" height="1.6" rx="0.8"/>
 }
 
-// A tapering spike, whose spine curls further over the more it has slumped.
+// How far the spine points from upright, in radians, a fraction of the way along it. A cone that's
+// nearly there only bows, so that it can't be mistaken for one that's flat.
+fn lean(slumped: Percent, along: F64) -> F64 {
+  if slumped == 100 { return min(0.7 + 4.0 * along, 1.85) }
+  0.1 + F64(slumped) / 100.0 * 2.0 * along
+}
+
+// A tapering spike.
 fn cone_outline(slumped: Percent) -> Text {
-  curl = F64(slumped) / 100.0 * pi * 1.17
   var (x, y) = (0.0, 0.0)
   var back = List<Text>(), front = List<Text>()
   for i in 0..=segments {
     along = F64(i) / F64(segments)
-    angle = 0.12 + curl * along
+    angle = lean(slumped, along)
     half_width = 1.3 - 1.05 * along
     (across, down) = (half_width * angle.cos(), half_width * angle.sin())
     back.push(point(x - across, y - down))

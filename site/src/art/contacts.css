@@ -4,8 +4,6 @@
 .edge { stroke: var(--alarm); stroke-width: 1.4 }
 .bang { stroke: #fff; stroke-width: 1 }
 
-.weld { fill: color-mix(in oklab, var(--glaze) 85%, #000); stroke: color-mix(in oklab, var(--glaze) 85%, #000); stroke-linecap: round }
-.bridge { stroke-width: 5 }
-.drip { stroke-width: 1.8 }
-.weld circle { stroke: none }
-.weld .shine { fill: none; stroke: #fff; stroke-width: 0.8; opacity: 0.7 }
+.bridge { stroke: color-mix(in oklab, var(--glaze) 80%, #000); stroke-width: 5; stroke-linecap: round }
+.weld { fill: var(--glaze); stroke: #1a0f0a; stroke-width: 0.4; pointer-events: none }
+.shine { fill: none; stroke: #fff; stroke-width: 0.9; stroke-linecap: round; opacity: 0.8 }

@@ -54,17 +54,28 @@ pub view Warnings(stack: Stack) {
 }
 
 // A pot's outline may curve away from the edge of its squares, so the glaze bridges from its
-// middle. Draw these behind the pots.
-pub view Welds(stack: Stack) {
+// middle. Draw these behind the pots, and the welds in front.
+pub view Bridges(stack: Stack) {
   for i, contact in contacts_in(stack) key i {
     middle = x_of(contact.pot.left + contact.pot.right()) / 2
     height = contact.y().clamp(y_of(contact.pot.top()) + 3, y_of(contact.pot.bottom) - 3)
-    <g class="weld" data-glaze={contact.glaze?.name}>
-      <path class="bridge" d="M{middle} {height}L{contact.x()} {contact.y()}"/>
-      <path class="drip" d="M{contact.x()} {contact.y()}v6"/>
-      <circle cx={contact.x()} cy={contact.y()} r="3.8"/>
-      <circle cx={contact.x()} cy={contact.y() + 7} r="1.6"/>
-      <path class="shine" d="M{contact.x()} {contact.y()}m-2-1q.6-1.2 2-1.3"/>
+    <path
+      class="bridge"
+      data-glaze={contact.glaze?.name}
+      d="M{middle} {height}L{contact.x()} {contact.y()}"
+    />
+  }
+}
+
+pub view Welds(stack: Stack) {
+  for i, contact in contacts_in(stack) key i {
+    <g
+      class="weld"
+      data-glaze={contact.glaze?.name}
+      transform="translate({contact.x()} {contact.y()})"
+    >
+      <path d="M-4-1a4 4 0 0 1 8 0C4 2 1 2 1 5.5a1.7 1.7 0 1 1-2 0C-1 2-4 2-4-1Z"/>
+      <path class="shine" d="M-2.3-1.5q.3-1.6 2-1.8"/>
     </g>
   }
 }

@@ -8,7 +8,7 @@
 .ruler text { fill: #d8c3a0; font-size: 5px; text-anchor: end; dominant-baseline: central }
 
 .mouth { fill: #140a06; stroke: #d8c3a0; stroke-width: 1.5 }
-.flames { transform: scale(calc(0.55 + 0.55 * var(--glow, 0))) }
+.flames { transform: scale(max(var(--pilot, 0.6), 1.15 * var(--glow))) }
 .flame { fill: #f2622b; animation: flicker 1.1s ease-in-out infinite alternate }
 .core { fill: #ffd267; animation-duration: 0.7s }
 

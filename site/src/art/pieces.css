@@ -1,15 +1,18 @@
 .paints { position: absolute; width: 0; height: 0 }
 
-.pot { --coat: var(--glaze); --clay: #c98c58 }
+/* The kiln raises --glow while it's firing, and everything in it takes on the fire's color. */
+.pot, .board, .block { --ember: #ffd27a calc(var(--glow) * 90%) }
+
+.pot { --lit: color-mix(in oklab, var(--coat), var(--ember)); --coat: var(--glaze); --clay: #c98c58 }
 .pot.is-raw { --coat: color-mix(in oklab, var(--glaze) 62%, #f1e6da); --clay: #cdbfae }
 .pot.is-raw[data-glaze="none"] { --coat: #cdbfae }
 .pot[data-outcome="underdone"] { --coat: color-mix(in oklab, var(--glaze) 35%, #99908a) }
 .pot[data-outcome="overfired"] { --coat: color-mix(in oklab, var(--glaze) 55%, #2b1d10) }
 
-.body { fill: var(--coat); stroke: #1a0f0a; stroke-opacity: 0.6; stroke-width: 0.5; stroke-linejoin: round }
-.handle { fill: none; stroke: color-mix(in oklab, var(--coat) 82%, #000); stroke-width: 3.2 }
-.foot { fill: var(--clay) }
-.runs { fill: var(--coat) }
+.body { fill: var(--lit); stroke: #1a0f0a; stroke-opacity: 0.6; stroke-width: 0.5; stroke-linejoin: round }
+.handle { fill: none; stroke: color-mix(in oklab, var(--lit) 86%, #000); stroke-width: 3.2 }
+.foot { fill: color-mix(in oklab, var(--clay), var(--ember)) }
+.runs { fill: var(--lit) }
 
 .surface { fill: url(#melt) }
 .is-raw .surface { fill: none }
@@ -21,10 +24,7 @@
 [data-outcome="glossy"] .glint,
 [data-outcome="fused"]:not([data-glaze="none"]) .glint { opacity: 0.8 }
 
-/* The kiln sets --glow while it's firing. */
-.ember { fill: #ffd98a; opacity: var(--glow, 0) }
-
-.board { fill: #b39d7c; stroke: #1a0f0a; stroke-opacity: 0.6; stroke-width: 0.5 }
+.board { fill: color-mix(in oklab, #b39d7c, var(--ember)); stroke: #1a0f0a; stroke-opacity: 0.6; stroke-width: 0.5 }
 .wash { fill: #efe5d2 }
-.block { fill: #a8957a; stroke: #1a0f0a; stroke-opacity: 0.7; stroke-width: 0.5 }
+.block { fill: color-mix(in oklab, #a8957a, var(--ember)); stroke: #1a0f0a; stroke-opacity: 0.7; stroke-width: 0.5 }
 .stamp { fill: #4a3a29; font-size: 5px; font-weight: 700; text-anchor: middle; dominant-baseline: central }

@@ -31,14 +31,9 @@ pub view Paints() {
         stroke-linecap="round"
       />
     </pattern>
-    <pattern id="crust" width="9" height="8" patternUnits="userSpaceOnUse">
-      <path
-        d="M0 3l3 1l2-3l4 2M3 4l1 4l1-7"
-        fill="none"
-        stroke="#fff"
-        stroke-opacity="0.45"
-        stroke-width="0.5"
-      />
+    <pattern id="crust" width="7" height="6" patternUnits="userSpaceOnUse">
+      <path fill="#fff5" d="M1 1h1.4v.7H1zM4 2.6h.8v.8H4zM2 4.4h1v.6H2zM5.4 5h1.2v.6H5.4z"/>
+      <path fill="#0003" d="M4.6.4h.7v.7h-.7zM.4 3h.7v.7H.4z"/>
     </pattern>
     <pattern id="blisters" width="11" height="10" patternUnits="userSpaceOnUse">
       <g fill="#0005" stroke="#fff6" stroke-width="0.4">
@@ -76,7 +71,6 @@ view PotArt(pot: Pot, outcome: Outcome?) {
     if outcome == :overfired {
       <path class="runs" d="M-6-4q0 3-5 4H11Q6-1 6-4Z"/>
     }
-    <path class="ember" d={@outline.body}/>
   </g>
 }
 
