@@ -33,3 +33,4 @@ main {
 .readout { grid-area: readout }
 .controls { grid-area: controls; display: grid; align-content: end; gap: 8px }
 .results { grid-area: brief / brief / bench / bench; overflow: auto; scrollbar-width: thin; contain: size }
+.brief small { float: right; font: 400 0.8rem / 2.4 var(--font-sans); color: var(--warm) }

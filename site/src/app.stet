@@ -5,6 +5,7 @@ import ./commands
 import ./controls { FiringButtons, Tools }
 import ./fired_kiln { FiredKiln }
 import ./inspector { Inspector }
+import ./job_list { JobList }
 import ./kiln { KilnPicture }
 import ./meter { Meter }
 import ./rack { Carried, Rack }
@@ -12,10 +13,13 @@ import ./report { Report }
 import ./studio
 
 view Page() {
+  live best = studio.best_of(studio.job).points
+
   <div class="studio dark" on.keydown={commands.press(event)}>
     <Paints/>
     <header>
       <h1>"Stacking the Kiln"</h1>
+      <JobList/>
       if burn.firing is none { <Tools/> }
     </header>
     <main>
@@ -24,7 +28,10 @@ view Page() {
         <div class="results"><Report firing={firing}/></div>
       } else {
         <hgroup class="brief">
-          <h2>{studio.job.title}</h2>
+          <h2>
+            {studio.job.title}
+            if @best > 0 { " " <small>"Your best is {@best}"</small> }
+          </h2>
           <p>{studio.job.brief}</p>
         </hgroup>
         <div class="stage"><KilnPicture/></div>

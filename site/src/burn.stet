@@ -1,12 +1,13 @@
 // A firing, from lighting the kiln until the player goes back to stacking.
 import ./rules/cones { Pack }
 import ./rules/firing { Fired, fire }
+import ./rules/job { Job }
 import ./rules/score { Score, score }
 import ./rules/stack { Stack }
 import ./studio
 
 // Everything is decided as the kiln is lit, and the wait is only for show.
-pub data Firing { stack: Stack, results: List<Fired>, score: Score }
+pub data Firing { job: Job, stack: Stack, results: List<Fired>, score: Score, is_example: Bool }
 
 const heating_ms = 4000.0
 const room_heat = 20
@@ -21,9 +22,24 @@ pub var inspected: Fired? = none
 pub live is_heating = @firing is not none and @progress < 1.0
 pub live is_open = @firing is not none and @progress >= 1.0
 
-pub fn light(stack: Stack) {
+pub fn light() { begin(studio.stack, is_example: false) }
+
+// This leaves the player's own stack and best score as they are.
+pub fn light_example() {
+  stack = studio.job.stack_from(studio.job.example) else panic("the example can't stand")
+  begin(stack, is_example: true)
+}
+
+fn begin(stack: Stack, is_example: Bool = false) {
   results = fire(stack)
-  @firing = Firing { stack, results, score: score(results, studio.job.goals) }
+  @firing = Firing {
+    job: studio.job,
+    stack,
+    results,
+    score: score(results, studio.job.goals),
+    is_example,
+  }
+
   @progress = 0.0
   @inspected = none
   if Window.matches_media("(prefers-reduced-motion: reduce)") { open() }
@@ -42,7 +58,12 @@ task heat_up {
   }
 }
 
-pub fn open() { @progress = 1.0 }
+pub fn open() {
+  @progress = 1.0
+  if @firing is some(firing) and not firing.is_example {
+    studio.record(firing.job.name, firing.score)
+  }
+}
 
 pub fn inspect(fired: Fired) {
   if @is_open { @inspected = fired }

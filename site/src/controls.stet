@@ -54,18 +54,36 @@ pub view Tools() {
 pub view FiringButtons() {
   fn light() {
     commands.drop_everything()
-    burn.light(studio.stack)
+    burn.light()
   }
 
+  if burn.is_open and burn.firing?.is_example == false {
+    <button class="link" on.click={burn.light_example()}>
+      "See how the technician would stack it"
+    </button>
+  }
   <div class="buttons">
     if burn.is_heating {
       <button autofocus on.click={burn.open()}>"Skip the wait"</button>
     } else if burn.is_open {
-      <button autofocus on.click={burn.restack()}>"Restack"</button>
+      <WhatNext/>
     } else {
       <button class="primary" disabled={studio.stack.pots().is_empty()} on.click={light()}>
         <Icon name={icons.flame}/>"Fire the kiln"
       </button>
     }
   </div>
+}
+
+view WhatNext() {
+  firing = burn.firing else return
+
+  <button autofocus on.click={burn.restack()}>
+    if firing.is_example { "Back to my stack" } else { "Restack" }
+  </button>
+  if not firing.is_example and firing.score.stars > 0 and studio.next_job is some(job) {
+    <button class="primary" on.click={studio.open(job)}>
+      "Next firing" <Icon name={icons.arrow_right}/>
+    </button>
+  }
 }

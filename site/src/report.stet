@@ -8,7 +8,6 @@ import ./rules/cones { Pack, packs }
 import ./rules/firing { Fired }
 import ./rules/score { worth }
 import ./rules/zones { zone_of }
-import ./studio
 import ./words
 
 pub view Report(firing: Firing) {
@@ -18,7 +17,11 @@ pub view Report(firing: Firing) {
         <h2>
           {firing.score.points.with_noun("point", "points")} <Stars earned={firing.score.stars}/>
         </h2>
-        <p>{words.summary(firing.score, firing.results.size, studio.job.goals)}</p>
+        if firing.is_example {
+          <p>"This is the technician's stack. Yours is as you left it."</p>
+        } else {
+          <p>{words.summary(firing.score, firing.results.size, firing.job.goals)}</p>
+        }
       } else {
         <h2>"Firing…"</h2>
         <p>"Watch the cones. Each one slumps flat when it has had its heat."</p>

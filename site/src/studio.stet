@@ -2,12 +2,21 @@
 import json { Json }
 import storage
 import extra/undo { History }
-import ./rules/job { Placement, plan_of }
+import ./rules/job { Job, Placement, plan_of }
 import ./rules/jobs { jobs }
+import ./rules/score { Score, Stars }
 import ./rules/stack { Stack }
 
-// The map is keyed by a job's name.
-data Saved { job: Text = "", plans: Map<Text, List<Placement>> = Map() }
+// The most points and the most stars that a job has earned, which may be from different firings.
+pub data Best { points: Int = 0, stars: Stars = 0 }
+
+// The maps are keyed by a job's name.
+data Saved {
+  job: Text = "",
+  plans: Map<Text, List<Placement>> = Map(),
+  bests: Map<Text, Best> = Map(),
+}
+
 Saved is Json
 
 var history = History<Stack>.new()
@@ -22,6 +31,23 @@ pub live stack =
 
 pub live can_undo = @history.can_undo()
 pub live can_redo = @history.can_redo()
+
+pub live next_job = jobs.get((jobs.find(@job) else 0) + 1)
+
+pub fn open(chosen: Job) {
+  if chosen.name == @job.name { return }
+  @history.clear()
+  @store.change(saved => saved.job = copy chosen.name)
+}
+
+pub fn best_of(played: Job) -> Best { @store.value.bests.get(played.name) else Best {} }
+
+pub fn record(name: Str, score: Score) {
+  @store.change(saved => {
+    edit best = saved.bests.get_or_insert(name, Best {})
+    best = Best { points: max(best.points, score.points), stars: max(best.stars, score.stars) }
+  })
+}
 
 pub fn change_to(changed: Stack) {
   if is_same_stack(changed, @stack) { return }

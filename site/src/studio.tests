@@ -1,0 +1,72 @@
+import test_tabs { css, wait }
+import ./driving { fire_at_once, loaded, open_job, open_mixed, storage_key }
+
+with test_tabs
+
+test "each job keeps its own stack, and Undo doesn't reach into another" {
+  tab = open_job("first-firing", [(1, 4, 0)])
+  tab.press_in(css("#piece-1"), "right")
+  tab.press_in("Ines's plum cup", "enter")
+  tab.click("Bowl night, 0 of 3 stars")
+  expect loaded(tab).is_empty() and tab.is_disabled("Undo")
+  tab.click("First firing, 0 of 3 stars")
+  expect loaded(tab) == ["Ines's oxblood mug, 5 across and 0 up"]
+}
+
+test "the best firing is remembered, and a worse one doesn't replace it" {
+  tab = open_job("first-firing", jobs[0].example)
+  fire_at_once(tab)
+  tab.click("Restack")
+  tab.press_in(css("#piece-0"), "delete")
+  fire_at_once(tab)
+  expect tab.texts(css(".verdict h2")) == ["24 points"]
+  tab.reload()
+  expect tab.is_visible("First firing, 3 of 3 stars") and tab.is_visible("Your best is 60")
+}
+
+test "a star leads on to the next job, unless it was the last" {
+  tab = open_job("first-firing", jobs[0].example)
+  fire_at_once(tab)
+  tab.click("Next firing")
+  expect tab.texts(css("h2")) == ["Bowl night"]
+
+  last = open_job("winter-market", jobs[7].example)
+  fire_at_once(last)
+  expect last.texts(css(".verdict h2")) == ["119 points"] and not last.is_visible("Next firing")
+}
+
+test "the technician's stack earns the player nothing, and leaves theirs alone" {
+  tab = open_mixed()
+  before = loaded(tab)
+  fire_at_once(tab)
+  tab.click("See how the technician would stack it")
+  tab.click("Skip the wait")
+  expect tab.texts(css(".verdict h2")) == ["60 points"]
+  tab.click("Back to my stack")
+  expect loaded(tab) == before
+  expect tab.is_visible("First firing, 0 of 3 stars") and tab.is_visible("Your best is 13")
+}
+
+test "leaving in the middle of a firing gives no stars to the other job" {
+  tab = open_job("first-firing", jobs[0].example)
+  tab.click("Fire the kiln")
+  tab.click("Bowl night, 0 of 3 stars")
+  wait(5s)
+  expect tab.is_visible("Bowl night, 0 of 3 stars") and tab.is_visible("The kiln is empty")
+}
+
+test "a save that's damaged, or that can't stand, gives an empty kiln" {
+  tab = open_job("first-firing", [(1, 4, 6)])
+  expect tab.is_visible("The kiln is empty")
+  tab.store(:local, storage_key, "not JSON")
+  tab.reload()
+  expect tab.is_visible("The kiln is empty")
+}
+
+test "the game can still be played when nothing can be saved" {
+  tab = open_job("first-firing", [(1, 4, 0)])
+  tab.set_storage_full(true)
+  tab.press_in(css("#piece-1"), "right")
+  tab.press("right")
+  expect loaded(tab) == ["Ines's oxblood mug, 6 across and 0 up"]
+}
