@@ -1,6 +1,6 @@
 .studio {
   display: grid;
-  grid-template-rows: auto minmax(0, 1fr);
+  grid-template: auto minmax(0, 1fr) / minmax(0, 1fr);
   gap: 10px;
   height: 100dvh;
   min-height: 600px;
@@ -11,6 +11,7 @@
 }
 
 header { display: flex; flex-wrap: wrap; align-items: center; gap: 8px 20px }
+.toolbar { display: flex; gap: 2px; margin-left: auto }
 h1 { margin: 0; font-size: 1.6rem; color: var(--chalk) }
 
 main {
@@ -34,3 +35,19 @@ main {
 .controls { grid-area: controls; display: grid; align-content: end; gap: 8px }
 .results { grid-area: brief / brief / bench / bench; overflow: auto; scrollbar-width: thin; contain: size }
 .brief small { float: right; font: 400 0.8rem / 2.4 var(--font-sans); color: var(--warm) }
+
+/* On a phone, the rack is a strip right under the kiln, so that a pot hasn't far to be dragged. */
+@media (max-width: 899px) {
+  .studio { height: auto; min-height: 0; max-width: 44rem; padding: 8px 12px 20px }
+  header { gap: 6px 0 }
+  header > :global(nav) { order: 1; width: 100% }
+  h1 { font-size: 1.2rem }
+
+  main { grid-template: "brief" "stage" "bench" "readout" "controls" / minmax(0, 1fr) }
+  .brief h2 { font-size: 1.2rem }
+  .brief p { font-size: 0.85rem }
+  .stage > :global(#kiln) { height: auto; max-height: 52svh }
+  .results { grid-area: results; overflow: visible; contain: none }
+  main:has(.results) { grid-template: "stage" "controls" "results" "readout" / minmax(0, 1fr) }
+  :global(main:has(.is-inspected)) .readout { position: sticky; bottom: 8px }
+}

@@ -4,6 +4,7 @@ import ./burn
 import ./commands
 import ./controls { FiringButtons, Tools }
 import ./fired_kiln { FiredKiln }
+import ./help { Help }
 import ./inspector { Inspector }
 import ./job_list { JobList }
 import ./kiln { KilnPicture }
@@ -15,12 +16,15 @@ import ./studio
 view Page() {
   live best = studio.best_of(studio.job).points
 
-  <div class="studio dark" on.keydown={commands.press(event)}>
+  <div id="top" class="studio dark" on.keydown={commands.press(event)}>
     <Paints/>
     <header>
       <h1>"Stacking the Kiln"</h1>
       <JobList/>
-      if burn.firing is none { <Tools/> }
+      <div class="toolbar">
+        if burn.firing is none { <Tools/> }
+        <Help/>
+      </div>
     </header>
     <main>
       if burn.firing is some(firing) {

@@ -1,5 +1,6 @@
-import test_tabs { css }
-import ./driving { open_job }
+import test_tabs { css, role, wait }
+import ./driving { fire_at_once, loaded, open_job }
+import ./rules/jobs { jobs }
 
 with test_tabs
 
@@ -13,4 +14,41 @@ test "the heat map's lowest row is hot in the middle and warm at the walls" {
 test "a saved shelf is drawn on posts whose blocks add up to its height" {
   tab = open_job("first-firing", [(0, 0, 7)])
   expect tab.texts(css(".stamp")) == ["4", "2", "1", "4", "2", "1"]
+}
+
+test "the help's pictures show what its words say, and its keys don't reach the kiln" {
+  tab = open_job("first-firing", [(1, 6, 0)])
+  tab.focus(css("#piece-1"))
+  tab.click("How to play")
+  expect tab.count(css(".rules section:nth-child(1) .warning-mark")) == 2
+  expect tab.count(css(".rules .warning-mark")) == 2
+  for outcome in ["glossy", "underdone", "overfired"] {
+    expect tab.count(css(".rules .heat-badge[data-outcome={outcome}]")) == 1
+  }
+
+  tab.press("delete")
+  tab.press("escape")
+  expect not tab.is_visible(role(:dialog)) and loaded(tab).size == 1
+}
+
+test "the widest job fits a phone, before and after its firing" {
+  tab = open_job("blue-month", jobs[5].example)
+  tab.resize(360, 740)
+  expect not tab.overflows_horizontally(css("html"))
+  fire_at_once(tab)
+  expect not tab.overflows_horizontally(css("html"))
+}
+
+test "nothing that's done at random makes the page panic" {
+  set_time_limit(120s)
+  open_job("bowl-night", jobs[1].example).run_random_steps(60)
+}
+
+test "a tall kiln is in view on a phone when it's fired from the foot of the page" {
+  tab = open_job("tall-order", jobs[3].example)
+  tab.resize(360, 600)
+  tab.click("Fire the kiln")
+  wait(1s)
+  kiln = tab.bounding_box(css("#kiln"))
+  expect kiln.y >= 0.0 and kiln.y + kiln.height <= 600.0
 }

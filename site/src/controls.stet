@@ -55,6 +55,7 @@ pub view FiringButtons() {
   fn light() {
     commands.drop_everything()
     burn.light()
+    Window.scroll_to("top")
   }
 
   if burn.is_open and burn.firing?.is_example == false {

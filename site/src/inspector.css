@@ -16,3 +16,10 @@ p { margin: 0; font-size: 0.9rem; line-height: 1.4; color: #dccdbd }
 .trouble { color: #ff9aa9 }
 
 .handling { display: grid; gap: 6px; flex: none }
+
+@media (max-width: 899px) {
+  .inspector { min-height: 7.5rem; padding: 8px 12px; gap: 8px }
+  h3 { font-size: 1rem }
+  h3 small { display: block; margin: 0 }
+  p { font-size: 0.82rem }
+}

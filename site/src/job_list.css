@@ -3,6 +3,8 @@ nav { display: flex; gap: 4px }
 button {
   display: grid;
   flex: 1;
+  min-width: 0;
+  justify-content: center;
   justify-items: center;
   gap: 1px;
   padding: 3px 6px 5px;

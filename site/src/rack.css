@@ -39,3 +39,11 @@ h3 small { display: block; color: var(--chalk); font-size: 0.68rem; font-weight:
 
 .carried { position: fixed; z-index: 10; translate: -50% -70%; font-size: 20px; pointer-events: none }
 .carried svg { display: block; overflow: visible; filter: drop-shadow(0 6px 6px #000a) }
+
+@media (max-width: 899px) {
+  .rack { display: flex; gap: 10px; width: max-content }
+  .plank { grid-template-columns: auto; align-content: space-between }
+  h3 { padding: 0 6px; font-size: 0.85rem; white-space: nowrap }
+  h3 small { display: inline }
+  .lot svg { font-size: 10px }
+}

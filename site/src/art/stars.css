@@ -1,4 +1,4 @@
-.stars { display: inline-flex; color: #75635a }
+.stars { display: inline-flex; color: #ffffff52 }
 .stars span { display: flex }
 .stars :global(svg) { width: 1em; height: 1em }
 .is-earned { color: var(--warm) }

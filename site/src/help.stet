@@ -1,0 +1,119 @@
+// The rules, each with a small picture.
+import icons { Icon }
+import widgets/dialog
+import widgets/shortcuts
+import ./art/contacts { Warnings }
+import ./art/gauges { CrowdingLabels, HeatBadges }
+import ./art/heat_map { HeatMap }
+import ./art/pieces { PartArt }
+import ./art/scale { at_base }
+import ./commands
+import ./rules/heat { roomy_percent }
+import ./rules/moves { arrange }
+import ./rules/parts { Part, Position }
+import ./rules/pots { Glaze, Pot, Shape }
+import ./rules/stack { Stack }
+
+pub view Help() {
+  var is_open = false
+
+  <button
+    class="ghost icon"
+    aria-label="How to play"
+    data-tip="How to play"
+    on.click={@is_open = true}
+  >
+    <Icon name={icons.circle_question_mark}/>
+  </button>
+  if @is_open {
+    <dialog.Dialog class="help" aria-label="How to stack a kiln" on.close={@is_open = false}>
+      <header>
+        <h2>"How to stack a kiln"</h2>
+        <button class="ghost icon" aria-label="Close" on.click={@is_open = false}>
+          <Icon name={icons.x}/>
+        </button>
+      </header>
+      <p>
+        "There's more work waiting than the kiln can hold. Each pot that comes out well earns its "
+        "points, and the third star also needs a firing with nothing spoiled."
+      </p>
+      <Rules/>
+      <details>
+        <summary>"Keys"</summary>
+        <p>
+          "Tab to the rack. Enter picks a piece up, the arrows move it, and Enter puts it down."
+        </p>
+        <shortcuts.Sheet commands={commands.commands}/>
+      </details>
+    </dialog.Dialog>
+  }
+}
+
+view Rules() {
+  <div class="rules">
+    <Rule
+      title="Give glaze room"
+      pieces={[pot(0, :plum, :cup, 3, 0), pot(1, :oxblood, :mug, 5, 0), pot(2, :plum, :cup, 9, 0)]}
+    >
+      "A glazed pot fuses to any pot, post, wall or shelf overhead that it touches. One clear "
+      "square all round is always enough."
+    </Rule>
+    <Rule
+      title="Nest bare bowls"
+      pieces={[
+        pot(0, none, :soup_bowl, 3, 0), pot(1, none, :soup_bowl, 3, 1),
+        pot(2, none, :rice_bowl, 4, 2), pot(3, none, :mug, 8, 0),
+      ]}
+    >
+      "Bare pots can touch each other. Drop a bare bowl into one that's as wide or wider, and it "
+      "adds only one unit of height."
+    </Rule>
+    <Rule
+      title="Match the heat"
+      shows_heat={true}
+      pieces={[
+        pot(0, :plum, :bud_vase, 2, 0), pot(1, :oxblood, :mug, 5, 0), pot(2, :honey, :cup, 9, 0),
+      ]}
+    >
+      "A pot gets the heat of the square under its badge. A tick is right, a snowflake will be "
+      "underdone, and a flame will be overfired."
+    </Rule>
+    <Rule
+      title="Mind the crowding"
+      shows_heat={true}
+      pieces={[
+        Part { id: 0, kind: :shelf(8), left: 3, bottom: 1 },
+        pot(1, none, :rice_bowl, 3, 2),
+        pot(2, none, :rice_bowl, 6, 2),
+      ]}
+    >
+      "Drag a shelf to any height, and its posts grow to fit. Once pots cover over "
+      "{roomy_percent}% of a shelf or the floor, each further 1% cools all above it by 1°."
+    </Rule>
+  </div>
+}
+
+fn pot(id: Int, glaze: Glaze?, shape: Shape, left: Position, bottom: Position) -> Part {
+  Part { id, kind: :pot(Pot { maker: "", shape, glaze }), left, bottom }
+}
+
+// The picture is a corner of a real stack, so its marks come from the same rules as the game's.
+view Rule(title: Str, pieces: [Part], shows_heat: Bool = false, children: view()) {
+  live stack: Stack = arrange(:small, pieces) catch _ { panic("the picture can't stand") }
+
+  <section>
+    <svg viewBox="15 -46 100 46" aria-hidden="true">
+      if shows_heat { <HeatMap stack={@stack}/> }
+      for i, part in @stack.parts.sorted_by(part => -part.bottom) key i {
+        <g transform={at_base(part)}><PartArt part={part}/></g>
+      }
+      <Warnings stack={@stack}/>
+      if shows_heat {
+        <HeatBadges stack={@stack}/>
+        <CrowdingLabels stack={@stack}/>
+      }
+    </svg>
+    <h3>{title}</h3>
+    <p>children()</p>
+  </section>
+}
