@@ -56,19 +56,19 @@ pub fn fire(stack: Stack) -> List<Fired> {
   stack.pots().map(pot => fire_pot(stack, pot))
 }
 
-// Whether there's clear space between a pot and the walls, the roof and every other part, leaving
-// out only the shelves that are level with its foot.
+// Whether there's a unit of space between a pot and the walls, the roof and every other part,
+// leaving out only the shelves that are level with its foot.
 spec fn has_clearance(stack: Stack, pot: Part) -> Bool {
-  clearance <= pot.left
-    and pot.right() + clearance <= stack.kiln.width
-    and pot.top() + clearance <= stack.kiln.height
+  1 <= pot.left
+    and pot.right() + 1 <= stack.kiln.width
+    and pot.top() + 1 <= stack.kiln.height
     and every other in stack.parts {
       other == pot
         or (other.is_shelf() and other.top() == pot.bottom)
-        or other.right() + clearance <= pot.left
-        or pot.right() + clearance <= other.left
-        or other.top() + clearance <= pot.bottom
-        or pot.top() + clearance <= other.bottom
+        or other.right() + 1 <= pot.left
+        or pot.right() + 1 <= other.left
+        or other.top() + 1 <= pot.bottom
+        or pot.top() + 1 <= other.bottom
     }
 }
 
