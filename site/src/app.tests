@@ -9,6 +9,7 @@ test "the heat map's lowest row is hot in the middle and warm at the walls" {
   expect tab.attribute(css(`.heat-map [y="-10"][data-zone=hot]`), "x") == "10"
   expect tab.attribute(css(`.heat-map [y="-10"][data-zone=hot]`), "width") == "130"
   expect tab.count(css(`.heat-map [y="-10"][data-zone=warm][width="10"]`)) == 2
+  expect tab.count(css(".heat-map text")) == 4
 }
 
 test "a saved shelf is drawn on posts whose blocks add up to its height" {

@@ -56,7 +56,7 @@ view Load(firing: Firing) {
 }
 
 view Tag(fired: Fired) {
-  <g class="tag" transform="{at_base(fired.pot)} translate(0 {y_of(fired.pot.height())})">
+  <g class="tag" transform="{at_base(fired.pot)} translate(0 {y_of(fired.pot.height()) + 4})">
     <rect x="-11.5" y="-2.8" width="23" height="5.6" rx="2.8"/>
     <text>{fired.outcome.name}</text>
   </g>

@@ -3,6 +3,7 @@ import icons { Icon }
 import ./burn
 import ./commands
 import ./hand
+import ./pointer
 import ./rules/aiming { Direction }
 import ./rules/parts { Part }
 import ./rules/stack { Stack }
@@ -19,8 +20,21 @@ pub view Inspector() {
       } else if hand.current is some(piece) and hand.refusal is none {
         <Facts stack={hand.shown} piece={piece}/>
       } else if hand.held is some(piece) {
-        <h3>{words.title_of(piece)}</h3>
-        if @trouble.is_empty() { <p>"Choose its place in the kiln."</p> }
+        <h3>
+          {words.title_of(piece)}
+          if piece.is_pot() {
+            " " <small>"{piece.width()} × {piece.height()}, {words.need_of(piece)}"</small>
+          }
+        </h3>
+        if @trouble.is_empty() {
+          <p>
+            if pointer.dragged_to is none {
+              "Choose its place in the kiln."
+            } else {
+              "Let go in the kiln to load it, or out here to leave it on the rack."
+            }
+          </p>
+        }
       } else {
         <Hint/>
       }

@@ -66,3 +66,13 @@ test "the plate over the door reads the heat of any square that's pointed at" {
   point(tab, 14.5, 10.5)
   expect tab.texts(css(".pyrometer")) == ["1117° cold"]
 }
+
+test "the heat is shown as it would be, while a pot is only being aimed" {
+  tab = open_job("first-firing", [(1, 2, 0), (2, 6, 0)])
+  expect tab.count(css(".crowding")) == 0
+  tab.click("Bo's bare planter")
+  point(tab, 12.0, 1.0)
+  expect tab.texts(css(".crowding")) == ["crowded −16°"]
+  expect tab.texts(css(".pyrometer")) == ["1270° warm"]
+  expect tab.attribute(css(`.heat-map rect[y="-10"][data-zone=hot]`), "width") == "90"
+}

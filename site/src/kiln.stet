@@ -34,7 +34,10 @@ pub view KilnPicture() {
     on.pointercancel={pointer.cancel()}
   >
     <Masonry kiln={@kiln}/>
-    if commands.shows_heat { <HeatMap stack={@stack}/> }
+    // The zones' names would only peep out from behind the pots in a fuller kiln.
+    if commands.shows_heat {
+      <HeatMap stack={@stack} has_names={@stack.pots().size < 3}/>
+    }
     <rect
       fill="url(#squares)"
       y={y_of(@kiln.height)}

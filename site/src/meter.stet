@@ -15,7 +15,7 @@ pub view Meter() {
       <div class="fill" style.width="{min(100, @points * 100 / @full)}%"></div>
       for i, goal in @goals key i {
         <span class="goal" class.is-reached={@points >= goal} style.left="{goal * 100 / @full}%">
-          "{"★".repeat(i + 1)} {goal}"
+          <small>{"★".repeat(i + 1)}</small> " {goal}"
         </span>
       }
     </div>

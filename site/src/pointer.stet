@@ -110,7 +110,7 @@ pub fn cancel() {
     @has_just_dragged = true
   }
 
-  (@press, @dragged_to) = (none, none)
+  (@press, @dragged_to, @square) = (none, none, none)
 }
 
 fn middle_grip(piece: Part) -> Point { Point { x: F64(piece.width()) / 2.0, y: 0.5 } }

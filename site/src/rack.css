@@ -16,6 +16,8 @@ h3 small { display: block; color: var(--chalk); font-size: 0.68rem; font-weight:
 
 .lot {
   display: grid;
+  flex: 0 1 auto;
+  grid-template-columns: minmax(0, 1fr);
   justify-items: center;
   align-content: end;
   gap: 0;
@@ -28,7 +30,7 @@ h3 small { display: block; color: var(--chalk); font-size: 0.68rem; font-weight:
   touch-action: pan-x;
 }
 
-.lot svg { display: block; max-width: 100%; height: auto; overflow: visible; font-size: clamp(10px, 1.65vh, 15px) }
+.lot svg { display: block; max-width: 100%; height: auto; overflow: visible; font-size: clamp(8px, min((100cqh - 180px) / var(--upward), (100cqw - 134px) / var(--across)), 17px) }
 .lot:hover { background: #ffffff14 }
 .lot[aria-pressed="true"] { background: #ffffff26; box-shadow: inset 0 0 0 2px var(--chalk) }
 .lot[aria-disabled="true"] { background: none; cursor: default }
@@ -47,3 +49,6 @@ h3 small { display: block; color: var(--chalk); font-size: 0.68rem; font-weight:
   h3 small { display: inline }
   .lot svg { font-size: 10px }
 }
+
+/* The numbers on the posts are too small to read here. */
+.lot :global(text), .carried :global(text) { display: none }

@@ -4,16 +4,21 @@ import ./art/scale { unit }
 import ./hand
 import ./pointer
 import ./rules/firing { bare_heat }
+import ./rules/job { Job }
 import ./rules/parts { Part }
 import ./rules/score { worth }
 import ./rules/zones { Cone }
 import ./studio
 import ./words
 
+// How far each pot in a lot is drawn from the one in front of it.
+const overlap_step = 14
+
 pub view Rack() {
   live stock = studio.job.stock()
+  live size = extent(studio.job)
 
-  <section class="rack" aria-label="The rack">
+  <section class="rack" aria-label="The rack" style.--across={@size.0} style.--upward={@size.1}>
     <Row title="Shelves" need="posts included" pieces={@stock.filter(piece => piece.is_shelf())}/>
     for cone in Cone.all.reversed() {
       <Row
@@ -29,6 +34,22 @@ pub view Rack() {
       pieces={@stock.filter(piece => piece.is_pot() and not piece.is_glazed())}
     />
   </section>
+}
+
+// The units across the widest row's pictures, and roughly those up all of the rows'. The styles use
+// them to choose one scale at which the whole rack fits.
+fn extent(job: Job) -> (Int, Int) {
+  var rows = Map<Cone?, (Int, Int)>()
+  for batch in job.lots {
+    shape = batch.pot.shape
+    edit row = rows.get_or_insert(batch.pot.glaze?.cone, (0, 0))
+    row = (
+      row.0 + shape.width + ((batch.count - 1) * overlap_step).ceil_div(unit),
+      max(row.1, shape.height),
+    )
+  }
+
+  (rows.values().map(row => row.0).max() else 1, rows.values().sum(row => row.1) + job.shelves.size)
 }
 
 view Row(title: Str, need: Str, pieces: [Part], ...div) {
@@ -83,12 +104,14 @@ view Lot(pieces: [Part]) {
   </button>
 }
 
-// Pots stand in an overlapping line and shelves lie in a heap. Those in the kiln leave a shadow.
+// Pots stand in an overlapping line, and shelves on top of each other with short posts between.
+// Those that are in the kiln leave a shadow.
 view Pile(piece: Part, count: Int, waiting: Int) {
-  live spacing = if piece.is_shelf() { (0, unit + 4) } else { (14, 0) }
+  live tier = if piece.is_shelf() { 3 * unit } else { piece.height() * unit }
+  live spacing = if piece.is_shelf() { (0, @tier) } else { (overlap_step, 0) }
   live width = piece.width() * unit + (count - 1) * @spacing.0
-  live height = piece.height() * unit + (count - 1) * @spacing.1
-  live zoom = if piece.is_shelf() { 0.045 } else { 0.1 }
+  live height = @tier + (count - 1) * @spacing.1
+  live zoom = if piece.is_shelf() { 0.04 } else { 0.1 }
 
   <svg
     viewBox="0 {-@height} {@width} {@height}"
@@ -101,10 +124,19 @@ view Pile(piece: Part, count: Int, waiting: Int) {
         class.is-gone={i >= waiting}
         transform="translate({piece.width() * unit / 2 + i * @spacing.0} {-i * @spacing.1})"
       >
-        <PartArt part={piece}/>
+        if piece.is_shelf() { <PostedShelf shelf={piece}/> } else { <PartArt part={piece}/> }
       </g>
     }
   </svg>
+}
+
+view PostedShelf(shelf: Part) {
+  for side in [-1, 1] {
+    <g transform="translate({side * (shelf.width() - 1) * unit / 2} 0)">
+      <PartArt part={Part { id: shelf.id, kind: :post(2) }}/>
+    </g>
+  }
+  <g transform="translate(0 {-2 * unit})"><PartArt part={shelf}/></g>
 }
 
 // The piece that's being dragged, while it isn't over the kiln.

@@ -25,9 +25,17 @@ fn runs_of(stack: Stack) -> List<Run> {
   runs
 }
 
-pub view HeatMap(stack: Stack) {
+// The run that a zone's name is written on: the middle one of those that are long enough.
+fn run_to_name(runs: [Run], zone: Zone) -> Run? {
+  long_enough = runs.filter(run => run.zone == zone and run.length >= 3)
+  long_enough.get(long_enough.size / 2)
+}
+
+pub view HeatMap(stack: Stack, has_names: Bool = false) {
+  live runs = runs_of(stack)
+
   <g class="heat-map">
-    for i, run in runs_of(stack) key i {
+    for i, run in @runs key i {
       <rect
         data-zone={run.zone.name}
         x={x_of(run.start.column)}
@@ -35,6 +43,17 @@ pub view HeatMap(stack: Stack) {
         width={run.length * unit}
         height={unit}
       />
+    }
+    for zone in Zone.all {
+      if has_names and run_to_name(@runs, zone) is some(run) {
+        <text
+          data-zone={zone.name}
+          x={x_of(run.start.column) + run.length * unit / 2}
+          y={y_of(run.start.row) - unit / 2}
+        >
+          {zone.label}
+        </text>
+      }
     }
   </g>
 }

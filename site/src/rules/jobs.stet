@@ -26,7 +26,7 @@ pub const jobs: List<Job> = [
   Job {
     name: "bowl-night",
     title: "Bowl night",
-    brief: "The evening class threw nothing but bowls. "
+    brief: "The evening class threw little but bowls. "
       + "Bare ones can nest, with the widest at the bottom. Glazed ones would never come apart.",
     kiln: :small,
     shelves: [13, 7],
