@@ -1,5 +1,5 @@
 import test_tabs { BrowserTab, css, role }
-import ./driving { click_at, drag_in, loaded, open_job, point }
+import ./driving { click_at, drag_in, loaded, open_job, point, storage_key }
 
 with test_tabs
 
@@ -85,4 +85,26 @@ test "a finger taps a pot on the rack, and then its place" {
   tab.finger_down(css("#kiln"), 75.0, -15.0)
   tab.finger_up()
   expect loaded(tab) == ["{mug}, 6 across and 0 up"]
+}
+
+test "on a phone, a finger drags a shelf up from the rack" {
+  tab = open_job("first-firing")
+  tab.resize(390, 800)
+  tab.finger_down("Shelf, 15 wide", 20.0, 20.0)
+  tab.finger_move("Shelf, 15 wide", 24.0, -60.0)
+  tab.finger_move(css("#kiln"), 75.0, -55.0)
+  tab.finger_up()
+  expect loaded(tab) == ["Shelf, 15 wide, 0 across and 5 up"]
+}
+
+test "a drag ends harmlessly if another tab opens another job, and the next one works" {
+  tab = open_job("first-firing")
+  tab.hover(mug)
+  tab.pointer_down()
+  point(tab, 7.5, 1.0)
+  tab.store(:local, storage_key, `{"job":"bowl-night"}`)
+  tab.pointer_up()
+  expect loaded(tab).is_empty()
+  drag_in(tab, "Bo's bare soup bowl", 4.5, 1.0)
+  expect loaded(tab) == ["Bo's bare soup bowl, 2 across and 0 up"]
 }
