@@ -70,7 +70,7 @@ view Row(title: Str, need: Str, pieces: [Part], ...div) {
 
 // Some pieces that are all alike. There's always at least one.
 view Lot(pieces: [Part]) {
-  live waiting = pieces.filter(piece => studio.stack.piece(piece.id) is none)
+  live waiting = studio.job.waiting(studio.stack).filter(piece => pieces.has(piece))
   live is_held = @waiting.any(piece => piece.id == hand.held?.id)
 
   // From the keyboard, the first press offers a place, and the second takes it.
