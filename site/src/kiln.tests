@@ -1,0 +1,37 @@
+import test_tabs { BrowserTab, css }
+import ./driving { fire_at_once, open_job }
+import ./rules/jobs { jobs }
+
+with test_tabs
+
+// The left, bottom, right and top of an element, to the nearest unit of the kiln.
+fn edges(tab: BrowserTab, target: Str, units_across: Int) -> List<Int> {
+  (chamber, box) = (tab.bounding_box(css("#chamber")), tab.bounding_box(target))
+  (left, top) = (box.x - chamber.x, chamber.y + chamber.height - box.y)
+  [left, top - box.height, left + box.width, top].map(pixels => {
+    (pixels / chamber.width * F64(units_across)).round().to_int_clamped(-99, 99)
+  })
+}
+
+// Between them, these jobs' examples have every shape.
+test "each piece is drawn in the squares that the rules give it" {
+  set_time_limit(120s)
+  for job in [jobs[1], jobs[3], jobs[4], jobs[5]] {
+    tab = open_job(job.name, job.example)
+    stack = job.stack_from(job.example) else panic("the example can't stand")
+    for piece in stack.pieces() {
+      expect edges(tab, css("#piece-{piece.id}"), job.kiln.width)
+        == [piece.left, piece.bottom, piece.right(), piece.top()]
+    }
+
+    tab.close()
+  }
+}
+
+test "a post reaches its shelf, the ruler reads its height, and firing moves nothing" {
+  tab = open_job("bowl-night", [(1, 8, 7), (8, 11, 8)])
+  expect edges(tab, css(`.post[transform^="translate(85 "]`), 15) == [8, 0, 9, 7]
+  expect tab.texts(css(`.ruler text[y="-70"]`)) == ["7"]
+  fire_at_once(tab)
+  expect edges(tab, css(".fired"), 15) == [11, 8, 14, 10]
+}
