@@ -46,6 +46,8 @@ pub fn Part.at(self, left: Position, bottom: Position) -> Part { Part { ..self, 
 pub fn Part.spans(self, column: Int) -> Bool { @left <= column < @right() }
 
 pub fn Part.covers(self, square: Square) -> Bool {
+  claim result == fills(self, square.column, square.row)
+
   @spans(square.column) and @bottom <= square.row < @top()
 }
 
@@ -53,16 +55,35 @@ pub fn Part.covers(self, square: Square) -> Bool {
 pub fn Part.middle(self) -> Square {
   claim @covers(result)
 
+  // It has as many of the part's squares to its right as to its left, or else one more, and the
+  // same goes for above and below.
+  claim 0 <= (@right() - 1 - result.column) - (result.column - @left) <= 1
+  claim 0 <= (@top() - 1 - result.row) - (result.row - @bottom) <= 1
+
   Square { column: @left + (@width() - 1) / 2, row: @bottom + (@height() - 1) / 2 }
 }
 
 // Whether the whole of this part's base is on the shelf.
 pub fn Part.stands_on(self, shelf: Part) -> Bool {
+  claim result
+    == (shelf.kind is :shelf(_)
+      and every column in @left..@right() { fills(shelf, column, @bottom - 1) })
+
   shelf.is_shelf() and @bottom == shelf.top() and shelf.left <= @left and @right() <= shelf.right()
 }
 
 // A bowl nests in the middle of one that's at least as wide, and sits one unit higher.
 pub fn Part.nests_in(self, outer: Part) -> Bool {
+  spec left_margin = @left - outer.left
+  spec right_margin = outer.right() - @right()
+  claim result
+    == (@kind is :pot(inner_pot)
+      and outer.kind is :pot(outer_pot)
+      and inner_pot.shape.is_bowl
+      and outer_pot.shape.is_bowl
+      and 0 <= left_margin == right_margin
+      and @bottom - outer.bottom == 1)
+
   @is_bowl()
     and outer.is_bowl()
     and @width() <= outer.width()
@@ -72,6 +93,11 @@ pub fn Part.nests_in(self, outer: Part) -> Bool {
 
 // Whether this is a post directly under the shelf, in that column.
 pub fn Part.props(self, shelf: Part, column: Int) -> Bool {
+  claim result
+    == (@kind is :post(_)
+      and fills(self, column, shelf.bottom - 1)
+      and not fills(self, column, shelf.bottom))
+
   @is_post() and @left == column and @top() == shelf.bottom
 }
 
@@ -86,10 +112,43 @@ pub fn gap(a: Part, b: Part) -> Int {
   max(across, upward)
 }
 
+// Whether a square is one of the part's own. This uses none of the methods above, so that the
+// claims that are written with it would notice a slip in one.
+pub spec fn fills(part: Part, column: Int, row: Int) -> Bool {
+  (across, upward) = (column - part.left, row - part.bottom)
+  match part.kind {
+    :pot(pot) => 0 <= across < pot.shape.width and 0 <= upward < pot.shape.height
+    :shelf(width) => 0 <= across < width and upward == 0
+    :post(height) => across == 0 and 0 <= upward < height
+  }
+}
+
 pub spec fn overlap(a: Part, b: Part) -> Bool {
   a.left < b.right() and b.left < a.right() and a.bottom < b.top() and b.bottom < a.top()
 }
 
 pub spec fn touch(a: Part, b: Part) -> Bool {
   a.left <= b.right() and b.left <= a.right() and a.bottom <= b.top() and b.bottom <= a.top()
+}
+
+// Every other claim takes these tests on trust.
+pub proof fn kinds_are_told_apart(part: Part) {
+  claim match part.kind {
+    :pot(pot) => part.is_pot()
+      and not part.is_shelf()
+      and not part.is_post()
+      and part.is_bowl() == pot.shape.is_bowl
+      and part.glaze() == pot.glaze
+    :shelf(_) => part.is_shelf() and not part.is_pot() and not part.is_post()
+    :post(_) => part.is_post() and not part.is_pot() and not part.is_shelf()
+  }
+
+  claim part.is_pot() or (not part.is_bowl() and part.glaze() is none)
+  claim part.is_glazed() == (part.glaze() is not none)
+}
+
+// A bowl can be centered exactly in any bowl that's at least as wide. One of an even width
+// couldn't.
+pub proof fn bowls_have_a_middle_column(part: Part) {
+  claim if part.is_bowl() { part.width() % 2 == 1 }
 }

@@ -1,6 +1,6 @@
 // A kiln with things in it. The claims below hold for every Stack, since only `Stack.of` makes one.
 import ./kilns { Kiln }
-import ./parts { Part, Square, gap, overlap, touch }
+import ./parts { Part, Square, fills, gap, overlap, touch }
 
 pub type Stack { pub readonly kiln: Kiln, pub readonly parts: List<Part> }
   claim is_inside(@kiln, @parts)
@@ -92,6 +92,25 @@ pub proof fn heights_add_up(stack: Stack, shelf: Part, column: Int) {
         base.is_shelf() and base.spans(column) and shelf.bottom == base.bottom + 1 + post.height()
       })
   }
+}
+
+// No pot can topple: each square under its foot is the floor, a shelf or, if it's a bowl, another
+// bowl, and it's the same one all the way along.
+pub proof fn no_pot_overhangs(stack: Stack, pot: Part) {
+  require stack.parts.has(pot) and pot.is_pot() and pot.bottom != 0
+  claim any base in stack.parts {
+    (base.is_shelf() or (base.is_bowl() and pot.is_bowl()))
+      and every column in pot.left..pot.right() { fills(base, column, pot.bottom - 1) }
+  }
+}
+
+// Two parts share a square only if both are bowls, and then the upper one is no wider.
+pub proof fn only_bowls_share_a_square(stack: Stack, lower: Part, upper: Part, square: Square) {
+  require stack.parts.has(lower) and stack.parts.has(upper)
+  require lower != upper and lower.bottom <= upper.bottom
+  require fills(lower, square.column, square.row) and fills(upper, square.column, square.row)
+  claim lower.is_bowl() and upper.is_bowl()
+  claim lower.bottom < upper.bottom and upper.width() <= lower.width()
 }
 
 // The pots and shelves, without the posts.
