@@ -23,6 +23,8 @@ pub table Outcome | label: Str  | is_good: Bool {
 pub data Fired { pot: Part, heat: Int, outcome: Outcome }
 
 pub fn fire(stack: Stack) -> List<Fired> {
+  claim never panics
+
   // Every pot comes out once, and has had the heat of its own middle square.
   claim result.map(fired => fired.pot) == stack.pots()
   claim every fired in result { fired.heat == heat_at(stack, fired.pot.middle()) }

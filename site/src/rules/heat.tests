@@ -12,6 +12,13 @@ test "an empty kiln cools with height, and with distance from the nearest fire" 
   expect [heat(gas, 0, 0), heat(gas, 10, 0), heat(gas, 19, 2)] == [1330, 1266, 1310]
 }
 
+test "the wood kiln burns at its left end, and the bottle kiln in its middle" {
+  wood = Stack.empty(:wood)
+  expect [heat(wood, 1, 0), heat(wood, 0, 0), heat(wood, 25, 12)] == [1339, 1332, 1111]
+  bottle = Stack.empty(:bottle)
+  expect [heat(bottle, 8, 0), heat(bottle, 16, 0), heat(bottle, 0, 18)] == [1338, 1306, 1144]
+}
+
 test "a shelf that's half covered holds back nothing" {
   stack = arrange(:small, [shelf(0, 8, 0, 3), bare(1, :planter, 0, 4)])
   expect heat(stack, 7, 6) == 1252
