@@ -29,6 +29,15 @@ pub data Pack { key place: Text, square: Square, heat: Int }
 
 // There's a pack in the middle of each ninth of the kiln. They're in reading order.
 pub fn packs(stack: Stack) -> List<Pack> {
+  claim never panics
+  claim every pack in result { pack.heat == heat_at(stack, pack.square) }
+  claim result.size == 9
+  claim every i, pack in result {
+    stack.kiln.has_square(pack.square)
+      and pack.square.column * 3 / stack.kiln.width == i % 3
+      and pack.square.row * 3 / stack.kiln.height == 2 - i / 3
+  }
+
   var found = List<Pack>()
   for (level, sixths_up) in [("Top", 5), ("Middle", 3), ("Bottom", 1)] {
     for (side, sixths_across) in [("left", 1), ("center", 3), ("right", 5)] {
@@ -49,4 +58,13 @@ expect Cone.all.map(cone => Int(slump(cone, 1195))) == [100, 50, 0]
 test "the little kiln's packs are in columns 2, 7 and 12 of rows 9, 5 and 1" {
   expect packs(Stack.empty(:small)).map(pack => pack.heat)
     == [1165, 1210, 1165, 1221, 1266, 1221, 1277, 1322, 1277]
+}
+
+test "each pack is named for where it stands" {
+  places = packs(Stack.empty(:gas)).map(pack => (pack.place, pack.square.column, pack.square.row))
+  expect places == [
+    ("Top left", 3, 12), ("Top center", 11, 12), ("Top right", 18, 12),
+    ("Middle left", 3, 7), ("Middle center", 11, 7), ("Middle right", 18, 7),
+    ("Bottom left", 3, 2), ("Bottom center", 11, 2), ("Bottom right", 18, 2),
+  ]
 }
