@@ -19,6 +19,12 @@ test "each job's example earns three stars, and still leaves pots waiting" {
 
 test "no two jobs share a name" { expect Set.of(jobs.map(job => job.name)).size == jobs.size }
 
+test "every job has three goals, each higher than the last" {
+  for job in jobs {
+    expect job.goals.size == 3 and 0 < job.goals[0] < job.goals[1] < job.goals[2]
+  }
+}
+
 test "a plan is refused if it uses a piece twice, invents one or can't stand" {
   job = jobs[0]
   expect job.stack_from([(1, 1, 0), (2, 5, 0)]) is not none

@@ -43,3 +43,10 @@ pub fn Pot.full_name(self) -> Text { "{@maker}'s {@name()}" }
 
 expect Pot { maker: "Ines", shape: :mug, glaze: :cobalt }.full_name() == "Ines's cobalt mug"
 expect Pot { maker: "Bo", shape: :rice_bowl }.name() == "bare rice bowl"
+
+// The first job's brief tells the player this.
+test "blues need the cool zone, yellows and greens the warm, and reds the hot" {
+  expect [Glaze.turquoise, :cobalt].all(glaze => glaze.cone.zone == :cool)
+  expect [Glaze.honey, :celadon].all(glaze => glaze.cone.zone == :warm)
+  expect [Glaze.oxblood, :plum].all(glaze => glaze.cone.zone == :hot)
+}
