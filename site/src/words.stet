@@ -29,6 +29,7 @@ pub fn refusal(fault: Fault, id: Int) -> Text {
     :unsupported(part) if part.is_shelf() => "A shelf needs room for a post under each end."
     :unsupported(_) => "It needs a shelf under the whole of it."
     :collision(a, b) => if b.id == id { collision(b, a, id) } else { collision(a, b, id) }
+    :repeated(_) | :stray(_) => panic("a move keeps the ids apart, and cuts its own posts")
   }
 }
 

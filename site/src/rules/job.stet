@@ -1,8 +1,8 @@
 // One firing's worth of work, and the plan that says where its pieces have been put.
 import ./kilns { Kiln }
 import ./moves { arrange }
-import ./parts { Part, Position }
-import ./pots { Glaze, Length, Pot, Shape }
+import ./parts { Part, Position, ShelfWidth }
+import ./pots { Glaze, Pot, Shape }
 import ./stack { Stack }
 
 pub data Lot { count: Int, pot: Pot }
@@ -20,7 +20,7 @@ pub data Job {
   title: Text,
   brief: Text,
   kiln: Kiln,
-  shelves: List<Length>,
+  shelves: List<ShelfWidth>,
   lots: List<Lot>,
   goals: List<Int>,
   example: List<Placement>,

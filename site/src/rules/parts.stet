@@ -7,7 +7,10 @@ pub data Square { column: Int, row: Int }
 // A part that's being moved can stick out of the kiln, but never by this much.
 pub type Position = Int where -999 <= it <= 999
 
-pub type Kind = pot(Pot) | shelf(width: Length) | post(height: Length)
+// A shelf has room for a post under each end.
+pub type ShelfWidth = Int where 2 <= it <= 99
+
+pub type Kind = pot(Pot) | shelf(width: ShelfWidth) | post(height: Length)
 
 // Pots and shelves are the pieces that the player moves. A post has the id of the shelf it holds.
 pub data Part { id: Int, kind: Kind, left: Position = 0, bottom: Position = 0 }

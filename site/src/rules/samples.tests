@@ -1,5 +1,5 @@
 // Short ways for tests to write parts.
-import ./parts { Part, Position }
+import ./parts { Part, Position, ShelfWidth }
 import ./pots { Glaze, Length, Pot, Shape }
 
 pub fn bare(id: Int, shape: Shape, left: Position, bottom: Position) -> Part {
@@ -10,7 +10,7 @@ pub fn glazed(id: Int, glaze: Glaze, shape: Shape, left: Position, bottom: Posit
   Part { id, kind: :pot(Pot { maker: "Ines", shape, glaze }), left, bottom }
 }
 
-pub fn shelf(id: Int, width: Length, left: Position, bottom: Position) -> Part {
+pub fn shelf(id: Int, width: ShelfWidth, left: Position, bottom: Position) -> Part {
   Part { id, kind: :shelf(width), left, bottom }
 }
 

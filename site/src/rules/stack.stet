@@ -6,6 +6,16 @@ pub type Stack { pub readonly kiln: Kiln, pub readonly parts: List<Part> }
   claim is_inside(@kiln, @parts)
   claim is_supported(@parts)
   claim is_apart(@parts)
+  claim has_own_ids(@parts)
+  claim has_no_stray_posts(@parts)
+
+pub spec fn can_stand(kiln: Kiln, parts: [Part]) -> Bool {
+  is_inside(kiln, parts)
+    and is_supported(parts)
+    and is_apart(parts)
+    and has_own_ids(parts)
+    and has_no_stray_posts(parts)
+}
 
 spec fn is_inside(kiln: Kiln, parts: [Part]) -> Bool {
   every part in parts {
@@ -34,13 +44,42 @@ spec fn is_apart(parts: [Part]) -> Bool {
   }
 }
 
-// Why some parts can't be stacked.
-pub type Fault = outside(Part) | collision(Part, Part) | unsupported(Part)
+// No two pieces have the same id.
+pub spec fn has_own_ids(parts: [Part]) -> Bool {
+  every i, a in parts {
+    every j, b in parts { i == j or a.is_post() or b.is_post() or a.id != b.id }
+  }
+}
 
-pub fn Stack.empty(kiln: Kiln) -> Stack { Stack { kiln, parts: [] } }
+// Each post is under an end of the shelf whose id it has.
+spec fn has_no_stray_posts(parts: [Part]) -> Bool {
+  every post in parts {
+    if post.is_post() {
+      any shelf in parts {
+        shelf.is_shelf()
+          and shelf.id == post.id
+          and (post.props(shelf, shelf.left) or post.props(shelf, shelf.right() - 1))
+      }
+    }
+  }
+}
+
+// Why some parts can't be stacked.
+pub type Fault =
+  | outside(Part)
+  | collision(Part, Part)
+  | unsupported(Part)
+  | repeated(Part)
+  | stray(Part)
+
+pub fn Stack.empty(kiln: Kiln) -> Stack {
+  claim result.kiln == kiln and result.parts.is_empty()
+
+  Stack { kiln, parts: [] }
+}
 
 pub fn Stack.of(kiln: Kiln, take parts: List<Part>) -> Stack {
-  claim succeeds == (is_inside(kiln, parts) and is_supported(parts) and is_apart(parts))
+  claim succeeds == can_stand(kiln, parts)
   claim if succeeds { result.kiln == kiln and result.parts == parts }
 
   if parts.first_where(part => not kiln.contains(part)) is some(part) { fail Fault.outside(part) }
@@ -49,6 +88,8 @@ pub fn Stack.of(kiln: Kiln, take parts: List<Part>) -> Stack {
     fail Fault.unsupported(part)
   }
 
+  if first_repeat(parts) is some(piece) { fail Fault.repeated(piece) }
+  if parts.first_where(part => is_stray(part, parts)) is some(post) { fail Fault.stray(post) }
   Stack { kiln, parts }
 }
 
@@ -73,6 +114,24 @@ fn first_collision(parts: [Part]) -> (Part, Part)? {
   none
 }
 
+fn first_repeat(parts: [Part]) -> Part? {
+  claim (result is none) == has_own_ids(parts)
+
+  for i, a in parts {
+    if not a.is_post() and parts[..i].any(b => b.id == a.id and not b.is_post()) { return a }
+  }
+
+  none
+}
+
+fn is_stray(part: Part, parts: [Part]) -> Bool {
+  part.is_post() and not parts.any(shelf => {
+    shelf.id == part.id
+      and shelf.is_shelf()
+      and (part.props(shelf, shelf.left) or part.props(shelf, shelf.right() - 1))
+  })
+}
+
 // Nothing floats: whatever is off the floor has something lower that it rests on, so following
 // those down always ends at the floor.
 pub proof fn nothing_floats(stack: Stack, part: Part) {
@@ -92,6 +151,13 @@ pub proof fn heights_add_up(stack: Stack, shelf: Part, column: Int) {
         base.is_shelf() and base.spans(column) and shelf.bottom == base.bottom + 1 + post.height()
       })
   }
+}
+
+// The inspector finds a shelf's posts by its id, and counts on there being one under each end.
+pub proof fn posts_have_their_shelfs_id(stack: Stack, shelf: Part, post: Part) {
+  require stack.parts.has(shelf) and shelf.is_shelf() and stack.parts.has(post) and post.is_post()
+  claim (post.id == shelf.id)
+    == (post.props(shelf, shelf.left) or post.props(shelf, shelf.right() - 1))
 }
 
 // No pot can topple: each square under its foot is the floor, a shelf or, if it's a bowl, another
@@ -120,6 +186,11 @@ pub fn Stack.pots(self) -> List<Part> { @parts.filter(part => part.is_pot()) }
 pub fn Stack.shelves(self) -> List<Part> { @parts.filter(part => part.is_shelf()) }
 
 pub fn Stack.piece(self, id: Int) -> Part? {
+  claim if result is some(piece) { @parts.has(piece) and piece.id == id and not piece.is_post() }
+  claim every part in @parts {
+    if part.id == id and not part.is_post() { result == part }
+  }
+
   @parts.first_where(part => part.id == id and not part.is_post())
 }
 

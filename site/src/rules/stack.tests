@@ -28,3 +28,22 @@ test "everything is inside the kiln, however far out it was put" {
     expect Stack.of(:small, [bare(0, :cup, left, 0)]) fails :outside(_)
   }
 }
+
+test "two pieces can't share an id, wherever they are" {
+  expect Stack.of(:small, [bare(0, :cup, 0, 0), bare(0, :mug, 5, 0)]) fails :repeated(_)
+  expect Stack.of(:small, [
+    shelf(0, 8, 2, 4), post(0, 4, 2, 0), post(0, 4, 9, 0), bare(0, :cup, 4, 0),
+  ]) fails :repeated(_)
+}
+
+test "a post has to hold up an end of its own shelf" {
+  board = shelf(0, 8, 2, 4)
+  expect Stack.of(:small, [post(0, 4, 2, 0)]) fails :stray(_)
+  expect Stack.of(:small, [board, post(0, 4, 2, 0), post(1, 4, 9, 0)]) fails :stray(_)
+  expect Stack.of(:small, [
+    board,
+    post(0, 4, 2, 0),
+    post(0, 4, 9, 0),
+    post(0, 4, 5, 0),
+  ]) fails :stray(_)
+}
