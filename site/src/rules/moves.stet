@@ -3,7 +3,9 @@
 import ./kilns { Kiln }
 import ./parts { Part, Position }
 import ./pots { Length }
-import ./stack { Stack }
+import ./stack { Stack, can_stand, has_own_ids, posts_have_their_shelfs_id }
+
+part proofs/moves
 
 // The stack that has just these pots and shelves, with posts cut to fit under each shelf.
 pub fn arrange(kiln: Kiln, pieces: [Part]) -> Stack {
@@ -15,21 +17,80 @@ pub fn arrange(kiln: Kiln, pieces: [Part]) -> Stack {
     every part in result.parts[pieces.size..] { part.is_post() }
   }
 
-  var parts: List<Part> = pieces
-  for shelf in pieces {
-    if not shelf.is_shelf() or not kiln.contains(shelf) { continue }
-    for column in [shelf.left, shelf.right() - 1] {
-      bottom = surface_below(pieces, column, shelf.bottom)
-      height = Length.of(shelf.bottom - bottom) else continue
-      parts.push(Part { id: shelf.id, kind: :post(height), left: column, bottom })
-    }
+  claim never panics
+
+  // Pieces are refused only if no choice of posts could make them stand.
+  claim every stack: Stack {
+    if stack.kiln == kiln and stand_alone_in(pieces, stack) { succeeds }
   }
 
-  Stack.of(kiln, parts)
+  posts = posts_for(kiln, pieces)
+  prove every stack: Stack {
+    if stack.kiln == kiln and stand_alone_in(pieces, stack) { can_stand(kiln, pieces + posts) }
+  } by {
+    cut_posts_stand(stack, pieces, posts)
+  }
+
+  Stack.of(kiln, pieces + posts)
+}
+
+// Whether these are some of a stack's pieces, each once, with all the pieces that hold them up.
+pub spec fn stand_alone_in(pieces: [Part], stack: Stack) -> Bool {
+  has_own_ids(pieces) and every piece in pieces {
+    stack.parts.has(piece) and not piece.is_post() and every base in stack.parts {
+      if bears(base, piece, stack) { pieces.has(base) }
+    }
+  }
+}
+
+// Whether one piece holds another up, directly or through a post.
+pub spec fn bears(base: Part, piece: Part, stack: Stack) -> Bool {
+  if piece.is_shelf() {
+    any post in stack.parts {
+      post.is_post() and post.id == piece.id and post.stands_on(base)
+    }
+  } else {
+    piece.stands_on(base) or piece.nests_in(base)
+  }
+}
+
+fn posts_for(kiln: Kiln, pieces: [Part]) -> List<Part> {
+  claim never panics
+  claim are_cut_for(kiln, pieces, pieces.size, result)
+
+  var posts = List<Part>()
+  for at, shelf in pieces {
+    invariant are_cut_for(kiln, pieces, at, posts)
+
+    if not shelf.is_shelf() or not kiln.contains(shelf) { continue }
+    if post_under(pieces, shelf, shelf.left) is some(post) { posts.push(post) }
+    if post_under(pieces, shelf, shelf.right() - 1) is some(post) { posts.push(post) }
+  }
+
+  posts
+}
+
+// It's none if there's no room for one.
+fn post_under(pieces: [Part], shelf: Part, column: Position) -> Part? {
+  claim never panics
+
+  bottom = surface_below(pieces, column, shelf.bottom)
+  height = try Length.of(shelf.bottom - bottom)
+  Part { id: shelf.id, kind: :post(height), left: column, bottom }
 }
 
 // The height of the floor or the highest shelf in a column that's no higher than `limit`.
 pub fn surface_below(parts: [Part], column: Int, limit: Int) -> Int {
+  claim never panics
+  claim result >= 0
+  claim result == 0 or any part in parts {
+    part.is_shelf() and part.spans(column) and part.top() == result and result <= limit
+  }
+
+  claim every part in parts {
+    if part.is_shelf() and part.spans(column) and part.top() <= limit { part.top() <= result }
+  }
+
   var highest = 0
   for part in parts {
     if part.is_shelf() and part.spans(column) and part.top() <= limit {
