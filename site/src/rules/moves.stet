@@ -17,6 +17,8 @@ pub fn arrange(kiln: Kiln, pieces: [Part]) -> Stack {
     every part in result.parts[pieces.size..] { part.is_post() }
   }
 
+  claim if succeeds and pieces.all(piece => not piece.is_post()) { result.pieces() == pieces }
+
   claim never panics
 
   // Pieces are refused only if no choice of posts could make them stand.
@@ -116,9 +118,42 @@ pub fn fits(stack: Stack, piece: Part) -> Bool {
 
 // The stack without this piece, or anything that rests on it.
 pub fn remove(stack: Stack, id: Int) -> Stack {
+  claim never panics
+  claim result.kiln == stack.kiln
+  claim match stack.piece(id) {
+    some(piece) => result.pieces()
+      == stack.pieces().filter(other => other != piece and not weighs_on(other, piece, stack.parts))
+    none => result == stack
+  }
+
+  // Whatever resting means, the piece goes, nothing new comes, and what's no higher than it stays.
+  claim every piece in result.pieces() { piece.id != id and stack.parts.has(piece) }
+  claim every other in stack.pieces() {
+    if stack.piece(id) is some(piece) and other != piece and other.bottom <= piece.bottom {
+      result.parts.has(other)
+    }
+  }
+
   piece = stack.piece(id) else return stack
+  proof resting_is_holding_up(stack)
   leaving = piece_and_load(piece, stack.parts)
-  arrange(stack.kiln, stack.pieces().filter(other => not leaving.has(other))) catch _ {
+  rest = stack.pieces().filter(other => not leaving.has(other))
+  prove every other in leaving[1..] { weighs_on(other, piece, stack.parts) }
+  prove every other in stack.parts {
+    if weighs_on(other, piece, stack.parts) { leaving[1..].has(other) }
+  }
+
+  prove every other in stack.parts {
+    leaving.has(other) == (other == piece or weighs_on(other, piece, stack.parts))
+  }
+
+  proof filter_same(
+    stack.pieces(),
+    other => not leaving.has(other),
+    other => other != piece and not weighs_on(other, piece, stack.parts),
+  )
+  proof rest_stands_alone(stack, piece, rest)
+  arrange(stack.kiln, rest) catch _ {
     panic("taking a piece and its load away left the rest unable to stand")
   }
 }
@@ -140,15 +175,54 @@ pub fn riders(stack: Stack, moved: Part) -> List<Part> {
 
 // The piece, and then those of the parts that rest on it, directly or not.
 fn piece_and_load(piece: Part, parts: [Part]) -> List<Part> {
+  proved require every part in parts {
+    rests_on(part, piece) == holds_up(piece, part)
+      and every base in parts { rests_on(part, base) == holds_up(base, part) }
+  }
+
+  claim never panics
+  claim result.first() == piece
+  claim is_permutation(result[1..], parts.filter(part => weighs_on(part, piece, parts)))
+
   var found: List<Part> = [piece]
-  for part in parts.sorted_by(part => part.bottom) {
+  rising = parts.sorted_by(part => part.bottom)
+  for at, part in rising {
+    invariant found == [piece] + rising[..at].filter(other => weighs_on(other, piece, parts))
+
+    prove every base in parts {
+      if base.bottom < part.bottom { rising[..at].has(base) }
+    }
+
+    prove found.any(base => rests_on(part, base)) == weighs_on(part, piece, parts)
     if found.any(base => rests_on(part, base)) { found.push(part) }
   }
 
+  prove found[1..] == rising.filter(part => weighs_on(part, piece, parts))
+  proof permutation_filter(rising, parts, part => weighs_on(part, piece, parts))
   found
 }
 
 fn rests_on(part: Part, base: Part) -> Bool {
   if part.is_shelf() { return base.is_post() and base.id == part.id }
   part.stands_on(base) or part.nests_in(base)
+}
+
+// Whether a part rests on the piece, directly or by way of some of `parts`.
+pub spec fn weighs_on(part: Part, piece: Part, parts: [Part]) -> Bool {
+  decreases part.bottom + 999
+  claim if result { piece.bottom < part.bottom }
+
+  holds_up(piece, part)
+    or any base in parts { holds_up(base, part) and weighs_on(base, piece, parts) }
+}
+
+// This goes by where things are, and `rests_on` by their ids.
+spec fn holds_up(base: Part, part: Part) -> Bool {
+  claim if result { base.bottom < part.bottom }
+
+  match part.kind {
+    :pot(_) => part.stands_on(base) or part.nests_in(base)
+    :shelf(_) => base.props(part, part.left) or base.props(part, part.right() - 1)
+    :post(_) => part.stands_on(base)
+  }
 }

@@ -87,3 +87,46 @@ proof fn cut_posts_stand(stack: Stack, pieces: [Part], posts: [Part]) {
     every j, b in all { i == j or a != b }
   }
 }
+
+proof fn resting_is_holding_up(stack: Stack) {
+  claim every part in stack.parts {
+    every base in stack.parts { rests_on(part, base) == holds_up(base, part) }
+  }
+
+  prove every part in stack.parts {
+    every base in stack.parts { rests_on(part, base) == holds_up(base, part) }
+  } by {
+    if part.is_shelf() and base.is_post() { posts_have_their_shelfs_id(stack, part, base) }
+  }
+}
+
+// Anything that a leaving piece held up is leaving too.
+proof fn rest_stands_alone(stack: Stack, piece: Part, rest: [Part]) {
+  require rest
+    == stack.pieces().filter(other => other != piece and not weighs_on(other, piece, stack.parts))
+  claim stand_alone_in(rest, stack)
+
+  prove every other in stack.parts {
+    every base in stack.parts {
+      if bears(base, other, stack) and (base == piece or weighs_on(base, piece, stack.parts)) {
+        weighs_on(other, piece, stack.parts)
+      }
+    }
+  } by {
+    weight_passes_down(stack, piece, base, other)
+  }
+}
+
+proof fn weight_passes_down(stack: Stack, piece: Part, base: Part, other: Part) {
+  require stack.parts.has(base) and stack.parts.has(other) and bears(base, other, stack)
+  require base == piece or weighs_on(base, piece, stack.parts)
+  claim weighs_on(other, piece, stack.parts)
+
+  if other.is_shelf()
+      and stack.parts.first_where(
+        post => post.is_post() and post.id == other.id and post.stands_on(base)
+      ) is some(post) {
+    posts_have_their_shelfs_id(stack, other, post)
+    prove weighs_on(post, piece, stack.parts)
+  }
+}
