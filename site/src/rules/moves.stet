@@ -3,7 +3,7 @@
 import ./kilns { Kiln }
 import ./parts { Part, Position }
 import ./pots { Length }
-import ./stack { Stack, can_stand, has_own_ids, posts_have_their_shelfs_id }
+import ./stack { Fault, Stack, can_stand, has_own_ids, posts_have_their_shelfs_id }
 
 part proofs/moves
 
@@ -106,9 +106,62 @@ pub fn surface_below(parts: [Part], column: Int, limit: Int) -> Int {
 // The stack with this piece where it says that it is. If it was in the stack already, it's moved,
 // and the pots that it carries go with it.
 pub fn put(stack: Stack, piece: Part) -> Stack {
+  require not piece.is_post()
+  claim never panics
   claim if succeeds { result.parts.has(piece) }
+  claim if succeeds {
+    result.kiln == stack.kiln and is_move(stack, piece, result.pieces())
+  }
 
-  arrange(stack.kiln, staying(stack, piece.id) + [piece] + riders(stack, piece))
+  // A move is refused only if no stack has its pieces in those places.
+  claim every wanted: Stack {
+    if wanted.kiln == stack.kiln and is_move(stack, piece, wanted.pieces()) { succeeds }
+  }
+
+  // From far outside, the riders' places wouldn't be Positions.
+  if not stack.kiln.contains(piece) { fail Fault.outside(piece) }
+
+  (still, carried) = (staying(stack, piece.id), riders(stack, piece))
+  proof pieces_make_the_move(stack, piece, still, carried)
+  pieces = still + [piece] + carried
+  prove every wanted: Stack {
+    if is_move(stack, piece, wanted.pieces()) { stand_alone_in(pieces, wanted) }
+  } by {
+    moves_agree(stack, piece, pieces, wanted)
+  }
+
+  arrange(stack.kiln, pieces)
+}
+
+// The piece is where it was put, each of the others is where it should end up, and there's nothing
+// else. None can be there twice, since a stack's pieces have their own ids.
+pub spec fn is_move(stack: Stack, piece: Part, pieces: [Part]) -> Bool {
+  pieces.has(piece)
+    and (every before in stack.pieces() {
+      before.id == piece.id or any after in pieces { ends_up(stack, piece, before, after) }
+    })
+    and (every after in pieces {
+      after == piece or any before in stack.pieces() {
+        before.id != piece.id and ends_up(stack, piece, before, after)
+      }
+    })
+}
+
+// A pot that's carried goes as far as the piece does, and anything else stays where it was.
+spec fn ends_up(stack: Stack, piece: Part, before: Part, after: Part) -> Bool {
+  if stack.piece(piece.id) is some(origin) and is_carried(stack, origin, before) {
+    after.id == before.id
+      and after.kind == before.kind
+      and after.left - before.left == piece.left - origin.left
+      and after.bottom - before.bottom == piece.bottom - origin.bottom
+  } else {
+    after == before
+  }
+}
+
+// A shelf takes its own pots along, but not the shelves above it, whose posts are cut again.
+spec fn is_carried(stack: Stack, piece: Part, other: Part) -> Bool {
+  other.is_pot() and weighs_on(other, piece, stack.pots())
 }
 
 pub fn fits(stack: Stack, piece: Part) -> Bool {
@@ -160,17 +213,49 @@ pub fn remove(stack: Stack, id: Int) -> Stack {
 
 // The pieces that stay where they are when this one is moved.
 pub fn staying(stack: Stack, id: Int) -> List<Part> {
+  claim never panics
+  claim result == stack.pieces().filter(other => is_left_alone(stack, id, other))
+
   piece = stack.piece(id) else return stack.pieces()
+  proof resting_is_holding_up(stack)
   moving = piece_and_load(piece, stack.pots())
+  prove every other in moving[1..] { is_carried(stack, piece, other) }
+  prove every other in stack.parts {
+    if is_carried(stack, piece, other) { moving[1..].has(other) }
+  }
+
+  prove every other in stack.pieces() { moving.has(other) != is_left_alone(stack, id, other) }
+  proof filter_same(
+    stack.pieces(),
+    other => not moving.has(other),
+    other => is_left_alone(stack, id, other),
+  )
   stack.pieces().filter(other => not moving.has(other))
 }
 
 // The pots that a piece carries, at the places that they have once it has been moved.
-pub fn riders(stack: Stack, moved: Part) -> List<Part> {
+fn riders(stack: Stack, moved: Part) -> List<Part> {
+  proved require stack.kiln.contains(moved)
+  claim never panics
+  claim are_riders(stack, moved, result)
+
   before = stack.piece(moved.id) else return []
+  proof resting_is_holding_up(stack)
   (across, upward) = (moved.left - before.left, moved.bottom - before.bottom)
-  piece_and_load(before, stack.pots())[1..]
-    .map(pot => pot.at(pot.left + across, pot.bottom + upward))
+  load = piece_and_load(before, stack.pots())[1..]
+  prove every pot in load { stack.parts.has(pot) and is_carried(stack, before, pot) }
+  prove every pot in stack.parts {
+    if is_carried(stack, before, pot) { load.has(pot) }
+  }
+
+  prove load.all_distinct(pot => pot.id)
+  carried = load.map(pot => pot.at(pot.left + across, pot.bottom + upward))
+  prove every i, pot in load { ends_up(stack, moved, pot, carried[i]) }
+  prove every pot in load {
+    any after in carried { ends_up(stack, moved, pot, after) }
+  }
+
+  carried
 }
 
 // The piece, and then those of the parts that rest on it, directly or not.

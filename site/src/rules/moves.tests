@@ -70,3 +70,9 @@ test "no move loses a piece or doubles one, and any piece can be taken out" (mov
     }
   }
 }
+
+test "a loaded shelf that's put far outside the kiln is refused" {
+  stack = arrange(:small, [shelf(0, 8, 0, 3), bare(1, :cup, 4, 4)])
+  expect put(stack, shelf(0, 8, 999, 3)) fails :outside(_)
+  expect put(stack, shelf(0, 8, 0, 999)) fails :outside(_)
+}

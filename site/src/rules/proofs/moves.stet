@@ -130,3 +130,52 @@ proof fn weight_passes_down(stack: Stack, piece: Part, base: Part, other: Part) 
     prove weighs_on(post, piece, stack.parts)
   }
 }
+
+spec fn is_left_alone(stack: Stack, id: Int, other: Part) -> Bool {
+  other.id != id and not (stack.piece(id) is some(piece) and is_carried(stack, piece, other))
+}
+
+spec fn are_riders(stack: Stack, piece: Part, carried: [Part]) -> Bool {
+  carried.all_distinct(pot => pot.id)
+    and (every before in stack.pieces() {
+      before.id == piece.id
+        or is_left_alone(stack, piece.id, before)
+        or any after in carried { ends_up(stack, piece, before, after) }
+    })
+    and (every after in carried {
+      any before in stack.pieces() {
+        before.id != piece.id
+          and not is_left_alone(stack, piece.id, before)
+          and ends_up(stack, piece, before, after)
+      }
+    })
+}
+
+proof fn pieces_make_the_move(stack: Stack, piece: Part, still: [Part], carried: [Part]) {
+  require not piece.is_post() and are_riders(stack, piece, carried)
+  require still == stack.pieces().filter(other => is_left_alone(stack, piece.id, other))
+
+  spec pieces = still + [piece] + carried
+  claim is_move(stack, piece, pieces)
+  claim has_own_ids(pieces)
+  claim every other in pieces { not other.is_post() }
+
+  prove has_own_ids(still)
+  prove every after in carried { after.id != piece.id and not after.is_post() }
+  prove every other in still {
+    every after in carried { other.id != after.id }
+  }
+
+  prove has_own_ids(still + [piece])
+}
+
+// A move has only one outcome, so a stack that it leads to has these pieces and no others.
+proof fn moves_agree(stack: Stack, piece: Part, pieces: [Part], wanted: Stack) {
+  require has_own_ids(pieces)
+    and is_move(stack, piece, pieces)
+    and is_move(stack, piece, wanted.pieces())
+  claim stand_alone_in(pieces, wanted)
+
+  prove every other in pieces { wanted.pieces().has(other) }
+  prove every other in wanted.pieces() { pieces.has(other) }
+}
