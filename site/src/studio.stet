@@ -26,8 +26,7 @@ live store = storage.slot("stacking-the-kiln", Saved {}, on.outside_change: @his
 
 pub live job = jobs.first_where(job => job.name == @store.value.job) else jobs[0]
 
-pub live stack =
-  @job.stack_from(@store.value.plans.get(@job.name) else []) else Stack.empty(@job.kiln)
+pub live stack = @job.stack_or_empty(@store.value.plans.get(@job.name) else [])
 
 pub live can_undo = @history.can_undo()
 pub live can_redo = @history.can_redo()

@@ -1,9 +1,9 @@
 // One firing's worth of work, and the plan that says where its pieces have been put.
 import ./kilns { Kiln }
-import ./moves { arrange }
-import ./parts { Part, Position, ShelfWidth }
+import ./moves { arrange, put, remove, stand_alone_in }
+import ./parts { Kind, Part, Position, ShelfWidth }
 import ./pots { Glaze, Pot, Shape }
-import ./stack { Stack }
+import ./stack { Stack, has_own_ids }
 
 pub data Lot { count: Int, pot: Pot }
 
@@ -28,17 +28,63 @@ pub data Job {
 
 // Every shelf and pot, each with its position in this list as its id.
 pub fn Job.stock(self) -> List<Part> {
+  claim result.map(piece => piece.kind) == @rack()
+  claim every i, piece in result { piece.id == i and not piece.is_post() }
+
   var stock = List<Part>()
-  for width in @shelves { stock.push(Part { id: stock.size, kind: :shelf(width) }) }
-  for batch in @lots {
-    for _ in 0..batch.count { stock.push(Part { id: stock.size, kind: :pot(batch.pot) }) }
+  for at, width in @shelves {
+    invariant stock.map(piece => piece.kind) == rack_of(@shelves[..at], [])
+
+    stock.push(Part { id: stock.size, kind: :shelf(width) })
+  }
+
+  for at, batch in @lots {
+    invariant stock.map(piece => piece.kind) == rack_of(@shelves, @lots[..at])
+
+    for done in 0..batch.count {
+      invariant stock.map(piece => piece.kind)
+        == rack_of(@shelves, @lots[..at]) + copies(batch.pot, done)
+
+      stock.push(Part { id: stock.size, kind: :pot(batch.pot) })
+    }
   }
 
   stock
 }
 
+// What each id stands for.
+pub spec fn Job.rack(self) -> List<Kind> { rack_of(@shelves, @lots) }
+
+pub spec fn rack_of(shelves: [ShelfWidth], lots: [Lot]) -> List<Kind> {
+  shelves.map(width => Kind.shelf(width)) + lots.flat_map(batch => copies(batch.pot, batch.count))
+}
+
+pub spec fn copies(pot: Pot, count: Int) -> List<Kind> {
+  range_list(0, count).map(_ => Kind.pot(pot))
+}
+
+pub spec fn Job.supplies(self, piece: Part) -> Bool { @rack().get(piece.id) == piece.kind }
+
+// Whether the stack is in this job's kiln, and each of its pieces is one from this job's rack.
+pub spec fn Job.owns(self, stack: Stack) -> Bool {
+  stack.kiln == @kiln and every piece in stack.pieces() { @supplies(piece) }
+}
+
+pub proof fn moves_keep_to_the_rack(job: Job, stack: Stack, piece: Part) {
+  require job.owns(stack) and job.supplies(piece) and not piece.is_post()
+  claim if put(stack, piece) returns changed { job.owns(changed) }
+  claim if remove(stack, piece.id) returns changed { job.owns(changed) }
+}
+
 // The pieces that are still on the rack.
 pub fn Job.waiting(self, stack: Stack) -> List<Part> {
+  claim every piece in result { @supplies(piece) and not piece.is_post() }
+
+  // Each piece is on the rack or in the kiln, and never both.
+  claim every id in 0..@rack().size {
+    result.any(piece => piece.id == id) != stack.pieces().any(piece => piece.id == id)
+  }
+
   @stock().filter(piece => stack.piece(piece.id) is none)
 }
 
@@ -49,12 +95,38 @@ pub fn plan_of(stack: Stack) -> List<Placement> {
 // A saved plan could say anything, so this is none unless it uses each piece at most once, and
 // the result can stand.
 pub fn Job.stack_from(self, plan: [Placement]) -> Stack? {
+  claim if result is some(stack) { @owns(stack) and plan_of(stack) == plan }
+
+  // The page saves each move and loads it again, so a stack has to come back as it went.
+  claim every saved: Stack {
+    if @owns(saved) and plan_of(saved) == plan {
+      result is some(stack) and stack.pieces() == saved.pieces()
+    }
+  }
+
   stock = @stock()
   var pieces = List<Part>()
-  for (id, left, bottom) in plan {
+  for at, (id, left, bottom) in plan {
+    invariant pieces.map(piece => (piece.id, piece.left, piece.bottom)) == plan[..at]
+    invariant every piece in pieces { @supplies(piece) and not piece.is_post() }
+
     if pieces.any(piece => piece.id == id) { return none }
     pieces.push((try stock.get(id)).at(left, bottom))
   }
 
+  prove every saved: Stack {
+    if @owns(saved) and plan_of(saved) == plan {
+      pieces == saved.pieces() and stand_alone_in(pieces, saved)
+    }
+  }
+
   arrange(@kiln, pieces) catch _ { none }
+}
+
+// The stack that the page shows, whatever was saved.
+pub fn Job.stack_or_empty(self, plan: [Placement]) -> Stack {
+  claim @owns(result)
+  claim if @stack_from(plan) is some(stack) { result == stack } else { result.parts.is_empty() }
+
+  @stack_from(plan) else Stack.empty(@kiln)
 }
