@@ -60,7 +60,7 @@ pub fn fire(stack: Stack) -> List<Fired> {
 
 // Whether there's a unit of space between a pot and the walls, the roof and every other part,
 // leaving out only the shelves that are level with its foot.
-spec fn has_clearance(stack: Stack, pot: Part) -> Bool {
+pub spec fn has_clearance(stack: Stack, pot: Part) -> Bool {
   1 <= pot.left
     and pot.right() + 1 <= stack.kiln.width
     and pot.top() + 1 <= stack.kiln.height

@@ -1,8 +1,8 @@
 // How hot each square gets. Heat rises from the fires, and each crowded shelf keeps some of it from
 // the squares above.
+import ./counting { lengths_count_columns }
 import ./kilns { Kiln }
 import ./parts { Part, Square, fills }
-import ./spans { lengths_count_columns }
 import ./stack { Stack }
 
 // A shelf is crowded when pots cover more of it than this.
