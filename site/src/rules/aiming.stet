@@ -7,6 +7,8 @@ import ./stack { Stack }
 // to the surface below, or into a bowl, and anything slides a little to find room. If there's no
 // room, the answer is the place that was meant, which doesn't fit.
 pub fn landing(stack: Stack, piece: Part, left: Int, row: Int) -> Part {
+  claim is_same_piece(result, piece)
+
   meant = if piece.is_shelf() {
     hung(stack, piece, left, row)
   } else {
@@ -40,6 +42,8 @@ fn nests_under(stack: Stack, bowl: Part) -> List<Part> {
 
 // The places that a piece would have in each bowl that's wide enough for it.
 fn nests_for(stack: Stack, piece: Part) -> List<Part> {
+  claim every place in result { is_same_piece(place, piece) }
+
   staying(stack, piece.id).filter_map(outer => {
     nested = piece.at(outer.left + (outer.width() - piece.width()) / 2, outer.bottom + 1)
     if nested.nests_in(outer) { nested } else { none }
@@ -60,6 +64,8 @@ pub table Direction | across: Int | upward: Int {
 
 // The nearest place in that direction where the piece fits, jumping over whatever is in the way.
 pub fn step(stack: Stack, piece: Part, direction: Direction) -> Part? {
+  claim if result is some(place) { is_same_piece(place, piece) and fits(stack, place) }
+
   level = level_of(stack, piece)
   ahead = places(stack, piece).filter(place => {
     (across, upward) = (place.left - piece.left, level_of(stack, place) - level)
@@ -80,6 +86,8 @@ const handy_shelf_height = 4
 
 // Somewhere that a piece fits, for a player who picks it up without a pointer.
 pub fn first_place(stack: Stack, piece: Part) -> Part? {
+  claim if result is some(place) { is_same_piece(place, piece) and fits(stack, place) }
+
   best_height = if piece.is_shelf() { handy_shelf_height } else { 0 }
   places(stack, piece)
     .sorted_by(place => ((place.bottom - best_height).abs(), place.left))
@@ -88,6 +96,8 @@ pub fn first_place(stack: Stack, piece: Part) -> Part? {
 
 // Every place where the piece might fit.
 fn places(stack: Stack, piece: Part) -> List<Part> {
+  claim every place in result { is_same_piece(place, piece) }
+
   var found = nests_for(stack, piece)
   for bottom in 0..stack.kiln.height {
     for left in 0..=stack.kiln.width - piece.width() {
@@ -99,3 +109,6 @@ fn places(stack: Stack, piece: Part) -> List<Part> {
 
   found
 }
+
+// Aiming changes only a piece's place, so one that came from the rack still does.
+spec fn is_same_piece(a: Part, b: Part) -> Bool { a.id == b.id and a.kind == b.kind }

@@ -54,3 +54,10 @@ test "a first place is found if there's any" {
   expect spot(first_place(stack, shelf(1, 8, 0, 0))) == (1, 4)
   expect first_place(stack, bare(1, :tall_vase, 0, 0)) is none
 }
+
+test "a bowl at the top of a nest steps up to the next shelf, though that's no higher than it was" {
+  top = bare(4, :rice_bowl, 1, 3)
+  nest = List.filled_by(3, i => bare(i + 1, :rice_bowl, 1, i))
+  stack = arrange(:small, [shelf(0, 7, 8, 2), top] + nest)
+  expect spot(step(stack, top, :up)) == (8, 3)
+}

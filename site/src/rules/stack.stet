@@ -185,6 +185,14 @@ pub fn Stack.pieces(self) -> List<Part> { @parts.filter(part => not part.is_post
 pub fn Stack.pots(self) -> List<Part> { @parts.filter(part => part.is_pot()) }
 pub fn Stack.shelves(self) -> List<Part> { @parts.filter(part => part.is_shelf()) }
 
+// The claims on firing and moving are about these lists, so they mustn't skip or repeat anything.
+pub proof fn lists_are_whole(stack: Stack, part: Part) {
+  spec times = stack.parts.count_of(part)
+  claim stack.pots().count_of(part) == if part.kind is :pot(_) { times } else { 0 }
+  claim stack.shelves().count_of(part) == if part.kind is :shelf(_) { times } else { 0 }
+  claim stack.pieces().count_of(part) == if part.kind is :post(_) { 0 } else { times }
+}
+
 pub fn Stack.piece(self, id: Int) -> Part? {
   claim if result is some(piece) { @parts.has(piece) and piece.id == id and not piece.is_post() }
   claim every part in @parts {
@@ -196,5 +204,10 @@ pub fn Stack.piece(self, id: Int) -> Part? {
 
 // Where bowls are nested, this is the one in front, which is the lowest.
 pub fn Stack.part_at(self, square: Square) -> Part? {
+  claim if result is some(part) { @parts.has(part) and part.covers(square) }
+  claim every other in @parts {
+    if other.covers(square) { result is some(part) and part.bottom <= other.bottom }
+  }
+
   @parts.filter(part => part.covers(square)).min_by(part => part.bottom)
 }

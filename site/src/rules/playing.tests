@@ -1,0 +1,94 @@
+// Plays the real jobs through the same calls as the page. Random places seldom fit, so each move
+// here is aimed as a player's is, which builds nests and shelves on shelves.
+import ./aiming { Direction, first_place, landing, step }
+import ./job { Job, plan_of }
+import ./jobs { jobs }
+import ./moves { fits, put, remove }
+import ./parts { Part }
+import ./stack { Stack }
+
+type JobNumber = Int where 0 <= it <= 7
+type Pick = Int where 0 <= it <= 35
+type Coordinate = Int where -2 <= it <= 27
+type Gesture = drop(Pick, left: Coordinate, row: Coordinate) | nudge(Pick, Direction) | unload(Pick)
+type Gestures = List<Gesture> where it.size <= 12
+
+fn played(job: Job, gestures: [Gesture]) -> Stack {
+  stock = job.stock()
+  var stack = job.stack_or_empty(job.example)
+  for gesture in gestures {
+    match gesture {
+      :drop(pick, left, row) => {
+        stack = put(stack, landing(stack, stock[pick % stock.size], left, row)) catch _ { continue }
+      }
+      :nudge(pick, direction) => {
+        piece = stack.piece(pick % stock.size) else continue
+        moved = step(stack, piece, direction) else continue
+        stack = put(stack, moved) catch _ { panic("a step led to a place that doesn't fit") }
+      }
+      :unload(pick) => stack = remove(stack, pick % stock.size)
+    }
+  }
+
+  stack
+}
+
+fn fits_anywhere(stack: Stack, piece: Part) -> Bool {
+  for bottom in 0..stack.kiln.height {
+    for left in 0..stack.kiln.width {
+      if fits(stack, piece.at(left, bottom)) { return true }
+    }
+  }
+
+  false
+}
+
+test "a stack that's been played comes back from its plan, posts and all" (
+  number: JobNumber,
+  gestures: Gestures,
+) {
+  set_time_limit(120s)
+  job = jobs[number]
+  stack = played(job, gestures)
+  expect job.stack_from(plan_of(stack)) == stack
+  expect job.waiting(stack).size + stack.pieces().size == job.stock().size
+}
+
+test "the player is told that there's no room only if no square would do" (
+  number: JobNumber,
+  gestures: Gestures,
+  pick: Pick,
+) {
+  set_time_limit(120s)
+  job = jobs[number]
+  stack = played(job, gestures)
+  waiting = job.waiting(stack)
+  if waiting.is_empty() { return }
+  piece = waiting[pick % waiting.size]
+  expect (first_place(stack, piece) is not none) == fits_anywhere(stack, piece)
+}
+
+fn foot_of(stack: Stack, piece: Part) -> Int {
+  outer = stack.parts.first_where(part => piece.nests_in(part)) else return piece.bottom
+  foot_of(stack, outer)
+}
+
+test "a step goes the way that was asked, counting a nested bowl as level with its nest" (
+  number: JobNumber,
+  gestures: Gestures,
+  pick: Pick,
+  direction: Direction,
+) {
+  set_time_limit(120s)
+  stack = played(jobs[number], gestures)
+  pieces = stack.pieces()
+  if pieces.is_empty() { return }
+  piece = pieces[pick % pieces.size]
+  moved = step(stack, piece, direction) else return
+  expect match direction {
+    :left => moved.left < piece.left
+    :right => moved.left > piece.left
+    :up => foot_of(stack, moved) > foot_of(stack, piece)
+    :down => foot_of(stack, moved) < foot_of(stack, piece)
+  }
+}
