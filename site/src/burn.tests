@@ -1,5 +1,5 @@
 import test_tabs { css, wait }
-import ./driving { loaded, open_job, open_mixed }
+import ./driving { fire_at_once, loaded, open_job, open_mixed }
 
 with test_tabs
 
@@ -25,6 +25,22 @@ test "the cones fall as the kiln heats, and the pots change only once it's opene
   expect tab.count(css(`.weld[transform="translate(50 -15)"]`)) == 2
     and tab.count(css(".weld")) == 2
   expect tab.texts(css(".tag")) == ["fused", "fused", "overfired", "underdone"]
+}
+
+// The packs are in columns 2, 7 and 12 of rows 9, 5 and 1, and report.tests has their heats.
+test "each pack in the kiln is drawn on the square whose heat it shows" {
+  tab = open_mixed()
+  fire_at_once(tab)
+  var flat = List<Int>()
+  for y in [-95, -55, -15] {
+    for x in [25, 75, 125] {
+      niche = ".niche[transform^=\"translate({x} {y})\"]"
+      expect tab.count(css(niche)) == 1
+      flat.push(tab.count(css("{niche} [data-slump=\"100\"]")))
+    }
+  }
+
+  expect flat == [0, 1, 0, 1, 2, 1, 2, 3, 2]
 }
 
 test "keys can't change a kiln that's firing, and restacking finds it as it was" {
