@@ -1,5 +1,11 @@
+import random
 import test_tabs { css, open_tab, role }
 import ./driving { loaded, open_job, point }
+import ./rules/aiming { step }
+import ./rules/jobs { jobs }
+import ./rules/moves { put, remove }
+import ./rules/stack { Stack }
+import ./words
 
 with test_tabs
 
@@ -88,4 +94,73 @@ test "the heat can be hidden, but contacts are still marked" {
   expect tab.count(css(".heat-map, .heat-badge")) == 2
   tab.press("h")
   expect tab.count(css(".heat-map, .heat-badge")) == 0 and tab.count(css(".warning-mark")) == 1
+}
+
+type Keystroke = arrow(id: Int, direction: Direction) | delete(id: Int) | undo | redo
+
+// A page test is slow to start, so one long session covers more than many short, generated ones.
+fn keystrokes(seed: u64) -> List<Keystroke> {
+  var rng = random.new(seed), keys = List<Keystroke>()
+  for _ in 0..60 {
+    (id, direction) = (rng.below(19), Direction.all[rng.below(4)])
+    keys.push(match rng.below(10) {
+      0 => :delete(id)
+      1 | 2 => :undo
+      3 => :redo
+      else => :arrow(id, direction)
+    })
+  }
+
+  keys
+}
+
+const bowl_night = jobs[1]
+
+fn labels(stack: Stack) -> List<Text> {
+  stack.pieces()
+    .sorted_by(piece => piece.id)
+    .map(piece => "{words.title_of(piece)}, {piece.left} across and {piece.bottom} up")
+}
+
+test "the page follows the rules and a plain list of undo steps, key by key" {
+  set_time_limit(120s)
+  tab = open_job(bowl_night.name, bowl_night.example)
+  var stacks: List<Stack> = [bowl_night.stack_or_empty(bowl_night.example)], at = 0
+  for keystroke in keystrokes(each(1, 2)) {
+    var changed: Stack? = none
+    match keystroke {
+      :arrow(id, direction) => {
+        piece = stacks[at].piece(id) else continue
+        tab.focus("Show the heat")
+        tab.press_in(css("#piece-{id}"), direction.name)
+        if step(stacks[at], piece, direction) is some(moved) { changed = put(stacks[at], moved) }
+      }
+      :delete(id) => {
+        if stacks[at].piece(id) is none { continue }
+        tab.focus("Show the heat")
+        tab.press_in(css("#piece-{id}"), "delete")
+        changed = remove(stacks[at], id)
+      }
+      :undo => {
+        tab.press_in("Show the heat", "ctrl+z")
+        at = max(at - 1, 0)
+      }
+      :redo => {
+        tab.press_in("Show the heat", "ctrl+shift+z")
+        at = min(at + 1, stacks.size - 1)
+      }
+    }
+
+    if changed is some(stack) {
+      at += 1
+      stacks.truncate(at)
+      stacks.push(stack)
+    }
+
+    expect loaded(tab) == labels(stacks[at])
+    expect tab.count(css(".stocked.is-gone")) == stacks[at].pieces().size
+  }
+
+  tab.reload()
+  expect loaded(tab) == labels(stacks[at])
 }
