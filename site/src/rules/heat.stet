@@ -32,7 +32,11 @@ pub fn open_heat(kiln: Kiln, square: Square) -> Int {
 }
 
 pub fn held_back_from(stack: Stack, square: Square) -> Int {
+  claim never panics
   claim result == degrees_lost(stack, square)
+  claim 0 <= result <= 50 * (stack.kiln.height + 1)
+
+  proof few_shelves_are_below(stack, square)
 
   // This is one sum over the surfaces, and the spec's is over all the parts.
   prove every shelf in surfaces(stack) {
@@ -143,6 +147,19 @@ proof fn widths_count_columns(stack: Stack, shelf: Part) {
 
 spec fn width_on(part: Part, shelf: Part) -> Int {
   if part.is_pot() and part.stands_on(shelf) { part.width() } else { 0 }
+}
+
+// A column has room for only one shelf in each row, so the sum can't overflow.
+proof fn few_shelves_are_below(stack: Stack, square: Square) {
+  claim stack.parts.sum(part => lost_to(stack, part, square)) <= 50 * stack.kiln.height
+
+  lengths_count_columns(
+    stack.parts,
+    part => 50 * part.bottom,
+    part => lost_to(stack, part, square),
+    0,
+    50 * stack.kiln.height,
+  )
 }
 
 // Every square is cooler than those below it, and none is too hot for the hottest glazes.
