@@ -8,20 +8,22 @@ import ./stack { Stack }
 // A shelf is crowded when pots cover more of it than this.
 pub const roomy_percent = 50
 
+// The degrees that one shelf holds back.
+pub type Chill = Int where 0 <= it <= 50
+
 pub fn heat_at(stack: Stack, square: Square) -> Int {
   spec open = open_heat(stack.kiln, square)
-  spec is_shaded = any shelf in surfaces(stack) {
-    is_over(square, shelf) and covered_percent(stack, shelf) > roomy_percent
-  }
-
-  claim if is_shaded { result < open } else { result == open }
+  claim if is_shaded(stack, square) { result < open } else { result == open }
   claim result == open - degrees_lost(stack, square)
+  claim never panics
 
   open_heat(stack.kiln, square) - held_back_from(stack, square)
 }
 
 // The heat that a square would reach in an empty kiln.
 pub fn open_heat(kiln: Kiln, square: Square) -> Int {
+  claim never panics
+
   // It's what the nearest fire gives, which is the most that any does.
   claim any fire in kiln.fires() { result == heat_from(kiln, fire, square) }
   claim every fire in kiln.fires() { result >= heat_from(kiln, fire, square) }
@@ -34,9 +36,8 @@ pub fn open_heat(kiln: Kiln, square: Square) -> Int {
 pub fn held_back_from(stack: Stack, square: Square) -> Int {
   claim never panics
   claim result == degrees_lost(stack, square)
-  claim 0 <= result <= 50 * (stack.kiln.height + 1)
-
-  proof few_shelves_are_below(stack, square)
+  claim 0 <= result <= 50 * (stack.parts.size + 1)
+  claim (result > 0) == is_shaded(stack, square)
 
   // This is one sum over the surfaces, and the spec's is over all the parts.
   prove every shelf in surfaces(stack) {
@@ -50,7 +51,8 @@ pub fn held_back_from(stack: Stack, square: Square) -> Int {
 }
 
 // A shelf holds back a degree for each percent by which it's crowded.
-pub fn held_back_by(stack: Stack, shelf: Part) -> Int {
+pub fn held_back_by(stack: Stack, shelf: Part) -> Chill {
+  claim never panics
   claim if is_surface(stack, shelf) {
     result == crowding(stack, shelf.left, shelf.right(), shelf.top())
   }
@@ -60,10 +62,13 @@ pub fn held_back_by(stack: Stack, shelf: Part) -> Int {
 
 // A nest of bowls covers only as much as its lowest bowl.
 pub fn covered_percent(stack: Stack, shelf: Part) -> Int {
+  claim never panics
+  claim 0 <= result <= 100
   claim if is_surface(stack, shelf) {
-    result == percent_in_use(stack, shelf.left, shelf.right(), shelf.top()) and 0 <= result <= 100
+    result == percent_in_use(stack, shelf.left, shelf.right(), shelf.top())
   }
 
+  proof pots_fit_on(stack, shelf)
   covered = stack.parts.sum(part => if part.is_pot() and part.stands_on(shelf) {
     Int(part.width())
   } else {
@@ -76,11 +81,19 @@ pub fn covered_percent(stack: Stack, shelf: Part) -> Int {
 
 // The floor can be crowded too, so it counts as a shelf that's just under the kiln.
 pub fn surfaces(stack: Stack) -> List<Part> {
+  claim never panics
+
   [Part { id: -1, kind: :shelf(stack.kiln.width), bottom: -1 }] + stack.shelves()
 }
 
 fn is_over(square: Square, shelf: Part) -> Bool {
   shelf.spans(square.column) and square.row >= shelf.top()
+}
+
+spec fn is_shaded(stack: Stack, square: Square) -> Bool {
+  any shelf in surfaces(stack) {
+    is_over(square, shelf) and covered_percent(stack, shelf) > roomy_percent
+  }
 }
 
 // The specs below give the rule square by square, without the functions above or their constant.
@@ -145,21 +158,20 @@ proof fn widths_count_columns(stack: Stack, shelf: Part) {
   )
 }
 
-spec fn width_on(part: Part, shelf: Part) -> Int {
-  if part.is_pot() and part.stands_on(shelf) { part.width() } else { 0 }
-}
-
-// A column has room for only one shelf in each row, so the sum can't overflow.
-proof fn few_shelves_are_below(stack: Stack, square: Square) {
-  claim stack.parts.sum(part => lost_to(stack, part, square)) <= 50 * stack.kiln.height
+proof fn pots_fit_on(stack: Stack, shelf: Part) {
+  claim 0 <= stack.parts.sum(part => width_on(part, shelf)) <= shelf.width()
 
   lengths_count_columns(
     stack.parts,
-    part => 50 * part.bottom,
-    part => lost_to(stack, part, square),
-    0,
-    50 * stack.kiln.height,
+    part => part.left,
+    part => width_on(part, shelf),
+    shelf.left,
+    shelf.right(),
   )
+}
+
+spec fn width_on(part: Part, shelf: Part) -> Int {
+  if part.is_pot() and part.stands_on(shelf) { part.width() } else { 0 }
 }
 
 // Every square is cooler than those below it, and none is too hot for the hottest glazes.

@@ -165,6 +165,9 @@ spec fn is_carried(stack: Stack, piece: Part, other: Part) -> Bool {
 }
 
 pub fn fits(stack: Stack, piece: Part) -> Bool {
+  require not piece.is_post()
+  claim never panics
+
   _ = put(stack, piece) catch _ { return false }
   true
 }

@@ -2,7 +2,10 @@
 // counted from its bottom left corner, and each part fills a rectangle of them.
 import ./pots { Glaze, Length, Pot }
 
-pub data Square { column: Int, row: Int }
+// This reaches past every square of a part, wherever the part is.
+pub type Coordinate = Int where -9999 <= it <= 9999
+
+pub data Square { column: Coordinate, row: Coordinate }
 
 // A part that's being moved can stick out of the kiln, but never by this much.
 pub type Position = Int where -999 <= it <= 999

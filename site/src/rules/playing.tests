@@ -9,8 +9,8 @@ import ./stack { Stack }
 
 type JobNumber = Int where 0 <= it <= 7
 type Pick = Int where 0 <= it <= 35
-type Coordinate = Int where -2 <= it <= 27
-type Gesture = drop(Pick, left: Coordinate, row: Coordinate) | nudge(Pick, Direction) | unload(Pick)
+type Aim = Int where -2 <= it <= 27
+type Gesture = drop(Pick, left: Aim, row: Aim) | nudge(Pick, Direction) | unload(Pick)
 type Gestures = List<Gesture> where it.size <= 12
 
 fn played(job: Job, gestures: [Gesture]) -> Stack {
