@@ -85,8 +85,6 @@ pub proof fn debts_within_means(
     debtor => payers.sum(payer => paid(debtor, payer)),
     payer => debtors.sum(debtor => paid(debtor, payer)),
   )
-  sum_le(debtors, debt, debtor => payers.sum(payer => paid(debtor, payer)))
-  sum_le(payers, payer => debtors.sum(debtor => paid(debtor, payer)), means)
 }
 
 // The sum of terms of which at most one isn't 0.

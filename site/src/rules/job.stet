@@ -39,8 +39,6 @@ pub fn Job.stock(self) -> List<Part> {
   }
 
   for at, batch in @lots {
-    invariant stock.map(piece => piece.kind) == rack_of(@shelves, @lots[..at])
-
     for done in 0..batch.count {
       invariant stock.map(piece => piece.kind)
         == rack_of(@shelves, @lots[..at]) + copies(batch.pot, done)

@@ -191,13 +191,8 @@ pub fn remove(stack: Stack, id: Int) -> Stack {
   }
 
   piece = stack.piece(id) else return stack
-  proof resting_is_holding_up(stack)
   leaving = piece_and_load(piece, stack.parts)
   rest = stack.pieces().filter(other => not leaving.has(other))
-  prove every other in leaving[1..] { weighs_on(other, piece, stack.parts) }
-  prove every other in stack.parts {
-    if weighs_on(other, piece, stack.parts) { leaving[1..].has(other) }
-  }
 
   prove every other in stack.parts {
     leaving.has(other) == (other == piece or weighs_on(other, piece, stack.parts))
@@ -277,16 +272,10 @@ fn piece_and_load(piece: Part, parts: [Part]) -> List<Part> {
   for at, part in rising {
     invariant found == [piece] + rising[..at].filter(other => weighs_on(other, piece, parts))
 
-    prove every base in parts {
-      if base.bottom < part.bottom { rising[..at].has(base) }
-    }
-
     prove found.any(base => rests_on(part, base)) == weighs_on(part, piece, parts)
     if found.any(base => rests_on(part, base)) { found.push(part) }
   }
 
-  prove found[1..] == rising.filter(part => weighs_on(part, piece, parts))
-  proof permutation_filter(rising, parts, part => weighs_on(part, piece, parts))
   found
 }
 

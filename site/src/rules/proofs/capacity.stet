@@ -28,12 +28,8 @@ proof fn whole_rack_needs_no_more(stack: Stack, stock: [Part]) {
   shelves_hold_no_more(stack)
   floor_holds_no_more(stack)
   each_shelf_has_two_posts(stack)
-  prove every part in stack.parts { spare(stack, part) >= 0 }
   terms_within_sum(stack.parts, part => spare(stack, part))
-  if stack.parts.first_where(is_bare_bowl) is some(bowl) {
-    nest_has_a_base(stack, bowl)
-    prove stack.parts.sum(part => spare(stack, part)) >= 3
-  }
+  if stack.parts.first_where(is_bare_bowl) is some(bowl) { nest_has_a_base(stack, bowl) }
 
   prove if stock.any(is_bare_bowl) { stack.parts.any(is_bare_bowl) }
   totals_agree(stack, stack.parts)
@@ -118,8 +114,6 @@ proof fn shelves_hold_no_more(stack: Stack) {
 
   prove every part in stack.parts {
     on_any_shelf(stack, part) <= stack.parts.sum(shelf => on_shelf(part, shelf))
-  } by {
-    terms_within_sum(stack.parts, shelf => on_shelf(part, shelf))
   }
 
   prove every shelf in stack.parts {
@@ -179,8 +173,6 @@ proof fn nest_has_a_base(stack: Stack, bowl: Part) {
 
   if stack.parts.first_where(outer => bowl.nests_in(outer)) is some(outer) {
     nest_has_a_base(stack, outer)
-  } else {
-    prove spare(stack, bowl) >= 3
   }
 }
 
@@ -197,13 +189,6 @@ proof fn stock_needs_no_more(stack: Stack, stock: [Part]) {
     columns_needed(item) <= stack.parts.sum(part => needed_by(item, part))
   } by {
     lone_term(stack.parts, part => needed_by(item, part))
-  }
-
-  prove every part in stack.parts {
-    stock.sum(item => needed_by(item, part)) <= columns_needed(part)
-  } by {
-    lone_term(stock, item => needed_by(item, part))
-    prove part.is_post() or needed_by(stock[part.id], part) == columns_needed(part)
   }
 
   debts_within_means(

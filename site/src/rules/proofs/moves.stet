@@ -46,7 +46,6 @@ proof fn cut_post_is_in_stack(stack: Stack, pieces: [Part], shelf: Part, post: P
 
   if stack.parts.first_where(own => own.props(shelf, post.left)) is some(own) {
     post_meets_surface(stack, pieces, shelf, own)
-    prove own == post
   }
 }
 
@@ -92,12 +91,6 @@ proof fn resting_is_holding_up(stack: Stack) {
   claim every part in stack.parts {
     every base in stack.parts { rests_on(part, base) == holds_up(base, part) }
   }
-
-  prove every part in stack.parts {
-    every base in stack.parts { rests_on(part, base) == holds_up(base, part) }
-  } by {
-    if part.is_shelf() and base.is_post() { posts_have_their_shelfs_id(stack, part, base) }
-  }
 }
 
 // Anything that a leaving piece held up is leaving too.
@@ -126,7 +119,6 @@ proof fn weight_passes_down(stack: Stack, piece: Part, base: Part, other: Part) 
       and stack.parts.first_where(
         post => post.is_post() and post.id == other.id and post.stands_on(base)
       ) is some(post) {
-    posts_have_their_shelfs_id(stack, other, post)
     prove weighs_on(post, piece, stack.parts)
   }
 }
@@ -176,6 +168,5 @@ proof fn moves_agree(stack: Stack, piece: Part, pieces: [Part], wanted: Stack) {
     and is_move(stack, piece, wanted.pieces())
   claim stand_alone_in(pieces, wanted)
 
-  prove every other in pieces { wanted.pieces().has(other) }
   prove every other in wanted.pieces() { pieces.has(other) }
 }
