@@ -3,7 +3,7 @@ import ./kilns { Kiln }
 import ./moves { arrange, put, remove, stand_alone_in }
 import ./parts { Kind, Part, Position, ShelfWidth }
 import ./pots { Glaze, Pot, Shape }
-import ./stack { Stack, has_own_ids }
+import ./stack { Stack }
 
 pub data Lot { count: Int, pot: Pot }
 

@@ -19,6 +19,7 @@ spec fn has_every_pot(stack: Stack, stock: [Part]) -> Bool {
 
 spec fn is_same_piece(item: Part, part: Part) -> Bool { item.id == part.id and not part.is_post() }
 
+// The footprints fit on the floor and the shelves, and they come to at least what the stock needs.
 proof fn whole_rack_needs_no_more(stack: Stack, stock: [Part]) {
   require is_clear(stack) and has_every_pot(stack, stock)
   claim stock.sum(columns_needed) + (if stock.any(is_bare_bowl) { 3 } else { 0 })
