@@ -12,6 +12,13 @@ in four kilns, with three stars to earn in each.
 
 It's written in Stet, whose pages are experimental. It has been tried only in Chromium.
 
+## An open question
+
+The brief says that more work is waiting than the kiln can hold. I take that to mean more than it
+can fire without fusing a pot, which is proved below. Taken to the letter, it's false: the whole of
+the first job's rack can be crammed in, if every glazed pot is left to fuse (capacity.tests). Should
+the racks be too big even for that? They'd need more pots, and their goals might then need retuning.
+
 ## Playing
 
 Drag shelves and pots from the rack into the kiln, or pick one and then its place. Drag a shelf to
@@ -31,8 +38,8 @@ browser. After a firing, you can see the technician's three-star stack.
   corner, and a pot that it touches is spoiled too. Its foot is clean, so a shelf that's level with
   that is safe. One clear square all round is always enough.
 - **Heat.** The kiln cools with height and with distance from its fires. For each percent past 50
-  that pots cover of a shelf or the floor, every square above it is a degree cooler. A nest covers
-  only as much as its lowest bowl.
+  that pots cover of a shelf or the floor, every square above it is a degree cooler. The percent is
+  rounded down, and a nest covers only as much as its lowest bowl.
 - **Results.** A pot gets the heat of its middle square, or the lower left of its middle ones. A
   glaze is glossy in its own zone: cool from 1160°, warm from 1220°, or hot from 1280° to 1339°.
   Below that it's underdone, and above it's overfired. Bare clay needs 1130° or more.
@@ -45,33 +52,57 @@ need a cool zone.
 
 ## What's proved, and what's only tested
 
-These are proved for every stack, in site/src/rules, for calls that don't panic.
+These are proved for every stack, in site/src/rules. Putting a piece in, unloading one, working out
+heat, firing and reading the cones are proved never to panic. The rest is for calls that don't.
 
-- Everything in a stack is inside the kiln, nothing floats, and only nested bowls overlap. Each end
-  of a shelf is exactly as high as its post plus what that post stands on. This is checked on every
-  move and every load, and the check is proved to refuse just the stacks that break it
-  (stack.stet). A post's blocks add up to its height (posts.stet).
-- Two pots that touch both fuse if either is glazed. A glazed pot escapes fusing exactly when it has
-  a clear square all round, and a bare pot fuses only if it touches glaze (firing.stet).
-- Every pot in the stack gets one result. Unless it has fused, that follows from its glaze and the
-  heat of its own middle square, and from nothing else (firing.stet).
-- A square is cooler than in the empty kiln exactly when there's a crowded shelf or floor under it,
-  and is never hotter (heat.stet). How crowded a shelf is, and how many degrees a square gets, are
-  only tested.
-- A cone is flat exactly when it has had its heat, more heat never leaves it straighter, and the
-  number of flat cones in a pack gives its zone (cones.stet).
-- Spoiled pots earn nothing, and three stars mean that none was spoiled (score.stet). What a pot is
-  worth, and the other stars, are only tested.
+- **Support** (stack.stet, parts.stet). Everything is inside the kiln, nothing floats, no pot hangs
+  over a shelf's end, and the only things that overlap are a bowl and one at least as wide that it's
+  centered in. Each end of a shelf is exactly as high as its post plus what that post stands on.
+  Every post holds up its own shelf, and no two pieces share an id. This is checked on every move
+  and every load, and the check is proved to refuse just the stacks that break it. A post's blocks
+  add up to its height (posts.stet).
+- **Moves** (moves.stet). A move puts the piece where it was asked to go, and takes the pots that
+  rest on it just as far. It leaves every other pot and shelf where it was, and loses or doubles
+  none. It's refused only if no posts could make the result stand. Unloading takes out the piece and
+  what rests on it, and nothing else. Which reason a refusal gives is only tested.
+- **The rack** (job.stet). Whatever plan was saved, the stack that it gives has only pieces from
+  that job's rack, and each piece is waiting or in the kiln but not both. A stack's own plan gives
+  back the same pieces in the same places. Aiming a piece never turns it into another, and the place
+  that a key finds for it always fits (aiming.stet). Which place is chosen, and that one is found
+  if there's any, are only tested.
+- **More work than room** (capacity.stet). However any of the eight jobs is stacked, a pot is left
+  waiting or a pot fuses. That's proved for any rack that needs more columns than its floor and
+  shelves have, and the build counts the columns of these eight.
+- **Glaze** (firing.stet). Two pots that touch both fuse if either is glazed. A glazed pot escapes
+  fusing exactly when it has a clear square all round, apart from a shelf that's level with its
+  foot. A bare pot fuses only if it touches glaze.
+- **Results** (firing.stet, parts.stet). Every pot in the stack gets one result. Unless it has
+  fused, that follows from its glaze and the heat of its middle square, or the lower left of its
+  middle ones, and from nothing else.
+- **Heat** (heat.stet). A square gets what the nearest fire gives it, less exactly the degrees that
+  the rules above give for the floor and each shelf under it. The proof counts the squares that pots
+  fill, so a nest counts once. Each square is cooler than those below it, and none is over 1339°.
+- **Cones** (cones.stet). There's a pack in each ninth of the kiln, and it has the heat of the square
+  where it stands. A cone is flat exactly when it has had its heat, more heat never leaves it
+  straighter, and the number of flat cones in a pack gives its zone.
+- **Score** (score.stet). Only glossy and sound pots earn points, and glaze triples them. Each goal
+  that's reached is a star, except that there's no third if a pot was spoiled.
 
-The rest is only tested: which bowls can nest, where posts are put, that a move carries its pots and
-loses none, where a dropped piece lands, saving, undo, and all that the page draws and says. The
-page tests use a mouse, a finger and the keys, and compare the figures and marks with answers that
-were worked out by hand. Each job's example is tested to earn three stars. The examples came from a
-search, so they may not be the best possible, and it isn't proved that no stack holds a whole rack.
+The proofs take the tables as they find them: each pot's size and points, each glaze's cone, and
+each kiln's size, fires and rates of cooling. Tests check those against worked examples.
+
+The proofs stop where the page calls the rules. So the gestures, the browser's storage, undo, best
+scores, and all that the page draws and says are only tested. So is the rule that the hand holds
+only this job's pieces, which is checked after every event of every page test (hand.stet). The page
+tests use a mouse, a finger and the keys, and compare the figures and marks with answers that were
+worked out by hand. One plays a long session by keys beside the rules and a plain list of undo
+steps. Each job's example is tested to earn three stars. The examples came from a search, so they
+may not be the best possible.
 
 ## The code
 
-- site/src/rules has the rules, with no state or views. jobs.stet has the eight firings.
+- site/src/rules has the rules, with no state or views. jobs.stet has the eight firings. The longer
+  proofs are in its proofs folder, and the lemmas about sums in counting.stet.
 - site/src/art has the drawings.
 - In site/src, the state is in studio.stet (what's saved), hand.stet (what's held), pointer.stet
   (gestures), commands.stet (keys) and burn.stet (a firing). The rest are views and their words.
