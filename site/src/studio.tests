@@ -70,3 +70,13 @@ test "the game can still be played when nothing can be saved" {
   tab.press("right")
   expect loaded(tab) == ["Ines's oxblood mug, 6 across and 0 up"]
 }
+
+// A tab that's frozen, or in the browser's back/forward cache, doesn't hear what another saves.
+test "a move in a tab that was asleep doesn't erase a pot that was loaded meanwhile" {
+  tab = open_job("first-firing", [(1, 4, 0)])
+  newer = `{"job":"first-firing","plans":{"first-firing":[[1,4,0],[2,11,0]]}}`
+  tab.store(:local, storage_key, newer, is_heard: false)
+  tab.press_in(css("#piece-1"), "right")
+  tab.reload()
+  expect loaded(tab).has("Ines's oxblood mug, 11 across and 0 up")
+}
