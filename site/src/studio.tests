@@ -1,4 +1,4 @@
-import test_tabs { css, wait }
+import test_tabs { BrowserTab, css, wait }
 import ./driving { fire_at_once, loaded, open_job, open_mixed, storage_key }
 
 with test_tabs
@@ -79,4 +79,40 @@ test "a move in a tab that was asleep doesn't erase a pot that was loaded meanwh
   tab.press_in(css("#piece-1"), "right")
   tab.reload()
   expect loaded(tab).has("Ines's oxblood mug, 11 across and 0 up")
+}
+
+type Deed = move | load | unload | empty | undo | redo | fire | open_another
+
+fn carry_out(tab: BrowserTab, deed: Deed) {
+  match deed {
+    :move => tab.press_in(css("#piece-1"), "left")
+    :load => {
+      tab.press_in("Ines's plum cup", "enter")
+      tab.press("enter")
+    }
+    :unload => tab.press_in(css("#piece-1"), "delete")
+    :empty => tab.click("Empty the kiln")
+    :undo => tab.click("Undo")
+    :redo => tab.click("Redo")
+    :fire => fire_at_once(tab)
+    :open_another => tab.click("Open house, 0 of 3 stars")
+  }
+}
+
+test "whatever is done in a tab that missed a save, that save's stacks and scores are kept" {
+  tab = open_job("first-firing", [(1, 4, 0)])
+  tab.press_in(css("#piece-1"), "right")
+  tab.press("right")
+  tab.click("Undo")
+
+  newer = Saved {
+    job: each("first-firing", "bowl-night"),
+    plans: Map.of(jobs[..2], job => (job.name, job.example)),
+    bests: Map.of(jobs[..2], job => (job.name, Best { points: 49, stars: 2 })),
+  }
+
+  tab.store(:local, storage_key, json.encode(newer), is_heard: false)
+  carry_out(tab, Deed.all[each(0..Deed.all.size)])
+  kept = json.decode<Saved>(tab.stored(:local, storage_key) else "")
+  expect kept.plans == newer.plans and kept.bests == newer.bests
 }
