@@ -19,6 +19,8 @@ data Saved {
 
 Saved is Json
 
+fn Saved.plan_for(self, name: Str) -> List<Placement> { @plans.get(name) else [] }
+
 var history = History<Stack>.new()
 
 // Undo mustn't erase what was done in another tab.
@@ -26,7 +28,7 @@ live store = storage.slot("stacking-the-kiln", Saved {}, on.outside_change: @his
 
 pub live job = jobs.first_where(job => job.name == @store.value.job) else jobs[0]
 
-pub live stack = @job.stack_or_empty(@store.value.plans.get(@job.name) else [])
+pub live stack = @job.stack_or_empty(@store.value.plan_for(@job.name))
 
 pub live can_undo = @history.can_undo()
 pub live can_redo = @history.can_redo()
@@ -67,7 +69,12 @@ pub fn redo() {
   if @history.redo(edit later) { save(later) }
 }
 
+// A tab that the browser has frozen misses what others save. A change to a stack that has since
+// been replaced is dropped, and the page shows the newer one.
 fn save(changed: Stack) {
   name = copy @job.name
-  @store.change(saved => saved.plans[name] = plan_of(changed))
+  shown = @store.value.plan_for(name)
+  @store.change(saved => {
+    if saved.plan_for(name) == shown { saved.plans[name] = plan_of(changed) }
+  })
 }

@@ -77,8 +77,13 @@ test "a move in a tab that was asleep doesn't erase a pot that was loaded meanwh
   newer = `{"job":"first-firing","plans":{"first-firing":[[1,4,0],[2,11,0]]}}`
   tab.store(:local, storage_key, newer, is_heard: false)
   tab.press_in(css("#piece-1"), "right")
+  expect loaded(tab).has("Ines's oxblood mug, 11 across and 0 up") and tab.is_disabled("Undo")
+
+  // It has caught up, so its next move counts.
+  tab.press("right")
   tab.reload()
-  expect loaded(tab).has("Ines's oxblood mug, 11 across and 0 up")
+  expect loaded(tab)
+    == ["Ines's oxblood mug, 5 across and 0 up", "Ines's oxblood mug, 11 across and 0 up"]
 }
 
 type Deed = move | load | unload | empty | undo | redo | fire | open_another
