@@ -1,5 +1,6 @@
 import test_tabs { css, wait }
 import ./driving { fire_at_once, loaded, open_job, open_mixed }
+import ./rules/jobs { jobs }
 
 with test_tabs
 
@@ -60,4 +61,11 @@ test "a pot that's still in the hand isn't fired" {
   tab.press_in("Ines's plum cup", "enter")
   tab.click("Fire the kiln")
   expect tab.count(css(".fired")) == 1
+}
+
+test "a firing's stars aren't lost by going on to another job while it heats" {
+  tab = open_job("first-firing", jobs[0].example)
+  tab.click("Fire the kiln")
+  tab.click("Bowl night, 0 of 3 stars")
+  expect tab.name_of(css("nav button:first-child")) == "First firing, 3 of 3 stars"
 }
