@@ -14,6 +14,12 @@ const room_heat = 20
 
 pub var firing: Firing? = none
 
+// The player may leave at any moment, so their score is never only here.
+tested claim if @firing is some(firing) and not firing.is_example {
+  best = studio.best_of(firing.job)
+  best.points >= firing.score.points and best.stars >= firing.score.stars
+}
+
 // How far the kiln has heated, from 0 to 1.
 pub var progress = 0.0
 
