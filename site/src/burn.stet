@@ -2,12 +2,19 @@
 import ./rules/cones { Pack }
 import ./rules/firing { Fired, fire }
 import ./rules/job { Job }
-import ./rules/score { Score, score }
+import ./rules/score { Score, Stars, score }
 import ./rules/stack { Stack }
 import ./studio
 
-// Everything is decided as the kiln is lit, and the wait is only for show.
-pub data Firing { job: Job, stack: Stack, results: List<Fired>, score: Score, is_example: Bool }
+// Everything is decided and saved as the kiln is lit, and the wait is only for show.
+pub data Firing {
+  job: Job,
+  stack: Stack,
+  results: List<Fired>,
+  score: Score,
+  stars_before: Stars,
+  is_example: Bool,
+}
 
 const heating_ms = 4000.0
 const room_heat = 20
@@ -38,14 +45,17 @@ pub fn light_example() {
 
 fn begin(stack: Stack, is_example: Bool = false) {
   results = fire(stack)
+  earned = score(results, studio.job.goals)
   @firing = Firing {
     job: studio.job,
     stack,
     results,
-    score: score(results, studio.job.goals),
+    score: earned,
+    stars_before: studio.best_of(studio.job).stars,
     is_example,
   }
 
+  if not is_example { studio.record(studio.job.name, earned) }
   @progress = 0.0
   @inspected = none
   if Window.matches_media("(prefers-reduced-motion: reduce)") { open() }
@@ -64,11 +74,15 @@ task heat_up {
   }
 }
 
-pub fn open() {
-  @progress = 1.0
-  if @firing is some(firing) and not firing.is_example {
-    studio.record(firing.job.name, firing.score)
+pub fn open() { @progress = 1.0 }
+
+// A job's best stars, without giving away those of a kiln that's still shut.
+pub fn stars_on_show(job: Job) -> Stars {
+  if @is_heating and @firing is some(firing) and firing.job.name == job.name {
+    return firing.stars_before
   }
+
+  studio.best_of(job).stars
 }
 
 pub fn inspect(fired: Fired) {

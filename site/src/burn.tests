@@ -69,3 +69,17 @@ test "a firing's stars aren't lost by going on to another job while it heats" {
   tab.click("Bowl night, 0 of 3 stars")
   expect tab.name_of(css("nav button:first-child")) == "First firing, 3 of 3 stars"
 }
+
+test "a firing's stars show only once the kiln is open, and those from before stay meanwhile" {
+  tab = open_job("first-firing", jobs[0].example)
+  tab.press_in(css("#piece-0"), "delete")
+  fire_at_once(tab)
+  tab.click("Restack")
+  tab.click("Undo")
+  tab.click("Fire the kiln")
+  expect tab.name_of(css("nav button:first-child")) == "First firing, 1 of 3 stars"
+  expect tab.count(css("nav .is-earned")) == 1
+  tab.click("Skip the wait")
+  expect tab.name_of(css("nav button:first-child")) == "First firing, 3 of 3 stars"
+  expect tab.count(css("nav .is-earned")) == 3
+}

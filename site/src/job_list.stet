@@ -1,5 +1,6 @@
 // A button for each job, with the most stars that it has earned.
 import ./art/stars { Stars }
+import ./burn
 import ./rules/jobs { jobs }
 import ./studio
 
@@ -8,13 +9,13 @@ pub view JobList() {
     for i, job in jobs {
       <button
         class="plain"
-        aria-label="{job.title}, {studio.best_of(job).stars} of 3 stars"
+        aria-label="{job.title}, {burn.stars_on_show(job)} of 3 stars"
         aria-current={if job.name == studio.job.name { "page" } else { none }}
         data-tip={job.title}
         on.click={studio.open(job)}
       >
         "{i + 1}"
-        <small><Stars earned={studio.best_of(job).stars}/></small>
+        <small><Stars earned={burn.stars_on_show(job)}/></small>
       </button>
     }
   </nav>

@@ -99,7 +99,11 @@ fn carry_out(tab: BrowserTab, deed: Deed) {
     :empty => tab.click("Empty the kiln")
     :undo => tab.click("Undo")
     :redo => tab.click("Redo")
-    :fire => fire_at_once(tab)
+    :fire => {
+      tab.set_frame_rate(1)
+      tab.click("Fire the kiln")
+      wait(6s)
+    }
     :open_another => tab.click("Open house, 0 of 3 stars")
   }
 }
