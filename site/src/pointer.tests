@@ -108,3 +108,14 @@ test "a drag ends harmlessly if another tab opens another job, and the next one 
   drag_in(tab, "Bo's bare soup bowl", 4.5, 1.0)
   expect loaded(tab) == ["Bo's bare soup bowl, 2 across and 0 up"]
 }
+
+test "a pot that's put down by tapping a shelf is the one that then goes back to the rack" {
+  tab = open_job("first-firing", [(0, 0, 4), (2, 1, 5)])
+  before = loaded(tab)
+  tab.tap(mug)
+  tab.finger_down(css("#kiln"), 75.0, -45.0)
+  tab.finger_up()
+  expect loaded(tab).size == 3
+  tab.tap("Back to the rack")
+  expect loaded(tab) == before
+}
