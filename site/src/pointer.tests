@@ -119,3 +119,24 @@ test "a pot that's put down by tapping a shelf is the one that then goes back to
   tab.tap("Back to the rack")
   expect loaded(tab) == before
 }
+
+// The places are on a bowl, a shelf, a post, a cup's edge, and nothing.
+test "whatever a finger or a mouse puts a piece down on, that piece is then the one selected" {
+  set_time_limit(120s)
+  bowl = "Noor's bare rice bowl"
+  tab = open_job("bowl-night", [(0, 0, 4), (2, 1, 0), (18, 6, 5)])
+  is_by_finger = each(false, true)
+  for (across, up) in [(4.5, 1.0), (2.5, 4.5), (12.5, 2.0), (7.7, 6.0), (10.5, 9.0)] {
+    tab.click(bowl)
+    if is_by_finger {
+      tab.finger_down(css("#kiln"), across * 10.0, -up * 10.0)
+      tab.finger_up()
+    } else {
+      click_at(tab, across, up)
+    }
+
+    expect tab.attribute(bowl, "aria-description") == "3 waiting"
+    expect tab.texts(css(".facts h3")) == ["{bowl} needs 1130° or more"]
+    tab.click("Undo")
+  }
+}
