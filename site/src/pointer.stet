@@ -36,6 +36,8 @@ task cancel_for_each_job {
 pub fn press_on_rack(event: PointerEvent, piece: Part) { begin(event, piece, middle_grip(piece)) }
 
 pub fn press_in_kiln(event: PointerEvent) {
+  // Once a finger lifts, the browser would focus whatever was under it, and so select that.
+  if event.touch or event.pen { event.prevent_default() }
   if event.button != 0 or @press is not none { return }
   follow(event)
   if hand.held is not none { return }

@@ -140,3 +140,12 @@ test "whatever a finger or a mouse puts a piece down on, that piece is then the 
     tab.click("Undo")
   }
 }
+
+test "a finger taps a piece to inspect it, and an empty square to let go of it" {
+  tab = open_job("first-firing", [(1, 4, 0)])
+  for (x, title) in [(55.0, "{mug} needs 1280–1339° (cone 10)"), (115.0, "Nothing is selected")] {
+    tab.finger_down(css("#kiln"), x, -15.0)
+    tab.finger_up()
+    expect tab.texts(css(".facts h3")) == [title]
+  }
+}
