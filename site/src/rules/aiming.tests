@@ -61,3 +61,11 @@ test "a bowl at the top of a nest steps up to the next shelf, though that's no h
   stack = arrange(:small, [shelf(0, 7, 8, 2), top] + nest)
   expect spot(step(stack, top, :up)) == (8, 3)
 }
+
+// Above the other shelf, the vase leaves room only against the left wall. Lower down, the cup is
+// under that place's right post.
+test "a shelf steps up to a place that isn't straight above any other" {
+  stack = arrange(:bottle, [shelf(0, 10, 2, 14), bare(1, :bud_vase, 10, 15), bare(2, :cup, 8, 0)])
+  expect fits(stack, shelf(3, 10, 0, 16))
+  expect spot(step(stack, shelf(3, 10, 1, 12), :up)) == (0, 16)
+}
