@@ -33,14 +33,15 @@ fn played(job: Job, gestures: [Gesture]) -> Stack {
   stack
 }
 
-fn fits_anywhere(stack: Stack, piece: Part) -> Bool {
+fn places_that_fit(stack: Stack, piece: Part) -> List<Part> {
+  var found = List<Part>()
   for bottom in 0..stack.kiln.height {
     for left in 0..stack.kiln.width {
-      if fits(stack, piece.at(left, bottom)) { return true }
+      if fits(stack, piece.at(left, bottom)) { found.push(piece.at(left, bottom)) }
     }
   }
 
-  false
+  found
 }
 
 test "a stack that's been played comes back from its plan, posts and all" (
@@ -65,7 +66,36 @@ test "the player is told that there's no room only if no square would do" (
   waiting = job.waiting(stack)
   if waiting.is_empty() { return }
   piece = waiting[pick % waiting.size]
-  expect (first_place(stack, piece) is not none) == fits_anywhere(stack, piece)
+  expect (first_place(stack, piece) is none) == places_that_fit(stack, piece).is_empty()
+}
+
+fn places_by_keys(stack: Stack, piece: Part) -> List<Part> {
+  var found: List<Part> = [first_place(stack, piece) else return []], at = 0
+  while at < found.size {
+    for direction in Direction.all {
+      if step(stack, found[at], direction) is some(next) and not found.has(next) {
+        found.push(next)
+      }
+    }
+
+    at += 1
+  }
+
+  found
+}
+
+test "the keys can take every shelf, and any pot, to each place where it fits" (
+  number: JobNumber,
+  gestures: Gestures,
+  pick: Pick,
+) {
+  set_time_limit(120s)
+  job = jobs[number]
+  (stack, stock) = (played(job, gestures), job.stock())
+  for piece in stock[..job.shelves.size] + [stock[pick % stock.size]] {
+    reached = places_by_keys(stack, piece)
+    expect places_that_fit(stack, piece).filter(place => not reached.has(place)).is_empty()
+  }
 }
 
 fn foot_of(stack: Stack, piece: Part) -> Int {
