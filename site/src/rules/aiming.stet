@@ -63,6 +63,7 @@ pub table Direction | across: Int | upward: Int {
 }
 
 // The nearest place in that direction where the piece fits, jumping over whatever is in the way.
+// Up and down stop at every level that has room, even to one side, so no place is out of reach.
 pub fn step(stack: Stack, piece: Part, direction: Direction) -> Part? {
   claim if result is some(place) { is_same_piece(place, piece) and fits(stack, place) }
 
@@ -72,7 +73,7 @@ pub fn step(stack: Stack, piece: Part, direction: Direction) -> Part? {
     if direction.upward == 0 {
       upward == 0 and across * direction.across > 0
     } else {
-      upward * direction.upward > 0 and (piece.is_pot() or across == 0)
+      upward * direction.upward > 0
     }
   })
 
