@@ -167,6 +167,7 @@ spec fn is_carried(stack: Stack, piece: Part, other: Part) -> Bool {
 pub fn fits(stack: Stack, piece: Part) -> Bool {
   require not piece.is_post()
   claim never panics
+  claim result == (put(stack, piece) succeeds)
 
   _ = put(stack, piece) catch _ { return false }
   true
