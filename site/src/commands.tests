@@ -96,6 +96,15 @@ test "the heat can be hidden, but contacts are still marked" {
   expect tab.count(css(".heat-map, .heat-badge")) == 0 and tab.count(css(".warning-mark")) == 1
 }
 
+test "after Undo, Enter picks the piece that still has the focus, and the arrows move it again" {
+  tab = open_job("first-firing", [(1, 4, 0)])
+  tab.press_in(css("#piece-1"), "right")
+  tab.press("ctrl+z")
+  tab.press("enter")
+  tab.press("left")
+  expect loaded(tab) == ["{mug}, 3 across and 0 up"]
+}
+
 type Keystroke = arrow(id: Int, direction: Direction) | delete(id: Int) | undo | redo
 
 // A page test is slow to start, so one long session covers more than many short, generated ones.
