@@ -105,6 +105,19 @@ test "after Undo, Enter picks the piece that still has the focus, and the arrows
   expect loaded(tab) == ["{mug}, 3 across and 0 up"]
 }
 
+test "however the selection is dropped, a button's keys select the piece that has the focus" {
+  tab = open_job("first-firing", [(0, 0, 4), (1, 4, 0)])
+  (id, title) = each((0, "Shelf, 15 wide"), (1, "{mug} needs 1280–1339° (cone 10)"))
+  key = each("enter", "space")
+  tab.press_in(css("#piece-{id}"), "up")
+  for dropping in ["ctrl+z", "ctrl+shift+z", "escape"] {
+    tab.press(dropping)
+    expect tab.texts(css(".facts h3")) == ["Nothing is selected"]
+    tab.press(key)
+    expect tab.texts(css(".facts h3")) == [title]
+  }
+}
+
 type Keystroke = arrow(id: Int, direction: Direction) | delete(id: Int) | undo | redo
 
 // A page test is slow to start, so one long session covers more than many short, generated ones.
