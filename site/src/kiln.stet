@@ -67,6 +67,10 @@ pub view KilnPicture() {
 }
 
 view Piece(piece: Part) {
+  fn select() {
+    if hand.held is none { hand.select(piece.id) }
+  }
+
   <g
     id="piece-{piece.id}"
     class="piece"
@@ -75,7 +79,9 @@ view Piece(piece: Part) {
     role="button"
     tabindex="0"
     aria-label="{words.title_of(piece)}, {piece.left} across and {piece.bottom} up"
-    on.focus={if hand.held is none { hand.select(piece.id) }}
+    on.focus={select()}
+    on.keydown.enter={select()}
+    on.keydown.space.prevent={select()}
   >
     <PartArt part={piece}/>
   </g>
