@@ -76,3 +76,15 @@ test "the heat is shown as it would be, while a pot is only being aimed" {
   expect tab.texts(css(".pyrometer")) == ["1270° warm"]
   expect tab.attribute(css(`.heat-map rect[y="-10"][data-zone=hot]`), "width") == "90"
 }
+
+test "the keys read a square's heat too, starting from the middle of the kiln" {
+  tab = open_job("first-firing")
+  tab.press_in("How to play", "tab")
+
+  // 1336 - 14 each for five rows, and then for a sixth.
+  expect tab.texts(css(".pyrometer")) == ["1266° warm"]
+  tab.press("up")
+  expect tab.texts(css(".pyrometer")) == ["1252° warm"]
+  tab.press("tab")
+  expect tab.texts(css(".pyrometer")) == ["The little kiln"]
+}
