@@ -1,5 +1,8 @@
 import test_tabs { BrowserTab, css }
-import ./driving { open_job, point }
+import ./driving { loaded, open_job, point }
+import ./rules/heat { heat_at }
+import ./rules/jobs { jobs }
+import ./rules/parts { Square }
 
 with test_tabs
 
@@ -87,4 +90,31 @@ test "the keys read a square's heat too, starting from the middle of the kiln" {
   expect tab.texts(css(".pyrometer")) == ["1252° warm"]
   tab.press("tab")
   expect tab.texts(css(".pyrometer")) == ["The little kiln"]
+}
+
+test "the keys read every square, stop at the walls, and move no piece" {
+  set_time_limit(120s)
+  tab = open_job("first-firing", jobs[0].example)
+  (stack, before) = (jobs[0].stack_or_empty(jobs[0].example), loaded(tab))
+  tab.focus(css("#piece-3"))
+  tab.focus("Read a square's heat with the arrow keys")
+  for key in ["left", "down"] {
+    for _ in 0..10 { tab.press(key) }
+  }
+
+  // It goes to and fro up the kiln, and tries to pass the wall at the end of each row.
+  for row in 0..11 {
+    for i in 0..15 {
+      column = if row % 2 == 0 { i } else { 14 - i }
+      expect tab.has_text(css(".pyrometer"), "{heat_at(stack, Square { column, row })}°")
+      expect tab.attribute(css(".probed"), "transform")
+        == "translate({10 * column + 5} {-10 * row - 5})"
+      tab.press(if row % 2 == 0 { "right" } else { "left" })
+    }
+
+    tab.press("up")
+  }
+
+  expect tab.attribute(css(".probed"), "transform") == "translate(145 -105)"
+  expect loaded(tab) == before
 }
