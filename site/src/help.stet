@@ -41,7 +41,8 @@ pub view Help() {
       <details>
         <summary>"Keys"</summary>
         <p>
-          "Tab to the rack. Enter picks a piece up, the arrows move it, and Enter puts it down."
+          "Tab to the rack. Enter picks a piece up, the arrows move it, and Enter puts it down. "
+          "Tab to the plate over the kiln's door, and the arrows read the heat of any square."
         </p>
         <shortcuts.Sheet commands={commands.commands}/>
       </details>

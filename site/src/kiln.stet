@@ -1,6 +1,6 @@
 // The kiln, seen from the side with its door off.
 import ./art/contacts { Warnings }
-import ./art/gauges { CrowdingLabels, HeatBadges, Pyrometer }
+import ./art/gauges { CrowdingLabels, HeatBadges }
 import ./art/heat_map { HeatMap }
 import ./art/masonry { Masonry, view_box }
 import ./art/pieces { PartArt }
@@ -8,18 +8,13 @@ import ./art/scale { at_base, unit, x_of, y_of }
 import ./commands
 import ./hand
 import ./pointer
-import ./rules/heat { heat_at }
+import ./probe { Probe }
 import ./rules/parts { Part }
 import ./words
 
 pub view KilnPicture() {
   live stack = hand.shown
   live kiln = @stack.kiln
-  live probed = if hand.aimed is some(piece) and piece.is_pot() {
-    piece.middle()
-  } else {
-    pointer.square
-  }
 
   <svg
     id="kiln"
@@ -56,7 +51,7 @@ pub view KilnPicture() {
       <HeatBadges stack={@stack}/>
     }
     <Warnings stack={@stack}/>
-    <Pyrometer kiln={@kiln} heat={@probed.map(square => heat_at(@stack, square))}/>
+    <Probe/>
     if hand.aimed is some(piece) and hand.preview is none {
       <g class="misfit" transform={at_base(piece)}><PartArt part={piece}/></g>
       <Frame piece={piece} class="refused"/>

@@ -1,6 +1,7 @@
 // Turns presses and drags, by a mouse or a finger, into moves of the hand.
 import page
 import ./hand
+import ./probe
 import ./rules/parts { Part, Square }
 import ./studio
 
@@ -22,9 +23,6 @@ pub var has_just_dragged = false
 
 // Where the pointer is in the window, during a drag.
 pub var dragged_to: (F64, F64)? = none
-
-// The square that the pointer is on.
-pub var square: Square? = none
 
 // If another tab changes the job, the button that was pressed goes, and its release is never heard.
 task cancel_for_each_job {
@@ -71,7 +69,7 @@ pub fn follow(event: PointerEvent) {
   }
 
   point = in_units(event)
-  @square = square_in_chamber(point)
+  probe.choose(square_in_chamber(point))
   aim(point)
 }
 
@@ -101,7 +99,7 @@ pub fn release_in_kiln(event: PointerEvent) {
 
 pub fn leave_kiln(event: PointerEvent) {
   if event.touch or @press is not none { return }
-  @square = none
+  probe.choose(none)
   hand.aim_away()
 }
 
@@ -112,7 +110,8 @@ pub fn cancel() {
     @has_just_dragged = true
   }
 
-  (@press, @dragged_to, @square) = (none, none, none)
+  (@press, @dragged_to) = (none, none)
+  probe.choose(none)
 }
 
 fn middle_grip(piece: Part) -> Point { Point { x: F64(piece.width()) / 2.0, y: 0.5 } }
