@@ -57,3 +57,11 @@ test "enough points earn three stars, but only two if a pot is spoiled" {
     == ["54 points", "6 of 7 came out well. The third star needs a firing with nothing spoiled."]
   expect tab.name_of(css(".verdict .stars")) == "2 of 3 stars"
 }
+
+// The styles fade the pots and show the cones behind them while the list has this focus.
+test "the keyboard reaches the cones, to see where they stood" {
+  tab = open_mixed()
+  fire_at_once(tab)
+  tab.press_in("How to play", "tab")
+  expect tab.is_focused(css(".packs"))
+}
