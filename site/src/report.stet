@@ -28,7 +28,7 @@ pub view Report(firing: Firing) {
       }
     </div>
     <h3>"Test cones " <small>"10, 6 and 4, which fall at 1280°, 1220° and 1160°"</small></h3>
-    <ul class="packs">
+    <ul class="packs" tabindex="0" aria-label="Test cones">
       for pack in packs(firing.stack) { <PackCard pack={burn.pack_so_far(pack)}/> }
     </ul>
     if burn.is_open {
