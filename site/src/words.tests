@@ -27,6 +27,12 @@ test "a shelf that's refused says whether it, its post or its load is the troubl
     == "That would push Bo's bare mug into a shelf."
 }
 
+test "a shelf that would carry its pot into another shelf's post doesn't blame the post" {
+  pieces = [shelf(0, 8, 5, 9), shelf(1, 8, 0, 2), bare(2, :mug, 1, 3)]
+  expect why_not(pieces, shelf(1, 8, 3, 2))
+    == "That would put Bo's bare mug in the way of another shelf's post."
+}
+
 test "each fired pot's explanation matches its result" {
   stack = arrange(:small, [
     shelf(0, 15, 0, 5), glazed(1, :plum, :cup, 6, 0), glazed(2, :cobalt, :cup, 9, 0),
