@@ -1,9 +1,11 @@
 import ./rules/firing { fire }
-import ./rules/moves { arrange, put }
+import ./rules/jobs { jobs }
+import ./rules/kilns { Kiln }
+import ./rules/moves { arrange, put, staying }
 import ./rules/samples { bare, glazed, shelf }
 
-fn why_not(pieces: [Part], piece: Part) -> Text {
-  stack = arrange(:small, pieces) catch _ { panic("the test's pieces don't fit") }
+fn why_not(pieces: [Part], piece: Part, kiln: Kiln = :small) -> Text {
+  stack = arrange(kiln, pieces) catch _ { panic("the test's pieces don't fit") }
   _ = put(stack, piece) catch fault { return refusal(fault, piece.id) }
   "It fits."
 }
@@ -31,6 +33,22 @@ test "a shelf that would carry its pot into another shelf's post doesn't blame t
   pieces = [shelf(0, 8, 5, 9), shelf(1, 8, 0, 2), bare(2, :mug, 1, 3)]
   expect why_not(pieces, shelf(1, 8, 3, 2))
     == "That would put Bo's bare mug in the way of another shelf's post."
+}
+
+test "whatever a refusal says would be pushed is something that the shelf carries" {
+  job = jobs[each(0..jobs.size)]
+  stack = job.stack_or_empty(job.example)
+  for board in stack.shelves() {
+    still = staying(stack, board.id)
+    carried = stack.pots().filter(pot => not still.has(pot))
+    for bottom in 1..stack.kiln.height {
+      for left in 0..=stack.kiln.width - board.width() {
+        reason = why_not(stack.pieces(), board.at(left, bottom), kiln: stack.kiln)
+        pushed = reason.strip_prefix("That would push ") else continue
+        expect carried.any(pot => pushed.starts_with(name_of(pot)))
+      }
+    }
+  }
 }
 
 test "each fired pot's explanation matches its result" {
