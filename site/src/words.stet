@@ -34,6 +34,11 @@ pub fn refusal(fault: Fault, id: Int) -> Text {
 }
 
 fn collision(moved: Part, other: Part, id: Int) -> Text {
+  // The pot may have been carried there, or the post may have lost the shelf that it stood on.
+  if moved.id != id and other.is_post() {
+    return "That would put {name_of(moved)} in the way of another shelf's post."
+  }
+
   if moved.id != id {
     return "That would push {name_of(other)} into {name_of(moved)}."
   }
