@@ -56,8 +56,8 @@ view Rules() {
       title="Give glaze room"
       pieces={[pot(0, :plum, :cup, 3, 0), pot(1, :oxblood, :mug, 5, 0), pot(2, :plum, :cup, 9, 0)]}
     >
-      "A glazed pot fuses to any pot, post, wall or shelf overhead that it touches. One clear "
-      "square all round is always enough."
+      "A glazed pot fuses to anything that it touches, even at a corner, apart from the floor or "
+      "a shelf at its foot. One clear square all round is always enough."
     </Rule>
     <Rule
       title="Nest bare bowls"
