@@ -12,12 +12,19 @@ in four kilns, with three stars to earn in each.
 
 It's written in Stet, whose pages are experimental. It has been tried only in Chromium.
 
-## An open question
+## Open questions
 
-The brief says that more work is waiting than the kiln can hold. I take that to mean more than it
-can fire without fusing a pot, which is proved below. Taken to the letter, it's false: the whole of
-the first job's rack can be crammed in, if every glazed pot is left to fuse (capacity.tests). Should
-the racks be too big even for that? They'd need more pots, and their goals might then need retuning.
+- **Should the racks be bigger?** The brief says that more work is waiting than the kiln can hold.
+  That's taken to mean more than it can fire without fusing a pot, which is proved below. To the
+  letter, it's false: if pots are left to fuse, a search crammed in the whole rack of every job but
+  the fifth and the seventh (capacity.tests has the first). Racks that were too big even for that
+  would need more pots, and their goals might then need retuning.
+- **Are these additions to the brief wanted?** Posts are cut to fit and never run out, where the
+  player might have placed them. Glaze sticks to more than other glaze. Too much heat spoils a glaze,
+  since otherwise no pot would need a cool zone.
+- **Should a stack outlast Undo?** Undo's steps go on a reload, on opening another job, and when
+  another tab saves anything. After that, an emptied kiln can't be refilled, and a best score is
+  kept without the stack that earned it. The page could save that stack too.
 
 ## Playing
 
@@ -26,8 +33,14 @@ change its height, and its posts and pots follow. Drag a piece out to unload it,
 on it. Pick anything to inspect it, or point at a square to read its heat.
 
 By keyboard, Enter picks a piece up from the rack, the arrows move it, and Enter puts it down.
-Delete unloads it, Escape lets go, and Ctrl+Z undoes. Stacks and best scores are saved in the
-browser. After a firing, you can see the technician's three-star stack.
+Up and down go to the nearest level that has room, even if that's to one side. Delete unloads a
+piece, Escape lets go, and Ctrl+Z undoes. Tab to the plate over the door, and the arrows read any
+square's heat. After a firing, Tab to the cones or point at them to see where they stood. You can
+also see the technician's three-star stack.
+
+Each move is saved in the browser, and so is a score as soon as the kiln is lit. All tabs show the
+same job. If one has slept through a change to its stack, its next move is dropped, and it shows the
+newer stack.
 
 ## The rules
 
@@ -45,10 +58,6 @@ browser. After a firing, you can see the technician's three-star stack.
   Below that it's underdone, and above it's overfired. Bare clay needs 1130° or more.
 - **Score.** Only pots that come out well earn points, and the third star needs a firing with
   nothing spoiled.
-
-The brief left some of this open. I decided that posts are cut to fit and never run out, that glaze
-sticks to more than other glaze, and that too much heat spoils a glaze, since otherwise no pot would
-need a cool zone.
 
 ## What's proved, and what's only tested
 
@@ -68,8 +77,8 @@ heat, firing and reading the cones are proved never to panic. The rest is for ca
 - **The rack** (job.stet). Whatever plan was saved, the stack that it gives has only pieces from
   that job's rack, and each piece is waiting or in the kiln but not both. A stack's own plan gives
   back the same pieces in the same places. Aiming a piece never turns it into another, and the place
-  that a key finds for it always fits (aiming.stet). Which place is chosen, and that one is found
-  if there's any, are only tested.
+  that a key finds for it always fits (aiming.stet). Which place is chosen, and that the keys
+  reach every place that fits, are only tested.
 - **More work than room** (capacity.stet). However any of the eight jobs is stacked, a pot is left
   waiting or a pot fuses. That's proved for any rack that needs more columns than its floor and
   shelves have, and the build counts the columns of these eight.
@@ -92,12 +101,13 @@ The proofs take the tables as they find them: each pot's size and points, each g
 each kiln's size, fires and rates of cooling. Tests check those against worked examples.
 
 The proofs stop where the page calls the rules. So the gestures, the browser's storage, undo, best
-scores, and all that the page draws and says are only tested. So is the rule that the hand holds
-only this job's pieces, which is checked after every event of every page test (hand.stet). The page
-tests use a mouse, a finger and the keys, and compare the figures and marks with answers that were
-worked out by hand. One plays a long session by keys beside the rules and a plain list of undo
-steps. Each job's example is tested to earn three stars. The examples came from a search, so they
-may not be the best possible.
+scores, and all that the page draws and says are only tested. So are two rules that are checked
+after every event of every page test: the hand holds only this job's pieces (hand.stet), and a
+firing's score is saved while it's on show (burn.stet). The page tests use a mouse, a finger and the
+keys, and compare the figures and marks with answers that were worked out by hand. One plays a long
+session by keys beside the rules and a plain list of undo steps. Each job's example is tested to earn
+three stars. The examples came from a search, so they may not be the best possible. No test sees the
+glow that marks the focus, or the pots fading to show the cones.
 
 ## The code
 
@@ -105,7 +115,8 @@ may not be the best possible.
   proofs are in its proofs folder, and the lemmas about sums in counting.stet.
 - site/src/art has the drawings.
 - In site/src, the state is in studio.stet (what's saved), hand.stet (what's held), pointer.stet
-  (gestures), commands.stet (keys) and burn.stet (a firing). The rest are views and their words.
+  (gestures), commands.stet (keys), probe.stet (the square that's being read) and burn.stet (a
+  firing). The rest are views and their words.
 
 The page uses Stet's look, icons, dialog, tooltips, shortcuts and undo. It leaves extra/sortable,
 which puts rows in order, since pieces here go to places in a picture. It leaves toasts, since a
