@@ -12,25 +12,19 @@ in four kilns, with three stars to earn in each.
 
 It's written in Stet, whose pages are experimental. It has been tried only in Chromium.
 
-## Open questions
-
-- **Should the racks be bigger?** The brief says that more work is waiting than the kiln can hold.
-  That's taken to mean more than it can fire without fusing a pot, which is proved below. To the
-  letter, it's false: if pots are left to fuse, a search crammed in the whole rack of every job but
-  the fifth and the seventh (capacity.tests has the first). Racks that were too big even for that
-  would need more pots, and their goals might then need retuning.
-- **Are these additions to the brief wanted?** Posts are cut to fit and never run out, where the
-  player might have placed them. Glaze sticks to more than other glaze. Too much heat spoils a glaze,
-  since otherwise no pot would need a cool zone.
-- **Should a stack outlast Undo?** Undo's steps go on a reload, on opening another job, and when
-  another tab saves anything. After that, an emptied kiln can't be refilled, and a best score is
-  kept without the stack that earned it. The page could save that stack too.
-
 ## Playing
 
 Drag shelves and pots from the rack into the kiln, or pick one and then its place. Drag a shelf to
 change its height, and its posts and pots follow. Drag a piece out to unload it, with whatever rests
-on it. Pick anything to inspect it, or point at a square to read its heat.
+on it. Pick anything to inspect it, or point at a square to read its heat. Where the rack doesn't all
+fit, a "More" button at that edge points to the rest and scrolls to it. So do a swipe, the wheel and
+Tab.
+
+While the heat is shown, each pot wears a mark for how it would come out: a tick if glossy or sound,
+a snowflake if underdone, a flame if overfired, and a cross if it would fuse, whatever its heat. The
+meter gives the points and stars that firing now would earn, and how many pots would be spoiled. A
+piece in the hand shows in the marks, but the meter waits until it's put down. With the heat hidden,
+the meter gives only the points loaded, and lights no star.
 
 By keyboard, Enter picks a piece up from the rack, the arrows move it, and Enter puts it down.
 Up and down go to the nearest level that has room, even if that's to one side. Delete unloads a
@@ -40,13 +34,17 @@ also see the technician's three-star stack.
 
 Each move is saved in the browser, and so is a score as soon as the kiln is lit. All tabs show the
 same job. If one has slept through a change to its stack, its next move is dropped, and it shows the
-newer stack.
+newer stack. Undo's steps go on a reload, on opening another job, and when another tab saves.
+
+Each job also keeps the stack of your best firing, from the moment that it's lit. A button beside
+"Fire the kiln" shows that stack's points and stars, and brings it back as one step of Undo. It's
+disabled while the kiln holds that stack, even if pieces that are alike have changed places.
 
 ## The rules
 
 - **Support.** The kiln is a grid of whole units. A shelf is one unit thick, and has a post under
-  each end, which stands on the floor or on another shelf. A pot stands wholly on the floor or on
-  one shelf. A bowl can also nest, one unit higher, in a bowl that's at least as wide.
+  each end, which is cut to fit and stands on the floor or on another shelf. A pot stands wholly on
+  the floor or on one shelf. A bowl can also nest, one unit higher, in a bowl that's at least as wide.
 - **Glaze.** A glazed pot fuses to any pot, post, wall, roof or shelf that it touches, even at a
   corner, and a pot that it touches is spoiled too. Its foot is clean, so a shelf that's level with
   that is safe. One clear square all round is always enough.
@@ -58,6 +56,17 @@ newer stack.
   Below that it's underdone, and above it's overfired. Bare clay needs 1130° or more.
 - **Score.** Only pots that come out well earn points, and the third star needs a firing with
   nothing spoiled.
+- **The kept stack.** More stars wins, and with equal stars more points. On a tie the earlier stack
+  stays, and the technician's firing never counts. A job that has no kept stack keeps its next
+  firing, whatever that earns. Its best points and best stars are separate records, and may come
+  from other firings.
+
+These must always hold:
+
+- A kept stack, brought back and fired, earns just the points and stars that its button showed.
+- No firing, in any tab, replaces a kept stack with a worse one.
+- While the heat is shown and the hand is empty, the meter and the ticks agree with what firing
+  would give.
 
 ## What's proved, and what's only tested
 
