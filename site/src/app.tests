@@ -24,8 +24,15 @@ test "the help's pictures show what its words say, and its keys don't reach the 
   expect tab.count(css(".rules section:nth-child(1) .warning-mark")) == 2
   expect tab.count(css(".rules .warning-mark")) == 2
   for outcome in ["glossy", "underdone", "overfired"] {
-    expect tab.count(css(".rules .heat-badge[data-outcome={outcome}]")) == 1
+    expect tab.count(css(".rules section:nth-child(3) .heat-badge[data-outcome={outcome}]")) == 1
   }
+
+  expect tab.count(css(".rules section:nth-child(1) [data-outcome=fused]")) == 2
+  expect tab.count(css(".rules section:nth-child(1) [data-outcome=glossy]")) == 1
+  expect tab.count(css(".rules section:nth-child(4) [data-outcome=sound]")) == 2
+  expect tab.count(css(".rules .heat-badge")) == 8
+  expect tab.has_text(css(".rules"), "A pot that will fuse wears a cross")
+  expect tab.has_text(css(".rules"), "A tick means that it's safe")
 
   tab.press("delete")
   tab.press("escape")

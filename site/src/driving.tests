@@ -27,6 +27,18 @@ pub fn loaded(tab: BrowserTab) -> List<Text> {
   names
 }
 
+// The symbol that's drawn on a square of the kiln, going by its shape.
+pub fn mark_at(tab: BrowserTab, column: Int, row: Int) -> Text {
+  badge = "#kiln .heat-badge[transform=\"translate({10 * column + 5} {-10 * row - 5})\"]"
+  match tab.attribute(css("{badge} path"), "d") else "" {
+    "M-1.6 0l1.1 1.3 2.1-2.5" => "tick"
+    "M0-2.7v5.4M-2.3-1.35l4.6 2.7M-2.3 1.35l4.6-2.7" => "snowflake"
+    "M.2-3C.6-1.5 2-.8 2 .7a2 2 0 0 1-4 0Q-2-.4-1.3-1q.1.9.6.9Q-1-2 .2-3Z" => "flame"
+    "M-1.7-1.7l3.4 3.4M-1.7 1.7l3.4-3.4" => "cross"
+    else => "something else"
+  }
+}
+
 // Moves the pointer to a point that's this many units across the kiln and up it.
 pub fn point(tab: BrowserTab, across: F64, up: F64) {
   tab.point_at(css("#kiln"), across * 10.0, -up * 10.0)

@@ -54,10 +54,12 @@ view Rules() {
   <div class="rules">
     <Rule
       title="Give glaze room"
+      shows_heat={true}
       pieces={[pot(0, :plum, :cup, 3, 0), pot(1, :oxblood, :mug, 5, 0), pot(2, :plum, :cup, 9, 0)]}
     >
       "A glazed pot fuses to anything that it touches, even at a corner, apart from the floor or "
-      "a shelf at its foot. One clear square all round is always enough."
+      "a shelf at its foot. One clear square all round is always enough. A pot that will fuse "
+      "wears a cross, whatever its heat."
     </Rule>
     <Rule
       title="Nest bare bowls"
@@ -76,8 +78,8 @@ view Rules() {
         pot(0, :plum, :bud_vase, 2, 0), pot(1, :oxblood, :mug, 5, 0), pot(2, :honey, :cup, 9, 0),
       ]}
     >
-      "A pot gets the heat of the square under its badge. A tick is right, a snowflake will be "
-      "underdone, and a flame will be overfired."
+      "A pot gets the heat of the square under its badge. A tick means that it's safe, and will "
+      "come out glossy or sound. A snowflake will be underdone, and a flame overfired."
     </Rule>
     <Rule
       title="Mind the crowding"

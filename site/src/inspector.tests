@@ -33,13 +33,17 @@ test "a pot's heat is that of its middle square, less what crowding holds back" 
   expect tab.texts(css(".crowding")) == ["crowded −16°"]
 }
 
-test "a badge on each glazed pot shows its square's zone, and whether that suits it" {
+test "a badge on each pot shows its square's zone, and how it would come out" {
   tab = open_crowded()
   expect tab.attribute(css(".heat-badge[data-outcome=overfired]"), "transform")
     == "translate(75 -15)"
   expect tab.attribute(css(".heat-badge[data-outcome=overfired]"), "data-zone") == "hot"
-  expect tab.count(css(".heat-badge[data-outcome=underdone]")) == 3
-  expect tab.count(css(".heat-badge")) == 4
+  expect tab.count(css(".heat-badge[data-outcome=underdone]")) == 1
+
+  // The two on the shelf are too cool as well.
+  expect tab.count(css(".heat-badge[data-outcome=fused]")) == 2
+  expect tab.attribute(css(".heat-badge[data-outcome=sound]"), "data-zone") == "warm"
+  expect tab.count(css(".heat-badge")) == 5
 }
 
 test "a pot names all that it's touching, and each contact is marked" {

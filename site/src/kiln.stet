@@ -46,11 +46,10 @@ pub view KilnPicture() {
     for piece in @stack.pieces().sorted_by(piece => (-piece.bottom, piece.id)) key piece.id {
       <Piece piece={piece}/>
     }
-    if commands.shows_heat {
-      <CrowdingLabels stack={@stack}/>
-      <HeatBadges stack={@stack}/>
-    }
+    if commands.shows_heat { <CrowdingLabels stack={@stack}/> }
     <Warnings stack={@stack}/>
+    // A nested bowl's warning is on its middle square, and mustn't hide its badge.
+    if commands.shows_heat { <HeatBadges stack={@stack}/> }
     <Probe/>
     if hand.aimed is some(piece) and hand.preview is none {
       <g class="misfit" transform={at_base(piece)}><PartArt part={piece}/></g>

@@ -1,5 +1,5 @@
 import test_tabs { BrowserTab, css }
-import ./driving { fire_at_once, open_job }
+import ./driving { fire_at_once, mark_at, open_job, open_mixed }
 import ./rules/jobs { jobs }
 
 with test_tabs
@@ -34,4 +34,23 @@ test "a post reaches its shelf, the ruler reads its height, and firing moves not
   expect tab.texts(css(`.ruler text[y="-70"]`)) == ["7"]
   fire_at_once(tab)
   expect edges(tab, css(".fired"), 15) == [11, 8, 14, 10]
+}
+
+// One oxblood mug is too cool, and the other's heat is right.
+test "only a pot that's safe wears a tick, and one that would fuse wears a cross instead" {
+  tab = open_mixed()
+  expect [mark_at(tab, 3, 1), mark_at(tab, 6, 1), mark_at(tab, 10, 1)]
+    == ["cross", "cross", "flame"]
+  expect [mark_at(tab, 1, 6), mark_at(tab, 6, 5), mark_at(tab, 11, 6)]
+    == ["tick", "snowflake", "tick"]
+  expect tab.count(css(".heat-badge")) == 6
+}
+
+test "a bare pot has no tick if it touches glaze, or if it's too cold" {
+  tab = open_job("first-firing", [(1, 4, 0), (8, 7, 0)])
+  expect mark_at(tab, 8, 1) == "cross"
+
+  // 1336 - 14 each for nine rows - 9 each for six columns - 30 for the crowded floor is 1126.
+  cold = open_job("bowl-night", [(1, 8, 8), (2, 1, 0), (4, 9, 0), (8, 12, 9)])
+  expect mark_at(cold, 13, 9) == "snowflake"
 }

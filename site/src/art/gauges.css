@@ -3,9 +3,10 @@ text { text-anchor: middle; dominant-baseline: central }
 
 .heat-badge circle { fill: #17100e; stroke: var(--zone); stroke-width: 0.9 }
 .heat-badge path { fill: none; stroke: var(--zone); stroke-width: 0.9; stroke-linecap: round; stroke-linejoin: round }
-.heat-badge:not([data-outcome="glossy"]) circle { r: 4.2px; fill: #fff; stroke-width: 1.3 }
+.heat-badge.is-spoiled circle { r: 4.2px; fill: #fff; stroke-width: 1.3 }
 .heat-badge[data-outcome="underdone"] path { stroke: #1668c4 }
 .heat-badge[data-outcome="overfired"] path { fill: #d92d12; stroke: none }
+.heat-badge[data-outcome="fused"] path { stroke: #17100e; stroke-width: 1.3 }
 
 .crowding rect { fill: #1d2c40 }
 .crowding text { fill: #cfe6fb; font-size: 4.6px; font-weight: 600 }

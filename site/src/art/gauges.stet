@@ -1,34 +1,34 @@
-// What the kiln's picture says about heat, besides its map.
-import ../rules/firing { Outcome, outcome_at }
-import ../rules/heat { heat_at, held_back_by, surfaces }
+// What the kiln's picture says about heat and its effects, besides its map.
+import ../rules/firing { Outcome, fire }
+import ../rules/heat { held_back_by, surfaces }
 import ../rules/kilns { Kiln }
 import ../rules/stack { Stack }
 import ../rules/zones { zone_of }
 import ./scale { at_square, x_of, y_of }
 
-// A pot hides the square that decides its heat, so this shows that square's zone on top of it.
+// How each pot would come out. A pot hides the square that decides its heat, so its badge stands
+// on that square, and has the color of its zone.
 pub view HeatBadges(stack: Stack) {
-  for pot in stack.pots() key pot.id {
-    heat = heat_at(stack, pot.middle())
-    outcome = outcome_at(pot.glaze(), heat)
-    if outcome == :sound { continue }
+  for fired in fire(stack) key fired.pot.id {
     <g
       class="heat-badge"
-      data-zone={zone_of(heat).name}
-      data-outcome={outcome.name}
-      transform={at_square(pot.middle())}
+      class.is-spoiled={not fired.outcome.is_good}
+      data-zone={zone_of(fired.heat).name}
+      data-outcome={fired.outcome.name}
+      transform={at_square(fired.pot.middle())}
     >
       <circle r="3.4"/>
-      <path d={symbol_for(outcome)}/>
+      <path d={symbol_for(fired.outcome)}/>
     </g>
   }
 }
 
-// A snowflake, a flame or a tick.
+// A tick, a snowflake, a flame or a cross.
 table symbol_for(outcome: Outcome) -> Str {
-  :underdone => "M0-2.7v5.4M-2.3-1.35l4.6 2.7M-2.3 1.35l4.6-2.7"
-  :overfired => "M.2-3C.6-1.5 2-.8 2 .7a2 2 0 0 1-4 0Q-2-.4-1.3-1q.1.9.6.9Q-1-2 .2-3Z"
-  else       => "M-1.6 0l1.1 1.3 2.1-2.5"
+  :glossy or :sound => "M-1.6 0l1.1 1.3 2.1-2.5"
+  :underdone        => "M0-2.7v5.4M-2.3-1.35l4.6 2.7M-2.3 1.35l4.6-2.7"
+  :overfired        => "M.2-3C.6-1.5 2-.8 2 .7a2 2 0 0 1-4 0Q-2-.4-1.3-1q.1.9.6.9Q-1-2 .2-3Z"
+  :fused            => "M-1.7-1.7l3.4 3.4M-1.7 1.7l3.4-3.4"
 }
 
 pub view CrowdingLabels(stack: Stack) {
