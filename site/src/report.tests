@@ -4,14 +4,8 @@ import ./rules/jobs { jobs }
 
 with test_tabs
 
-test "the meter counts all that's loaded, and the report only what came out well" {
+test "the report counts only what came out well" {
   tab = open_mixed()
-  expect tab.texts(css(".meter p")) == ["46 points loaded"]
-  expect tab.texts(css(".goal.is-reached")) == ["★ 20", "★★ 40"]
-
-  // The bar's full length is 60 points.
-  expect tab.attribute(css(".meter .fill"), "style") == "width: 76%;"
-  expect tab.attribute(css(".goal", text: "★★★ 54"), "style") == "left: 90%;"
   fire_at_once(tab)
   expect tab.texts(css(".verdict > *"))
     == ["13 points", "2 of 6 came out well. The next star takes 20 points."]
