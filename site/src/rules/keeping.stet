@@ -1,0 +1,65 @@
+// The stack of each job's best firing.
+import ./firing { fire }
+import ./job { Job, Placement, plan_of }
+import ./score { Score, score }
+import ./stack { Stack }
+
+// Plans, by their jobs' names. A score isn't saved with its plan, so the two can't disagree.
+pub data Keeping { plans: Map<Text, List<Placement>> = Map() }
+
+pub data Kept { stack: Stack, score: Score }
+
+// A plan that can't stand counts as none, so that the next firing replaces it.
+pub fn Keeping.kept_for(self, job: Job) -> Kept? {
+  claim result?.stack
+    == if @plans.get(job.name) is some(plan) { job.stack_from(plan) } else { none }
+  claim if result is some(kept) { kept.score == score(fire(kept.stack), job.goals) }
+
+  loaded(job, try @plans.get(job.name))
+}
+
+fn loaded(job: Job, plan: [Placement]) -> Kept? {
+  stack = try job.stack_from(plan)
+  Kept { stack, score: score(fire(stack), job.goals) }
+}
+
+// Keeps the plan of a firing, unless the job has one that's as good.
+pub fn Keeping.offer(edit self, job: Job, plan: [Placement]) {
+  spec before = (old self).kept_for(job)
+
+  // More stars wins, then more points, and on a tie the earlier one stays.
+  claim if job.stack_from(plan) is some(stack) {
+    earned = score(fire(stack), job.goals)
+    if before is some(kept)
+        and (kept.score.stars > earned.stars
+          or (kept.score.stars == earned.stars and kept.score.points >= earned.points)) {
+      identical(self, old self)
+    } else {
+      @kept_for(job) == Kept { stack, score: earned }
+    }
+  }
+
+  // Whatever is offered, the player never loses a kept stack or ends up with a worse one.
+  claim if before is some(was) {
+    @kept_for(job) is some(now)
+      and now.score.stars >= was.score.stars
+      and (now.score.stars > was.score.stars or now.score.points >= was.score.points)
+  }
+
+  claim every name: Text {
+    name == job.name or @plans.get(name) == (old @plans).get(name)
+  }
+
+  offered = loaded(job, plan) else return
+  if @kept_for(job) is some(kept) and rank(kept.score) >= rank(offered.score) { return }
+  @plans[job.name] = plan
+}
+
+fn rank(earned: Score) -> (Int, Int) { (earned.stars, earned.points) }
+
+// The page brings a stack back by saving its plan as the kiln's, and fires what that plan gives.
+pub proof fn a_kept_stack_earns_its_score_again(keeping: Keeping, job: Job) {
+  claim if keeping.kept_for(job) is some(kept) {
+    score(fire(job.stack_or_empty(plan_of(kept.stack))), job.goals) == kept.score
+  }
+}

@@ -1,0 +1,41 @@
+import ./jobs { jobs }
+
+const first = jobs[0]
+const winter = jobs[7]
+
+fn after_firing(job: Job, plans: [List<Placement>]) -> Keeping {
+  var keeping = Keeping {}
+  for plan in plans { keeping.offer(job, plan) }
+  keeping
+}
+
+test "a first firing is kept even if it earns nothing, and only for its own job" {
+  keeping = after_firing(first, [[(1, 0, 0)]])
+  expect keeping.kept_for(first)?.score == Score { points: 0, stars: 0, spoiled: 1 }
+  expect keeping.kept_for(jobs[1]) is none
+}
+
+test "more stars beat more points, whichever is fired first" {
+  clean = winter.example.filter(placement => placement.0 != 12)
+  fused = winter.example + [(10, 15, 13)]
+  expect after_firing(winter, [fused]).kept_for(winter)?.score
+    == Score { points: 113, stars: 2, spoiled: 2 }
+  for keeping in [after_firing(winter, [clean, fused]), after_firing(winter, [fused, clean])] {
+    expect keeping.kept_for(winter)?.score == Score { points: 110, stars: 3, spoiled: 0 }
+  }
+}
+
+test "with equal stars more points win, and on a tie the earlier stays, spoiled pots or not" {
+  keeping = after_firing(first, [[(8, 1, 0)], [(1, 6, 0), (3, 0, 0)], [(1, 6, 0)], [(8, 2, 0)]])
+  expect keeping.plans.get(first.name) == [(1, 6, 0), (3, 0, 0)]
+}
+
+test "a plan that can't stand is never kept, and one that was saved gives way to any firing" {
+  expect after_firing(first, [[(1, 4, 6)]]).plans.size == 0
+
+  var keeping = Keeping {}
+  keeping.plans[first.name] = [(1, 4, 6)]
+  expect keeping.kept_for(first) is none
+  keeping.offer(first, [(1, 0, 0)])
+  expect keeping.plans.get(first.name) == [(1, 0, 0)]
+}
