@@ -27,6 +27,12 @@ tested claim if @firing is some(firing) and not firing.is_example {
   best.points >= firing.score.points and best.stars >= firing.score.stars
 }
 
+// Nor is their stack, unless one that's as good has been kept.
+tested claim if @firing is some(firing) and not firing.is_example {
+  studio.kept_score_of(firing.job) is some(kept)
+    and (kept.stars, kept.points) >= (firing.score.stars, firing.score.points)
+}
+
 // How far the kiln has heated, from 0 to 1.
 pub var progress = 0.0
 
@@ -37,7 +43,7 @@ pub live is_open = @firing is not none and @progress >= 1.0
 
 pub fn light() { begin(studio.stack, is_example: false) }
 
-// This leaves the player's own stack and best score as they are.
+// This leaves the player's own stacks and best score as they are.
 pub fn light_example() {
   stack = studio.job.stack_from(studio.job.example) else panic("the example can't stand")
   begin(stack, is_example: true)
@@ -55,7 +61,11 @@ fn begin(stack: Stack, is_example: Bool = false) {
     is_example,
   }
 
-  if not is_example { studio.record(studio.job.name, earned) }
+  if not is_example {
+    studio.record(studio.job.name, earned)
+    studio.keep_if_best(studio.job, stack)
+  }
+
   @progress = 0.0
   @inspected = none
   if Window.matches_media("(prefers-reduced-motion: reduce)") { open() }

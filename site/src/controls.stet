@@ -1,5 +1,6 @@
 // The buttons that act on the whole kiln.
 import icons { Icon }
+import ./art/stars { Stars }
 import ./burn
 import ./commands
 import ./rules/stack { Stack }
@@ -69,11 +70,26 @@ pub view FiringButtons() {
     } else if burn.is_open {
       <WhatNext/>
     } else {
+      <BringBack/>
       <button class="primary" disabled={studio.stack.pots().is_empty()} on.click={light()}>
         <Icon name={icons.flame}/>"Fire the kiln"
       </button>
     }
   </div>
+}
+
+view BringBack() {
+  fn bring_back() {
+    commands.drop_everything()
+    studio.change_to(studio.kept?.stack else return)
+  }
+
+  if studio.kept is some(kept) {
+    <button class="kept" disabled={kept.is_loaded_in(studio.stack)} on.click={bring_back()}>
+      "Bring back my best "
+      <small>"{kept.score.points} points " <Stars earned={kept.score.stars}/></small>
+    </button>
+  }
 }
 
 view WhatNext() {

@@ -59,11 +59,11 @@ pub fn drag_in(tab: BrowserTab, lot: Str, across: F64, up: F64) {
 
 // On the floor, two mugs touch and a honey mug is too hot. On the shelf are a bud vase in the right
 // place, a plum cup that's too cool, and a bare planter.
-pub fn open_mixed() -> BrowserTab {
-  open_job("first-firing", [
-    (0, 0, 4), (1, 2, 0), (2, 5, 0), (4, 9, 0), (6, 1, 5), (3, 6, 5), (8, 10, 5),
-  ])
-}
+pub const mixed: List<Placement> = [
+  (0, 0, 4), (1, 2, 0), (2, 5, 0), (4, 9, 0), (6, 1, 5), (3, 6, 5), (8, 10, 5),
+]
+
+pub fn open_mixed() -> BrowserTab { open_job("first-firing", mixed) }
 
 pub fn fire_at_once(tab: BrowserTab) {
   tab.click("Fire the kiln")

@@ -4,6 +4,7 @@ import storage
 import extra/undo { History }
 import ./rules/job { Job, Placement, plan_of }
 import ./rules/jobs { jobs }
+import ./rules/keeping { Keeping }
 import ./rules/score { Score, Stars }
 import ./rules/stack { Stack }
 
@@ -26,9 +27,15 @@ var history = History<Stack>.new()
 // Undo mustn't erase what was done in another tab.
 live store = storage.slot("stacking-the-kiln", Saved {}, on.outside_change: @history.clear())
 
+// These have a slot of their own, since a tab that was opened before stacks were kept would drop
+// them from `Saved` at its next move.
+live keeping = storage.slot("stacking-the-kiln-kept", Keeping {})
+
 pub live job = jobs.first_where(job => job.name == @store.value.job) else jobs[0]
 
 pub live stack = @job.stack_or_empty(@store.value.plan_for(@job.name))
+
+pub live kept = @keeping.value.kept_for(@job)
 
 pub live can_undo = @history.can_undo()
 pub live can_redo = @history.can_redo()
@@ -48,6 +55,12 @@ pub fn record(name: Str, score: Score) {
     edit best = saved.bests.get_or_insert(name, Best {})
     best = Best { points: max(best.points, score.points), stars: max(best.stars, score.stars) }
   })
+}
+
+pub fn kept_score_of(played: Job) -> Score? { @keeping.value.kept_for(played)?.score }
+
+pub fn keep_if_best(played: Job, fired: Stack) {
+  @keeping.change(newest => newest.offer(played, plan_of(fired)))
 }
 
 pub fn change_to(changed: Stack) {

@@ -122,6 +122,6 @@ test "whatever is done in a tab that missed a save, that save's stacks and score
 
   tab.store(:local, storage_key, json.encode(newer), is_heard: false)
   carry_out(tab, Deed.all[each(0..Deed.all.size)])
-  kept = json.decode<Saved>(tab.stored(:local, storage_key) else "")
-  expect kept.plans == newer.plans and kept.bests == newer.bests
+  saved = json.decode<Saved>(tab.stored(:local, storage_key) else "")
+  expect saved.plans == newer.plans and saved.bests == newer.bests
 }

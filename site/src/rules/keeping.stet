@@ -1,11 +1,14 @@
 // The stack of each job's best firing.
+import json { Json }
 import ./firing { fire }
 import ./job { Job, Placement, plan_of }
+import ./parts { Part }
 import ./score { Score, score }
 import ./stack { Stack }
 
 // Plans, by their jobs' names. A score isn't saved with its plan, so the two can't disagree.
 pub data Keeping { plans: Map<Text, List<Placement>> = Map() }
+Keeping is Json
 
 pub data Kept { stack: Stack, score: Score }
 
@@ -56,6 +59,18 @@ pub fn Keeping.offer(edit self, job: Job, plan: [Placement]) {
 }
 
 fn rank(earned: Score) -> (Int, Int) { (earned.stars, earned.points) }
+
+// Whether the kiln has the kept stack's pieces in their places. The player can't tell two pieces
+// of a lot apart, so their ids don't count.
+pub fn Kept.is_loaded_in(self, stack: Stack) -> Bool {
+  claim if stack == @stack { result }
+
+  has_all_of(stack, @stack) and has_all_of(@stack, stack)
+}
+
+fn has_all_of(stack: Stack, other: Stack) -> Bool {
+  other.pieces().all(piece => stack.parts.any(part => Part { ..part, id: piece.id } == piece))
+}
 
 // The page brings a stack back by saving its plan as the kiln's, and fires what that plan gives.
 pub proof fn a_kept_stack_earns_its_score_again(keeping: Keeping, job: Job) {

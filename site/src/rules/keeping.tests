@@ -39,3 +39,12 @@ test "a plan that can't stand is never kept, and one that was saved gives way to
   keeping.offer(first, [(1, 0, 0)])
   expect keeping.plans.get(first.name) == [(1, 0, 0)]
 }
+
+test "the kiln holds the kept stack if like pieces are in the same places, and nothing else is" {
+  kept = after_firing(first, [[(1, 2, 0), (2, 6, 0)]]).kept_for(first) else panic("it was kept")
+  expect kept.is_loaded_in(first.stack_or_empty([(1, 6, 0), (2, 2, 0)]))
+  expect not kept.is_loaded_in(first.stack_or_empty([(1, 2, 0), (2, 7, 0)]))
+  expect not kept.is_loaded_in(first.stack_or_empty([(1, 2, 0), (4, 6, 0)]))
+  expect not kept.is_loaded_in(first.stack_or_empty([(1, 2, 0)]))
+  expect not kept.is_loaded_in(first.stack_or_empty([(1, 2, 0), (2, 6, 0), (3, 10, 0)]))
+}

@@ -1,0 +1,115 @@
+import json
+import test_tabs { BrowserTab, css, open_blank_tab }
+import ./driving { drag_in, fire_at_once, loaded, mixed, open_job, open_mixed, storage_key }
+import ./rules/jobs { jobs }
+
+with test_tabs
+
+const button = ".kept"
+
+// The points and stars on the button that brings back the kept stack.
+fn offered(tab: BrowserTab) -> Text {
+  if tab.count(css(button)) == 0 { return "nothing" }
+  "{tab.texts(css("{button} small"))[0]}, {tab.name_of(css("{button} .stars"))}"
+}
+
+// Fires the kiln, goes back to stacking, and returns what it earned.
+fn earned(tab: BrowserTab) -> Text {
+  fire_at_once(tab)
+  verdict = "{tab.texts(css(".verdict h2"))[0]}, {tab.name_of(css(".verdict .stars"))}"
+  tab.click("Restack")
+  verdict
+}
+
+test "the best stack outlasts reloads and a worse firing, and comes back as one step of Undo" {
+  set_time_limit(120s)
+  tab = open_job("first-firing", jobs[0].example)
+  best = loaded(tab)
+  expect offered(tab) == "nothing"
+  tab.click("Fire the kiln")
+  tab.reload()
+  tab.click("Empty the kiln")
+  tab.reload()
+  drag_in(tab, "Shelf, 15 wide", 7.5, 4.5)
+  drag_in(tab, "Ines's oxblood mug", 3.5, 1.0)
+  drag_in(tab, "Ines's oxblood mug", 6.5, 1.0)
+  drag_in(tab, "Tomas's honey mug", 10.5, 1.0)
+  drag_in(tab, "Wren's turquoise bud vase", 2.0, 6.0)
+  drag_in(tab, "Ines's plum cup", 7.0, 6.0)
+  drag_in(tab, "Bo's bare planter", 12.0, 6.0)
+  worse = loaded(tab)
+  expect earned(tab) == "13 points, 0 of 3 stars"
+  expect offered(tab) == "60 points, 3 of 3 stars"
+
+  tab.click(css(button))
+  expect loaded(tab) == best and best.size == 8 and tab.is_disabled(css(button))
+  tab.click("Undo")
+  expect loaded(tab) == worse and not tab.is_disabled(css(button))
+  tab.click("Redo")
+  expect loaded(tab) == best
+  expect earned(tab) == "60 points, 3 of 3 stars"
+}
+
+test "on a tie, the earlier stack is the one that comes back" {
+  tab = open_job("first-firing", jobs[0].example)
+  expect earned(tab) == "60 points, 3 of 3 stars"
+  tab.press_in(css("#piece-3"), "left")
+  expect loaded(tab).has("Ines's plum cup, 2 across and 0 up")
+  expect earned(tab) == "60 points, 3 of 3 stars"
+  tab.click(css(button))
+  expect loaded(tab).has("Ines's plum cup, 3 across and 0 up")
+}
+
+test "the kept stack is the one with most stars, though the best points are another's" {
+  set_time_limit(120s)
+  tab = open_job("winter-market", jobs[7].example)
+  tab.press_in(css("#piece-12"), "delete")
+  best = loaded(tab)
+  expect earned(tab) == "110 points, 3 of 3 stars"
+  tab.click("Undo")
+  drag_in(tab, "Ines's oxblood rice bowl", 16.5, 13.5)
+  expect loaded(tab).has("Ines's oxblood rice bowl, 15 across and 13 up")
+  expect earned(tab) == "113 points, 2 of 3 stars"
+  expect tab.is_visible("Your best is 113") and tab.is_visible("Winter market, 3 of 3 stars")
+  expect offered(tab) == "110 points, 3 of 3 stars"
+  tab.click(css(button))
+  expect loaded(tab) == best
+}
+
+test "the technician's stack is never kept, and each job keeps its own" {
+  tab = open_mixed()
+  mine = loaded(tab)
+  fire_at_once(tab)
+  expect offered(tab) == "nothing"
+  tab.click("See how the technician would stack it")
+  tab.click("Skip the wait")
+  tab.click("Back to my stack")
+  tab.click("Empty the kiln")
+  expect offered(tab) == "13 points, 0 of 3 stars"
+  tab.click(css(button))
+  expect loaded(tab) == mine
+  tab.click("Bowl night, 0 of 3 stars")
+  expect offered(tab) == "nothing"
+}
+
+test "a save from before stacks were kept opens whole, and keeps its next firing" {
+  tab = open_blank_tab()
+  plans = "\"plans\":\{\"first-firing\":{json.encode(mixed)}}"
+  bests = `"bests":{"first-firing":{"points":60,"stars":3}}`
+  tab.store(:local, storage_key, "\{\"job\":\"first-firing\",{plans},{bests}}")
+  tab.visit("/")
+  expect loaded(tab).size == 7 and offered(tab) == "nothing"
+  expect tab.is_visible("Your best is 60") and tab.is_visible("First firing, 3 of 3 stars")
+  expect earned(tab) == "13 points, 0 of 3 stars"
+  expect tab.is_visible("Your best is 60") and tab.is_visible("First firing, 3 of 3 stars")
+  expect offered(tab) == "13 points, 0 of 3 stars"
+}
+
+test "bringing the stack back lets go of the piece in the hand" {
+  tab = open_job("first-firing", [(1, 6, 0)])
+  expect earned(tab) == "9 points, 0 of 3 stars"
+  tab.click("Empty the kiln")
+  tab.press_in("Ines's plum cup", "enter")
+  tab.click(css(button))
+  expect loaded(tab) == ["Ines's oxblood mug, 6 across and 0 up"]
+}
