@@ -1,5 +1,5 @@
 import json
-import test_tabs { BrowserTab, css, open_blank_tab }
+import test_tabs { BrowserTab, css, open_blank_tab, open_tab }
 import ./driving { drag_in, fire_at_once, loaded, mixed, open_job, open_mixed, storage_key }
 import ./rules/jobs { jobs }
 
@@ -112,4 +112,68 @@ test "bringing the stack back lets go of the piece in the hand" {
   tab.press_in("Ines's plum cup", "enter")
   tab.click(css(button))
   expect loaded(tab) == ["Ines's oxblood mug, 6 across and 0 up"]
+}
+
+fn move_cup_twice(tab: BrowserTab, key: Str) {
+  tab.press_in(css("#piece-3"), key)
+  tab.press(key)
+}
+
+test "two tabs that fire at once keep the better stack, whichever is lit first" {
+  tab = open_job("first-firing", jobs[0].example)
+  other = open_tab("/")
+
+  // Two steps to the left, the cup fuses to the post.
+  is_best_first = each(true, false)
+  if not is_best_first { move_cup_twice(tab, "left") }
+  other.click("Fire the kiln")
+  move_cup_twice(tab, if is_best_first { "left" } else { "right" })
+  tab.click("Fire the kiln")
+  for heating in [tab, other] {
+    heating.click("Skip the wait")
+    heating.click("Restack")
+    expect offered(heating) == "60 points, 3 of 3 stars"
+  }
+}
+
+// Saves what another tab would on firing the first job's example, without this one hearing it.
+fn sleep_through_best_firing(tab: BrowserTab) {
+  plans = "\"plans\":\{\"first-firing\":{json.encode(jobs[0].example)}}"
+  tab.store(:local, storage_key, "\{\"job\":\"first-firing\",{plans}}", is_heard: false)
+  tab.store(:local, "stacking-the-kiln-kept", "\{{plans}}", is_heard: false)
+}
+
+test "a tab that slept through a better firing doesn't replace its stack" {
+  tab = open_mixed()
+  sleep_through_best_firing(tab)
+  expect earned(tab) == "13 points, 0 of 3 stars"
+  tab.reload()
+  expect offered(tab) == "60 points, 3 of 3 stars"
+}
+
+test "a tab that slept doesn't bring its old best back over a newer stack, and catches up" {
+  tab = open_mixed()
+  expect earned(tab) == "13 points, 0 of 3 stars"
+  tab.click("Empty the kiln")
+  sleep_through_best_firing(tab)
+  tab.click(css(button))
+  expect loaded(tab).size == 8 and offered(tab) == "60 points, 3 of 3 stars"
+}
+
+test "a save by a tab from before stacks were kept doesn't lose one" {
+  tab = open_mixed()
+  expect earned(tab) == "13 points, 0 of 3 stars"
+  tab.store(:local, storage_key, `{"job":"first-firing","plans":{},"bests":{}}`)
+  tab.reload()
+  expect offered(tab) == "13 points, 0 of 3 stars"
+}
+
+test "a stack is kept until the page closes, even when nothing can be saved" {
+  tab = open_mixed()
+  mine = loaded(tab)
+  tab.set_storage_full(true)
+  expect earned(tab) == "13 points, 0 of 3 stars"
+  tab.click("Empty the kiln")
+  tab.click(css(button))
+  expect loaded(tab) == mine
 }

@@ -24,12 +24,18 @@ fn Saved.plan_for(self, name: Str) -> List<Placement> { @plans.get(name) else []
 
 var history = History<Stack>.new()
 
-// Undo mustn't erase what was done in another tab.
-live store = storage.slot("stacking-the-kiln", Saved {}, on.outside_change: @history.clear())
+live store = storage.slot("stacking-the-kiln", Saved {}, on.outside_change: catch_up())
 
 // These have a slot of their own, since a tab that was opened before stacks were kept would drop
 // them from `Saved` at its next move.
 live keeping = storage.slot("stacking-the-kiln-kept", Keeping {})
+
+// Undo mustn't erase what was done in another tab, and a tab that missed that one's moves may have
+// missed its firings too.
+fn catch_up() {
+  @history.clear()
+  @keeping.read_again()
+}
 
 pub live job = jobs.first_where(job => job.name == @store.value.job) else jobs[0]
 
