@@ -30,7 +30,7 @@ main {
 .brief p { margin: 0; font-size: 0.92rem; line-height: 1.4; color: #cdbdad }
 
 .stage { grid-area: stage; min-height: 0 }
-.bench { grid-area: bench; container-type: size; overflow: auto; scrollbar-width: thin }
+.waiting { grid-area: bench; min-height: 0 }
 .readout { grid-area: readout }
 .controls { grid-area: controls; display: grid; align-content: end; gap: 8px }
 .results { grid-area: brief / brief / bench / bench; overflow: auto; scrollbar-width: thin; contain: size }
@@ -47,7 +47,6 @@ main {
   .brief h2 { font-size: 1.2rem }
   .brief p { font-size: 0.85rem }
   .stage > :global(#kiln) { height: auto; max-height: 52svh }
-  .bench { container-type: normal }
   .results { grid-area: results; overflow: visible; contain: none }
   main:has(.results) { grid-template: "stage" "controls" "results" "readout" / minmax(0, 1fr) }
   :global(main:has(.is-inspected)) .readout { position: sticky; bottom: 8px }

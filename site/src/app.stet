@@ -1,5 +1,6 @@
 import widgets/tooltips
 import ./art/pieces { Paints }
+import ./bench { Bench }
 import ./burn
 import ./commands
 import ./controls { FiringButtons, Tools }
@@ -9,7 +10,7 @@ import ./inspector { Inspector }
 import ./job_list { JobList }
 import ./kiln { KilnPicture }
 import ./meter { Meter }
-import ./rack { Carried, Rack }
+import ./rack { Carried }
 import ./report { Report }
 import ./studio
 
@@ -39,7 +40,7 @@ view Page() {
           <p>{studio.job.brief}</p>
         </hgroup>
         <div class="stage"><KilnPicture/></div>
-        <div class="bench"><Rack/></div>
+        <div class="waiting"><Bench/></div>
       }
       <div class="controls">
         if burn.firing is none { <Meter/> }

@@ -62,7 +62,7 @@ view Handling() {
   </div>
 }
 
-table arrow_for(direction: Direction) -> icons.Drawing {
+pub table arrow_for(direction: Direction) -> icons.Drawing {
   :left  => icons.arrow_left
   :up    => icons.arrow_up
   :down  => icons.arrow_down

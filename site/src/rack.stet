@@ -1,4 +1,5 @@
 // The work that's waiting, sorted by the heat that it needs, and the spare shelves.
+import page
 import ./art/pieces { PartArt }
 import ./art/scale { unit }
 import ./hand
@@ -84,13 +85,20 @@ view Lot(pieces: [Part]) {
     if is_by_key { hand.aim_anywhere() }
   }
 
+  // Tab alone would leave a lot cut off at the side, but one that's pressed mustn't slide away.
+  fn bring_into_sight() {
+    if page.exists(".lot:focus-visible") { Window.scroll_into_view("lot-{pieces[0].id}") }
+  }
+
   <button
+    id="lot-{pieces[0].id}"
     class="lot plain"
     aria-label={words.title_of(pieces[0])}
     aria-description="{@waiting.size} waiting"
     aria-pressed={@is_held}
     aria-disabled={@waiting.is_empty()}
     title={words.title_of(pieces[0])}
+    on.focus={bring_into_sight()}
     on.click={choose(event.click_count == 0)}
     on.pointerdown={if @waiting.first() is some(piece) { pointer.press_on_rack(event, piece) }}
     on.pointermove={pointer.follow_from_rack(event)}

@@ -1,0 +1,24 @@
+.surround { position: relative; height: 100% }
+
+/* The padding keeps a lot that Tab reaches clear of the edges. */
+.bench { height: 100%; container-type: size; overflow: auto; scrollbar-width: thin; scroll-padding: 40px }
+
+/* The rack fades out toward the edge, and can still be swiped and picked from through the fade. */
+.more { position: absolute; inset: 0; pointer-events: none; --fade: transparent, #1b1512cc }
+.up { bottom: auto; height: 28px; background: linear-gradient(to top, var(--fade)) }
+.down { top: auto; height: 28px; background: linear-gradient(to bottom, var(--fade)) }
+.left { right: auto; width: 28px; background: linear-gradient(to left, var(--fade)) }
+.right { left: auto; width: 28px; background: linear-gradient(to right, var(--fade)) }
+
+button { position: absolute; gap: 3px; min-height: 32px; padding: 0 8px; border-radius: 16px; background: var(--chalk); color: #1b1512; font-weight: 600; pointer-events: auto }
+button:hover { background: #fff }
+
+/* The buttons keep off the pots: past the ends of the rows, or level with a strip's headings. */
+.up button { top: 0; right: 14px }
+.down button { bottom: 0; right: 14px }
+.left button { top: -11px; left: 0; flex-direction: row-reverse }
+.right button { top: -11px; right: 0 }
+
+@media (max-width: 899px) {
+  .bench { container-type: normal }
+}

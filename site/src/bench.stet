@@ -1,0 +1,63 @@
+// The box that the rack scrolls in. Each edge that hides some of it has a button that says so.
+import icons { Icon }
+import page { Rect }
+import ./inspector { arrow_for }
+import ./rack { Rack }
+import ./rules/aiming { Direction }
+
+// A press scrolls by this much of the box, so that every lot shows whole on the way.
+const stride = 0.6
+
+const box_selector = "#bench"
+const rack_selector = "#bench > .rack"
+
+pub view Bench() {
+  var signs = List<Direction>()
+
+  // Sizes are fractional, so a scroll may stop up to a pixel short of the end.
+  fn measure() {
+    (box, rack) = boxes() else return
+    @signs = Direction.all.filter(direction => overhang(box, rack, direction) > 1.0)
+  }
+
+  task watch_box { await page.watch_rect(box_selector, _ => measure()) }
+  task watch_rack { await page.watch_rect(rack_selector, _ => measure()) }
+
+  <div class="surround">
+    <div id="bench" class="bench"><Rack/></div>
+    for direction in @signs {
+      <div class="more {direction.name}">
+        <button
+          class="small"
+          aria-label="More of the rack, further {direction.name}"
+          on.click={scroll(direction)}
+        >
+          "More" <Icon name={arrow_for(direction)}/>
+        </button>
+      </div>
+    }
+  </div>
+}
+
+fn boxes() -> (Rect, Rect)? { (try page.rect(box_selector), try page.rect(rack_selector)) }
+
+// The pixels of the rack that are out of sight in a direction.
+fn overhang(box: Rect, rack: Rect, direction: Direction) -> F64 {
+  match direction {
+    :left => box.x - rack.x
+    :right => rack.x + rack.width - (box.x + box.width)
+    :up => box.y - rack.y
+    :down => rack.y + rack.height - (box.y + box.height)
+  }
+}
+
+fn scroll(direction: Direction) {
+  (box, rack) = boxes() else return
+  left = overhang(box, rack, :left) + F64(direction.across) * stride * box.width
+  top = overhang(box, rack, :up) - F64(direction.upward) * stride * box.height
+  Window.scroll("bench", in_pixels(left), in_pixels(top))
+}
+
+fn in_pixels(length: F64) -> Int {
+  length.round().to_int() else panic("a box has a finite size")
+}
