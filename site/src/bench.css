@@ -19,6 +19,9 @@ button:hover { background: #fff }
 .left button { top: -11px; left: 0; flex-direction: row-reverse }
 .right button { top: -11px; right: 0 }
 
+.is-below-window .down { position: fixed; z-index: 1 }
+.is-below-window .down button { bottom: 6px; right: 96px }
+
 @media (max-width: 899px) {
   .bench { container-type: normal }
 }

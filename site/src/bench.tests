@@ -102,6 +102,21 @@ test "the signs follow the window and the job, and come back after a firing" {
   expect signs(tab).is_empty()
 }
 
+test "when the window ends above the foot of the rack, a sign in the window leads down to it" {
+  (width, height) = each((740, 330), (1024, 400), (915, 280))
+  window = BoundingBox { x: 0.0, y: 0.0, width: F64(width), height: F64(height) }
+  tab = open_job("bowl-night")
+  tab.resize(width, 600)
+  expect not signs(tab).has("down")
+  tab.resize(width, height)
+  expect signs(tab).has("down") and is_within(tab.bounding_box(more("down")), window)
+  tab.tap(more("down"))
+  expect not signs(tab).has("down")
+    and tab.bounding_boxes(css(".plank")).last() is some(bare)
+    and bare.y >= 0.0
+    and bare.y + bare.height <= window.height + 1.0
+}
+
 fn overlaps(a: BoundingBox, b: BoundingBox) -> Bool {
   a.x < b.x + b.width and b.x < a.x + a.width and a.y < b.y + b.height and b.y < a.y + a.height
 }
