@@ -6,7 +6,7 @@ needs. Then you fire it, watch the test cones slump, and see what came out. Ther
 in four kilns, with three stars to earn in each.
 
     stet run --watch    # serves it at http://127.0.0.1:8080, with Node 22.15 or later
-    stet test           # some of the page tests need Chromium
+    stet test           # the page tests need Chromium
     stet prove
     stet release        # writes the site to site/dist
 
@@ -17,8 +17,8 @@ It's written in Stet, whose pages are experimental. It has been tried only in Ch
 Drag shelves and pots from the rack into the kiln, or pick one and then its place. Drag a shelf to
 change its height, and its posts and pots follow. Drag a piece out to unload it, with whatever rests
 on it. Pick anything to inspect it, or point at a square to read its heat. Where the rack doesn't all
-fit, a "More" button at that edge points to the rest and scrolls to it. So do a swipe, the wheel and
-Tab.
+fit, a "More" button at that edge points to the rest and scrolls to it. A swipe, the wheel or Tab
+gets there too.
 
 While the heat is shown, each pot wears a mark for how it would come out: a tick if glossy or sound,
 a snowflake if underdone, a flame if overfired, and a cross if it would fuse, whatever its heat. The
@@ -105,18 +105,28 @@ heat, firing and reading the cones are proved never to panic. The rest is for ca
   straighter, and the number of flat cones in a pack gives its zone.
 - **Score** (score.stet). Only glossy and sound pots earn points, and glaze triples them. Each goal
   that's reached is a star, except that there's no third if a pot was spoiled.
+- **The kept stack** (keeping.stet). A firing's plan is kept exactly when the job has no kept stack,
+  or it earns more stars, or as many stars and more points. So no firing loses a kept stack, makes
+  it worse or touches another job's. The score that's given for a kept stack is what its plan earns
+  when it's loaded and fired again. Whether the kiln holds it already is only tested.
 
 The proofs take the tables as they find them: each pot's size and points, each glaze's cone, and
 each kiln's size, fires and rates of cooling. Tests check those against worked examples.
 
 The proofs stop where the page calls the rules. So the gestures, the browser's storage, undo, best
-scores, and all that the page draws and says are only tested. So are two rules that are checked
-after every event of every page test: the hand holds only this job's pieces (hand.stet), and a
-firing's score is saved while it's on show (burn.stet). The page tests use a mouse, a finger and the
-keys, and compare the figures and marks with answers that were worked out by hand. One plays a long
-session by keys beside the rules and a plain list of undo steps. Each job's example is tested to earn
-three stars. The examples came from a search, so they may not be the best possible. No test sees the
-glow that marks the focus, or the pots fading to show the cones.
+scores, and all that the page draws and says are only tested. That includes which firings are offered
+for keeping, and that a tab compares them with the newest kept stack. A browser has no lock on its
+storage, so if two tabs light their kilns within a few milliseconds, one's save may be lost. The
+meter and the marks call the same rules as a firing does, and a test compares them with the opened
+kiln in every job. Two rules are checked after every event of every page test: the hand holds only
+this job's pieces (hand.stet), and while a firing is on show, its score and a stack that's at least
+as good are saved (burn.stet).
+
+The page tests use a mouse, a finger and the keys, and compare the figures and marks with answers
+that were worked out by hand. One plays a long session by keys beside the rules and a plain list of
+undo steps. Another follows the rack's signs to every lot of every job. Each job's example is tested
+to earn three stars. The examples came from a search, so they may not be the best possible. No test
+sees the glow that marks the focus, or the pots fading to show the cones.
 
 ## The code
 
@@ -125,7 +135,8 @@ glow that marks the focus, or the pots fading to show the cones.
 - site/src/art has the drawings.
 - In site/src, the state is in studio.stet (what's saved), hand.stet (what's held), pointer.stet
   (gestures), commands.stet (keys), probe.stet (the square that's being read) and burn.stet (a
-  firing). The rest are views and their words.
+  firing). The rest are views and their words. bench.stet measures the rack for its signs, which is
+  why the page tests need a real browser.
 
 The page uses Stet's look, icons, dialog, tooltips, shortcuts and undo. It leaves extra/sortable,
 which puts rows in order, since pieces here go to places in a picture. It leaves toasts, since a
