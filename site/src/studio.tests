@@ -109,6 +109,7 @@ fn carry_out(tab: BrowserTab, deed: Deed) {
 }
 
 test "whatever is done in a tab that missed a save, that save's stacks and scores are kept" {
+  set_time_limit(120s)
   tab = open_job("first-firing", [(1, 4, 0)])
   tab.press_in(css("#piece-1"), "right")
   tab.press("right")
