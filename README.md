@@ -3,7 +3,7 @@
 A puzzle for the browser. A shared pottery studio has more work waiting than its kiln can hold, so
 you choose the shelf heights, nest the bare bowls, and fit each glazed pot into the heat that it
 needs. Then you fire it, watch the test cones slump, and see what came out. There are eight firings
-in four kilns, with three stars to earn in each.
+in four kilns, with three stars to earn in each, and a term of four weeks in which work carries over.
 
     stet run --watch    # serves it at http://127.0.0.1:8080, with Node 22.15 or later
     stet test           # the page tests need Chromium
@@ -67,6 +67,36 @@ These must always hold:
 - No firing, in any tab, replaces a kept stack with a worse one.
 - While the heat is shown and the hand is empty, the meter and the ticks agree with what firing
   would give.
+
+## The term
+
+A term is four weekly firings, in the kilns and with the shelves of jobs 2 to 5. Each week starts
+with an empty kiln, and its arrivals join what's still waiting. The same 38 pots arrive in every
+term. Stacking, heat and results are as in a job, so a week can't be fired without a pot in it.
+
+- **Lighting is final.** The week is settled and saved as it's lit. There's no Restack, kept stack or
+  technician's stack, and Undo never reaches an earlier week.
+- **What becomes of a pot.** One that's glossy or sound earns its points and goes home. But a bare
+  pot that's to be glazed earns its bare points and is back next week in its glaze, or after week 4
+  ends as waiting. An underdone pot returns to the rack as it was. A fused or overfired one is lost.
+- **Promises.** A pot that's promised for a week costs 5 points if it isn't home after that week's
+  firing. It's charged in that week alone, even if it was lost earlier, and can still earn later.
+- **A fair turn.** A member is passed over if they had work on the rack or in the kiln, and none of it
+  came out glossy or sound. That costs 10 points each time that they were passed over the week before.
+- **The score.** The total is points less costs, and may be negative. Stars come at the end, for 150,
+  220 and 270, and the third also needs no pot lost all term. The best total and the best stars of
+  finished terms are separate records, which a restart keeps.
+- **Restarting** can be done at any time, and asks first if the term is unfinished.
+- **Other tabs.** A tab that shows a week already fired, or a term since restarted, changes nothing
+  and catches up, whether it moves a piece, lights the kiln or restarts. Nor can a tab light a stack
+  that has been changed in another, since its meter was for the old one.
+
+These must always hold:
+
+- Every pot that has arrived is in exactly one place: the rack, the kiln, home or lost.
+- Each week of a term is fired and counted once, whatever is reloaded, undone or done in another tab.
+- With the heat shown and the hand empty, the meter's total is the one that firing gives.
+- Playing the term never alters a job's stacks or scores, nor the reverse.
 
 ## What's proved, and what's only tested
 
