@@ -27,8 +27,19 @@ pub table Glaze | cone: Cone {
   plum          | :ten
 }
 
-// A pot with no glaze is bare.
-pub data Pot { maker: Text, shape: Shape, glaze: Glaze? = none }
+pub const last_week = 4
+
+pub type Week = Int where 1 <= it <= last_week
+
+// A pot with no glaze is bare. Only in a term does a pot have a glaze to come, or a week that it's
+// promised for.
+pub data Pot {
+  maker: Text,
+  shape: Shape,
+  glaze: Glaze? = none,
+  glaze_to_come: Glaze? = none,
+  promised_for: Week? = none,
+}
 
 // A glazed pot is nearer to being finished, so it's worth three bare ones.
 pub fn Pot.points(self) -> Int {
