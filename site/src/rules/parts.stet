@@ -43,6 +43,10 @@ pub fn Part.is_post(self) -> Bool { @kind is :post(_) }
 pub fn Part.is_bowl(self) -> Bool { @kind is :pot(pot) and pot.shape.is_bowl }
 pub fn Part.is_glazed(self) -> Bool { @kind is :pot(pot) and pot.glaze is not none }
 
+pub fn Part.pot(self) -> Pot? {
+  if @kind is :pot(pot) { pot } else { none }
+}
+
 pub fn Part.glaze(self) -> Glaze? {
   if @kind is :pot(pot) { pot.glaze } else { none }
 }
@@ -145,11 +149,12 @@ pub proof fn kinds_are_told_apart(part: Part) {
       and not part.is_post()
       and part.is_bowl() == pot.shape.is_bowl
       and part.glaze() == pot.glaze
+      and part.pot() == pot
     :shelf(_) => part.is_shelf() and not part.is_pot() and not part.is_post()
     :post(_) => part.is_post() and not part.is_pot() and not part.is_shelf()
   }
 
-  claim part.is_pot() or (not part.is_bowl() and part.glaze() is none)
+  claim part.is_pot() or (not part.is_bowl() and part.glaze() is none and part.pot() is none)
   claim part.is_glazed() == (part.glaze() is not none)
 }
 
