@@ -1,3 +1,6 @@
+import random
+import ./aiming { landing }
+import ./moves { put }
 import ./sample_terms { Layout, bad, good, idle, played, with_extra_cup, with_fused_mug }
 
 fn rack(term: Term) -> List<Text> { term.job().stock().filter_map(piece => piece.pot()?.name()) }
@@ -65,4 +68,76 @@ test "a pot that's lost before its week is charged in that week" {
   term = played([[("plum teapot", 0, 0)], [("honey jug", 13, 0)]])
   expect term.accounts.map(account => account.late.map(pot => pot.name()).join(", "))
     == ["oxblood mug, oxblood mug", "plum teapot"]
+}
+
+// A plain model, from the ticket's words. It moves pots between lists, and finds each by what it
+// is.
+data Model {
+  rack: List<Pot> = [],
+  home: List<Pot> = [],
+  lost: List<Pot> = [],
+  passed_over: List<Text> = [],
+  total: Int = 0,
+}
+
+fn Model.receive(edit self, week: Int) {
+  for lot in arrivals.filter(lot => lot.week == week) { @rack += List.filled(lot.count, lot.pot) }
+}
+
+fn Model.settle(edit self, week: Int, results: [Fired]) {
+  var unserved = Set.of(@rack.map(pot => pot.maker))
+  for fired in results {
+    pot = fired.pot.pot() else panic("only pots are fired")
+    _ = @rack.remove(@rack.find(pot) else panic("it came from the rack"))
+    match fired.outcome {
+      :underdone => @rack.push(pot)
+      :fused | :overfired => @lost.push(pot)
+      :glossy | :sound => {
+        _ = unserved.swap_remove(pot.maker)
+        @total += if pot.glaze is none { pot.shape.points } else { 3 * pot.shape.points }
+        if pot.glaze_to_come is none {
+          @home.push(pot)
+        } else {
+          @rack.push(Pot { ..pot, glaze: pot.glaze_to_come, glaze_to_come: none })
+        }
+      }
+    }
+  }
+
+  @total -= 5 * (@rack + @lost).count(pot => pot.promised_for == week)
+  @total -= 10 * @passed_over.count(member => unserved.has(member))
+  @passed_over = members.filter(member => unserved.has(member))
+}
+
+fn described(pots: [Pot]) -> List<Text> {
+  pots
+    .map(pot => "{pot.full_name()} {pot.glaze_to_come?.name else ""} {pot.promised_for else 0}")
+    .sorted()
+}
+
+fn pots_in(term: Term, place: Place) -> List<Text> {
+  described(term.wares.filter(ware => ware.place == place).map(ware => ware.pot))
+}
+
+test "a term that's stacked at random agrees with a plain model" (seed: u64) {
+  set_time_limit(120s)
+  var rng = random.new(seed), term = Term(), model = Model {}
+  for week in 1..=4 {
+    model.receive(week)
+    (job, stock) = (term.job(), term.job().stock())
+    expect described(stock.filter_map(piece => piece.pot())) == described(model.rack)
+
+    var stack = Stack.empty(job.kiln)
+    for _ in 0..rng.below(25) {
+      piece = stock[rng.below(stock.size)]
+      place = landing(stack, piece, rng.below(job.kiln.width), rng.below(job.kiln.height))
+      stack = put(stack, place) catch _ { continue }
+    }
+
+    term = term.after(stack)
+    model.settle(week, fire(stack))
+    expect term.total() == model.total and term.passed_over_last_week() == model.passed_over
+    expect pots_in(term, :home) == described(model.home)
+    expect pots_in(term, :lost) == described(model.lost)
+  }
 }
