@@ -5,11 +5,8 @@ import extra/undo { History }
 import ./rules/job { Job, Placement, plan_of }
 import ./rules/jobs { jobs }
 import ./rules/keeping { Keeping }
-import ./rules/score { Score, Stars }
+import ./rules/score { Best, Score }
 import ./rules/stack { Stack }
-
-// The most points and the most stars that a job has earned, which may be from different firings.
-pub data Best { points: Int = 0, stars: Stars = 0 }
 
 // The maps are keyed by a job's name.
 data Saved {

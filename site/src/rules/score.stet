@@ -6,6 +6,9 @@ pub type Stars = Int where 0 <= it <= 3
 
 pub data Score { points: Int, stars: Stars, spoiled: Int }
 
+// The most points and the most stars that a job or a term has earned, perhaps at different times.
+pub data Best { points: Int = 0, stars: Stars = 0 }
+
 pub fn worth(part: Part) -> Int {
   claim result == match part.kind {
     :pot(pot) => if part.is_glazed() { 3 * pot.shape.points } else { pot.shape.points }

@@ -86,7 +86,7 @@ fn Term.outcome_of(self, number: Int, results: [Fired]) -> Outcome? {
 }
 
 // The term as it would be with this week fired. The meter and the firing both come from here.
-pub fn Term.after(self, stack: Stack) -> Term {
+pub fn Term.after(take self, stack: Stack) -> Term {
   require not @is_over()
 
   week = @week()

@@ -1,0 +1,66 @@
+import ./sample_terms { Layout, bad, good, idle, plan_in, with_extra_cup, with_fused_mug }
+
+fn load(edit book: Logbook, layout: Layout) {
+  book.restack(copy book, plan_in(term_from(book.fired), layout))
+}
+
+fn play(edit book: Logbook, weeks: [Layout]) {
+  for layout in weeks {
+    load(edit book, layout)
+    expect book.light(copy book)
+  }
+}
+
+test "only a finished term sets a best, which may be negative" {
+  var book = Logbook {}
+  play(edit book, good[..3])
+  book.restart(book.stage())
+  expect book.best is none
+  play(edit book, idle)
+  expect book.best == Best { points: -131, stars: 0 }
+}
+
+test "the best total and the best stars may be from different terms, and outlast a worse one" {
+  var book = Logbook {}
+  for weeks in [with_fused_mug(), with_extra_cup(), idle] {
+    play(edit book, weeks)
+    book.restart(book.stage())
+  }
+
+  expect book == Logbook { restarts: 3, best: Best { points: 293, stars: 3 } }
+}
+
+test "nothing comes of a tab that missed a firing or a restart" {
+  var book = Logbook {}
+  load(edit book, good[0])
+  shown = copy book
+  expect book.light(shown)
+
+  // The new term's kiln is loaded just as the old one's was.
+  if each(true, false) {
+    book.restart(book.stage())
+    load(edit book, good[0])
+  }
+
+  newest = copy book
+  expect not book.light(shown)
+  book.restack(shown, [])
+  book.restart(shown.stage())
+  expect book == newest
+}
+
+test "a tab that missed a move can't light the kiln" {
+  var book = Logbook {}
+  load(edit book, good[0])
+  shown = copy book
+  load(edit book, bad[0])
+  expect not book.light(shown) and book.fired.is_empty()
+}
+
+test "a finished term has no fifth week" {
+  var book = Logbook {}
+  play(edit book, idle)
+  book.restack(copy book, [(4, 0, 0)])
+  expect book.plan.is_empty() and not book.light(copy book)
+  expect json.try_decode<Logbook>(`{"fired":[[],[],[],[],[]]}`) is none
+}
