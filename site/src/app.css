@@ -25,16 +25,12 @@ main {
   padding: 0;
 }
 
-.brief { grid-area: brief; margin: 0 }
-.brief h2 { margin: 0 0 2px; font-size: 1.45rem; color: var(--chalk) }
-.brief p { margin: 0; font-size: 0.92rem; line-height: 1.4; color: #cdbdad }
-
+.briefing { grid-area: brief }
 .stage { grid-area: stage; min-height: 0 }
 .waiting { grid-area: bench; min-height: 0 }
 .readout { grid-area: readout }
 .controls { grid-area: controls; display: grid; align-content: end; gap: 8px }
 .results { grid-area: brief / brief / bench / bench; overflow: auto; scrollbar-width: thin; contain: size }
-.brief small { float: right; font: 400 0.8rem / 2.4 var(--font-sans); color: var(--warm) }
 
 /* On a phone, the rack is a strip right under the kiln, so that a pot hasn't far to be dragged. */
 @media (max-width: 899px) {
@@ -44,8 +40,6 @@ main {
   h1 { font-size: 1.2rem }
 
   main { grid-template: "brief" "stage" "bench" "readout" "controls" / minmax(0, 1fr) }
-  .brief h2 { font-size: 1.2rem }
-  .brief p { font-size: 0.85rem }
   .stage > :global(#kiln) { height: auto; max-height: 52svh }
   .results { grid-area: results; overflow: visible; contain: none }
   main:has(.results) { grid-template: "stage" "controls" "results" "readout" / minmax(0, 1fr) }

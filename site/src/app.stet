@@ -1,6 +1,7 @@
 import widgets/tooltips
 import ./art/pieces { Paints }
 import ./bench { Bench }
+import ./brief { Brief }
 import ./burn
 import ./commands
 import ./controls { FiringButtons, Tools }
@@ -12,11 +13,8 @@ import ./kiln { KilnPicture }
 import ./meter { Meter }
 import ./rack { Carried }
 import ./report { Report }
-import ./studio
 
 view Page() {
-  live best = studio.best_of(studio.job).points
-
   <div id="top" class="studio dark" on.keydown={commands.press(event)}>
     <Paints/>
     <header>
@@ -32,13 +30,7 @@ view Page() {
         <div class="stage"><FiredKiln firing={firing}/></div>
         <div class="results"><Report firing={firing}/></div>
       } else {
-        <hgroup class="brief">
-          <h2>
-            {studio.job.title}
-            if @best > 0 { " " <small>"Your best is {@best}"</small> }
-          </h2>
-          <p>{studio.job.brief}</p>
-        </hgroup>
+        <div class="briefing"><Brief/></div>
         <div class="stage"><KilnPicture/></div>
         <div class="waiting"><Bench/></div>
       }

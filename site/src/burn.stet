@@ -4,68 +4,89 @@ import ./rules/firing { Fired, fire }
 import ./rules/job { Job }
 import ./rules/score { Score, Stars, score }
 import ./rules/stack { Stack }
-import ./studio
+import ./rules/term { Term }
+import ./studio { Round }
+
+// A week has the term as it left it.
+pub type Occasion = job(Job, Score) | example(Score) | week(Term)
 
 // Everything is decided and saved as the kiln is lit, and the wait is only for show.
-pub data Firing {
-  job: Job,
-  stack: Stack,
-  results: List<Fired>,
-  score: Score,
-  stars_before: Stars,
-  is_example: Bool,
-}
+pub data Firing { occasion: Occasion, stack: Stack, results: List<Fired> }
+
+// The firing that was lit in this tab, which is on show for as long as `round` is in hand.
+data Lit { firing: Firing, round: Round, stars_before: Stars }
 
 const heating_ms = 4000.0
 const room_heat = 20
 
-pub var firing: Firing? = none
+var lit: Lit? = none
+
+// A term that's over has nothing to stack, so its last firing stays on show.
+pub live firing: Firing? = if @lit is some(lit) and lit.round == studio.round {
+  lit.firing
+} else if studio.is_term and studio.term.is_over() {
+  last_firing_of(studio.term)
+} else {
+  none
+}
 
 // The player may leave at any moment, so their score is never only here.
-tested claim if @firing is some(firing) and not firing.is_example {
-  best = studio.best_of(firing.job)
-  best.points >= firing.score.points and best.stars >= firing.score.stars
+tested claim if @firing?.occasion is some(:job(job, earned)) {
+  best = studio.best_of(job)
+  best.points >= earned.points and best.stars >= earned.stars
 }
 
 // Nor is their stack, unless one that's as good has been kept.
-tested claim if @firing is some(firing) and not firing.is_example {
-  studio.kept_score_of(firing.job) is some(kept)
-    and (kept.stars, kept.points) >= (firing.score.stars, firing.score.points)
+tested claim if @firing?.occasion is some(:job(job, earned)) {
+  studio.kept_score_of(job) is some(kept)
+    and (kept.stars, kept.points) >= (earned.stars, earned.points)
 }
 
-// How far the kiln has heated, from 0 to 1.
-pub var progress = 0.0
+// Nor is a week of their term.
+tested claim if @firing?.occasion is some(:week(term)) { studio.term == term }
+
+// How far the kiln has heated, from 0 to 1. It's 1 unless the kiln is heating.
+var progress = 1.0
 
 pub var inspected: Fired? = none
 
 pub live is_heating = @firing is not none and @progress < 1.0
 pub live is_open = @firing is not none and @progress >= 1.0
 
-pub fn light() { begin(studio.stack, is_example: false) }
+pub fn light() {
+  if studio.is_term { light_week() } else { light_job() }
+}
+
+fn light_job() {
+  // Saving may bring news of another tab, which changes what's in hand.
+  (job, stack) = (copy studio.job, copy studio.stack)
+  results = fire(stack)
+  earned = score(results, job.goals)
+  begin(Firing { occasion: :job(job, earned), stack, results }, studio.best_of(job).stars)
+  studio.record(job.name, earned)
+  studio.keep_if_best(job, stack)
+}
 
 // This leaves the player's own stacks and best score as they are.
 pub fn light_example() {
   stack = studio.job.stack_from(studio.job.example) else panic("the example can't stand")
-  begin(stack, is_example: true)
+  results = fire(stack)
+  occasion = Occasion.example(score(results, studio.job.goals))
+  begin(Firing { occasion, stack, results }, studio.best_of(studio.job).stars)
 }
 
-fn begin(stack: Stack, is_example: Bool = false) {
-  results = fire(stack)
-  earned = score(results, studio.job.goals)
-  @firing = Firing {
-    job: studio.job,
-    stack,
-    results,
-    score: earned,
-    stars_before: studio.best_of(studio.job).stars,
-    is_example,
-  }
+fn light_week() {
+  stars_before = studio.best_term?.stars else 0
+  if studio.light_week() { begin(last_firing_of(studio.term), stars_before) }
+}
 
-  if not is_example {
-    studio.record(studio.job.name, earned)
-    studio.keep_if_best(studio.job, stack)
-  }
+fn last_firing_of(term: Term) -> Firing {
+  account = term.accounts.last() else panic("a week has been fired")
+  Firing { occasion: :week(term), stack: account.stack, results: account.results }
+}
 
+fn begin(firing: Firing, stars_before: Stars) {
+  @lit = Lit { firing, round: studio.round, stars_before }
   @progress = 0.0
   @inspected = none
   if Window.matches_media("(prefers-reduced-motion: reduce)") { open() }
@@ -88,23 +109,29 @@ pub fn open() { @progress = 1.0 }
 
 // A job's best stars, without giving away those of a kiln that's still shut.
 pub fn stars_on_show(job: Job) -> Stars {
-  if @is_heating and @firing is some(firing) and firing.job.name == job.name {
-    return firing.stars_before
-  }
+  stars_while_shut(job.name == studio.job.name) else studio.best_of(job).stars
+}
 
-  studio.best_of(job).stars
+pub live term_stars_on_show = stars_while_shut(studio.is_term) else studio.best_term?.stars else 0
+
+fn stars_while_shut(is_in_hand: Bool) -> Stars? {
+  if is_in_hand and @is_heating { @lit?.stars_before } else { none }
 }
 
 pub fn inspect(fired: Fired) {
   if @is_open { @inspected = fired }
 }
 
-pub fn restack() { @firing = none }
+pub fn back_to_stacking() {
+  (@lit, @inspected) = (none, none)
+  open()
+}
 
-task restack_for_each_job {
-  restart on studio.job.name
+// Lighting a week moves the round on too, which mustn't end that firing.
+task end_for_each_round {
+  restart on studio.round
 
-  restack()
+  if @lit?.round != studio.round { back_to_stacking() }
 }
 
 // The heat so far, of a place that will reach `peak`. It climbs slowly toward the end, which gives

@@ -59,7 +59,7 @@ pub view FiringButtons() {
     Window.scroll_to("top")
   }
 
-  if burn.is_open and burn.firing?.is_example == false {
+  if burn.is_open and burn.firing?.occasion is some(:job(_, _)) {
     <button class="link" on.click={burn.light_example()}>
       "See how the technician would stack it"
     </button>
@@ -95,12 +95,20 @@ view BringBack() {
 view WhatNext() {
   firing = burn.firing else return
 
-  <button autofocus on.click={burn.restack()}>
-    if firing.is_example { "Back to my stack" } else { "Restack" }
-  </button>
-  if not firing.is_example and firing.score.stars > 0 and studio.next_job is some(job) {
-    <button class="primary" on.click={studio.open(job)}>
-      "Next firing" <Icon name={icons.arrow_right}/>
-    </button>
+  match firing.occasion {
+    :job(_, earned) => {
+      <button autofocus on.click={burn.back_to_stacking()}>"Restack"</button>
+      if earned.stars > 0 and studio.next_job is some(job) {
+        <button class="primary" on.click={studio.open(job)}>
+          "Next firing" <Icon name={icons.arrow_right}/>
+        </button>
+      }
+    }
+    :example(_) => <button autofocus on.click={burn.back_to_stacking()}>"Back to my stack"</button>
+    :week(term) => if not term.is_over() {
+      <button class="primary" autofocus on.click={burn.back_to_stacking()}>
+        "On to week {term.week()}" <Icon name={icons.arrow_right}/>
+      </button>
+    }
   }
 }

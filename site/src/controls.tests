@@ -177,3 +177,14 @@ test "a stack is kept until the page closes, even when nothing can be saved" {
   tab.click(css(button))
   expect loaded(tab) == mine
 }
+
+test "a tab that slept while another job was opened keeps its firing for its own job" {
+  tab = open_job("first-firing", jobs[0].example)
+  plans = "\"plans\":\{\"first-firing\":{json.encode(jobs[0].example)}}"
+  opened = each("bowl-night", "term")
+  tab.store(:local, storage_key, "\{\"job\":\"{opened}\",{plans}}", is_heard: false)
+  tab.click("Fire the kiln")
+  expect offered(tab) == "nothing" and tab.is_visible("The kiln is empty")
+  tab.click("First firing, 3 of 3 stars")
+  expect offered(tab) == "60 points, 3 of 3 stars"
+}

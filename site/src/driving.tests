@@ -2,6 +2,8 @@
 import json
 import test_tabs { BrowserTab, css, open_blank_tab }
 import ./rules/job { Placement }
+import ./rules/logbook { Logbook, term_from }
+import ./rules/sample_terms { Layout, plan_in }
 
 pub const storage_key = "stacking-the-kiln"
 
@@ -16,6 +18,33 @@ pub fn open_job(name: Str, plan: List<Placement> = []) -> BrowserTab {
   tab.visit("/")
   tab
 }
+
+pub const term_key = "stacking-the-kiln-term"
+
+// What's saved once these weeks have been fired, and the next has been loaded.
+pub fn logbook_of(fired: [Layout], loading: Layout = []) -> Logbook {
+  var book = Logbook {}
+  for layout in fired {
+    book.plan = plan_in(term_from(book.fired), layout)
+    _ = book.light(copy book)
+  }
+
+  book.plan = plan_in(term_from(book.fired), loading)
+  book
+}
+
+pub fn open_term(fired: [Layout] = [], loading: Layout = []) -> BrowserTab {
+  tab = open_blank_tab()
+  tab.store(:local, storage_key, `{"job":"term"}`)
+  tab.store(:local, term_key, json.encode(logbook_of(fired, loading)))
+  tab.visit("/")
+  tab
+}
+
+pub fn pots_on_rack(tab: BrowserTab) -> Int { tab.count(css(".stocked:not(.is-gone) .pot")) }
+
+// The term's heading, and the sentences under it.
+pub fn standing(tab: BrowserTab) -> List<Text> { tab.texts(css(".brief > *")) }
 
 // Each piece in the kiln as a screen reader would hear it, in the order of the stock.
 pub fn loaded(tab: BrowserTab) -> List<Text> {

@@ -42,9 +42,9 @@ fn refusal_of(attempt: Part?) -> Text? {
   none
 }
 
-// Another job has other pieces, and it may be opened from another tab.
-task empty_for_each_job {
-  restart on studio.job.name
+// Another job or week has other pieces, and it may be opened from another tab.
+task empty_for_each_round {
+  restart on studio.round
 
   clear()
 }

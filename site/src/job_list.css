@@ -17,4 +17,5 @@ button {
 
 button:hover { background: var(--edge) }
 button[aria-current] { background: #7d402b; color: #fff }
+.term { flex-grow: 1.35; margin-left: 6px }
 small { display: flex; font-size: 10px }

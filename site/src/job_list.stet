@@ -1,4 +1,4 @@
-// A button for each job, with the most stars that it has earned.
+// A button for each job and one for the term, with the most stars that it has earned.
 import ./art/stars { Stars }
 import ./burn
 import ./rules/jobs { jobs }
@@ -18,5 +18,15 @@ pub view JobList() {
         <small><Stars earned={burn.stars_on_show(job)}/></small>
       </button>
     }
+    <button
+      class="plain term"
+      aria-label="The term, {burn.term_stars_on_show} of 3 stars"
+      aria-current={if studio.is_term { "page" } else { none }}
+      data-tip="A term at the studio"
+      on.click={studio.open_term()}
+    >
+      "Term"
+      <small><Stars earned={burn.term_stars_on_show}/></small>
+    </button>
   </nav>
 }

@@ -24,9 +24,10 @@ pub var has_just_dragged = false
 // Where the pointer is in the window, during a drag.
 pub var dragged_to: (F64, F64)? = none
 
-// If another tab changes the job, the button that was pressed goes, and its release is never heard.
-task cancel_for_each_job {
-  restart on studio.job.name
+// If another tab changes the job or the week, the button that was pressed goes, and its release is
+// never heard.
+task cancel_for_each_round {
+  restart on studio.round
 
   cancel()
 }

@@ -6,22 +6,16 @@ import ./art/stars { Stars }
 import ./burn { Firing }
 import ./rules/cones { Pack, packs }
 import ./rules/firing { Fired }
-import ./rules/score { worth }
+import ./rules/score { Score, worth }
 import ./rules/zones { zone_of }
+import ./term_words
 import ./words
 
 pub view Report(firing: Firing) {
   <section class="report" aria-label="The firing">
     <div class="verdict" role="status">
       if burn.is_open {
-        <h2>
-          {firing.score.points.with_noun("point", "points")} <Stars earned={firing.score.stars}/>
-        </h2>
-        if firing.is_example {
-          <p>"This is the technician's stack. Yours is as you left it."</p>
-        } else {
-          <p>{words.summary(firing.score, firing.results.size, firing.job.goals)}</p>
-        }
+        <Verdict firing={firing}/>
       } else {
         <h2>"Firing…"</h2>
         <p>"Watch the cones. Each one slumps flat when it has had its heat."</p>
@@ -41,6 +35,30 @@ pub view Report(firing: Firing) {
       </div>
     }
   </section>
+}
+
+view Verdict(firing: Firing) {
+  match firing.occasion {
+    :job(job, earned) => {
+      <Points earned={earned}/>
+      <p>{words.summary(earned, firing.results.size, job.goals)}</p>
+    }
+    :example(earned) => {
+      <Points earned={earned}/>
+      <p>"This is the technician's stack. Yours is as you left it."</p>
+    }
+    :week(term) => {
+      <h2>
+        "{term_words.points(term.total())}"
+        if term.is_over() { <Stars earned={term.stars()}/> }
+      </h2>
+      <p>{term_words.summary(term)}</p>
+    }
+  }
+}
+
+view Points(earned: Score) {
+  <h2>{earned.points.with_noun("point", "points")} <Stars earned={earned.stars}/></h2>
 }
 
 view PackCard(pack: Pack) {

@@ -1,12 +1,16 @@
-// The job in hand and its stack, which are saved in the browser along with every other job's.
+// The job or the week in hand and its stack, which are saved in the browser with all the others.
 import json { Json }
 import storage
 import extra/undo { History }
 import ./rules/job { Job, Placement, plan_of }
 import ./rules/jobs { jobs }
 import ./rules/keeping { Keeping }
+import ./rules/logbook { Logbook, Stage, term_from }
 import ./rules/score { Best, Score }
 import ./rules/stack { Stack }
+
+// This stands for a job's name while the term is open.
+const term_name = "term"
 
 // The maps are keyed by a job's name.
 data Saved {
@@ -27,16 +31,39 @@ live store = storage.slot("stacking-the-kiln", Saved {}, on.outside_change: catc
 // them from `Saved` at its next move.
 live keeping = storage.slot("stacking-the-kiln-kept", Keeping {})
 
+// So has the term, for that reason too.
+live logbook =
+  storage.slot("stacking-the-kiln-term", Logbook {}, on.outside_change: @history.clear())
+
 // Undo mustn't erase what was done in another tab, and a tab that missed that one's moves may have
 // missed its firings too.
 fn catch_up() {
   @history.clear()
   @keeping.read_again()
+  @logbook.read_again()
 }
 
-pub live job = jobs.first_where(job => job.name == @store.value.job) else jobs[0]
+pub live is_term = @store.value.job == term_name
 
-pub live stack = @job.stack_or_empty(@store.value.plan_for(@job.name))
+// A move leaves these as they were, so it doesn't fire the earlier weeks over again.
+live fired_plans = @logbook.value.fired
+
+pub live term = term_from(@fired_plans)
+pub live best_term = @logbook.value.best
+
+pub live job = if @is_term {
+  @term.job()
+} else {
+  jobs.first_where(job => job.name == @store.value.job) else jobs[0]
+}
+
+// What's being stacked. Whatever was in the hand or on show goes when this changes.
+pub type Round = job(name: Text) | week(Stage)
+
+pub live round: Round = if @is_term { :week(@logbook.value.stage()) } else { :job(@job.name) }
+
+pub live stack =
+  @job.stack_or_empty(if @is_term { @logbook.value.plan } else { @store.value.plan_for(@job.name) })
 
 pub live kept = @keeping.value.kept_for(@job)
 
@@ -46,9 +73,23 @@ pub live can_redo = @history.can_redo()
 pub live next_job = jobs.get((jobs.find(@job) else 0) + 1)
 
 pub fn open(chosen: Job) {
-  if chosen.name == @job.name { return }
+  if chosen.name != @job.name { turn_to(chosen.name) }
+}
+
+pub fn open_term() {
+  if not @is_term { turn_to(term_name) }
+}
+
+fn turn_to(name: Str) {
   @history.clear()
-  @store.change(saved => saved.job = copy chosen.name)
+  @store.change(saved => saved.job = name)
+}
+
+// Settles the week for good. Returns false if this tab was out of date, and has only caught up.
+pub fn light_week() -> Bool {
+  shown = copy @logbook.value
+  @history.clear()
+  @logbook.change(newest => newest.light(shown))
 }
 
 pub fn best_of(played: Job) -> Best { @store.value.bests.get(played.name) else Best {} }
@@ -88,6 +129,15 @@ pub fn redo() {
 // A tab that the browser has frozen misses what others save. A change to a stack that has since
 // been replaced is dropped, and the page shows the newer one.
 fn save(changed: Stack) {
+  if @is_term { save_week(changed) } else { save_job(changed) }
+}
+
+fn save_week(changed: Stack) {
+  shown = copy @logbook.value
+  @logbook.change(newest => newest.restack(shown, plan_of(changed)))
+}
+
+fn save_job(changed: Stack) {
   name = copy @job.name
   shown = @store.value.plan_for(name)
   @store.change(saved => {

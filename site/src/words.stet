@@ -80,6 +80,11 @@ pub fn verdict(pot: Part, heat: Int) -> Text {
 pub fn stuck_to(stack: Stack, pot: Part) -> Text? {
   names = stack.parts.filter(other => sticks_to(pot, other)).map(name_of)
     + walls_touched(stack.kiln, pot).map(wall => Text(wall.label))
+  listed(names)
+}
+
+// Such as "Bo, Noor and Wren", or none if there are no names.
+pub fn listed(names: [Text]) -> Text? {
   last = try names.last()
   if names.size == 1 { last } else { "{names[..names.size - 1].join(", ")} and {last}" }
 }

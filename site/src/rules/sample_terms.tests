@@ -73,6 +73,7 @@ pub fn plan_in(term: Term, layout: Layout) -> List<Placement> {
     piece = term.job().stock().first_where(piece => {
       short_name(piece) == name and not plan.any(placed => placed.0 == piece.id)
     }) else panic("the rack has no {name}")
+
     plan.push((piece.id, left, bottom))
   }
 

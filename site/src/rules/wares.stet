@@ -39,7 +39,10 @@ pub fn Ware.after(self, outcome: Outcome?) -> Ware {
   fired = outcome else return self
   match fate_of(@pot, fired) {
     :goes_home => Ware { ..self, place: :home }
-    :is_glazed => Ware { ..self, pot: Pot { ..@pot, glaze: @pot.glaze_to_come, glaze_to_come: none } }
+    :is_glazed => Ware {
+      ..self,
+      pot: Pot { ..@pot, glaze: @pot.glaze_to_come, glaze_to_come: none },
+    }
     :returns => self
     :is_lost => Ware { ..self, place: :lost }
   }

@@ -1,0 +1,37 @@
+// The sentences in which the page tells how a term is going.
+import ./rules/term { Term, goals }
+import ./words { listed }
+
+// A hyphen is too easily missed for a minus sign.
+pub fn figure(number: Int) -> Text { "{number}".replace("-", "−") }
+
+pub fn points(number: Int) -> Text {
+  "{figure(number)} {if number.abs() == 1 { "point" } else { "points" }}"
+}
+
+// What the player needs to know as they stack a week.
+pub fn standing(term: Term) -> Text {
+  if term.accounts.is_empty() {
+    return "Work carries over from week to week, and each firing is final. Keep the promises, and "
+      + "give everyone a turn."
+  }
+
+  so_far = "{points(term.total())} so far."
+  names =
+    listed(term.passed_over_last_week()) else return "{so_far} Nobody was passed over last week."
+  "{so_far} Passed over last week: {names}."
+}
+
+// What the total means, once a week has been fired.
+pub fn summary(term: Term) -> Text {
+  if not term.is_over() {
+    return "That's the term's total after week {term.accounts.size}."
+  }
+
+  goal = goals.get(term.stars()) else return "The term is over. The studio couldn't ask for more."
+  if term.total() >= goal {
+    return "The term is over. The third star needs a term with no pot lost."
+  }
+
+  "The term is over. The next star takes {goal} points."
+}
