@@ -1,3 +1,4 @@
+import widgets/dialog
 import widgets/tooltips
 import ./art/pieces { Paints }
 import ./bench { Bench }
@@ -41,6 +42,7 @@ view Page() {
       <div class="readout"><Inspector/></div>
     </main>
     <Carried/>
+    <dialog.ConfirmDialog/>
     <tooltips.Tooltips/>
   </div>
 }

@@ -1,5 +1,6 @@
 // What's asked of the player in a job, or how their term stands.
 import ./studio
+import ./term_buttons { TermButtons }
 import ./term_words
 
 pub view Brief() {
@@ -19,4 +20,5 @@ pub view Brief() {
       if studio.is_term { {term_words.standing(studio.term)} } else { {studio.job.brief} }
     </p>
   </hgroup>
+  if studio.is_term { <TermButtons/> }
 }

@@ -8,6 +8,7 @@ import ./rules/cones { Pack, packs }
 import ./rules/firing { Fired }
 import ./rules/score { Score, worth }
 import ./rules/zones { zone_of }
+import ./term_buttons { TermButtons }
 import ./term_words
 import ./words
 
@@ -21,6 +22,7 @@ pub view Report(firing: Firing) {
         <p>"Watch the cones. Each one slumps flat when it has had its heat."</p>
       }
     </div>
+    if firing.occasion is :week(_) { <TermButtons/> }
     <h3>"Test cones " <small>"10, 6 and 4, which fall at 1280°, 1220° and 1160°"</small></h3>
     <ul class="packs" tabindex="0" aria-label="Test cones">
       for pack in packs(firing.stack) { <PackCard pack={burn.pack_so_far(pack)}/> }

@@ -49,6 +49,7 @@ pub live is_term = @store.value.job == term_name
 live fired_plans = @logbook.value.fired
 
 pub live term = term_from(@fired_plans)
+pub live stage = @logbook.value.stage()
 pub live best_term = @logbook.value.best
 
 pub live job = if @is_term {
@@ -60,7 +61,7 @@ pub live job = if @is_term {
 // What's being stacked. Whatever was in the hand or on show goes when this changes.
 pub type Round = job(name: Text) | week(Stage)
 
-pub live round: Round = if @is_term { :week(@logbook.value.stage()) } else { :job(@job.name) }
+pub live round: Round = if @is_term { :week(@stage) } else { :job(@job.name) }
 
 pub live stack =
   @job.stack_or_empty(if @is_term { @logbook.value.plan } else { @store.value.plan_for(@job.name) })
@@ -90,6 +91,11 @@ pub fn light_week() -> Bool {
   shown = copy @logbook.value
   @history.clear()
   @logbook.change(newest => newest.light(shown))
+}
+
+pub fn restart_term(shown: Stage) {
+  @history.clear()
+  @logbook.change(newest => newest.restart(shown))
 }
 
 pub fn best_of(played: Job) -> Best { @store.value.bests.get(played.name) else Best {} }

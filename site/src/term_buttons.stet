@@ -1,0 +1,36 @@
+// The buttons that are about the whole term, and not this week's kiln.
+import widgets/dialog
+import ./burn
+import ./commands
+import ./studio
+
+// Another tab may move the term on while the question is open, and the answer wasn't about that.
+action ask_to_restart() {
+  skip if running
+
+  asked_at = studio.stage
+  if not studio.term.is_over() {
+    is_sure = await dialog.confirm(
+      "Restart the term?",
+      detail: "You'll be back at week 1, and this term won't count. Your best is kept.",
+      accept: "Restart",
+      decline: "Keep playing",
+      is_destructive: true,
+    )
+    if not is_sure { return }
+  }
+
+  commands.drop_everything()
+  studio.restart_term(asked_at)
+  Window.scroll_to("top")
+}
+
+pub view TermButtons() {
+  <div class="term-buttons">
+    if studio.term.is_over() and burn.is_open {
+      <button class="primary" on.click={ask_to_restart()}>"Start a new term"</button>
+    } else {
+      <button class="small ghost" on.click={ask_to_restart()}>"Restart the term"</button>
+    }
+  </div>
+}
