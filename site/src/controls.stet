@@ -3,8 +3,11 @@ import icons { Icon }
 import ./art/stars { Stars }
 import ./burn
 import ./commands
+import ./leaflet { Leaflet }
+import ./reckoning { Reckoning }
 import ./rules/stack { Stack }
 import ./studio
+import ./term_words
 
 pub view Tools() {
   fn empty_kiln() {
@@ -70,7 +73,7 @@ pub view FiringButtons() {
     } else if burn.is_open {
       <WhatNext/>
     } else {
-      <BringBack/>
+      if studio.is_term { <Costs/> } else { <BringBack/> }
       <button class="primary" disabled={studio.stack.pots().is_empty()} on.click={light()}>
         <Icon name={icons.flame}/>"Fire the kiln"
       </button>
@@ -89,6 +92,25 @@ view BringBack() {
       "Bring back my best "
       <small>"{kept.score.points} points " <Stars earned={kept.score.stars}/></small>
     </button>
+  }
+}
+
+// The costs would give away how the pots come out, so they're hidden with the heat.
+view Costs() {
+  var is_open = false
+
+  if commands.shows_heat and studio.term_if_fired?.accounts.last() is some(account) {
+    <button class="costs" on.click={@is_open = true}>
+      "See the costs "
+      <small class.is-charged={account.costs() > 0}>
+        if account.costs() > 0 { "{term_words.points(-account.costs())} if fired" } else { "none if fired" }
+      </small>
+    </button>
+    if @is_open {
+      <Leaflet title="If you fire now" style.--width="28rem" on.close={@is_open = false}>
+        <Reckoning account={account}/>
+      </Leaflet>
+    }
   }
 }
 

@@ -1,6 +1,3 @@
-.help { width: min(42rem, 100vw - 1.5rem); max-width: none; background: var(--panel) }
-header { display: flex; align-items: center; justify-content: space-between }
-h2 { margin: 0; font-size: 1.5rem }
 h3 { margin: 8px 0 2px; font-size: 1rem }
 p { margin: 0; font-size: 0.9rem; line-height: 1.45; color: #dccdbd }
 

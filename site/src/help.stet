@@ -1,6 +1,5 @@
 // The rules, each with a small picture.
 import icons { Icon }
-import widgets/dialog
 import widgets/shortcuts
 import ./art/contacts { Warnings }
 import ./art/gauges { CrowdingLabels, HeatBadges }
@@ -8,6 +7,7 @@ import ./art/heat_map { HeatMap }
 import ./art/pieces { PartArt }
 import ./art/scale { at_base }
 import ./commands
+import ./leaflet { Leaflet }
 import ./rules/heat { roomy_percent }
 import ./rules/moves { arrange }
 import ./rules/parts { Part, Position }
@@ -26,13 +26,7 @@ pub view Help() {
     <Icon name={icons.circle_question_mark}/>
   </button>
   if @is_open {
-    <dialog.Dialog class="help" aria-label="How to stack a kiln" on.close={@is_open = false}>
-      <header>
-        <h2>"How to stack a kiln"</h2>
-        <button class="ghost icon" aria-label="Close" on.click={@is_open = false}>
-          <Icon name={icons.x}/>
-        </button>
-      </header>
+    <Leaflet title="How to stack a kiln" on.close={@is_open = false}>
       <p>
         "There's more work waiting than the kiln can hold. Each pot that comes out well earns its "
         "points, and the third star also needs a firing with nothing spoiled."
@@ -46,7 +40,7 @@ pub view Help() {
         </p>
         <shortcuts.Sheet commands={commands.commands}/>
       </details>
-    </dialog.Dialog>
+    </Leaflet>
   }
 }
 

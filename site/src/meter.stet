@@ -1,36 +1,59 @@
-// What firing the kiln now would earn, against the job's goals. With the heat hidden the player
-// wants no help, so it gives only what the pots would be worth if they all came out well.
+// What firing the kiln now would earn, or in a term its total then, against the goals. With the
+// heat hidden the player wants no help, so it gives only what the pots would be worth if they all
+// came out well.
 import ./commands
 import ./rules/firing { fire }
 import ./rules/score { Score, score, worth }
 import ./studio
+import ./term_words { figure }
 
 pub view Meter() {
-  live goals = studio.job.goals
-  live forecast: Score? = if commands.shows_heat { score(fire(studio.stack), @goals) } else { none }
+  live forecast: Score? = if commands.shows_heat { if_fired() } else { none }
   live points = @forecast?.points else studio.stack.parts.sum(worth)
+
+  <div class="meter">
+    <p>
+      <b>{figure(@points)}</b>
+      if @forecast is none {
+        " points loaded"
+      } else if studio.is_term {
+        " total if fired"
+      } else {
+        " points if fired"
+      }
+    </p>
+    // One week's load can't be measured against a whole term's goals.
+    if @forecast is not none or not studio.is_term {
+      <Track points={@points} forecast={@forecast}/>
+    }
+  </div>
+}
+
+fn if_fired() -> Score {
+  earned = score(fire(studio.stack), studio.job.goals)
+  term = studio.term_if_fired else return earned
+  Score { ..earned, points: term.total(), stars: term.stars() }
+}
+
+view Track(points: Int, forecast: Score?) {
+  live goals = studio.job.goals
 
   // The bar runs a little past the last goal.
   live full = (@goals.max() else 1) * 9 / 8
 
-  <div class="meter">
-    <p>
-      <b>{@points}</b> if @forecast is none { " points loaded" } else { " points if fired" }
-    </p>
-    <div class="track">
-      if @forecast is some(forecast) and forecast.spoiled > 0 {
-        <p class="spoiled">"{forecast.spoiled} spoiled"</p>
-      }
-      <div class="fill" style.width="{min(100, @points * 100 / @full)}%"></div>
-      for i, goal in @goals key i {
-        <span
-          class="goal"
-          class.is-reached={@forecast is some(forecast) and i < forecast.stars}
-          style.left="{goal * 100 / @full}%"
-        >
-          <small>{"★".repeat(i + 1)}</small> " {goal}"
-        </span>
-      }
-    </div>
+  <div class="track">
+    if forecast is some(earned) and earned.spoiled > 0 {
+      <p class="spoiled">"{earned.spoiled} spoiled"</p>
+    }
+    <div class="fill" style.width="{(points * 100 / @full).clamp(0, 100)}%"></div>
+    for i, goal in @goals key i {
+      <span
+        class="goal"
+        class.is-reached={forecast is some(earned) and i < earned.stars}
+        style.left="{goal * 100 / @full}%"
+      >
+        <small>{"★".repeat(i + 1)}</small> " {goal}"
+      </span>
+    }
   </div>
 }

@@ -1,10 +1,11 @@
 import random
 import test_tabs { BrowserTab, css }
-import ./driving { fire_at_once, mark_at, open_job, open_mixed }
+import ./driving { fire_at_once, mark_at, open_job, open_mixed, open_term }
 import ./rules/aiming { landing }
 import ./rules/job { plan_of }
 import ./rules/jobs { jobs }
 import ./rules/moves { put }
+import ./rules/sample_terms { bad, good, idle, with_extra_cup, with_fused_mug }
 
 with test_tabs
 
@@ -83,4 +84,47 @@ test "in every job, the meter and the marks foretell what the opened kiln shows"
     outcome = tab.attribute(css(".fired[transform=\"{place}\"] .pot"), "data-outcome")
     expect marks[i] == mark_for(outcome else "")
   }
+}
+
+test "in a term, the meter gives the total after costs, or just the load with the heat hidden" {
+  tab = open_term([], bad[0])
+  expect reading(tab) == ["−8 total if fired", "4 spoiled"]
+  expect tab.attribute(css(".meter .fill"), "style") == "width: 0%;"
+  expect tab.texts(css(".costs")) == ["See the costs −10 points if fired"]
+  tab.click("Show the heat")
+  expect tab.texts(css(".meter")) == ["41 points loaded"] and tab.count(css(".costs")) == 0
+}
+
+test "the meter lights a term's stars only in week 4, and the third only with no pot lost" {
+  expect reading(open_term(good[..2], good[2])) == ["209 total if fired"]
+  expect reading(open_term(good[..3], good[3]))
+    == ["302 total if fired", "★ 150", "★★ 220", "★★★ 270"]
+  expect reading(open_term(good[..3], with_fused_mug()[3]))
+    == ["293 total if fired", "1 spoiled", "★ 150", "★★ 220"]
+  expect reading(open_term(good[..3], with_extra_cup()[3]))
+    == ["275 total if fired", "3 spoiled", "★ 150", "★★ 220", "★★★ 270"]
+}
+
+test "each cost of firing now can be read, with its cause" {
+  tab = open_term(bad[..1], bad[1])
+  tab.click(css(".costs"))
+  expect tab.texts(css(".reckoning div, .turns")) == [
+    "Before week 2 −8",
+    "Pots that come out well +12",
+    "Tomas's honey jug, promised for week 2, isn't home −5",
+    "Bo is passed over two weeks running −10",
+    "Ines is passed over two weeks running −10",
+    "Tomas is passed over two weeks running −10",
+    "Wren is passed over two weeks running −10",
+    "Total −41",
+    "Passed over in week 2: Bo, Ines, Noor, Tomas and Wren.",
+  ]
+}
+
+test "the costs follow the kiln, and a piece in the hand doesn't count" {
+  tab = open_term([], idle[0])
+  tab.press_in("Ines's oxblood mug", "enter")
+  expect reading(tab) == ["4 total if fired"]
+  expect tab.texts(css(".costs small")) == ["−5 points if fired"]
+  expect open_term([], good[0]).texts(css(".costs small")) == ["none if fired"]
 }

@@ -8,6 +8,7 @@ import ./rules/keeping { Keeping }
 import ./rules/logbook { Logbook, Stage, term_from }
 import ./rules/score { Best, Score }
 import ./rules/stack { Stack }
+import ./rules/term { Term }
 
 // This stands for a job's name while the term is open.
 const term_name = "term"
@@ -65,6 +66,8 @@ pub live round: Round = if @is_term { :week(@stage) } else { :job(@job.name) }
 
 pub live stack =
   @job.stack_or_empty(if @is_term { @logbook.value.plan } else { @store.value.plan_for(@job.name) })
+
+pub live term_if_fired: Term? = if @is_term and not @term.is_over() { @term.after(@stack) } else { none }
 
 pub live kept = @keeping.value.kept_for(@job)
 

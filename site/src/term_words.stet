@@ -1,5 +1,5 @@
 // The sentences in which the page tells how a term is going.
-import ./rules/term { Term, goals }
+import ./rules/term { Account, Term, goals }
 import ./words { listed }
 
 // A hyphen is too easily missed for a minus sign.
@@ -34,4 +34,9 @@ pub fn summary(term: Term) -> Text {
   }
 
   "The term is over. The next star takes {goal} points."
+}
+
+pub fn turns(account: Account) -> Text {
+  names = listed(account.passed_over) else return "Nobody is passed over in week {account.week}."
+  "Passed over in week {account.week}: {names}."
 }

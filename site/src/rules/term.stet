@@ -17,6 +17,7 @@ pub data Account {
   key week: Week,
   stack: Stack,
   results: List<Fired>,
+  total_before: Int,
   earned: Int,
   late: List<Pot>,
   passed_over: List<Text>,
@@ -24,6 +25,8 @@ pub data Account {
 }
 
 pub fn Account.costs(self) -> Int { promise_cost * @late.size + unfairness_cost * @slighted.size }
+
+pub fn Account.total(self) -> Int { @total_before + @earned - @costs() }
 
 // `wares` has every pot of the term, arrived or not, and `accounts` each week that's been fired.
 pub type Term { pub readonly wares: List<Ware>, pub readonly accounts: List<Account> }
@@ -39,7 +42,7 @@ pub fn Term.is_over(self) -> Bool { @accounts.size == last_week }
 // The week that's next to be fired, or the last once the term is over.
 pub fn Term.week(self) -> Week { min(@accounts.size + 1, last_week) }
 
-pub fn Term.total(self) -> Int { @accounts.sum(account => account.earned - account.costs()) }
+pub fn Term.total(self) -> Int { @accounts.last()?.total() else 0 }
 
 pub fn Term.stars(self) -> Stars {
   if not @is_over() { return 0 }
@@ -97,6 +100,7 @@ pub fn Term.after(take self, stack: Stack) -> Term {
     week,
     stack,
     results,
+    total_before: @total(),
     earned: score(results, goals).points,
     late: wares
       .filter(ware => ware.pot.promised_for == week and ware.place != :home)
