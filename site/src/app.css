@@ -32,6 +32,11 @@ main {
 .controls { grid-area: controls; display: grid; align-content: end; gap: 8px }
 .results { grid-area: brief / brief / bench / bench; overflow: auto; scrollbar-width: thin; contain: size }
 
+/* A term that's over has no controls, so its summary takes their room. */
+@media (min-width: 900px) {
+  .results:has(:global(.tally)) { grid-row-end: controls; z-index: 1 }
+}
+
 /* On a phone, the rack is a strip right under the kiln, so that a pot hasn't far to be dragged. */
 @media (max-width: 899px) {
   .studio { height: auto; min-height: 0; max-width: 44rem; padding: 8px 12px 20px }

@@ -35,7 +35,7 @@ test "a term's stars show only once its last kiln is open, and that outlasts a r
   for _ in 0..2 {
     expect tab.is_visible("The term, 3 of 3 stars") and tab.count(css(".fired")) == 9
     expect tab.texts(css(".verdict > *"))
-      == ["302 points", "The term is over. The studio couldn't ask for more."]
+      == ["302 points", "The term is over. The studio couldn't ask for more.", "Your best is 302"]
     expect tab.count(css(".controls button")) == 0
     tab.reload()
   }
@@ -43,5 +43,5 @@ test "a term's stars show only once its last kiln is open, and that outlasts a r
 
 test "a total can be negative" {
   expect open_term(idle).texts(css(".verdict > *"))
-    == ["−131 points", "The term is over. The next star takes 150 points."]
+    == ["−131 points", "The term is over. The next star takes 150 points.", "Your best is −131"]
 }

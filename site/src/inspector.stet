@@ -8,6 +8,7 @@ import ./rules/aiming { Direction }
 import ./rules/parts { Part }
 import ./rules/stack { Stack }
 import ./studio
+import ./term_words
 import ./words
 
 pub view Inspector() {
@@ -16,7 +17,7 @@ pub view Inspector() {
   <section class="inspector" aria-label="Inspector">
     <div class="facts" role="status">
       if burn.firing is some(firing) {
-        <Aftermath stack={firing.stack}/>
+        <Aftermath stack={firing.stack} has_fates={firing.occasion is :week(_)}/>
       } else if hand.current is some(piece) and hand.refusal is none {
         <Facts stack={hand.shown} piece={piece}/>
       } else if hand.held is some(piece) {
@@ -83,11 +84,14 @@ view Facts(stack: Stack, piece: Part) {
   }
 }
 
-view Aftermath(stack: Stack) {
+view Aftermath(stack: Stack, has_fates: Bool) {
   if burn.inspected is some(fired) {
     <h3>{words.title_of(fired.pot)} " " <small>{words.need_of(fired.pot)}</small></h3>
     <p>{words.heat_report(stack, fired.pot)}</p>
-    <p class.trouble={not fired.outcome.is_good}>{words.explanation(stack, fired)}</p>
+    <p class.trouble={not fired.outcome.is_good}>
+      {words.explanation(stack, fired)}
+      if has_fates and fired.pot.pot() is some(pot) { " {term_words.fate_report(pot, fired.outcome)}" }
+    </p>
   } else if burn.is_open {
     <h3>"The kiln is open"</h3>
     <p>"Pick any pot to see the heat that it had, and why it came out as it did."</p>

@@ -3,6 +3,7 @@
 .verdict { min-height: 5rem }
 h2 { display: flex; align-items: center; justify-content: space-between; margin: 0; font-size: 2rem; color: var(--chalk) }
 p { margin: 2px 0 0; font-size: 0.92rem; line-height: 1.4; color: #dccdbd }
+.best { font-size: 0.8rem; color: var(--warm) }
 h3 { margin: 6px 0 0; font: 600 0.95rem var(--font-sans); color: var(--chalk) }
 h3 small { margin-left: 4px; font-size: 0.78rem; font-weight: 400; color: #b9a898 }
 
@@ -41,6 +42,8 @@ svg { display: block; width: 100%; overflow: visible }
   animation: arrive 0.7s ease-out;
 }
 
+.gallery small { font-size: 0.72rem; line-height: 1.2; text-align: center; color: #cdbdad }
+.gallery b { display: block; color: var(--chalk) }
 .gallery svg { width: 50px; height: 50px }
 .gallery .is-spoiled { background: #3a1c20; color: #ffb3be }
 .gallery button:hover { filter: brightness(1.2) }

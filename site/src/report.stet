@@ -1,13 +1,18 @@
-// What came of a firing: the score, the cones and each pot.
+// What came of a firing: the score, the cones and each pot, and in a term the costs too.
 import ./art/cone_pack { ConePack }
 import ./art/pieces { PartArt }
 import ./art/scale { unit }
 import ./art/stars { Stars }
 import ./burn { Firing }
+import ./reckoning { Reckoning }
 import ./rules/cones { Pack, packs }
 import ./rules/firing { Fired }
 import ./rules/score { Score, worth }
+import ./rules/stack { Stack }
+import ./rules/wares { fate_of }
 import ./rules/zones { zone_of }
+import ./studio
+import ./tally { Tally }
 import ./term_buttons { TermButtons }
 import ./term_words
 import ./words
@@ -22,21 +27,41 @@ pub view Report(firing: Firing) {
         <p>"Watch the cones. Each one slumps flat when it has had its heat."</p>
       }
     </div>
-    if firing.occasion is :week(_) { <TermButtons/> }
-    <h3>"Test cones " <small>"10, 6 and 4, which fall at 1280°, 1220° and 1160°"</small></h3>
-    <ul class="packs" tabindex="0" aria-label="Test cones">
-      for pack in packs(firing.stack) { <PackCard pack={burn.pack_so_far(pack)}/> }
-    </ul>
-    if burn.is_open {
-      <h3>"The pots " <small>"Pick one to see why."</small></h3>
-      <div class="gallery">
-        for fired in firing.results.sorted_by(fired => (fired.outcome.is_good, fired.pot.id))
-            key fired.pot.id {
-          <PotCard fired={fired}/>
-        }
-      </div>
+    if firing.occasion is :week(term) {
+      has_ended = burn.is_open and term.is_over()
+      if has_ended {
+        <Tally term={term}/>
+        <TermButtons/>
+      }
+      if burn.is_open and term.accounts.last() is some(account) {
+        <h3>"Week {account.week}"</h3>
+        <Reckoning account={account}/>
+        <Gallery results={firing.results} has_fates={true}/>
+      }
+      <Cones stack={firing.stack}/>
+      if not has_ended { <TermButtons/> }
+    } else {
+      <Cones stack={firing.stack}/>
+      if burn.is_open { <Gallery results={firing.results}/> }
     }
   </section>
+}
+
+view Cones(stack: Stack) {
+  <h3>"Test cones " <small>"10, 6 and 4, which fall at 1280°, 1220° and 1160°"</small></h3>
+  <ul class="packs" tabindex="0" aria-label="Test cones">
+    for pack in packs(stack) { <PackCard pack={burn.pack_so_far(pack)}/> }
+  </ul>
+}
+
+view Gallery(results: [Fired], has_fates: Bool = false) {
+  <h3>"The pots " <small>"Pick one to see why."</small></h3>
+  <div class="gallery">
+    for fired in results.sorted_by(fired => (fired.outcome.is_good, fired.pot.id))
+        key fired.pot.id {
+      <PotCard fired={fired} has_fate={has_fates}/>
+    }
+  </div>
 }
 
 view Verdict(firing: Firing) {
@@ -55,6 +80,9 @@ view Verdict(firing: Firing) {
         if term.is_over() { <Stars earned={term.stars()}/> }
       </h2>
       <p>{term_words.summary(term)}</p>
+      if term.is_over() and studio.best_term is some(best) {
+        <p class="best">"Your best is {term_words.figure(best.points)}"</p>
+      }
     }
   }
 }
@@ -72,8 +100,9 @@ view PackCard(pack: Pack) {
   </li>
 }
 
-view PotCard(fired: Fired) {
+view PotCard(fired: Fired, has_fate: Bool) {
   live pot = fired.pot
+  live ware = if has_fate { @pot.pot() } else { none }
 
   // A small pot is shown a little smaller than a large one, but not to scale.
   live side = max(@pot.width(), @pot.height()) * unit * 2 / 3 + 24
@@ -82,6 +111,7 @@ view PotCard(fired: Fired) {
     class="plain"
     class.is-spoiled={not fired.outcome.is_good}
     aria-label="{words.name_of(@pot)}: {fired.outcome.name}"
+    aria-description={@ware.map(ware => term_words.fate_report(ware, fired.outcome))}
     aria-pressed={burn.inspected == fired}
     on.click={burn.inspect(fired)}
   >
@@ -91,5 +121,8 @@ view PotCard(fired: Fired) {
     <span>
       if fired.outcome.is_good { "+{worth(@pot)}" } else { {fired.outcome.label} }
     </span>
+    if @ware is some(ware) {
+      <small>{ware.maker} " " <b>{term_words.fate_label(fate_of(ware, fired.outcome))}</b></small>
+    }
   </button>
 }

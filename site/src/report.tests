@@ -1,6 +1,7 @@
 import test_tabs { css }
-import ./driving { fire_at_once, open_job, open_mixed }
+import ./driving { fire_at_once, open_job, open_mixed, open_term }
 import ./rules/jobs { jobs }
+import ./rules/sample_terms { bad, good, idle, with_fused_mug }
 
 with test_tabs
 
@@ -58,4 +59,58 @@ test "the keyboard reaches the cones, to see where they stood" {
   fire_at_once(tab)
   tab.press_in("How to play", "tab")
   expect tab.is_focused(css(".packs"))
+}
+
+test "a week's report gives each cost and what became of each pot, once the kiln is open" {
+  tab = open_term([], bad[0])
+  tab.click("Fire the kiln")
+  expect tab.count(css(".reckoning, .gallery")) == 0
+  tab.click("Skip the wait")
+  expect tab.texts(css(".verdict h2")) == ["−8 points"] and tab.count(css(".verdict .stars")) == 0
+  expect tab.texts(css(".reckoning div, .turns")) == [
+    "Pots that come out well +2",
+    "Ines's oxblood mug, promised for week 1, isn't home −5",
+    "Ines's oxblood mug, promised for week 1, isn't home −5",
+    "Total −8",
+    "Passed over in week 1: Bo, Ines, Kenji, Tomas and Wren.",
+  ]
+  expect tab.texts(css(".gallery button")) == [
+    "Fused Ines Lost",
+    "Fused Ines Lost",
+    "Overfired Tomas Lost",
+    "Underdone Kenji To the rack",
+    "+2 Noor To glaze",
+  ]
+  expect tab.count(css(".tally")) == 0
+
+  tab.click("Noor's bare rice bowl: sound")
+  expect tab.texts(css(".facts p"))[1]
+    == "Sound. The bare clay rings when it's tapped. It's back on the rack in cobalt."
+}
+
+test "the term's end gives each member's pots, and that outlasts a reload" {
+  tab = open_term(good[..3], good[3])
+  fire_at_once(tab)
+  for _ in 0..2 {
+    expect tab.texts(css(".tally > p")) == ["28 pots home, 0 lost and 10 waiting."]
+    expect tab.texts(css(".tally tbody tr"))
+      == ["Bo 3 0 4", "Ines 5 0 2", "Kenji 4 0 0", "Noor 3 0 4", "Tomas 5 0 0", "Wren 8 0 0"]
+    expect tab.texts(css(".gallery b")) == List.filled(9, Text("Home"))
+    tab.reload()
+  }
+}
+
+test "the summary counts lost pots, and says when one has cost the third star" {
+  expect open_term(idle).texts(css(".tally > p, .tally tbody tr")) == [
+    "2 pots home, 4 lost and 32 waiting.", "Bo 0 0 7", "Ines 1 4 2", "Kenji 1 0 3", "Noor 0 0 7",
+    "Tomas 0 0 5", "Wren 0 0 8",
+  ]
+
+  tab = open_term(with_fused_mug())
+  expect tab.texts(css(".verdict > *")) == [
+    "293 points",
+    "The term is over. The third star needs a term with no pot lost.",
+    "Your best is 293",
+  ]
+  expect tab.name_of(css(".verdict .stars")) == "2 of 3 stars"
 }

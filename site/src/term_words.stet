@@ -1,5 +1,8 @@
 // The sentences in which the page tells how a term is going.
+import ./rules/firing { Outcome }
+import ./rules/pots { Pot }
 import ./rules/term { Account, Term, goals }
+import ./rules/wares { Fate, fate_of }
 import ./words { listed }
 
 // A hyphen is too easily missed for a minus sign.
@@ -39,4 +42,21 @@ pub fn summary(term: Term) -> Text {
 pub fn turns(account: Account) -> Text {
   names = listed(account.passed_over) else return "Nobody is passed over in week {account.week}."
   "Passed over in week {account.week}: {names}."
+}
+
+pub table fate_label(fate: Fate) -> Str {
+  :goes_home => "Home"
+  :is_glazed => "To glaze"
+  :returns   => "To the rack"
+  :is_lost   => "Lost"
+}
+
+// What became of a pot that was fired.
+pub fn fate_report(pot: Pot, outcome: Outcome) -> Text {
+  match fate_of(pot, outcome) {
+    :goes_home => "It has gone home."
+    :is_glazed => "It's back on the rack in {pot.glaze_to_come?.name else panic("it has a glaze")}."
+    :returns => "It's back on the rack as it was."
+    :is_lost => "It's lost."
+  }
 }
