@@ -32,8 +32,11 @@ main {
 .controls { grid-area: controls; display: grid; align-content: end; gap: 8px }
 .results { grid-area: brief / brief / bench / bench; overflow: auto; scrollbar-width: thin; contain: size }
 
-/* A term that's over has no controls, so its summary takes their room. */
 @media (min-width: 900px) {
+  /* A term's rack has more lots, and says more about each. */
+  main.is-term { grid-template-columns: minmax(0, 1fr) clamp(27rem, 40vw, 34rem) }
+
+  /* A term that's over has no controls, so its summary takes their room. */
   .results:has(:global(.tally)) { grid-row-end: controls; z-index: 1 }
 }
 

@@ -2,7 +2,7 @@ import widgets/dialog
 import widgets/tooltips
 import ./art/pieces { Paints }
 import ./bench { Bench }
-import ./brief { Brief }
+import ./brief { Brief, TermBrief }
 import ./burn
 import ./commands
 import ./controls { FiringButtons, Tools }
@@ -14,6 +14,7 @@ import ./kiln { KilnPicture }
 import ./meter { Meter }
 import ./rack { Carried }
 import ./report { Report }
+import ./studio
 
 view Page() {
   <div id="top" class="studio dark" on.keydown={commands.press(event)}>
@@ -26,12 +27,12 @@ view Page() {
         <Help/>
       </div>
     </header>
-    <main>
+    <main class.is-term={studio.is_term}>
       if burn.firing is some(firing) {
         <div class="stage"><FiredKiln firing={firing}/></div>
         <div class="results"><Report firing={firing}/></div>
       } else {
-        <div class="briefing"><Brief/></div>
+        <div class="briefing">if studio.is_term { <TermBrief/> } else { <Brief/> }</div>
         <div class="stage"><KilnPicture/></div>
         <div class="waiting"><Bench/></div>
       }

@@ -1,6 +1,7 @@
 import test_tabs { BoundingBox, BrowserTab, css, wait }
-import ./driving { click_at, loaded, open_job }
+import ./driving { click_at, loaded, open_job, open_term, pots_on_rack, standing }
 import ./rules/jobs { jobs }
+import ./rules/sample_terms { idle }
 
 with test_tabs
 
@@ -146,4 +147,27 @@ test "in every job, following the signs shows each lot whole" {
 
     expect seen.size == tab.count(css(".lot"))
   }
+}
+
+test "on a phone, a finger reaches every lot of an idle term's last week" {
+  set_time_limit(120s)
+  tab = open_term(idle[..3])
+  tab.resize(390, 800)
+  expect pots_on_rack(tab) == 32 and not tab.overflows_horizontally(css("html"))
+  expect standing(tab)[1] == "−98 points so far. Passed over last week: Bo, Noor, Tomas and Wren."
+  expect tab.texts("Kenji's oxblood moon jar") == ["Due now Kenji 18 pts"]
+
+  lots = tab.count(css(".lot"))
+  var seen = Set.of(lots_in_sight(tab))
+  while signs(tab).has("right") {
+    tab.tap(more("right"))
+    for lot in lots_in_sight(tab) { seen.add(lot) }
+  }
+
+  expect seen.size == lots and lots == 18
+  tab.tap("Kenji's oxblood moon jar")
+  expect tab.texts(css(".facts .notes")) == ["Promised for this week."]
+  tab.finger_down(css("#kiln"), 45.0, -15.0)
+  tab.finger_up()
+  expect loaded(tab) == ["Kenji's oxblood moon jar, 2 across and 0 up"]
 }

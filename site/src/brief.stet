@@ -4,21 +4,28 @@ import ./term_buttons { TermButtons }
 import ./term_words
 
 pub view Brief() {
-  live best: Int? = if studio.is_term {
-    studio.best_term?.points
-  } else {
-    points = studio.best_of(studio.job).points
-    if points > 0 { points } else { none }
-  }
+  live best = studio.best_of(studio.job).points
 
   <hgroup class="brief">
     <h2>
       {studio.job.title}
-      if @best is some(best) { " " <small>"Your best is {term_words.figure(best)}"</small> }
+      if @best > 0 { " " <small>"Your best is {@best}"</small> }
     </h2>
-    <p>
-      if studio.is_term { {term_words.standing(studio.term)} } else { {studio.job.brief} }
-    </p>
+    <p>{studio.job.brief}</p>
   </hgroup>
-  if studio.is_term { <TermButtons/> }
+}
+
+pub view TermBrief() {
+  <div class="brief">
+    <div class="heading">
+      <h2>{studio.job.title}</h2>
+      <TermButtons/>
+    </div>
+    <p>
+      {term_words.standing(studio.term)}
+      if studio.best_term is some(best) {
+        " " <small>"Your best is {term_words.figure(best.points)}"</small>
+      }
+    </p>
+  </div>
 }

@@ -103,7 +103,11 @@ view Costs() {
     <button class="costs" on.click={@is_open = true}>
       "See the costs "
       <small class.is-charged={account.costs() > 0}>
-        if account.costs() > 0 { "{term_words.points(-account.costs())} if fired" } else { "none if fired" }
+        if account.costs() > 0 {
+          "{term_words.points(-account.costs())} if fired"
+        } else {
+          "none if fired"
+        }
       </small>
     </button>
     if @is_open {

@@ -44,7 +44,7 @@ pub fn open_term(fired: [Layout] = [], loading: Layout = []) -> BrowserTab {
 pub fn pots_on_rack(tab: BrowserTab) -> Int { tab.count(css(".stocked:not(.is-gone) .pot")) }
 
 // The term's heading, and the sentences under it.
-pub fn standing(tab: BrowserTab) -> List<Text> { tab.texts(css(".brief > *")) }
+pub fn standing(tab: BrowserTab) -> List<Text> { tab.texts(css(".brief h2, .brief > p")) }
 
 // Each piece in the kiln as a screen reader would hear it, in the order of the stock.
 pub fn loaded(tab: BrowserTab) -> List<Text> {

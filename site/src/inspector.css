@@ -13,6 +13,7 @@
 h3 { margin: 0; font: 600 1.15rem / 1.4 var(--font-heading); color: var(--chalk) }
 h3 small { margin-left: 6px; font: 400 0.82rem var(--font-sans); color: #b9a898; white-space: nowrap }
 p { margin: 0; font-size: 0.9rem; line-height: 1.4; color: #dccdbd }
+.notes { color: var(--warm) }
 .trouble { color: #ff9aa9 }
 
 .handling { display: grid; gap: 6px; flex: none }

@@ -27,6 +27,7 @@ pub view Inspector() {
             " " <small>"{piece.width()} × {piece.height()}, {words.need_of(piece)}"</small>
           }
         </h3>
+        <Notes piece={piece}/>
         if @trouble.is_empty() {
           <p>
             if pointer.dragged_to is none {
@@ -81,6 +82,14 @@ view Facts(stack: Stack, piece: Part) {
     if words.stuck_to(stack, piece) is some(neighbors) {
       <p class="trouble">"It's touching {neighbors}, and will fuse."</p>
     }
+    <Notes piece={piece}/>
+  }
+}
+
+view Notes(piece: Part) {
+  if studio.is_term and piece.pot() is some(pot) {
+    notes = term_words.notes_on(pot, studio.term)
+    if not notes.is_empty() { <p class="notes">{notes}</p> }
   }
 }
 
@@ -90,7 +99,9 @@ view Aftermath(stack: Stack, has_fates: Bool) {
     <p>{words.heat_report(stack, fired.pot)}</p>
     <p class.trouble={not fired.outcome.is_good}>
       {words.explanation(stack, fired)}
-      if has_fates and fired.pot.pot() is some(pot) { " {term_words.fate_report(pot, fired.outcome)}" }
+      if has_fates and fired.pot.pot() is some(pot) {
+        " {term_words.fate_report(pot, fired.outcome)}"
+      }
     </p>
   } else if burn.is_open {
     <h3>"The kiln is open"</h3>

@@ -36,6 +36,19 @@ h3 small { display: block; color: var(--chalk); font-size: 0.68rem; font-weight:
 .lot[aria-disabled="true"] { background: none; cursor: default }
 .caption { color: var(--chalk); font-size: 0.72rem; line-height: 20px; white-space: nowrap }
 
+/* A term's lots have more words, and none gets narrower than those. */
+.is-term, .is-term .lots { min-width: min-content }
+.is-term .lot { grid-template-columns: minmax(min-content, 1fr); min-width: min-content; padding: 4px 4px 0 }
+.is-term .lot svg { font-size: clamp(8px, min((100cqh - 230px) / var(--upward), (100cqw - 190px) / var(--across)), 17px) }
+
+.is-passed-over { padding: 1px 3px; border-radius: 7px; background: #ff9aa9; color: #2b0d12 }
+
+.label { margin-bottom: 2px; padding: 0 3px; border-radius: 4px; color: var(--chalk); font-size: 0.7rem; line-height: 14px; white-space: nowrap }
+.promise { box-shadow: inset 0 0 0 1px var(--warm) }
+.is-due { background: var(--warm); color: #1b1512; font-weight: 700 }
+.is-past { box-shadow: none; color: #b9a898 }
+.to-come { background: color-mix(in oklab, var(--glaze) 55%, #000) }
+
 .stocked { transition: opacity 0.2s }
 .is-gone { opacity: 0.2; filter: grayscale(1) }
 
@@ -48,6 +61,7 @@ h3 small { display: block; color: var(--chalk); font-size: 0.68rem; font-weight:
   h3 { padding: 0 6px; font-size: 0.85rem; white-space: nowrap }
   h3 small { display: inline }
   .lot svg { font-size: 10px }
+  .is-term .lot svg { font-size: 8px }
 }
 
 /* The numbers on the posts are too small to read here. */

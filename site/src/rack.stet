@@ -7,9 +7,11 @@ import ./pointer
 import ./rules/firing { bare_heat }
 import ./rules/job { Job }
 import ./rules/parts { Part }
+import ./rules/pots { Pot }
 import ./rules/score { worth }
 import ./rules/zones { Cone }
 import ./studio
+import ./term_words
 import ./words
 
 // How far each pot in a lot is drawn from the one in front of it.
@@ -19,7 +21,13 @@ pub view Rack() {
   live stock = studio.job.stock()
   live size = extent(studio.job)
 
-  <section class="rack" aria-label="The rack" style.--across={@size.0} style.--upward={@size.1}>
+  <section
+    class="rack"
+    class.is-term={studio.is_term}
+    aria-label="The rack"
+    style.--across={@size.0}
+    style.--upward={@size.1}
+  >
     <Row title="Shelves" need="posts included" pieces={@stock.filter(piece => piece.is_shelf())}/>
     for cone in Cone.all.reversed() {
       <Row
@@ -40,13 +48,15 @@ pub view Rack() {
 // The units across the widest row's pictures, and roughly those up all of the rows'. The styles use
 // them to choose one scale at which the whole rack fits.
 fn extent(job: Job) -> (Int, Int) {
+  var counts = Map<Pot, Int>()
+  for batch in job.lots { counts.get_or_insert(batch.pot, 0) += batch.count }
+
   var rows = Map<Cone?, (Int, Int)>()
-  for batch in job.lots {
-    shape = batch.pot.shape
-    edit row = rows.get_or_insert(batch.pot.glaze?.cone, (0, 0))
+  for pot, count in counts {
+    edit row = rows.get_or_insert(pot.glaze?.cone, (0, 0))
     row = (
-      row.0 + shape.width + ((batch.count - 1) * overlap_step).ceil_div(unit),
-      max(row.1, shape.height),
+      row.0 + pot.shape.width + ((count - 1) * overlap_step).ceil_div(unit),
+      max(row.1, pot.shape.height),
     )
   }
 
@@ -72,6 +82,8 @@ view Row(title: Str, need: Str, pieces: [Part], ...div) {
 // Some pieces that are all alike. There's always at least one.
 view Lot(pieces: [Part]) {
   live waiting = studio.job.waiting(studio.stack).filter(piece => pieces.has(piece))
+  live term_pot = if studio.is_term { pieces[0].pot() } else { none }
+  live notes = @term_pot.map(pot => term_words.notes_on(pot, studio.term)) else ""
   live is_held = @waiting.any(piece => piece.id == hand.held?.id)
 
   // From the keyboard, the first press offers a place, and the second takes it.
@@ -94,7 +106,7 @@ view Lot(pieces: [Part]) {
     id="lot-{pieces[0].id}"
     class="lot plain"
     aria-label={words.title_of(pieces[0])}
-    aria-description="{@waiting.size} waiting"
+    aria-description="{@waiting.size} waiting{if @notes.is_empty() { "" } else { ". {@notes}" }}"
     aria-pressed={@is_held}
     aria-disabled={@waiting.is_empty()}
     title={words.title_of(pieces[0])}
@@ -105,11 +117,29 @@ view Lot(pieces: [Part]) {
     on.pointerup={pointer.release(event)}
     on.pointercancel={pointer.cancel()}
   >
+    if @term_pot is some(pot) { <Labels pot={pot}/> }
     <Pile piece={pieces[0]} count={pieces.size} waiting={@waiting.size}/>
     <span class="caption">
+      if @term_pot is some(pot) {
+        <b class.is-passed-over={studio.term.passed_over_last_week().has(pot.maker)}>{pot.maker}</b>
+        " "
+      }
       if pieces[0].is_shelf() { "{pieces[0].width()} wide" } else { "{worth(pieces[0])} pts" }
     </span>
   </button>
+}
+
+view Labels(pot: Pot) {
+  live week = studio.term.week()
+
+  if pot.promised_for is some(due) {
+    <span class="label promise" class.is-due={due == @week} class.is-past={due < @week}>
+      {term_words.due_label(due, @week)}
+    </span>
+  }
+  if pot.glaze_to_come is some(glaze) {
+    <span class="label to-come" data-glaze={glaze.name}>"→ {glaze.name}"</span>
+  }
 }
 
 // Pots stand in an overlapping line, and shelves on top of each other with short posts between.

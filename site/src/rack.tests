@@ -1,6 +1,7 @@
 import test_tabs { css }
-import ./driving { open_job }
+import ./driving { open_job, open_term }
 import ./rules/jobs { jobs }
+import ./rules/sample_terms { bad, good, idle }
 
 with test_tabs
 
@@ -30,4 +31,39 @@ test "every job's whole rack is in view on a laptop" {
     (rack, bench) = (tab.bounding_box(css(".rack")), tab.bounding_box(css(".bench")))
     expect rack.height <= bench.height and not tab.overflows_horizontally(css(".bench"))
   }
+}
+
+test "a term's lots say whose they are, their promises and their glazes to come" {
+  tab = open_term()
+  expect tab.texts(css(".lot")) == [
+    "13 wide", "7 wide", "Due now Ines 9 pts", "Due wk 2 Kenji 12 pts", "Tomas 9 pts",
+    "Wren 6 pts", "→ celadon Bo 3 pts", "→ cobalt Noor 2 pts",
+  ]
+  expect tab.count(css(".is-passed-over")) == 0
+  expect tab.attribute("Kenji's plum teapot", "aria-description")
+    == "1 waiting. Promised for week 2."
+}
+
+test "a bowl that's back in its glaze is a lot apart from those that are still bare" {
+  tab = open_term(bad[..1])
+  expect tab.attribute("Noor's cobalt rice bowl", "aria-description") == "1 waiting"
+  expect tab.attribute("Noor's bare rice bowl", "aria-description")
+    == "2 waiting. To be glazed in cobalt."
+}
+
+test "the rack and the inspector say who was passed over, and which promises are past" {
+  tab = open_term(idle[..3])
+  expect Set.of(tab.texts(css(".is-passed-over"))) == Set.of<Text>(["Bo", "Noor", "Tomas", "Wren"])
+  expect tab.texts("Tomas's honey jug") == ["Was due wk 2 Tomas 15 pts"]
+  tab.press_in("Tomas's honey jug", "enter")
+  tab.press("enter")
+  expect tab.texts(css(".facts .notes"))
+    == ["It was promised for week 2. Tomas was passed over last week."]
+}
+
+test "each week of a good term has its whole rack in view on a laptop" {
+  tab = open_term(good[..each(0..4)])
+  tab.resize(1280, 800)
+  (rack, bench) = (tab.bounding_box(css(".rack")), tab.bounding_box(css(".bench")))
+  expect rack.height <= bench.height and not tab.overflows_horizontally(css(".bench"))
 }

@@ -67,7 +67,11 @@ pub live round: Round = if @is_term { :week(@stage) } else { :job(@job.name) }
 pub live stack =
   @job.stack_or_empty(if @is_term { @logbook.value.plan } else { @store.value.plan_for(@job.name) })
 
-pub live term_if_fired: Term? = if @is_term and not @term.is_over() { @term.after(@stack) } else { none }
+pub live term_if_fired: Term? = if @is_term and not @term.is_over() {
+  @term.after(@stack)
+} else {
+  none
+}
 
 pub live kept = @keeping.value.kept_for(@job)
 

@@ -1,3 +1,4 @@
-.term-buttons { display: flex; flex-wrap: wrap; gap: 6px; margin-top: 6px }
+.term-buttons { display: flex; gap: 4px }
+.small { padding-inline: 8px }
 .ghost { margin-left: auto }
 .primary { flex: 1; font-weight: 600 }

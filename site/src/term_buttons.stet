@@ -30,7 +30,9 @@ pub view TermButtons() {
     if studio.term.is_over() and burn.is_open {
       <button class="primary" on.click={ask_to_restart()}>"Start a new term"</button>
     } else {
-      <button class="small ghost" on.click={ask_to_restart()}>"Restart the term"</button>
+      <button class="small ghost" aria-label="Restart the term" on.click={ask_to_restart()}>
+        "Restart"
+      </button>
     }
   </div>
 }

@@ -12,7 +12,7 @@ test "an unfinished term restarts only after a yes, and Undo can't bring its sta
   expect standing(tab)[1].starts_with("−8 points so far.") and loaded(tab).size == 1
 
   tab.click("Restart the term")
-  tab.click("Restart")
+  tab.click(css("dialog button", text: "Restart"))
   expect standing(tab)[0] == "Week 1 of 4" and pots_on_rack(tab) == 13
   expect loaded(tab).is_empty() and tab.is_disabled("Undo")
 }
@@ -22,7 +22,7 @@ test "a term can be restarted while its kiln heats, or once it's open" {
   tab.click("Fire the kiln")
   if each(true, false) { tab.click("Skip the wait") }
   tab.click("Restart the term")
-  tab.click("Restart")
+  tab.click(css("dialog button", text: "Restart"))
   expect standing(tab)[0] == "Week 1 of 4" and tab.is_visible("The kiln is empty")
 }
 
@@ -30,7 +30,7 @@ test "a finished term restarts without a question, and stays as the best" {
   tab = open_term(idle)
   tab.click("Start a new term")
   expect not tab.is_visible(role(:dialog)) and pots_on_rack(tab) == 13
-  expect standing(tab)[0] == "Week 1 of 4 Your best is −131"
+  expect standing(tab)[0] == "Week 1 of 4" and tab.is_visible("Your best is −131")
 }
 
 test "a yes doesn't restart a term that another tab has moved on since the question" {
@@ -38,6 +38,6 @@ test "a yes doesn't restart a term that another tab has moved on since the quest
   other = open_tab("/")
   tab.click("Restart the term")
   other.click("Fire the kiln")
-  tab.click("Restart")
+  tab.click(css("dialog button", text: "Restart"))
   expect standing(tab)[1].starts_with("45 points so far.")
 }

@@ -1,6 +1,6 @@
 // The sentences in which the page tells how a term is going.
 import ./rules/firing { Outcome }
-import ./rules/pots { Pot }
+import ./rules/pots { Pot, Week }
 import ./rules/term { Account, Term, goals }
 import ./rules/wares { Fate, fate_of }
 import ./words { listed }
@@ -59,4 +59,33 @@ pub fn fate_report(pot: Pot, outcome: Outcome) -> Text {
     :returns => "It's back on the rack as it was."
     :is_lost => "It's lost."
   }
+}
+
+// The label that a promised pot wears on the rack.
+pub fn due_label(promised_for: Week, week: Week) -> Text {
+  if promised_for == week { return "Due now" }
+  if promised_for < week { "Was due wk {promised_for}" } else { "Due wk {promised_for}" }
+}
+
+// What sets a pot apart in a term, besides its looks. It's empty if nothing does.
+pub fn notes_on(pot: Pot, term: Term) -> Text {
+  var notes = List<Text>()
+  if pot.promised_for is some(week) {
+    notes.push(
+      if week == term.week() {
+        "Promised for this week."
+      } else if week < term.week() {
+        "It was promised for week {week}."
+      } else {
+        "Promised for week {week}."
+      }
+    )
+  }
+
+  if pot.glaze_to_come is some(glaze) { notes.push("To be glazed in {glaze.name}.") }
+  if term.passed_over_last_week().has(pot.maker) {
+    notes.push("{pot.maker} was passed over last week.")
+  }
+
+  notes.join(" ")
 }
