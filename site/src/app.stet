@@ -32,7 +32,9 @@ view Page() {
         <div class="stage"><FiredKiln firing={firing}/></div>
         <div class="results"><Report firing={firing}/></div>
       } else {
-        <div class="briefing">if studio.is_term { <TermBrief/> } else { <Brief/> }</div>
+        <div class="briefing">
+          if studio.is_term { <TermBrief/> } else { <Brief/> }
+        </div>
         <div class="stage"><KilnPicture/></div>
         <div class="waiting"><Bench/></div>
       }

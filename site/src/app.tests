@@ -39,6 +39,14 @@ test "the help's pictures show what its words say, and its keys don't reach the 
   expect not tab.is_visible(role(:dialog)) and loaded(tab).size == 1
 }
 
+test "the help gives the term's costs and goals" {
+  tab = open_job("first-firing")
+  tab.click("How to play")
+  for rule in ["costs 5 points, once", "That costs 10 points", "for 150, 220 and 270", "is final"] {
+    expect tab.has_text(css(".term-rules"), rule)
+  }
+}
+
 test "the widest job fits a phone, before and after its firing" {
   tab = open_job("blue-month", jobs[5].example)
   tab.resize(360, 740)

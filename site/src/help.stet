@@ -13,6 +13,7 @@ import ./rules/moves { arrange }
 import ./rules/parts { Part, Position }
 import ./rules/pots { Glaze, Pot, Shape }
 import ./rules/stack { Stack }
+import ./rules/term { goals, promise_cost, unfairness_cost }
 
 pub view Help() {
   var is_open = false
@@ -29,9 +30,10 @@ pub view Help() {
     <Leaflet title="How to stack a kiln" on.close={@is_open = false}>
       <p>
         "There's more work waiting than the kiln can hold. Each pot that comes out well earns its "
-        "points, and the third star also needs a firing with nothing spoiled."
+        "points, and a job's third star also needs a firing with nothing spoiled."
       </p>
       <Rules/>
+      <TermRules/>
       <details>
         <summary>"Keys"</summary>
         <p>
@@ -88,6 +90,39 @@ view Rules() {
       "{roomy_percent}% of a shelf or the floor, each further 1% cools all above it by 1°."
     </Rule>
   </div>
+}
+
+view TermRules() {
+  <section class="term-rules">
+    <h2>"A term at the studio"</h2>
+    <p>
+      "A term is four weekly firings. Each week's arrivals join whatever is still waiting. Lighting "
+      "the kiln is final, so there's no restacking, but you can restart the term."
+    </p>
+    <h3>"What becomes of a pot"</h3>
+    <p>
+      "A glossy or sound pot earns its points and goes home. But a bare pot that's to be glazed, "
+      "marked with an arrow, earns its bare points and is back next week in its glaze, to earn "
+      "again. An underdone pot returns to the rack. A fused or overfired one is lost."
+    </p>
+    <h3>"Promises"</h3>
+    <p>
+      "A pot that's due in some week costs {promise_cost} points, once, if it isn't home after that "
+      "week's firing, even if it's lost. It can still earn its points later."
+    </p>
+    <h3>"A fair turn"</h3>
+    <p>
+      "A member is passed over if they had work waiting or in the kiln, and none of it came out "
+      "glossy or sound. That costs {unfairness_cost} points if they were passed over the week before "
+      "too. The names of those who were passed over last week are pink on the rack."
+    </p>
+    <h3>"The score"</h3>
+    <p>
+      "The total is points less costs. Stars come at the term's end, for {goals[0]}, {goals[1]} and "
+      "{goals[2]}, and the third also needs no pot lost all term. Work that's left over costs "
+      "nothing more."
+    </p>
+  </section>
 }
 
 fn pot(id: Int, glaze: Glaze?, shape: Shape, left: Position, bottom: Position) -> Part {

@@ -85,7 +85,7 @@ test "a week's report gives each cost and what became of each pot, once the kiln
 
   tab.click("Noor's bare rice bowl: sound")
   expect tab.texts(css(".facts p"))[1]
-    == "Sound. The bare clay rings when it's tapped. It's back on the rack in cobalt."
+    == "Sound. The bare clay rings when it's tapped. It went back to the rack in cobalt."
 }
 
 test "the term's end gives each member's pots, and that outlasts a reload" {

@@ -1,7 +1,10 @@
 // The buttons that are about the whole term, and not this week's kiln.
 import widgets/dialog
 import ./burn
+import ./calendar { ComingWeeks, PastWeeks }
 import ./commands
+import ./leaflet { Leaflet }
+import ./rules/pots { last_week }
 import ./studio
 
 // Another tab may move the term on while the question is open, and the answer wasn't about that.
@@ -27,6 +30,12 @@ action ask_to_restart() {
 
 pub view TermButtons() {
   <div class="term-buttons">
+    if burn.firing is none and studio.term.week() < last_week {
+      <Opener title="Coming weeks"><ComingWeeks term={studio.term}/></Opener>
+    }
+    if burn.firing is none and not studio.term.accounts.is_empty() {
+      <Opener title="Past weeks"><PastWeeks term={studio.term}/></Opener>
+    }
     if studio.term.is_over() and burn.is_open {
       <button class="primary" on.click={ask_to_restart()}>"Start a new term"</button>
     } else {
@@ -35,4 +44,13 @@ pub view TermButtons() {
       </button>
     }
   </div>
+}
+
+view Opener(title: Str, children: view()) {
+  var is_open = false
+
+  <button class="small" on.click={@is_open = true}>{title}</button>
+  if @is_open {
+    <Leaflet title={title} style.--width="34rem" on.close={@is_open = false}>children()</Leaflet>
+  }
 }

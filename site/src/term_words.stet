@@ -1,5 +1,6 @@
 // The sentences in which the page tells how a term is going.
 import ./rules/firing { Outcome }
+import ./rules/job { Job }
 import ./rules/pots { Pot, Week }
 import ./rules/term { Account, Term, goals }
 import ./rules/wares { Fate, fate_of }
@@ -54,10 +55,10 @@ pub table fate_label(fate: Fate) -> Str {
 // What became of a pot that was fired.
 pub fn fate_report(pot: Pot, outcome: Outcome) -> Text {
   match fate_of(pot, outcome) {
-    :goes_home => "It has gone home."
-    :is_glazed => "It's back on the rack in {pot.glaze_to_come?.name else panic("it has a glaze")}."
-    :returns => "It's back on the rack as it was."
-    :is_lost => "It's lost."
+    :goes_home => "It went home."
+    :is_glazed => "It went back to the rack in {pot.glaze_to_come?.name else panic("it has a glaze")}."
+    :returns => "It went back to the rack as it was."
+    :is_lost => "It was lost."
   }
 }
 
@@ -88,4 +89,10 @@ pub fn notes_on(pot: Pot, term: Term) -> Text {
   }
 
   notes.join(" ")
+}
+
+// The kiln and the shelves that a week takes from this job.
+pub fn setting(job: Job) -> Text {
+  widths = listed(job.shelves.map(width => "{width}")) else panic("every job has a shelf")
+  "{job.kiln.label}, {job.kiln.width} × {job.kiln.height}, with shelves {widths} wide."
 }
