@@ -1,6 +1,7 @@
 import test_tabs { css, role, wait }
-import ./driving { fire_at_once, loaded, open_job }
+import ./driving { fire_at_once, loaded, open_job, open_term }
 import ./rules/jobs { jobs }
+import ./rules/sample_terms { good }
 
 with test_tabs
 
@@ -58,6 +59,12 @@ test "the widest job fits a phone, before and after its firing" {
 test "nothing that's done at random makes the page panic" {
   set_time_limit(120s)
   open_job("bowl-night", jobs[1].example).run_random_steps(60)
+}
+
+test "nothing that's done at random in a term makes the page panic" {
+  set_time_limit(120s)
+  week = each(0, 3)
+  open_term(good[..week], good[week]).run_random_steps(40)
 }
 
 test "a tall kiln is in view on a phone when it's fired from the foot of the page" {

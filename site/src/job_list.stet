@@ -23,7 +23,7 @@ pub view JobList() {
       aria-label="The term, {burn.term_stars_on_show} of 3 stars"
       aria-current={if studio.is_term { "page" } else { none }}
       data-tip="A term at the studio"
-      on.click={studio.open_term()}
+      on.click={studio.turn_to_term()}
     >
       "Term"
       <small><Stars earned={burn.term_stars_on_show}/></small>

@@ -84,7 +84,7 @@ pub fn open(chosen: Job) {
   if chosen.name != @job.name { turn_to(chosen.name) }
 }
 
-pub fn open_term() {
+pub fn turn_to_term() {
   if not @is_term { turn_to(term_name) }
 }
 

@@ -1,5 +1,11 @@
-import test_tabs { BrowserTab, css, wait }
-import ./driving { fire_at_once, loaded, open_job, open_mixed, storage_key }
+import test_tabs { BrowserTab, css, open_blank_tab, open_tab, wait }
+import ./driving {
+  drag_in, fire_at_once, loaded, logbook_of, open_job, open_mixed, open_term, pots_on_rack,
+  standing, storage_key, term_key,
+}
+import ./rules/parts { Part }
+import ./rules/sample_terms { Layout, bad, good, idle, played, stack_in }
+import ./words
 
 with test_tabs
 
@@ -125,4 +131,197 @@ test "whatever is done in a tab that missed a save, that save's stacks and score
   carry_out(tab, Deed.all[each(0..Deed.all.size)])
   saved = json.decode<Saved>(tab.stored(:local, storage_key) else "")
   expect saved.plans == newer.plans and saved.bests == newer.bests
+}
+
+const week_2: List<Text> = [
+  "Week 2 of 4",
+  "45 points so far. Passed over last week: Kenji and Tomas.",
+]
+
+test "a week is settled as it's lit, so a reload while it heats can't bring it back" {
+  tab = open_term([], good[0])
+  other = open_tab("/")
+  tab.press_in(css("#piece-13"), "right")
+  tab.press("left")
+  expect not tab.is_disabled("Undo")
+  tab.click("Fire the kiln")
+  if each(true, false) {
+    tab.reload()
+  } else {
+    tab.click("Skip the wait")
+    tab.click("On to week 2")
+  }
+
+  tab.press("ctrl+z")
+  for shown in [tab, other] {
+    expect standing(shown) == week_2 and pots_on_rack(shown) == 20
+    expect loaded(shown).is_empty() and shown.is_disabled("Undo")
+  }
+}
+
+type TermDeed = move | drag | empty | undo | fire | restart
+
+// It's in week 1 of the good term, with a step to undo.
+fn open_sleeper() -> BrowserTab {
+  tab = open_term([], good[0])
+  tab.press_in(css("#piece-13"), "right")
+  tab.press("left")
+  expect not tab.is_disabled("Undo")
+  tab
+}
+
+fn wake_to(tab: BrowserTab, deed: TermDeed) {
+  match deed {
+    :move => tab.press_in(css("#piece-8"), "right")
+    :drag => drag_in(tab, css("#piece-13"), 11.0, 8.5)
+    :empty => tab.click("Empty the kiln")
+    :undo => tab.click("Undo")
+    :fire => tab.click("Fire the kiln")
+    :restart => {
+      tab.click("Restart the term")
+      tab.click(css("dialog button", text: "Restart"))
+    }
+  }
+}
+
+test "a tab that slept through a firing changes nothing, and catches up" {
+  set_time_limit(120s)
+  tab = open_sleeper()
+  newest = json.encode(logbook_of(good[..1]))
+  tab.store(:local, term_key, newest, is_heard: false)
+  expect standing(tab)[0] == "Week 1 of 4"
+  wake_to(tab, TermDeed.all[each(0..TermDeed.all.size)])
+  expect tab.stored(:local, term_key) == newest and standing(tab) == week_2
+  expect loaded(tab).is_empty() and pots_on_rack(tab) == 20 and tab.is_disabled("Undo")
+}
+
+test "nor does one that slept through a restart, though the new term is loaded just as it was" {
+  set_time_limit(120s)
+  tab = open_sleeper()
+  before = loaded(tab)
+  saved = json.decode<Logbook>(tab.stored(:local, term_key) else "")
+  newest = json.encode(Logbook { ..saved, restarts: 1 })
+  tab.store(:local, term_key, newest, is_heard: false)
+  wake_to(tab, each(TermDeed.move, TermDeed.fire, TermDeed.restart))
+  expect tab.stored(:local, term_key) == newest
+  expect loaded(tab) == before and tab.is_disabled("Undo")
+}
+
+test "a tab that slept on a finished term can't wipe out the next one" {
+  tab = open_term(idle)
+  tab.store(
+    :local,
+    term_key,
+    json.encode(Logbook { ..logbook_of(good[..1]), restarts: 1 }),
+    is_heard: false,
+  )
+  tab.click("Start a new term")
+  expect standing(tab) == week_2
+}
+
+test "a week's report gives way when another tab fires the next, or restarts" {
+  tab = open_term([], good[0])
+  other = open_tab("/")
+  fire_at_once(tab)
+  drag_in(other, "Kenji's plum teapot", 5.5, 0.5)
+  expect tab.is_visible("On to week 2")
+  fire_at_once(other)
+  expect standing(tab)[0] == "Week 3 of 4"
+  tab.click("Restart the term")
+  tab.click(css("dialog button", text: "Restart"))
+  expect standing(other)[0] == "Week 1 of 4"
+}
+
+test "a term can be played when nothing can be saved, and a damaged one starts afresh" {
+  tab = open_term([], good[0])
+  tab.set_storage_full(true)
+  fire_at_once(tab)
+  tab.click("First firing, 0 of 3 stars")
+  tab.click("The term, 0 of 3 stars")
+  expect standing(tab) == week_2
+  tab.set_storage_full(false)
+  tab.store(:local, term_key, "not JSON")
+  tab.reload()
+  expect standing(tab)[0] == "Week 1 of 4" and pots_on_rack(tab) == 13
+}
+
+fn pieces_for(weeks: [Layout], week: Int) -> List<Part> {
+  stack_in(played(weeks[..week - 1]), weeks[week - 1]).pieces()
+}
+
+fn drag_all(tab: BrowserTab, pieces: [Part]) {
+  for piece in pieces {
+    middle = F64(piece.left + piece.right()) / 2.0
+    drag_in(tab, words.title_of(piece), middle, F64(piece.bottom) + 0.5)
+  }
+}
+
+// Returns the total, which the meter has to have foretold.
+fn fire_week(tab: BrowserTab) -> Text {
+  foretold = tab.texts(css(".meter b"))[0]
+  fire_at_once(tab)
+  expect tab.texts(css(".verdict h2")) == ["{foretold} points"]
+  foretold
+}
+
+fn look_in_on_first_job(tab: BrowserTab) {
+  tab.click("First firing, 3 of 3 stars")
+  expect loaded(tab).size == 8 and tab.is_visible("Your best is 60")
+  expect tab.texts(css(".kept small")) == ["60 points"] and tab.is_disabled(css(".kept"))
+  tab.click(css("nav .term"))
+}
+
+test "a whole term is played by mouse beside an older save, which stays as it was" {
+  set_time_limit(300s)
+  tab = open_blank_tab()
+  plans = "\"plans\":\{\"first-firing\":{json.encode(jobs[0].example)}}"
+  bests = `"bests":{"first-firing":{"points":60,"stars":3}}`
+  (old_save, old_kept) = ("\{\"job\":\"first-firing\",{plans},{bests}}", "\{{plans}}")
+  tab.store(:local, storage_key, old_save)
+  tab.store(:local, "stacking-the-kiln-kept", old_kept)
+  tab.visit("/")
+  look_in_on_first_job(tab)
+
+  var totals = List<Text>()
+  for week in 1..=4 {
+    pieces = pieces_for(good, week)
+    drag_all(tab, pieces[..7])
+    if week == 3 {
+      left = (standing(tab), loaded(tab))
+      look_in_on_first_job(tab)
+      tab.reload()
+      expect (standing(tab), loaded(tab)) == left and left.1.size == 7
+    }
+
+    drag_all(tab, pieces[7..])
+    totals.push(fire_week(tab))
+    if week < 4 { tab.click("On to week {week + 1}") }
+  }
+
+  expect totals == ["45", "126", "209", "302"]
+  tab.click("Start a new term")
+  expect standing(tab)[0] == "Week 1 of 4" and pots_on_rack(tab) == 13
+  expect standing(tab)[1].starts_with("0 points so far.")
+  expect tab.is_visible("Your best is 302") and tab.is_visible("The term, 3 of 3 stars")
+
+  drag_all(tab, pieces_for(bad, 1))
+  expect fire_week(tab) == "−8"
+  tab.click("Restart the term")
+  tab.click("Keep playing")
+  look_in_on_first_job(tab)
+  expect standing(tab)[1].starts_with("−8 points so far.")
+  tab.click("First firing, 3 of 3 stars")
+  expect tab.stored(:local, storage_key) == old_save
+  expect tab.stored(:local, "stacking-the-kiln-kept") == old_kept
+}
+
+test "playing the job that lends a week its kiln leaves the term as it was" {
+  tab = open_term([], good[0])
+  (pieces, saved) = (loaded(tab), tab.stored(:local, term_key))
+  tab.click("Bowl night, 0 of 3 stars")
+  expect loaded(tab).is_empty()
+  drag_in(tab, "Bo's bare soup bowl", 7.5, 0.5)
+  fire_at_once(tab)
+  tab.click("The term, 0 of 3 stars")
+  expect loaded(tab) == pieces and tab.stored(:local, term_key) == saved and tab.is_disabled("Undo")
 }

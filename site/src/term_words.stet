@@ -15,12 +15,11 @@ pub fn points(number: Int) -> Text {
 
 // What the player needs to know as they stack a week.
 pub fn standing(term: Term) -> Text {
+  so_far = "{points(term.total())} so far."
   if term.accounts.is_empty() {
-    return "Work carries over from week to week, and each firing is final. Keep the promises, and "
-      + "give everyone a turn."
+    return "{so_far} Work carries over from week to week, and each firing is final."
   }
 
-  so_far = "{points(term.total())} so far."
   names =
     listed(term.passed_over_last_week()) else return "{so_far} Nobody was passed over last week."
   "{so_far} Passed over last week: {names}."
