@@ -26,8 +26,6 @@
 .tag rect { fill: #2b0d12; stroke: var(--alarm); stroke-width: 0.4 }
 .tag text { fill: #ffd6dc; font-size: 3.9px; font-weight: 600; text-anchor: middle; dominant-baseline: central }
 
-/* Pointing at the report's cones, or tabbing to them, shows where they stood. */
-.niches, .load { transition: opacity 0.4s }
-#kiln:not(.is-heating) .niches { opacity: 0.3 }
-:global(main:has(.packs:hover, .packs:focus-visible)) #kiln .niches { opacity: 1 }
-:global(main:has(.packs:hover, .packs:focus-visible)) #kiln .load { opacity: 0.15 }
+/* Pointing at the report's cones, or tabbing to them, picks them out in the kiln. */
+.load, .result { transition: opacity 0.4s }
+:global(main:has(.packs:hover, .packs:focus-visible)) :is(.load, .result) { opacity: 0.15 }

@@ -1,13 +1,18 @@
 // The kiln while it's firing, and once it has been opened.
 import ./art/cone_pack { Niches }
 import ./art/contacts { Bridges, Welds }
-import ./art/gauges { Pyrometer }
+import ./art/gauges { Badge, Pyrometer }
 import ./art/masonry { Masonry, view_box }
 import ./art/pieces { PartArt }
-import ./art/scale { at_base, x_of, y_of }
+import ./art/scale { at_base, unit, x_of, y_of }
 import ./burn { Firing }
-import ./rules/cones { packs }
+import ./rules/cones { Pack, packs }
 import ./rules/firing { Fired }
+import ./rules/stack { Stack }
+
+// How far the middle of a pot's result has to be from that of a pack, to be clear of it.
+const tick_clearance = 18
+const tag_clearance = 25
 
 pub view FiredKiln(firing: Firing) {
   live kiln = firing.stack.kiln
@@ -28,8 +33,14 @@ pub view FiredKiln(firing: Firing) {
       width={x_of(@kiln.width)}
       height={-y_of(@kiln.height)}
     />
-    <g class="niches"><Niches packs={@final_packs.map(burn.pack_so_far)}/></g>
     <Load firing={firing}/>
+    // The cones stand at the back, but there the pots would hide them.
+    <Niches packs={@final_packs.map(burn.pack_so_far)}/>
+    if burn.is_open {
+      for fired in firing.results key fired.pot.id {
+        <Result fired={fired} place={place_for_result(fired, firing.stack, @final_packs)}/>
+      }
+    }
     <Pyrometer
       kiln={@kiln}
       heat={if burn.is_heating { burn.heat_so_far(@hottest) } else { burn.inspected?.heat }}
@@ -46,19 +57,37 @@ view Load(firing: Firing) {
     for fired in firing.results.sorted_by(fired => -fired.pot.bottom) key fired.pot.id {
       <FiredPot fired={fired}/>
     }
-    if burn.is_open {
-      <Welds stack={firing.stack}/>
-      for fired in firing.results.filter(fired => not fired.outcome.is_good) key fired.pot.id {
-        <Tag fired={fired}/>
-      }
-    }
+    if burn.is_open { <Welds stack={firing.stack}/> }
   </g>
 }
 
-view Tag(fired: Fired) {
-  <g class="tag" transform="{at_base(fired.pot)} translate(0 {y_of(fired.pot.height()) + 4})">
-    <rect x="-11.5" y="-2.8" width="23" height="5.6" rx="2.8"/>
-    <text>{fired.outcome.name}</text>
+// The middle of the pot's top row, unless a pack of cones is there. Then it's a row lower, or to
+// one side for a nested bowl, which shows only that row.
+fn place_for_result(fired: Fired, stack: Stack, shown: [Pack]) -> (Int, Int) {
+  pot = fired.pot
+  (x, y) = (x_of(pot.left + pot.right()) / 2, y_of(pot.top()) + unit / 2)
+  clearance = if fired.outcome.is_good { tick_clearance } else { tag_clearance }
+  for pack in shown {
+    pack_x = x_of(pack.square.column) + unit / 2
+    if pack.square.row != pot.top() - 1 or (x - pack_x).abs() >= clearance { continue }
+    if not stack.parts.any(outer => pot.nests_in(outer)) { return (x, y + unit) }
+    return (if x < pack_x { pack_x - clearance } else { pack_x + clearance }, y)
+  }
+
+  (x, y)
+}
+
+// A pot that came out well has a tick, and one that's spoiled a word for what went wrong.
+view Result(fired: Fired, place: (Int, Int)) {
+  <g class="result" transform="translate({place.0} {place.1})">
+    if fired.outcome.is_good {
+      <Badge fired={fired}/>
+    } else {
+      <g class="tag">
+        <rect x="-11.5" y="-2.8" width="23" height="5.6" rx="2.8"/>
+        <text>{fired.outcome.name}</text>
+      </g>
+    }
   </g>
 }
 

@@ -53,7 +53,7 @@ test "enough points earn three stars, but only two if a pot is spoiled" {
   expect tab.name_of(css(".verdict .stars")) == "2 of 3 stars"
 }
 
-// The styles fade the pots and show the cones behind them while the list has this focus.
+// The styles fade the pots, to pick the cones out, while the list has this focus.
 test "the keyboard reaches the cones, to see where they stood" {
   tab = open_mixed()
   fire_at_once(tab)

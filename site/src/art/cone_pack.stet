@@ -8,9 +8,11 @@ const segments = 8
 
 pub view Niches(packs: [Pack]) {
   for pack in packs {
-    <g class="niche" transform="{at_square(pack.square)} scale(0.72) translate(0 6)">
-      <path class="recess" d="M-15 0V-7Q-15-13 0-13T15-7V0Z"/>
-      <ConePack heat={pack.heat}/>
+    <g class="niche" transform={at_square(pack.square)}>
+      <g class="sized">
+        <rect class="recess" x="-15" y="-12" width="30" height="13" rx="2.5"/>
+        <ConePack heat={pack.heat}/>
+      </g>
     </g>
   }
 }

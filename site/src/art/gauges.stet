@@ -1,5 +1,5 @@
 // What the kiln's picture says about heat and its effects, besides its map.
-import ../rules/firing { Outcome, fire }
+import ../rules/firing { Fired, Outcome, fire }
 import ../rules/heat { held_back_by, surfaces }
 import ../rules/kilns { Kiln }
 import ../rules/stack { Stack }
@@ -10,17 +10,21 @@ import ./scale { at_square, x_of, y_of }
 // on that square, and has the color of its zone.
 pub view HeatBadges(stack: Stack) {
   for fired in fire(stack) key fired.pot.id {
-    <g
-      class="heat-badge"
-      class.is-spoiled={not fired.outcome.is_good}
-      data-zone={zone_of(fired.heat).name}
-      data-outcome={fired.outcome.name}
-      transform={at_square(fired.pot.middle())}
-    >
-      <circle r="3.4"/>
-      <path d={symbol_for(fired.outcome)}/>
-    </g>
+    <Badge fired={fired} transform={at_square(fired.pot.middle())}/>
   }
+}
+
+pub view Badge(fired: Fired, ...g) {
+  <g
+    class="heat-badge"
+    class.is-spoiled={not fired.outcome.is_good}
+    data-zone={zone_of(fired.heat).name}
+    data-outcome={fired.outcome.name}
+    ...
+  >
+    <circle r="3.4"/>
+    <path d={symbol_for(fired.outcome)}/>
+  </g>
 }
 
 // A tick, a snowflake, a flame or a cross.
