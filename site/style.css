@@ -6,6 +6,8 @@
   --radius: 10px;
   --font-heading: "Iowan Old Style", "Palatino Linotype", Palatino, Georgia, "Liberation Serif", serif;
 
+  --enlarge: 1;
+
   --cold: #8d8aa0;
   --cool: #58a6e8;
   --warm: #ecc44d;

@@ -26,11 +26,20 @@ main {
 }
 
 .briefing { grid-area: brief }
-.stage { grid-area: stage; min-height: 0 }
+.stage { grid-area: stage; min-height: 0; container: stage / inline-size }
 .waiting { grid-area: bench; min-height: 0 }
 .readout { grid-area: readout }
 .controls { grid-area: controls; display: grid; align-content: end; gap: 8px }
 .results { grid-area: brief / brief / bench / bench; overflow: auto; scrollbar-width: thin; contain: size }
+
+/* As the picture shrinks, its words and marks are drawn larger in it, so that they can still be read. */
+@container stage (max-width: 640px) {
+  .stage > :global(#kiln) { --enlarge: max(1, var(--wide) / 215) }
+}
+
+@container stage (max-width: 480px) {
+  .stage > :global(#kiln) { --enlarge: max(1.4, var(--wide) / 160) }
+}
 
 @media (min-width: 900px) {
   /* A term's rack has more lots, and says more about each. */

@@ -2,7 +2,7 @@
 import ./art/cone_pack { Niches }
 import ./art/contacts { Bridges, Welds }
 import ./art/gauges { Badge, Pyrometer }
-import ./art/masonry { Masonry, view_box }
+import ./art/masonry { Masonry, picture_size, view_box }
 import ./art/pieces { PartArt }
 import ./art/scale { at_base, unit, x_of, y_of }
 import ./burn { Firing }
@@ -22,6 +22,7 @@ pub view FiredKiln(firing: Firing) {
   <svg
     id="kiln"
     viewBox={view_box(@kiln)}
+    style.--wide={picture_size(@kiln).0}
     role="group"
     aria-label={@kiln.label}
     class.is-heating={burn.is_heating}
@@ -34,13 +35,13 @@ pub view FiredKiln(firing: Firing) {
       height={-y_of(@kiln.height)}
     />
     <Load firing={firing}/>
-    // The cones stand at the back, but there the pots would hide them.
-    <Niches packs={@final_packs.map(burn.pack_so_far)}/>
     if burn.is_open {
       for fired in firing.results key fired.pot.id {
         <Result fired={fired} place={place_for_result(fired, firing.stack, @final_packs)}/>
       }
     }
+    // The cones stand at the back, but there the pots would hide them.
+    <Niches packs={@final_packs.map(burn.pack_so_far)}/>
     <Pyrometer
       kiln={@kiln}
       heat={if burn.is_heating { burn.heat_so_far(@hottest) } else { burn.inspected?.heat }}
@@ -77,12 +78,11 @@ fn place_for_result(fired: Fired, stack: Stack, shown: [Pack]) -> (Int, Int) {
   (x, y)
 }
 
-// A pot that came out well has a tick, and one that's spoiled a word for what went wrong.
+// A spoiled pot has a word for what went wrong, in place of its badge, if there's room to read it.
 view Result(fired: Fired, place: (Int, Int)) {
   <g class="result" transform="translate({place.0} {place.1})">
-    if fired.outcome.is_good {
-      <Badge fired={fired}/>
-    } else {
+    <Badge fired={fired}/>
+    if not fired.outcome.is_good {
       <g class="tag">
         <rect x="-11.5" y="-2.8" width="23" height="5.6" rx="2.8"/>
         <text>{fired.outcome.name}</text>

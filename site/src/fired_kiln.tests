@@ -12,7 +12,7 @@ test "once Open house is fired, all nine packs show in front of the pots" {
   expect tab.count(css(".load ~ .niche")) == 9
   expect tab.bounding_boxes(css(".niche"))
     .all(niche => niche.width >= 60.0 and niche.height >= 25.0)
-  expect tab.count(css(".niche ~ .result [data-outcome=glossy]")) == 12
+  expect tab.count(css(".load ~ .result [data-outcome=glossy]")) == 12
 }
 
 // In Bowl night, a pack is level with the top of a nested bowl.

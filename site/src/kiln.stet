@@ -2,7 +2,7 @@
 import ./art/contacts { Warnings }
 import ./art/gauges { CrowdingLabels, HeatBadges }
 import ./art/heat_map { HeatMap }
-import ./art/masonry { Masonry, view_box }
+import ./art/masonry { Masonry, picture_size, view_box }
 import ./art/pieces { PartArt }
 import ./art/scale { at_base, unit, x_of, y_of }
 import ./commands
@@ -19,6 +19,7 @@ pub view KilnPicture() {
   <svg
     id="kiln"
     viewBox={view_box(@kiln)}
+    style.--wide={picture_size(@kiln).0}
     role="group"
     aria-label={@kiln.label}
     class.is-holding={hand.held is not none}

@@ -1,6 +1,7 @@
 .warning-mark { pointer-events: none }
 .warning-mark circle { fill: var(--alarm); stroke: #fff; stroke-width: 0.5 }
 .warning-mark path { stroke-linecap: round }
+.warning-mark circle, .bang { transform-box: fill-box; transform-origin: center; scale: min(var(--enlarge), 1.55) }
 .edge { stroke: var(--alarm); stroke-width: 1.4 }
 .bang { stroke: #fff; stroke-width: 1 }
 

@@ -6,7 +6,7 @@ rect[data-zone="hot"] { fill: #64241a }
 
 text {
   fill: var(--zone);
-  font-size: 5px;
+  font-size: calc(5px * min(var(--enlarge), 1.6));
   font-weight: 700;
   letter-spacing: 0.12em;
   text-anchor: middle;

@@ -3,9 +3,9 @@
 .chamber { fill: #17100e }
 .plinth { fill: #54463e }
 
-.ruler rect { fill: #2a1c16 }
+.ruler rect { fill: #2a1c16; scale: calc(0.65 + 0.35 * var(--enlarge)) 1 }
 .ruler path { stroke: #d8c3a0; stroke-width: 0.5 }
-.ruler text { fill: #d8c3a0; font-size: 5px; text-anchor: end; dominant-baseline: central }
+.ruler text { fill: #d8c3a0; font-size: calc(5px * var(--enlarge)); text-anchor: end; dominant-baseline: central }
 
 .mouth { fill: #140a06; stroke: #d8c3a0; stroke-width: 1.5 }
 .flames { transform: scale(max(var(--pilot, 0.6), 1.15 * var(--glow))) }

@@ -6,8 +6,12 @@ const wall = 17
 const crown = 34
 const hearth = 27
 
+pub fn picture_size(kiln: Kiln) -> (Int, Int) {
+  (x_of(kiln.width) + 2 * (wall + 5), kiln.height * unit + crown + hearth)
+}
+
 pub fn view_box(kiln: Kiln) -> Text {
-  (width, height) = (x_of(kiln.width) + 2 * (wall + 5), kiln.height * unit + crown + hearth)
+  (width, height) = picture_size(kiln)
   "{-wall - 5} {y_of(kiln.height) - crown} {width} {height}"
 }
 

@@ -27,4 +27,4 @@
 .board { fill: color-mix(in oklab, #b39d7c, var(--ember)); stroke: #1a0f0a; stroke-opacity: 0.6; stroke-width: 0.5 }
 .wash { fill: #efe5d2 }
 .block { fill: color-mix(in oklab, #a8957a, var(--ember)); stroke: #1a0f0a; stroke-opacity: 0.7; stroke-width: 0.5 }
-.stamp { fill: #4a3a29; font-size: 5px; font-weight: 700; text-anchor: middle; dominant-baseline: central }
+.stamp { fill: #4a3a29; font-size: calc(5px * min(var(--enlarge), 1.7)); font-weight: 700; text-anchor: middle; dominant-baseline: central }
