@@ -51,13 +51,16 @@ main {
 
 /* On a phone, the rack is a strip right under the kiln, so that a pot hasn't far to be dragged. */
 @media (max-width: 899px) {
-  .studio { height: auto; min-height: 0; max-width: 44rem; padding: 8px 12px 20px }
+  .studio { gap: 6px; height: auto; min-height: 0; max-width: 44rem; padding: 8px 12px 20px }
   header { gap: 6px 0 }
   header > :global(nav) { order: 1; width: 100% }
   h1 { font-size: 1.2rem }
 
-  main { grid-template: "brief" "stage" "bench" "readout" "controls" / minmax(0, 1fr) }
-  .stage > :global(#kiln) { height: auto; max-height: 52svh }
+  main { grid-template: "brief" "stage" "bench" "readout" "controls" / minmax(0, 1fr); gap: 6px }
+  .controls { gap: 6px }
+
+  /* A small kiln doesn't fill the width, which leaves room for the button that fires it. */
+  .stage > :global(#kiln) { height: auto; max-height: min(52svh, var(--tall) * max(1.6px, 0.2svh)) }
   .results { grid-area: results; overflow: visible; contain: none }
   main:has(.results) { grid-template: "stage" "controls" "results" "readout" / minmax(0, 1fr) }
   :global(main:has(.is-inspected)) .readout { position: sticky; bottom: 8px }

@@ -1,5 +1,5 @@
 import test_tabs { css, role, wait }
-import ./driving { fire_at_once, loaded, open_job, open_term }
+import ./driving { fire_at_once, loaded, open_job, open_mixed, open_term }
 import ./rules/jobs { jobs }
 import ./rules/sample_terms { good }
 
@@ -65,6 +65,21 @@ test "nothing that's done at random in a term makes the page panic" {
   set_time_limit(120s)
   week = each(0, 3)
   open_term(good[..week], good[week]).run_random_steps(40)
+}
+
+test "on a phone, the first job's button to fire is in sight, whatever is selected" {
+  tab = open_mixed()
+  tab.resize(390, 800)
+  fire_at_once(tab)
+  tab.click("Restack")
+  for id in [0, 1, 2, 3, 4, 6, 8] {
+    tab.focus(css("#piece-{id}"))
+    button = tab.bounding_box("Fire the kiln")
+    expect button.y + button.height - tab.bounding_box(css("#top")).y <= 800.0
+  }
+
+  tab.click("Empty the kiln")
+  expect tab.bounding_box(css("#top")).height <= 800.0
 }
 
 test "a tall kiln is in view on a phone when it's fired from the foot of the page" {

@@ -7,5 +7,5 @@ h2 small { float: right; line-height: 2.4 }
 
 @media (max-width: 899px) {
   h2 { font-size: 1.2rem }
-  p { font-size: 0.85rem }
+  p { font-size: 0.85rem; line-height: 1.3 }
 }

@@ -23,6 +23,7 @@ pub view FiredKiln(firing: Firing) {
     id="kiln"
     viewBox={view_box(@kiln)}
     style.--wide={picture_size(@kiln).0}
+    style.--tall={picture_size(@kiln).1}
     role="group"
     aria-label={@kiln.label}
     class.is-heating={burn.is_heating}

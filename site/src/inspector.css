@@ -19,8 +19,8 @@ p { margin: 0; font-size: 0.9rem; line-height: 1.4; color: #dccdbd }
 .handling { display: grid; gap: 6px; flex: none }
 
 @media (max-width: 899px) {
-  .inspector { min-height: 7.5rem; padding: 8px 12px; gap: 8px }
+  .inspector { min-height: 7.5rem; padding: 5px 12px; gap: 8px }
   h3 { font-size: 1rem }
   h3 small { display: block; margin: 0 }
-  p { font-size: 0.82rem }
+  p { font-size: 0.82rem; line-height: 1.25 }
 }

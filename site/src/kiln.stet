@@ -20,6 +20,7 @@ pub view KilnPicture() {
     id="kiln"
     viewBox={view_box(@kiln)}
     style.--wide={picture_size(@kiln).0}
+    style.--tall={picture_size(@kiln).1}
     role="group"
     aria-label={@kiln.label}
     class.is-holding={hand.held is not none}

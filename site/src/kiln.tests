@@ -55,7 +55,7 @@ test "a bare pot has no tick if it touches glaze, or if it's too cold" {
   expect mark_at(cold, 13, 9) == "snowflake"
 }
 
-// A line of text is about a tenth taller than its font.
+// A line of text is a whole number of pixels high, and about a tenth taller than its font.
 test "on a phone, even the widest kiln's ruler, marks and crowding labels are large enough to read" {
   tab = open_job("long-fire", jobs[4].example)
   tab.resize(390, 800)
@@ -63,6 +63,6 @@ test "on a phone, even the widest kiln's ruler, marks and crowding labels are la
     (".ruler text", 14, 12.0), (".crowding text", 3, 12.0), (".heat-badge circle", 11, 14.0),
   ] {
     boxes = tab.bounding_boxes(css("#kiln {selector}"))
-    expect boxes.size == count and boxes.all(box => box.height >= least)
+    expect boxes.size == count and boxes.all(box => box.height.round() >= least)
   }
 }

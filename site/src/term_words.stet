@@ -55,7 +55,8 @@ pub table fate_label(fate: Fate) -> Str {
 pub fn fate_report(pot: Pot, outcome: Outcome) -> Text {
   match fate_of(pot, outcome) {
     :goes_home => "It went home."
-    :is_glazed => "It went back to the rack in {pot.glaze_to_come?.name else panic("it has a glaze")}."
+    :is_glazed =>
+      "It went back to the rack in {pot.glaze_to_come?.name else panic("it has a glaze")}."
     :returns => "It went back to the rack as it was."
     :is_lost => "It was lost."
   }
