@@ -1,7 +1,7 @@
 // A term at the studio: four weekly firings, with the work carried over from each to the next.
 import ./arrivals { arrivals, members, setting_of }
 import ./firing { Fired, Outcome, fire }
-import ./job { Job, Lot, copies }
+import ./job { Job, Lot }
 import ./parts { Kind }
 import ./pots { Pot, Week, last_week }
 import ./score { Stars, score, worth }

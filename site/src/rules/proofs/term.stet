@@ -5,17 +5,6 @@ proof fn rack_is_what_waits(term: Term) {
   claim term.job().rack()
     == setting_of(term.week()).shelves.map(width => Kind.shelf(width))
       + waiting.map(ware => Kind.pot(ware.pot))
-
-  lots_of_one(waiting, term.job().lots)
-}
-
-proof fn lots_of_one(wares: [Ware], lots: [Lot]) {
-  require lots.size == wares.size
-  require every i, batch in lots { batch.count == 1 and batch.pot == wares[i].pot }
-  claim lots.flat_map(batch => copies(batch.pot, batch.count))
-    == wares.map(ware => Kind.pot(ware.pot))
-
-  if not wares.is_empty() { lots_of_one(wares[..wares.size - 1], lots[..lots.size - 1]) }
 }
 
 // A ware's place among those that are waiting is the number of them that come before it.
