@@ -45,3 +45,19 @@ test "a total can be negative" {
   expect open_term(idle).texts(css(".verdict > *"))
     == ["−131 points", "The term is over. The next star takes 150 points.", "Your best is −131"]
 }
+
+test "a week can be loaded, fired and left by the keys alone" {
+  tab = open_term()
+  tab.press_in("Ines's oxblood mug", "enter")
+  tab.press("enter")
+  tab.press_in("Fire the kiln", "enter")
+  expect tab.is_focused("Skip the wait")
+  tab.press("enter")
+  expect tab.is_focused("On to week 2")
+  tab.press("enter")
+  tab.press_in("Kenji's plum teapot", "enter")
+  tab.press("enter")
+  expect standing(tab)[0] == "Week 2 of 4" and loaded(tab).size == 1
+  tab.press("ctrl+z")
+  expect loaded(tab).is_empty() and tab.is_disabled("Undo")
+}

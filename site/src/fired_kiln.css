@@ -28,7 +28,9 @@
 
 .result:has(.tag) > :global(.heat-badge) { display: none }
 
-@container stage (max-width: 640px) {
+@container stage (max-width: 480px) {
+  /* Any larger, a badge would be cut by a pack in the next row. */
+  .result { --enlarge: 1.45 }
   .result:has(.tag) > :global(.heat-badge) { display: inline }
   .tag { display: none }
 }

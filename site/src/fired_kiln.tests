@@ -1,4 +1,4 @@
-import test_tabs { css }
+import test_tabs { BrowserTab, css }
 import ./driving { fire_at_once, mixed, open_job, open_term }
 import ./rules/jobs { jobs }
 import ./rules/sample_terms { bad, good }
@@ -30,4 +30,18 @@ test "each pot has its result on show, and none of those covers a pack" {
   (results, niches) = (tab.bounding_boxes(css(".result")), tab.bounding_boxes(css(".niche")))
   expect results.size == tab.count(css(".fired")) and niches.size == 9
   expect not results.any(shown => niches.any(niche => niche.overlaps(shown)))
+}
+
+// A word is much wider than it's high, and a badge is round.
+fn words_shown(tab: BrowserTab) -> Int {
+  tab.bounding_boxes(css(".result")).count(box => box.width > 2.0 * box.height)
+}
+
+test "on a phone, a spoiled pot has its badge in place of a word that would be too small" {
+  tab = open_job("first-firing", mixed)
+  fire_at_once(tab)
+  expect words_shown(tab) == 4
+  tab.resize(390, 800)
+  expect words_shown(tab) == 0
+  expect tab.bounding_boxes(css(".result")).count(box => box.height >= 14.0) == 6
 }

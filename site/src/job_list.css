@@ -17,5 +17,9 @@ button {
 
 button:hover { background: var(--edge) }
 button[aria-current] { background: #7d402b; color: #fff }
-.term { flex-grow: 1.35; margin-left: 6px }
+.term { flex-grow: 1.35; min-width: max-content; margin-left: 6px }
 small { display: flex; font-size: 10px }
+
+@media (max-width: 374px) {
+  small { font-size: 8px }
+}

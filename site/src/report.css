@@ -1,6 +1,10 @@
-.report { display: grid; gap: 6px; align-content: start }
+.report { position: relative; display: grid; gap: 6px; align-content: start }
 
 .verdict { min-height: 5rem }
+
+/* Until a term has stars to show, its button to restart takes their corner. */
+.verdict + :global(.term-buttons) { position: absolute; top: 10px; right: 0 }
+
 h2 { display: flex; align-items: center; justify-content: space-between; margin: 0; font-size: 2rem; color: var(--chalk) }
 p { margin: 2px 0 0; font-size: 0.92rem; line-height: 1.4; color: #dccdbd }
 .best { font-size: 0.8rem; color: var(--warm) }

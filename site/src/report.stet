@@ -28,18 +28,14 @@ pub view Report(firing: Firing) {
       }
     </div>
     if firing.occasion is :week(term) {
-      has_ended = burn.is_open and term.is_over()
-      if has_ended {
-        <Tally term={term}/>
-        <TermButtons/>
-      }
+      if burn.is_open and term.is_over() { <Tally term={term}/> }
+      <TermButtons/>
       if burn.is_open and term.accounts.last() is some(account) {
         <h3>"Week {account.week}"</h3>
         <Reckoning account={account}/>
         <Gallery results={firing.results} has_fates={true}/>
       }
       <Cones stack={firing.stack}/>
-      if not has_ended { <TermButtons/> }
     } else {
       <Cones stack={firing.stack}/>
       if burn.is_open { <Gallery results={firing.results}/> }
