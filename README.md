@@ -29,12 +29,18 @@ the meter gives only the points loaded, and lights no star.
 By keyboard, Enter picks a piece up from the rack, the arrows move it, and Enter puts it down.
 Up and down go to the nearest level that has room, even if that's to one side. Delete unloads a
 piece, Escape lets go, and Ctrl+Z undoes. Tab to the plate over the door, and the arrows read any
-square's heat. After a firing, Tab to the cones or point at them to see where they stood. You can
-also see the technician's three-star stack.
+square's heat.
+
+In a fired kiln, the nine packs of cones are drawn in front of the pots, on the squares where they
+stood. Tab to the report's cones or point at them, and the pots fade. Each pot has a tick or a word
+for what went wrong, and in a narrow picture its mark in place of that word. The ruler, marks and
+labels are drawn larger as the picture gets narrower. After a job's firing, you can also see the
+technician's three-star stack.
 
 Each move is saved in the browser, and so is a score as soon as the kiln is lit. All tabs show the
-same job. If one has slept through a change to its stack, its next move is dropped, and it shows the
-newer stack. Undo's steps go on a reload, on opening another job, and when another tab saves.
+same job, or all the term. If one has slept through a change to its stack, its next move is dropped,
+and it shows the newer stack. Undo's steps go on a reload, on opening another job, and when another
+tab saves.
 
 Each job also keeps the stack of your best firing, from the moment that it's lit. A button beside
 "Fire the kiln" shows that stack's points and stars, and brings it back as one step of Undo. It's
@@ -44,7 +50,8 @@ disabled while the kiln holds that stack, even if pieces that are alike have cha
 
 - **Support.** The kiln is a grid of whole units. A shelf is one unit thick, and has a post under
   each end, which is cut to fit and stands on the floor or on another shelf. A pot stands wholly on
-  the floor or on one shelf. A bowl can also nest, one unit higher, in a bowl that's at least as wide.
+  the floor or on one shelf. A bowl can also nest, one unit higher, in a bowl that's at least as
+  wide.
 - **Glaze.** A glazed pot fuses to any pot, post, wall, roof or shelf that it touches, even at a
   corner, and a pot that it touches is spoiled too. Its foot is clean, so a shelf that's level with
   that is safe. One clear square all round is always enough.
@@ -74,6 +81,13 @@ A term is four weekly firings, in the kilns and with the shelves of jobs 2 to 5.
 with an empty kiln, and its arrivals join what's still waiting. The same 38 pots arrive in every
 term. Stacking, heat and results are as in a job, so a week can't be fired without a pot in it.
 
+"Term" is beside the jobs' numbers. Each lot on its rack has its maker's name, in pink if they were
+passed over last week, and labels for its promise and its glaze to come. Picking a pot says the same
+in words. "Coming weeks" has the kilns and arrivals ahead, and "Past weeks" how each was settled.
+While the heat is shown, the meter gives the term's total if fired now, and "See the costs" lists
+each one with its cause. A finished term keeps its last kiln and its summary on show until you start
+another.
+
 - **Lighting is final.** The week is settled and saved as it's lit. There's no Restack, kept stack or
   technician's stack, and Undo never reaches an earlier week.
 - **What becomes of a pot.** One that's glossy or sound earns its points and goes home. But a bare
@@ -81,8 +95,9 @@ term. Stacking, heat and results are as in a job, so a week can't be fired witho
   ends as waiting. An underdone pot returns to the rack as it was. A fused or overfired one is lost.
 - **Promises.** A pot that's promised for a week costs 5 points if it isn't home after that week's
   firing. It's charged in that week alone, even if it was lost earlier, and can still earn later.
-- **A fair turn.** A member is passed over if they had work on the rack or in the kiln, and none of it
-  came out glossy or sound. That costs 10 points each time that they were passed over the week before.
+- **A fair turn.** A member is passed over if they had work on the rack or in the kiln, and none of
+  it came out glossy or sound. That costs 10 points each time that they were passed over the week
+  before.
 - **The score.** The total is points less costs, and may be negative. Stars come at the end, for 150,
   220 and 270, and the third also needs no pot lost all term. The best total and the best stars of
   finished terms are separate records, which a restart keeps.
@@ -140,34 +155,57 @@ heat, firing and reading the cones are proved never to panic. The rest is for ca
   it worse or touches another job's. The score that's given for a kept stack is what its plan earns
   when it's loaded and fired again. Whether the kiln holds it already is only tested.
 
-The proofs take the tables as they find them: each pot's size and points, each glaze's cone, and
-each kiln's size, fires and rates of cooling. Tests check those against worked examples.
+These are proved for every term, likewise for calls that don't panic.
 
-The proofs stop where the page calls the rules. So the gestures, the browser's storage, undo, best
-scores, and all that the page draws and says are only tested. That includes which firings are offered
-for keeping, and that a tab compares them with the newest kept stack. A browser has no lock on its
-storage, so if two tabs light their kilns within a few milliseconds, one's save may be lost. The
-meter and the marks call the same rules as a firing does, and a test compares them with the opened
-kiln in every job. Two rules are checked after every event of every page test: the hand holds only
-this job's pieces (hand.stet), and while a firing is on show, its score and a stack that's at least
-as good are saved (burn.stet).
+- **Where each pot is** (term.stet, wares.stet). Every pot is waiting, home or lost. A week's rack
+  has just those that have arrived and are waiting, each once, and as in a job, each is on the rack
+  or in the kiln but not both. A firing sends each pot where its own result says, and changes no pot
+  that wasn't in the kiln. One that's home or lost stays so. That a new term has the 38 pots, and
+  the summary's count for each member, are only tested.
+- **Costs and stars** (term.stet). A week charges for just the pots that are promised for it and
+  aren't home, and for just the members who are passed over in it and the week before. The total is
+  each week's points, less 5 for each such pot and 10 for each such member. Stars are as the rules
+  above give them.
+- **Each week counts once** (logbook.stet). A move or a lighting takes effect exactly when the term
+  is unfinished, and the tab has the same term, week and stack as what's saved. A restart needs the
+  same term and week. Otherwise nothing changes. Lighting adds that one week and empties the kiln,
+  and the term that's then worked out from the save is the one that firing its stack foretold. Only
+  a finished term changes the best, which never gets worse.
+
+The proofs take the tables as they find them: each pot's size and points, each glaze's cone, each
+kiln's size, fires and rates of cooling, and the term's members and arrivals. Tests check those
+against worked examples.
+
+The proofs stop where the page calls the rules. So the gestures, the browser's storage, undo, a
+job's best scores, and all that the page draws and says are only tested. That includes which firings
+are offered for keeping, and that a tab compares them with the newest kept stack. A browser has no
+lock on its storage, so if two tabs light their kilns within a few milliseconds, one's save may be
+lost. The meter and the marks call the same rules as a firing does, and a test compares them with
+the opened kiln in every job. That the term and the jobs leave each other alone is only tested. Two
+rules are checked after every event of every page test: the hand holds only this job's pieces
+(hand.stet), and while a firing is on show, its week is saved, or else its score and a stack that's
+at least as good (burn.stet).
 
 The page tests use a mouse, a finger and the keys, and compare the figures and marks with answers
 that were worked out by hand. One plays a long session by keys beside the rules and a plain list of
 undo steps. Another follows the rack's signs to every lot of every job. Each job's example is tested
-to earn three stars. The examples came from a search, so they may not be the best possible. No test
-sees the glow that marks the focus, or the pots fading to show the cones.
+to earn three stars. The examples came from a search, so they may not be the best possible. Terms
+that are stacked at random are compared with a plain model, and one page test plays a whole term by
+mouse. Tests measure the cones and the labels, but none sees colors, the glow that marks the focus,
+or the pots fading to show the cones.
 
 ## The code
 
-- site/src/rules has the rules, with no state or views. jobs.stet has the eight firings. The longer
-  proofs are in its proofs folder, and the lemmas about sums in counting.stet.
+- site/src/rules has the rules, with no state or views. jobs.stet has the eight firings, and
+  arrivals.stet the term's work. Each week of a term is stacked as a job (term.stet), and only the
+  weeks' plans are saved (logbook.stet), under a key of their own. The longer proofs are in its
+  proofs folder, and the lemmas about sums in counting.stet.
 - site/src/art has the drawings.
 - In site/src, the state is in studio.stet (what's saved), hand.stet (what's held), pointer.stet
   (gestures), commands.stet (keys), probe.stet (the square that's being read) and burn.stet (a
   firing). The rest are views and their words. bench.stet measures the rack for its signs, which is
   why the page tests need a real browser.
 
-The page uses Stet's look, icons, dialog, tooltips, shortcuts and undo. It leaves extra/sortable,
-which puts rows in order, since pieces here go to places in a picture. It leaves toasts, since a
-refusal has to change as a piece is dragged, and so goes in the inspector.
+The page uses Stet's look, icons, dialog, tooltips, shortcuts, undo and data_table. It leaves
+extra/sortable, which puts rows in order, since pieces here go to places in a picture. It leaves
+toasts, since a refusal has to change as a piece is dragged, and so goes in the inspector.
