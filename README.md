@@ -26,10 +26,16 @@ meter gives the points and stars that firing now would earn, and how many pots w
 piece in the hand shows in the marks, but the meter waits until it's put down. With the heat hidden,
 the meter gives only the points loaded, and lights no star.
 
+The damper's button is on the kiln's shoulder, and says whether it's open or closed, even with the
+heat hidden. Moving it is saved and undone as any move is. It shifts no piece, and whatever is
+selected or in the hand stays so. Emptying the kiln leaves it as it is. Each job has its own, which
+is open at first and in older saves. While a firing is on show it can't be moved, and says how that
+firing had it. The technician always leaves it open.
+
 By keyboard, Enter picks a piece up from the rack, the arrows move it, and Enter puts it down.
 Up and down go to the nearest level that has room, even if that's to one side. Delete unloads a
 piece, Escape lets go, and Ctrl+Z undoes. Tab to the plate over the door, and the arrows read any
-square's heat.
+square's heat. The damper is next, and Enter or Space moves it.
 
 In a fired kiln, the nine packs of cones are drawn in front of the pots, on the squares where they
 stood. Tab to the report's cones or point at them, and the pots fade. Each pot has a tick or a word
@@ -42,9 +48,10 @@ same job, or all the term. If one has slept through a change to its stack, its n
 and it shows the newer stack. Undo's steps go on a reload, on opening another job, and when another
 tab saves.
 
-Each job also keeps the stack of your best firing, from the moment that it's lit. A button beside
-"Fire the kiln" shows that stack's points and stars, and brings it back as one step of Undo. It's
-disabled while the kiln holds that stack, even if pieces that are alike have changed places.
+Each job also keeps the stack of your best firing, damper and all, from the moment that it's lit. A
+button beside "Fire the kiln" shows that stack's points and stars, and brings it back as one step of
+Undo. It's disabled while the kiln holds that stack with the damper as it was, even if pieces that
+are alike have changed places.
 
 ## The rules
 
@@ -58,6 +65,9 @@ disabled while the kiln holds that stack, even if pieces that are alike have cha
 - **Heat.** The kiln cools with height and with distance from its fires. For each percent past 50
   that pots cover of a shelf or the floor, every square above it is a degree cooler. The percent is
   rounded down, and a nest covers only as much as its lowest bowl.
+- **The damper.** It's open or closed. Closed, every square loses 20°, and gains 3° for each unit
+  that it's up, so rows 0 to 6 are cooler and the rest warmer. Crowding takes off the same degrees
+  either way.
 - **Results.** A pot gets the heat of its middle square, or the lower left of its middle ones. A
   glaze is glossy in its own zone: cool from 1160°, warm from 1220°, or hot from 1280° to 1339°.
   Below that it's underdone, and above it's overfired. Bare clay needs 1130° or more.
@@ -74,12 +84,15 @@ These must always hold:
 - No firing, in any tab, replaces a kept stack with a worse one.
 - While the heat is shown and the hand is empty, the meter and the ticks agree with what firing
   would give.
+- Closing the damper changes each square's heat by just the amount above, whatever is in the kiln.
+- With the damper open, every stack fires as it did before kilns had dampers.
 
 ## The term
 
 A term is four weekly firings, in the kilns and with the shelves of jobs 2 to 5. Each week starts
-with an empty kiln, and its arrivals join what's still waiting. The same 38 pots arrive in every
-term. Stacking, heat and results are as in a job, so a week can't be fired without a pot in it.
+with an empty kiln and the damper open, and its arrivals join what's still waiting. The same 38 pots
+arrive in every term. Stacking, heat and results are as in a job, so a week can't be fired without a
+pot in it.
 
 "Term" is beside the jobs' numbers. Each lot on its rack has its maker's name, in pink if they were
 passed over last week, and labels for its promise and its glaze to come. Picking a pot says the same
@@ -104,7 +117,7 @@ another.
 - **Restarting** can be done at any time, and asks first if the term is unfinished.
 - **Other tabs.** A tab that shows a week already fired, or a term since restarted, changes nothing
   and catches up, whether it moves a piece, lights the kiln or restarts. Nor can a tab light a stack
-  that has been changed in another, since its meter was for the old one.
+  whose pieces or damper have been moved in another, since its meter was for the old one.
 
 These must always hold:
 
