@@ -1,26 +1,35 @@
 // How hot each square gets. Heat rises from the fires, and each crowded shelf keeps some of it from
-// the squares above.
+// the squares above. A closed damper takes some from the low rows, and gives it to the high ones.
 import ./counting { lengths_count_columns }
-import ./kilns { Kiln }
+import ./kilns { Damper, Kiln }
 import ./parts { Part, Square, fills }
 import ./stack { Stack }
 
 // A shelf is crowded when pots cover more of it than this.
 pub const roomy_percent = 50
 
+// With the damper closed, every square loses the first, and gains the second for each unit up.
+pub const damper_loss = 20
+pub const damper_gain = 3
+
 // The degrees that one shelf holds back.
 pub type Chill = Int where 0 <= it <= 50
 
 pub fn heat_at(stack: Stack, square: Square) -> Int {
   spec open = open_heat(stack.kiln, square)
-  claim if is_shaded(stack, square) { result < open } else { result == open }
-  claim result == open - degrees_lost(stack, square)
+  spec empty = if stack.damper == :open { open } else { open - 20 + 3 * square.row }
+  claim if is_shaded(stack, square) { result < empty } else { result == empty }
+  claim result == empty - degrees_lost(stack, square)
   claim never panics
 
-  open_heat(stack.kiln, square) - held_back_from(stack, square)
+  open_heat(stack.kiln, square) + added_by(stack.damper, square) - held_back_from(stack, square)
 }
 
-// The heat that a square would reach in an empty kiln.
+fn added_by(damper: Damper, square: Square) -> Int {
+  if damper == :closed { damper_gain * square.row - damper_loss } else { 0 }
+}
+
+// The heat that a square would reach in an empty kiln, with the damper open.
 pub fn open_heat(kiln: Kiln, square: Square) -> Int {
   claim never panics
 
@@ -179,4 +188,19 @@ pub proof fn heat_falls_with_height(stack: Stack, low: Square, high: Square) {
   require low.column == high.column and low.row < high.row
   require stack.kiln.has_square(low) and stack.kiln.has_square(high)
   claim heat_at(stack, high) < heat_at(stack, low) <= 1339
+}
+
+// Whatever is in the kiln, closing the damper changes a square by the same degrees.
+pub proof fn closing_the_damper(stack: Stack, square: Square) {
+  claim heat_at(stack.with_damper(:closed), square)
+    == heat_at(stack.with_damper(:open), square) - 20 + 3 * square.row
+}
+
+// Closing the damper never leaves a column's squares further apart in heat, or turns them over.
+pub proof fn a_closed_damper_evens_the_heat(stack: Stack, low: Square, high: Square) {
+  require low.column == high.column and low.row < high.row
+  require stack.kiln.has_square(low) and stack.kiln.has_square(high)
+
+  spec (open, closed) = (stack.with_damper(:open), stack.with_damper(:closed))
+  claim 0 < heat_at(closed, low) - heat_at(closed, high) < heat_at(open, low) - heat_at(open, high)
 }

@@ -1,4 +1,4 @@
-import ./moves { arrange, put }
+import ./moves { arrange, put, remove }
 import ./pots { Shape }
 import ./samples { bare, shelf }
 
@@ -37,6 +37,22 @@ test "a crowded floor and a crowded shelf add up, and a nest counts once" {
   ])
   expect heat(stack, 7, 0) == 1336 - 10
   expect heat(stack, 7, 4) == 1280 - 10 - 12
+}
+
+test "a closed damper cools the rows up to 6, and warms those above" {
+  squares = [(7, 0), (7, 6), (7, 7), (0, 10)]
+  (open, closed) = (Stack.empty(:small), Stack.empty(:small, damper: :closed))
+  expect squares.map(((column, row)) => heat(open, column, row)) == [1336, 1252, 1238, 1133]
+  expect squares.map(((column, row)) => heat(closed, column, row)) == [1316, 1250, 1239, 1143]
+  expect heat(Stack.empty(:bottle), 8, 18) == 1176
+  expect heat(Stack.empty(:bottle, damper: :closed), 8, 18) == 1210
+}
+
+test "crowding takes off as much with the damper closed, and loading or unloading leaves it so" {
+  roomy = arrange(:small, [shelf(0, 8, 0, 3), bare(1, :planter, 0, 4)]).with_damper(:closed)
+  crowded = put(roomy, bare(2, :cup, 5, 4))
+  expect [heat(crowded, 7, 4), heat(crowded, 7, 10)] == [1272 - 25, 1206 - 25]
+  expect heat(remove(crowded, 2), 7, 4) == 1272
 }
 
 type Column = Int where 0 <= it <= 14

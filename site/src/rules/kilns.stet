@@ -11,6 +11,9 @@ pub table Kiln | label: Str | width: Length | height: Length | peak: Int | per_r
   bottle | "The bottle kiln" | 17 | 19 | 1338 | 9  | 4
 }
 
+// Every kiln has one in its flue. Closing it evens out the heat.
+pub type Damper = open | closed
+
 // The columns that have a fire under them.
 pub fn Kiln.fires(self) -> List<Int> {
   match self {

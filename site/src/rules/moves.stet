@@ -1,6 +1,6 @@
 // Putting pieces into a stack and taking them out. These functions only propose a list of parts,
 // and `Stack.of` decides whether it can stand.
-import ./kilns { Kiln }
+import ./kilns { Damper, Kiln }
 import ./parts { Part, Position }
 import ./pots { Length }
 import ./stack { Fault, Stack, can_stand, has_own_ids, posts_have_their_shelfs_id }
@@ -8,9 +8,9 @@ import ./stack { Fault, Stack, can_stand, has_own_ids, posts_have_their_shelfs_i
 part proofs/moves
 
 // The stack that has just these pots and shelves, with posts cut to fit under each shelf.
-pub fn arrange(kiln: Kiln, pieces: [Part]) -> Stack {
+pub fn arrange(kiln: Kiln, pieces: [Part], damper: Damper = :open) -> Stack {
   claim if succeeds {
-    result.kiln == kiln and result.parts[..pieces.size] == pieces
+    result.kiln == kiln and result.damper == damper and result.parts[..pieces.size] == pieces
   }
 
   claim if succeeds {
@@ -33,7 +33,7 @@ pub fn arrange(kiln: Kiln, pieces: [Part]) -> Stack {
     cut_posts_stand(stack, pieces, posts)
   }
 
-  Stack.of(kiln, pieces + posts)
+  Stack.of(kiln, pieces + posts, damper: damper)
 }
 
 // Whether these are some of a stack's pieces, each once, with all the pieces that hold them up.
@@ -108,7 +108,7 @@ pub fn surface_below(parts: [Part], column: Int, limit: Int) -> Int {
 pub fn put(stack: Stack, piece: Part) -> Stack {
   require not piece.is_post()
   claim never panics
-  claim if succeeds { result.parts.has(piece) }
+  claim if succeeds { result.parts.has(piece) and result.damper == stack.damper }
   claim if succeeds {
     result.kiln == stack.kiln and is_move(stack, piece, result.pieces())
   }
@@ -130,7 +130,7 @@ pub fn put(stack: Stack, piece: Part) -> Stack {
     moves_agree(stack, piece, pieces, wanted)
   }
 
-  arrange(stack.kiln, pieces)
+  arrange(stack.kiln, pieces, damper: stack.damper)
 }
 
 // The piece is where it was put, each of the others is where it should end up, and there's nothing
@@ -176,7 +176,7 @@ pub fn fits(stack: Stack, piece: Part) -> Bool {
 // The stack without this piece, or anything that rests on it.
 pub fn remove(stack: Stack, id: Int) -> Stack {
   claim never panics
-  claim result.kiln == stack.kiln
+  claim result.kiln == stack.kiln and result.damper == stack.damper
   claim match stack.piece(id) {
     some(piece) => result.pieces()
       == stack.pieces().filter(other => other != piece and not weighs_on(other, piece, stack.parts))
@@ -205,7 +205,7 @@ pub fn remove(stack: Stack, id: Int) -> Stack {
     other => other != piece and not weighs_on(other, piece, stack.parts),
   )
   proof rest_stands_alone(stack, piece, rest)
-  arrange(stack.kiln, rest) catch _ {
+  arrange(stack.kiln, rest, damper: stack.damper) catch _ {
     panic("taking a piece and its load away left the rest unable to stand")
   }
 }

@@ -1,8 +1,13 @@
-// A kiln with things in it. The claims below hold for every Stack, since only `Stack.of` makes one.
-import ./kilns { Kiln }
+// A kiln with things in it and its damper set. The claims below hold for every Stack, since only
+// this file makes one.
+import ./kilns { Damper, Kiln }
 import ./parts { Part, Square, fills, gap, overlap, touch }
 
-pub type Stack { pub readonly kiln: Kiln, pub readonly parts: List<Part> }
+pub type Stack {
+  pub readonly kiln: Kiln,
+  pub readonly parts: List<Part>,
+  pub readonly damper: Damper,
+}
   claim is_inside(@kiln, @parts)
   claim is_supported(@parts)
   claim is_apart(@parts)
@@ -72,15 +77,17 @@ pub type Fault =
   | repeated(Part)
   | stray(Part)
 
-pub fn Stack.empty(kiln: Kiln) -> Stack {
-  claim result.kiln == kiln and result.parts.is_empty()
+pub fn Stack.empty(kiln: Kiln, damper: Damper = :open) -> Stack {
+  claim result.kiln == kiln and result.parts.is_empty() and result.damper == damper
 
-  Stack { kiln, parts: [] }
+  Stack { kiln, parts: [], damper }
 }
 
-pub fn Stack.of(kiln: Kiln, take parts: List<Part>) -> Stack {
+pub fn Stack.of(kiln: Kiln, take parts: List<Part>, damper: Damper = :open) -> Stack {
   claim succeeds == can_stand(kiln, parts)
-  claim if succeeds { result.kiln == kiln and result.parts == parts }
+  claim if succeeds {
+    result.kiln == kiln and result.parts == parts and result.damper == damper
+  }
 
   if parts.first_where(part => not kiln.contains(part)) is some(part) { fail Fault.outside(part) }
   if first_collision(parts) is some((a, b)) { fail Fault.collision(a, b) }
@@ -90,7 +97,13 @@ pub fn Stack.of(kiln: Kiln, take parts: List<Part>) -> Stack {
 
   if first_repeat(parts) is some(piece) { fail Fault.repeated(piece) }
   if parts.first_where(part => is_stray(part, parts)) is some(post) { fail Fault.stray(post) }
-  Stack { kiln, parts }
+  Stack { kiln, parts, damper }
+}
+
+pub fn Stack.with_damper(self, damper: Damper) -> Stack {
+  claim result.kiln == @kiln and result.parts == @parts and result.damper == damper
+
+  Stack { ..self, damper }
 }
 
 fn has_support(part: Part, parts: [Part]) -> Bool {
