@@ -117,7 +117,7 @@ pub fn record(name: Str, score: Score) {
 pub fn kept_score_of(played: Job) -> Score? { @keeping.value.kept_for(played)?.score }
 
 pub fn keep_if_best(played: Job, fired: Stack) {
-  @keeping.change(newest => newest.offer(played, plan_of(fired)))
+  @keeping.change(newest => newest.offer(played, plan_of(fired), fired.damper))
 }
 
 pub fn change_to(changed: Stack) {

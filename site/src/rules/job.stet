@@ -1,5 +1,5 @@
 // One firing's worth of work, and the plan that says where its pieces have been put.
-import ./kilns { Kiln }
+import ./kilns { Damper, Kiln }
 import ./moves { arrange, put, remove, stand_alone_in }
 import ./parts { Kind, Part, Position, ShelfWidth }
 import ./pots { Glaze, Pot, Shape }
@@ -14,7 +14,8 @@ pub fn lot(count: Int, maker: Str, glaze: Glaze?, shape: Shape) -> Lot {
 // A piece's id, left and bottom.
 pub type Placement = (Int, Position, Position)
 
-// `goals` has the points that each star takes, and `example` is a plan that earns them all.
+// `goals` has the points that each star takes, and `example` is a plan that earns them all
+// with the damper open.
 pub data Job {
   key name: Text,
   title: Text,
@@ -92,8 +93,9 @@ pub fn plan_of(stack: Stack) -> List<Placement> {
 
 // A saved plan could say anything, so this is none unless it uses each piece at most once, and
 // the result can stand.
-pub fn Job.stack_from(self, plan: [Placement]) -> Stack? {
+pub fn Job.stack_from(self, plan: [Placement], damper: Damper = :open) -> Stack? {
   claim if result is some(stack) { @owns(stack) and plan_of(stack) == plan }
+  claim if result is some(stack) { stack.damper == damper }
 
   // The page saves each move and loads it again, so a stack has to come back as it went.
   claim every saved: Stack {
@@ -118,13 +120,17 @@ pub fn Job.stack_from(self, plan: [Placement]) -> Stack? {
     }
   }
 
-  arrange(@kiln, pieces) catch _ { none }
+  arrange(@kiln, pieces, damper) catch _ { none }
 }
 
 // The stack that the page shows, whatever was saved.
-pub fn Job.stack_or_empty(self, plan: [Placement]) -> Stack {
-  claim @owns(result)
-  claim if @stack_from(plan) is some(stack) { result == stack } else { result.parts.is_empty() }
+pub fn Job.stack_or_empty(self, plan: [Placement], damper: Damper = :open) -> Stack {
+  claim @owns(result) and result.damper == damper
+  claim if @stack_from(plan, damper) is some(stack) {
+    result == stack
+  } else {
+    result.parts.is_empty()
+  }
 
-  @stack_from(plan) else Stack.empty(@kiln)
+  @stack_from(plan, damper) else Stack.empty(@kiln, damper: damper)
 }

@@ -2,36 +2,44 @@
 import json { Json }
 import ./firing { fire }
 import ./job { Job, Placement, plan_of }
+import ./kilns { Damper }
 import ./parts { Part }
 import ./score { Score, score }
 import ./stack { Stack }
 
-// Plans, by their jobs' names. A score isn't saved with its plan, so the two can't disagree.
-pub data Keeping { plans: Map<Text, List<Placement>> = Map() }
+// Plans and their dampers, by their jobs' names. A score isn't saved with its plan, so the two
+// can't disagree.
+pub data Keeping { plans: Map<Text, List<Placement>> = Map(), dampers: Map<Text, Damper> = Map() }
 Keeping is Json
 
 pub data Kept { stack: Stack, score: Score }
 
-// A plan that can't stand counts as none, so that the next firing replaces it.
+// A plan that can't stand counts as none, so that the next firing replaces it. One that was kept
+// before kilns had dampers was fired as if it were open.
 pub fn Keeping.kept_for(self, job: Job) -> Kept? {
   claim result?.stack
-    == if @plans.get(job.name) is some(plan) { job.stack_from(plan) } else { none }
+    == if @plans.get(job.name) is some(plan) {
+      job.stack_from(plan, @dampers.get(job.name) else :open)
+    } else {
+      none
+    }
+
   claim if result is some(kept) { kept.score == score(fire(kept.stack), job.goals) }
 
-  loaded(job, try @plans.get(job.name))
+  loaded(job, try @plans.get(job.name), @dampers.get(job.name) else :open)
 }
 
-fn loaded(job: Job, plan: [Placement]) -> Kept? {
-  stack = try job.stack_from(plan)
+fn loaded(job: Job, plan: [Placement], damper: Damper) -> Kept? {
+  stack = try job.stack_from(plan, damper)
   Kept { stack, score: score(fire(stack), job.goals) }
 }
 
-// Keeps the plan of a firing, unless the job has one that's as good.
-pub fn Keeping.offer(edit self, job: Job, plan: [Placement]) {
+// Keeps the plan and the damper of a firing, unless the job has one that's as good.
+pub fn Keeping.offer(edit self, job: Job, plan: [Placement], damper: Damper) {
   spec before = (old self).kept_for(job)
 
   // More stars wins, then more points, and on a tie the earlier one stays.
-  claim if job.stack_from(plan) is some(stack) {
+  claim if job.stack_from(plan, damper) is some(stack) {
     earned = score(fire(stack), job.goals)
     if before is some(kept)
         and (kept.score.stars > earned.stars
@@ -50,31 +58,36 @@ pub fn Keeping.offer(edit self, job: Job, plan: [Placement]) {
   }
 
   claim every name: Text {
-    name == job.name or @plans.get(name) == (old @plans).get(name)
+    name == job.name
+      or (@plans.get(name) == (old @plans).get(name)
+        and @dampers.get(name) == (old @dampers).get(name))
   }
 
-  offered = loaded(job, plan) else return
+  offered = loaded(job, plan, damper) else return
   if @kept_for(job) is some(kept) and rank(kept.score) >= rank(offered.score) { return }
   @plans[job.name] = plan
+  @dampers[job.name] = damper
 }
 
 fn rank(earned: Score) -> (Int, Int) { (earned.stars, earned.points) }
 
-// Whether the kiln has the kept stack's pieces in their places. The player can't tell two pieces
-// of a lot apart, so their ids don't count.
+// Whether the kiln has the kept stack's pieces in their places, and its damper. The player can't
+// tell two pieces of a lot apart, so their ids don't count.
 pub fn Kept.is_loaded_in(self, stack: Stack) -> Bool {
   claim if stack == @stack { result }
 
-  has_all_of(stack, @stack) and has_all_of(@stack, stack)
+  stack.damper == @stack.damper and has_all_of(stack, @stack) and has_all_of(@stack, stack)
 }
 
 fn has_all_of(stack: Stack, other: Stack) -> Bool {
   other.pieces().all(piece => stack.parts.any(part => Part { ..part, id: piece.id } == piece))
 }
 
-// The page brings a stack back by saving its plan as the kiln's, and fires what that plan gives.
+// The page brings a stack back by saving its plan and damper as the kiln's, and fires what they
+// give.
 pub proof fn a_kept_stack_earns_its_score_again(keeping: Keeping, job: Job) {
   claim if keeping.kept_for(job) is some(kept) {
-    score(fire(job.stack_or_empty(plan_of(kept.stack))), job.goals) == kept.score
+    brought_back = job.stack_or_empty(plan_of(kept.stack), kept.stack.damper)
+    score(fire(brought_back), job.goals) == kept.score
   }
 }

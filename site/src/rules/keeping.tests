@@ -5,7 +5,7 @@ const winter = jobs[7]
 
 fn after_firing(job: Job, plans: [List<Placement>]) -> Keeping {
   var keeping = Keeping {}
-  for plan in plans { keeping.offer(job, plan) }
+  for plan in plans { keeping.offer(job, plan, :open) }
   keeping
 }
 
@@ -36,7 +36,7 @@ test "a plan that can't stand is never kept, and one that was saved gives way to
   var keeping = Keeping {}
   keeping.plans[first.name] = [(1, 4, 6)]
   expect keeping.kept_for(first) is none
-  keeping.offer(first, [(1, 0, 0)])
+  keeping.offer(first, [(1, 0, 0)], :open)
   expect keeping.plans.get(first.name) == [(1, 0, 0)]
 }
 
@@ -47,4 +47,19 @@ test "the kiln holds the kept stack if like pieces are in the same places, and n
   expect not kept.is_loaded_in(first.stack_or_empty([(1, 2, 0), (4, 6, 0)]))
   expect not kept.is_loaded_in(first.stack_or_empty([(1, 2, 0)]))
   expect not kept.is_loaded_in(first.stack_or_empty([(1, 2, 0), (2, 6, 0), (3, 10, 0)]))
+}
+
+test "a stack is kept with its damper, and the same pieces under the other damper aren't it" {
+  cup_and_mug: List<Placement> = [(3, 3, 0), (4, 10, 0)]
+  var keeping = after_firing(first, [cup_and_mug])
+  expect keeping.kept_for(first)?.score.points == 6
+  keeping.offer(first, cup_and_mug, :closed)
+  keeping.offer(first, cup_and_mug, :open)
+  kept = keeping.kept_for(first) else panic("it was kept")
+  expect kept.score.points == 15 and kept.stack.damper == :closed
+  expect kept.is_loaded_in(first.stack_or_empty(cup_and_mug, damper: :closed))
+  expect not kept.is_loaded_in(first.stack_or_empty(cup_and_mug))
+
+  keeping.offer(first, first.example, :open)
+  expect keeping.kept_for(first)?.stack == first.stack_or_empty(first.example)
 }

@@ -1,5 +1,6 @@
 // The studio's kilns. Each is hottest on the floor by a fire, where it reaches `peak`, and it loses
 // `per_row` degrees for each unit upward and `per_column` for each unit sideways.
+import json { Json }
 import ./parts { Part, Square }
 import ./pots { Length }
 
@@ -13,6 +14,7 @@ pub table Kiln | label: Str | width: Length | height: Length | peak: Int | per_r
 
 // Every kiln has one in its flue. Closing it evens out the heat.
 pub type Damper = open | closed
+Damper is Json
 
 // The columns that have a fire under them.
 pub fn Kiln.fires(self) -> List<Int> {

@@ -33,7 +33,7 @@ pub fn arrange(kiln: Kiln, pieces: [Part], damper: Damper = :open) -> Stack {
     cut_posts_stand(stack, pieces, posts)
   }
 
-  Stack.of(kiln, pieces + posts, damper: damper)
+  Stack.of(kiln, pieces + posts, damper)
 }
 
 // Whether these are some of a stack's pieces, each once, with all the pieces that hold them up.
@@ -130,7 +130,7 @@ pub fn put(stack: Stack, piece: Part) -> Stack {
     moves_agree(stack, piece, pieces, wanted)
   }
 
-  arrange(stack.kiln, pieces, damper: stack.damper)
+  arrange(stack.kiln, pieces, stack.damper)
 }
 
 // The piece is where it was put, each of the others is where it should end up, and there's nothing
@@ -205,7 +205,7 @@ pub fn remove(stack: Stack, id: Int) -> Stack {
     other => other != piece and not weighs_on(other, piece, stack.parts),
   )
   proof rest_stands_alone(stack, piece, rest)
-  arrange(stack.kiln, rest, damper: stack.damper) catch _ {
+  arrange(stack.kiln, rest, stack.damper) catch _ {
     panic("taking a piece and its load away left the rest unable to stand")
   }
 }
