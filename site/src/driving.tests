@@ -25,11 +25,11 @@ pub const term_key = "stacking-the-kiln-term"
 pub fn logbook_of(fired: [Layout], loading: Layout = []) -> Logbook {
   var book = Logbook {}
   for layout in fired {
-    book.plan = plan_in(term_from(book.fired), layout)
+    book.plan = plan_in(term_from(book.firings()), layout)
     _ = book.light(copy book)
   }
 
-  book.plan = plan_in(term_from(book.fired), loading)
+  book.plan = plan_in(term_from(book.firings()), loading)
   book
 }
 

@@ -47,9 +47,9 @@ fn catch_up() {
 pub live is_term = @store.value.job == term_name
 
 // A move leaves these as they were, so it doesn't fire the earlier weeks over again.
-live fired_plans = @logbook.value.fired
+live firings = @logbook.value.firings()
 
-pub live term = term_from(@fired_plans)
+pub live term = term_from(@firings)
 pub live stage = @logbook.value.stage()
 pub live best_term = @logbook.value.best
 
@@ -147,7 +147,7 @@ fn save(changed: Stack) {
 
 fn save_week(changed: Stack) {
   shown = copy @logbook.value
-  @logbook.change(newest => newest.restack(shown, plan_of(changed)))
+  @logbook.change(newest => newest.restack(shown, plan_of(changed), changed.damper))
 }
 
 fn save_job(changed: Stack) {

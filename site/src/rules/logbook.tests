@@ -1,7 +1,7 @@
 import ./sample_terms { Layout, bad, good, idle, plan_in, with_extra_cup, with_fused_mug }
 
-fn load(edit book: Logbook, layout: Layout) {
-  book.restack(copy book, plan_in(term_from(book.fired), layout))
+fn load(edit book: Logbook, layout: Layout, damper: Damper = :open) {
+  book.restack(copy book, plan_in(term_from(book.firings()), layout), damper)
 }
 
 fn play(edit book: Logbook, weeks: [Layout]) {
@@ -44,7 +44,7 @@ test "nothing comes of a tab that missed a firing or a restart" {
 
   newest = copy book
   expect not book.light(shown)
-  book.restack(shown, [])
+  book.restack(shown, [], :closed)
   book.restart(shown.stage())
   expect book == newest
 }
@@ -60,7 +60,40 @@ test "a tab that missed a move can't light the kiln" {
 test "a finished term has no fifth week" {
   var book = Logbook {}
   play(edit book, idle)
-  book.restack(copy book, [(4, 0, 0)])
+  book.restack(copy book, [(4, 0, 0)], :open)
   expect book.plan.is_empty() and not book.light(copy book)
   expect json.try_decode<Logbook>(`{"fired":[[],[],[],[],[]]}`) is none
+}
+
+test "a tab that missed a move of the damper can neither light the kiln nor open it again" {
+  var book = Logbook {}
+  load(edit book, good[0])
+  shown = copy book
+  load(edit book, good[0], :closed)
+  book.restack(shown, [], :open)
+  expect not book.light(shown) and book.damper == :closed and book.plan == shown.plan
+}
+
+test "a week stays as its damper fired it, and the next week or term starts with it open" {
+  var book = Logbook {}
+  load(edit book, good[0], :closed)
+  expect book.light(copy book) and book.damper == :open
+  load(edit book, [], :closed)
+  expect term_from(book.firings()).total() == 31
+
+  book.restart(book.stage())
+  expect book.damper == :open
+  play(edit book, good[..1])
+  expect term_from(book.firings()).total() == 45
+}
+
+test "a term from before kilns had dampers goes on, and closing one leaves its past weeks open" {
+  plan = json.encode(plan_in(new_term, good[0]))
+  var book = json.decode<Logbook>("\{\"restarts\":2,\"fired\":[{plan}],\"plan\":[]}")
+  expect book.damper == :open
+  load(edit book, good[1], :closed)
+  expect book.light(copy book)
+  accounts = term_from(book.firings()).accounts
+  expect accounts.map(account => account.stack.damper) == [Damper.open, :closed]
+  expect accounts[0].total() == 45
 }

@@ -1,5 +1,6 @@
 import random
 import ./aiming { landing }
+import ./kilns { Damper }
 import ./moves { put }
 import ./sample_terms { Layout, bad, good, idle, played, with_extra_cup, with_fused_mug }
 
@@ -127,7 +128,7 @@ test "a term that's stacked at random agrees with a plain model" (seed: u64) {
     (job, stock) = (term.job(), term.job().stock())
     expect described(stock.filter_map(piece => piece.pot())) == described(model.rack)
 
-    var stack = Stack.empty(job.kiln)
+    var stack = Stack.empty(job.kiln, Damper.all[rng.below(2)])
     for _ in 0..rng.below(25) {
       piece = stock[rng.below(stock.size)]
       place = landing(stack, piece, rng.below(job.kiln.width), rng.below(job.kiln.height))
