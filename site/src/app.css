@@ -26,7 +26,7 @@ main {
 }
 
 .briefing { grid-area: brief }
-.stage { grid-area: stage; min-height: 0; container: stage / inline-size }
+.stage { position: relative; grid-area: stage; min-height: 0; container: stage / inline-size }
 .waiting { grid-area: bench; min-height: 0 }
 .readout { grid-area: readout }
 .controls { grid-area: controls; display: grid; align-content: end; gap: 8px }

@@ -6,6 +6,7 @@ import ./brief { Brief, TermBrief }
 import ./burn
 import ./commands
 import ./controls { FiringButtons, Tools }
+import ./damper { DamperButton }
 import ./fired_kiln { FiredKiln }
 import ./help { Help }
 import ./inspector { Inspector }
@@ -29,13 +30,13 @@ view Page() {
     </header>
     <main class.is-term={studio.is_term}>
       if burn.firing is some(firing) {
-        <div class="stage"><FiredKiln firing={firing}/></div>
+        <div class="stage"><FiredKiln firing={firing}/><DamperButton/></div>
         <div class="results"><Report firing={firing}/></div>
       } else {
         <div class="briefing">
           if studio.is_term { <TermBrief/> } else { <Brief/> }
         </div>
-        <div class="stage"><KilnPicture/></div>
+        <div class="stage"><KilnPicture/><DamperButton/></div>
         <div class="waiting"><Bench/></div>
       }
       <div class="controls">

@@ -78,7 +78,7 @@ test "Tab brings each lot into sight in turn, caption and all" {
   (name, width, height) = each(("tall-order", 1024, 640), ("winter-market", 390, 800))
   tab = open_job(name)
   tab.resize(width, height)
-  tab.focus("Read a square's heat with the arrow keys")
+  tab.focus("Damper open")
   for _ in 0..tab.count(css(".lot")) {
     tab.press("tab")
     expect is_in_sight(tab, css(".lot:focus"))

@@ -12,7 +12,7 @@ import ./term_words
 pub view Tools() {
   fn empty_kiln() {
     commands.drop_everything()
-    studio.change_to(Stack.empty(studio.job.kiln))
+    studio.change_to(Stack.empty(studio.job.kiln, studio.stack.damper))
   }
 
   <div class="tools" role="group" aria-label="Tools">

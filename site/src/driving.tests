@@ -98,3 +98,10 @@ pub fn fire_at_once(tab: BrowserTab) {
   tab.click("Fire the kiln")
   tab.click("Skip the wait")
 }
+
+pub const damper = ".damper"
+
+pub fn setting(tab: BrowserTab) -> Text { tab.name_of(css(damper)) }
+
+// In the first job, the plum cup is safe either way, and the honey mug only with the damper closed.
+pub const cup_and_mug: List<Placement> = [(3, 3, 0), (4, 10, 0)]

@@ -5,6 +5,7 @@ import extra/undo { History }
 import ./rules/job { Job, Placement, plan_of }
 import ./rules/jobs { jobs }
 import ./rules/keeping { Keeping }
+import ./rules/kilns { Damper }
 import ./rules/logbook { Logbook, Stage, term_from }
 import ./rules/score { Best, Score }
 import ./rules/stack { Stack }
@@ -17,12 +18,14 @@ const term_name = "term"
 data Saved {
   job: Text = "",
   plans: Map<Text, List<Placement>> = Map(),
+  dampers: Map<Text, Damper> = Map(),
   bests: Map<Text, Best> = Map(),
 }
 
-Saved is Json
+Saved is Json { omits_defaults = true }
 
 fn Saved.plan_for(self, name: Str) -> List<Placement> { @plans.get(name) else [] }
+fn Saved.damper_for(self, name: Str) -> Damper { @dampers.get(name) else :open }
 
 var history = History<Stack>.new()
 
@@ -64,8 +67,11 @@ pub type Round = job(name: Text) | week(Stage)
 
 pub live round: Round = if @is_term { :week(@stage) } else { :job(@job.name) }
 
-pub live stack =
-  @job.stack_or_empty(if @is_term { @logbook.value.plan } else { @store.value.plan_for(@job.name) })
+pub live stack = if @is_term {
+  @job.stack_or_empty(@logbook.value.plan, @logbook.value.damper)
+} else {
+  @job.stack_or_empty(@store.value.plan_for(@job.name), @store.value.damper_for(@job.name))
+}
 
 pub live term_if_fired: Term? = if @is_term and not @term.is_over() {
   @term.after(@stack)
@@ -127,7 +133,9 @@ pub fn change_to(changed: Stack) {
 }
 
 // Putting a piece back where it was changes only the order of the parts.
-fn is_same_stack(a: Stack, b: Stack) -> Bool { plan_of(a).sorted() == plan_of(b).sorted() }
+fn is_same_stack(a: Stack, b: Stack) -> Bool {
+  a.damper == b.damper and plan_of(a).sorted() == plan_of(b).sorted()
+}
 
 pub fn undo() {
   var earlier = copy @stack
@@ -152,8 +160,11 @@ fn save_week(changed: Stack) {
 
 fn save_job(changed: Stack) {
   name = copy @job.name
-  shown = @store.value.plan_for(name)
+  shown = (@store.value.plan_for(name), @store.value.damper_for(name))
   @store.change(saved => {
-    if saved.plan_for(name) == shown { saved.plans[name] = plan_of(changed) }
+    if (saved.plan_for(name), saved.damper_for(name)) == shown {
+      saved.plans[name] = plan_of(changed)
+      saved.dampers[name] = changed.damper
+    }
   })
 }
