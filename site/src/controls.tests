@@ -1,6 +1,8 @@
 import json
 import test_tabs { BrowserTab, css, open_blank_tab, open_tab }
-import ./driving { drag_in, fire_at_once, loaded, mixed, open_job, open_mixed, storage_key }
+import ./driving {
+  cup_and_mug, drag_in, fire_at_once, loaded, mixed, open_job, open_mixed, setting, storage_key,
+}
 import ./rules/jobs { jobs }
 
 with test_tabs
@@ -112,6 +114,34 @@ test "bringing the stack back lets go of the piece in the hand" {
   tab.press_in("Ines's plum cup", "enter")
   tab.click(css(button))
   expect loaded(tab) == ["Ines's oxblood mug, 6 across and 0 up"]
+}
+
+test "the best stack comes back with its damper, in one step of Undo, and earns as much again" {
+  tab = open_job("first-firing", cup_and_mug)
+  tab.click("Damper open")
+  expect earned(tab) == "15 points, 0 of 3 stars" and tab.is_disabled(css(button))
+  tab.click("Damper closed")
+  expect earned(tab) == "6 points, 0 of 3 stars" and tab.is_enabled(css(button))
+  tab.click("Empty the kiln")
+  tab.reload()
+  expect offered(tab) == "15 points, 0 of 3 stars"
+
+  tab.click(css(button))
+  expect setting(tab) == "Damper closed" and loaded(tab).size == 2
+  tab.click("Undo")
+  expect setting(tab) == "Damper open" and loaded(tab).is_empty()
+  tab.click("Redo")
+  expect earned(tab) == "15 points, 0 of 3 stars"
+}
+
+test "a stack that was kept before kilns had dampers comes back with it open" {
+  tab = open_job("first-firing", cup_and_mug)
+  plans = "\"plans\":\{\"first-firing\":{json.encode(cup_and_mug)}}"
+  tab.store(:local, "stacking-the-kiln-kept", "\{{plans}}")
+  tab.click("Damper open")
+  expect offered(tab) == "6 points, 0 of 3 stars"
+  tab.click(css(button))
+  expect setting(tab) == "Damper open"
 }
 
 fn move_cup_twice(tab: BrowserTab, key: Str) {

@@ -71,6 +71,7 @@ test "in every job, the meter and the marks foretell what the opened kiln shows"
   }
 
   tab = open_job(job.name, plan_of(stack))
+  if each(false, true) { tab.click("Damper open") }
   (words, stars) = (tab.texts(css(".meter p")), tab.count(css(".goal.is-reached")))
   marks = stack.pots().map(pot => mark_at(tab, pot.middle().column, pot.middle().row))
 

@@ -1,6 +1,6 @@
 import test_tabs { BrowserTab, css, open_blank_tab, open_tab, wait }
 import ./driving {
-  drag_in, fire_at_once, loaded, logbook_of, open_job, open_mixed, open_term, pots_on_rack,
+  drag_in, fire_at_once, loaded, logbook_of, open_job, open_mixed, open_term, pots_on_rack, setting,
   standing, storage_key, term_key,
 }
 import ./rules/parts { Part }
@@ -92,7 +92,7 @@ test "a move in a tab that was asleep doesn't erase a pot that was loaded meanwh
     == ["Ines's oxblood mug, 5 across and 0 up", "Ines's oxblood mug, 11 across and 0 up"]
 }
 
-type Deed = move | load | unload | empty | undo | redo | fire | open_another
+type Deed = move | load | unload | empty | undo | redo | fire | open_another | close_damper
 
 fn carry_out(tab: BrowserTab, deed: Deed) {
   match deed {
@@ -111,6 +111,7 @@ fn carry_out(tab: BrowserTab, deed: Deed) {
       wait(6s)
     }
     :open_another => tab.click("Open house, 0 of 3 stars")
+    :close_damper => tab.click("Damper open")
   }
 }
 
@@ -131,6 +132,28 @@ test "whatever is done in a tab that missed a save, that save's stacks and score
   carry_out(tab, Deed.all[each(0..Deed.all.size)])
   saved = json.decode<Saved>(tab.stored(:local, storage_key) else "")
   expect saved.plans == newer.plans and saved.bests == newer.bests
+  expect saved.damper_for("first-firing") == :open
+}
+
+test "a move in a tab that slept while the damper was closed doesn't open it again" {
+  tab = open_job("first-firing", [(1, 4, 0)])
+  newer = `{"plans":{"first-firing":[[1,4,0]]},"dampers":{"first-firing":"closed"}}`
+  tab.store(:local, storage_key, newer, is_heard: false)
+  tab.press_in(css("#piece-1"), "right")
+  expect setting(tab) == "Damper closed" and tab.is_disabled("Undo")
+  expect loaded(tab) == ["Ines's oxblood mug, 4 across and 0 up"]
+}
+
+test "a damper that's moved in another tab moves here, but not in a kiln that's been fired" {
+  tab = open_job("first-firing", [(1, 4, 0)])
+  other = open_tab("/")
+  other.click("Damper open")
+  expect setting(tab) == "Damper closed"
+  fire_at_once(tab)
+  other.click("Damper closed")
+  expect setting(tab) == "Damper closed"
+  tab.click("Restack")
+  expect setting(tab) == "Damper open"
 }
 
 const week_2: List<Text> = [
@@ -159,7 +182,34 @@ test "a week is settled as it's lit, so a reload while it heats can't bring it b
   }
 }
 
-type TermDeed = move | drag | empty | undo | fire | restart
+test "a week keeps the damper that it was lit with, and the next starts with it open" {
+  tab = open_term([], good[0])
+  tab.click("Damper open")
+  tab.reload()
+  expect fire_week(tab) == "31" and tab.is_disabled("Damper closed")
+  tab.click("On to week 2")
+  expect setting(tab) == "Damper open" and tab.is_disabled("Undo")
+  tab.reload()
+  expect standing(tab)[1].starts_with("31 points so far.") and pots_on_rack(tab) == 21
+
+  tab.click("Damper open")
+  tab.click("Bowl night, 0 of 3 stars")
+  expect setting(tab) == "Damper open"
+  tab.click("The term, 0 of 3 stars")
+  expect setting(tab) == "Damper closed"
+  wake_to(tab, :restart)
+  expect setting(tab) == "Damper open"
+}
+
+test "a finished term's last kiln still shows its damper after a reload" {
+  tab = open_term(good[..3], good[3])
+  tab.click("Damper open")
+  total = fire_week(tab)
+  tab.reload()
+  expect tab.is_disabled("Damper closed") and tab.texts(css(".verdict h2")) == ["{total} points"]
+}
+
+type TermDeed = move | drag | empty | undo | fire | restart | close_damper
 
 // It's in week 1 of the good term, with a step to undo.
 fn open_sleeper() -> BrowserTab {
@@ -177,6 +227,7 @@ fn wake_to(tab: BrowserTab, deed: TermDeed) {
     :empty => tab.click("Empty the kiln")
     :undo => tab.click("Undo")
     :fire => tab.click("Fire the kiln")
+    :close_damper => tab.click("Damper open")
     :restart => {
       tab.click("Restart the term")
       tab.click(css("dialog button", text: "Restart"))
@@ -205,6 +256,16 @@ test "nor does one that slept through a restart, though the new term is loaded j
   wake_to(tab, each(TermDeed.move, TermDeed.fire, TermDeed.restart))
   expect tab.stored(:local, term_key) == newest
   expect loaded(tab) == before and tab.is_disabled("Undo")
+}
+
+test "a tab that slept while the damper was closed can't light the week on its old meter" {
+  tab = open_sleeper()
+  saved = json.decode<Logbook>(tab.stored(:local, term_key) else "")
+  newest = json.encode(Logbook { ..saved, damper: :closed })
+  tab.store(:local, term_key, newest, is_heard: false)
+  wake_to(tab, each(TermDeed.move, TermDeed.fire))
+  expect tab.stored(:local, term_key) == newest and tab.is_enabled("Damper closed")
+  expect tab.texts(css(".meter b")) == ["31"]
 }
 
 test "a tab that slept on a finished term can't wipe out the next one" {
