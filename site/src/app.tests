@@ -31,7 +31,10 @@ test "the help's pictures show what its words say, and its keys don't reach the 
   expect tab.count(css(".rules section:nth-child(1) [data-outcome=fused]")) == 2
   expect tab.count(css(".rules section:nth-child(1) [data-outcome=glossy]")) == 1
   expect tab.count(css(".rules section:nth-child(4) [data-outcome=sound]")) == 2
-  expect tab.count(css(".rules .heat-badge")) == 8
+  expect tab.count(css(".rules section:nth-child(5) [data-outcome=overfired].heat-badge")) == 1
+  expect tab.count(css(".rules section:nth-child(6) [data-outcome=glossy].heat-badge")) == 2
+  expect tab.count(css(".rules .heat-badge")) == 12
+  expect tab.has_text(css(".rules"), "evens out the heat. Every square loses 20°, and gains 3°")
   expect tab.has_text(css(".rules"), "A pot that will fuse wears a cross")
   expect tab.has_text(css(".rules"), "A tick means that it's safe")
 

@@ -8,7 +8,8 @@ import ./art/pieces { PartArt }
 import ./art/scale { at_base }
 import ./commands
 import ./leaflet { Leaflet }
-import ./rules/heat { roomy_percent }
+import ./rules/heat { damper_gain, damper_loss, roomy_percent }
+import ./rules/kilns { Damper }
 import ./rules/moves { arrange }
 import ./rules/parts { Part, Position }
 import ./rules/pots { Glaze, Pot, Shape }
@@ -38,7 +39,8 @@ pub view Help() {
         <summary>"Keys"</summary>
         <p>
           "Tab to the rack. Enter picks a piece up, the arrows move it, and Enter puts it down. "
-          "Tab to the plate over the kiln's door, and the arrows read the heat of any square."
+          "Tab to the plate over the kiln's door, and the arrows read the heat of any square. "
+          "The damper is next, and Enter or Space moves it."
         </p>
         <shortcuts.Sheet commands={commands.commands}/>
       </details>
@@ -47,6 +49,8 @@ pub view Help() {
 }
 
 view Rules() {
+  live mug_and_cup = [pot(0, :honey, :mug, 2, 0), pot(1, :plum, :cup, 8, 0)]
+
   <div class="rules">
     <Rule
       title="Give glaze room"
@@ -89,6 +93,15 @@ view Rules() {
       "Drag a shelf to any height, and its posts grow to fit. Once pots cover over "
       "{roomy_percent}% of a shelf or the floor, each further 1% cools all above it by 1°."
     </Rule>
+    <Rule title="Too hot low down, or cold on top?" shows_heat={true} pieces={@mug_and_cup}>
+      "With the damper open, a kiln runs hot at the floor and cold under the roof. Here the honey "
+      "mug would be overfired, and cups on a high shelf can stay a few degrees short."
+    </Rule>
+    <Rule title="Close the damper" shows_heat={true} pieces={@mug_and_cup} damper={:closed}>
+      "That evens out the heat. Every square loses {damper_loss}°, and gains {damper_gain}° for each "
+      "unit that it's up, so the low rows are cooler and the high ones warmer. Its button is above "
+      "the kiln's door."
+    </Rule>
   </div>
 }
 
@@ -130,8 +143,8 @@ fn pot(id: Int, glaze: Glaze?, shape: Shape, left: Position, bottom: Position) -
 }
 
 // The picture is a corner of a real stack, so its marks come from the same rules as the game's.
-view Rule(title: Str, pieces: [Part], shows_heat: Bool = false, children: view()) {
-  live stack: Stack = arrange(:small, pieces) catch _ { panic("the picture can't stand") }
+view Rule(title: Str, pieces: [Part], shows_heat: Bool = false, damper: Damper = :open, children: view()) {
+  live stack: Stack = arrange(:small, pieces, damper) catch _ { panic("the picture can't stand") }
 
   <section>
     <svg viewBox="15 -46 100 46" aria-hidden="true">
