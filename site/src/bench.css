@@ -13,10 +13,10 @@
 button { position: absolute; gap: 3px; min-height: 32px; padding: 0 8px; border-radius: 16px; background: var(--chalk); color: #1b1512; font-weight: 600; pointer-events: auto }
 button:hover { background: #fff }
 
-/* The buttons keep off the pots: past the ends of the rows, or level with a strip's headings. */
+/* The buttons keep off the headings and the pots, past the ends of the rows. */
 .up button { top: 0; right: 14px }
 .down button { bottom: 0; right: 14px }
-.left button { top: -11px; left: 0; flex-direction: row-reverse }
+.left button { top: -11px; left: 16rem; flex-direction: row-reverse }
 .right button { top: -11px; right: 0 }
 
 .is-below-window .down { position: fixed; z-index: 1 }
@@ -24,4 +24,14 @@ button:hover { background: #fff }
 
 @media (max-width: 899px) {
   .bench { container-type: normal }
+
+  /* A strip's headings run along its top. Under them, the buttons are narrow, to keep off the pots. */
+  .left, .right { top: 26px }
+  .left button, .right button { top: 0; flex-direction: column; gap: 0; width: 36px; height: 48px; padding: 0; font-size: 0.72rem }
+  .left button { left: -12px; border-radius: 0 12px 12px 0 }
+  .right button { right: -12px; border-radius: 12px 0 0 12px }
+
+  /* This one is at the foot of the window, or else just above the headings if they're in sight. */
+  .is-below-window .down { position: absolute; bottom: 100%; display: flex; align-items: end; justify-content: end; height: 100vh; background: none }
+  .is-below-window .down button { position: sticky; right: auto }
 }

@@ -171,3 +171,30 @@ test "on a phone, a finger reaches every lot of an idle term's last week" {
   tab.finger_up()
   expect loaded(tab) == ["Kenji's oxblood moon jar, 2 across and 0 up"]
 }
+
+fn covers_a_heading(tab: BrowserTab) -> Bool {
+  buttons = signs(tab).map(way => tab.bounding_box(more(way)))
+  tab.bounding_boxes(css(".plank h3")).any(heading => buttons.any(it => overlaps(it, heading)))
+}
+
+test "on a phone, no sign covers a heading, however the rack is scrolled" {
+  set_time_limit(120s)
+  (width, height) = each((390, 800), (320, 640), (915, 412))
+  tab = if each(true, false) { open_job("first-firing") } else { open_term(idle[..3]) }
+  tab.resize(width, height)
+  expect not covers_a_heading(tab)
+  while signs(tab).has("right") {
+    tab.scroll_by(css(".bench"), 70.0, 0.0)
+    expect signs(tab).has("left") and not covers_a_heading(tab)
+  }
+}
+
+test "nor does the sign that leads down, wherever in the rack the window ends" {
+  tab = open_job("long-fire")
+  for height in 340..=460 by 15 {
+    tab.resize(320, height)
+    expect signs(tab).has("down") and not covers_a_heading(tab)
+    button = tab.bounding_box(more("down"))
+    expect button.y + button.height <= F64(height)
+  }
+}
