@@ -1,6 +1,7 @@
 import test_tabs { BrowserTab, css, open_tab }
 import ./driving {
-  cup_and_mug, damper, drag_in, fire_at_once, loaded, mark_at, open_job, open_term, point, setting,
+  cup_and_mug, damper, drag_in, fire_at_once, loaded, mark_at, mixed, open_job, open_term, point,
+  setting,
 }
 import ./rules/job { Placement }
 import ./rules/jobs { jobs }
@@ -166,5 +167,17 @@ test "in each kiln and window, the damper is by the kiln and hides nothing" {
       expect button.x + button.width <= F64(width) and button.height >= 34.0
       expect (button.y - tab.bounding_box(css("#chamber")).y).abs() < 70.0
     }
+  }
+}
+
+test "on a phone, a finger works the damper, with it and the button to fire both in sight" {
+  tab = open_job("first-firing", mixed, has_touch: true)
+  tab.resize(390, 800)
+  for i, id in [0, 1, 2, 3, 4, 6, 8] {
+    tab.focus(css("#piece-{id}"))
+    tab.tap(if i % 2 == 0 { "Damper open" } else { "Damper closed" })
+    (button, fire) = (tab.bounding_box(css(damper)), tab.bounding_box("Fire the kiln"))
+    expect tab.bounding_box(css("#top")).y == 0.0 and fire.y + fire.height <= 800.0
+    expect button.y >= 0.0 and button.height >= 44.0
   }
 }

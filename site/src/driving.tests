@@ -8,8 +8,9 @@ import ./rules/sample_terms { Layout, plan_in }
 pub const storage_key = "stacking-the-kiln"
 
 // Opens the page as it would be if this job had been left with this plan.
-pub fn open_job(name: Str, plan: List<Placement> = []) -> BrowserTab {
+pub fn open_job(name: Str, plan: List<Placement> = [], has_touch: Bool = false) -> BrowserTab {
   tab = open_blank_tab()
+  if has_touch { tab.add_touch_screen() }
   tab.store(
     :local,
     storage_key,

@@ -24,3 +24,12 @@ p { margin: 0; font-size: 0.9rem; line-height: 1.4; color: #dccdbd }
   h3 small { display: block; margin: 0 }
   p { font-size: 0.82rem; line-height: 1.25 }
 }
+
+/* Beside the buttons, there wouldn't be room for the line that says what a pot needs. */
+@media (max-width: 479px) {
+  .inspector { flex-direction: column; align-items: stretch; gap: 3px; padding-block: 3px }
+  .facts { flex: 1 0 auto; align-content: center }
+  h3 { display: flex; flex-wrap: wrap; align-items: baseline; column-gap: 6px; line-height: 1.2 }
+  .handling { grid-template-columns: minmax(0, auto) auto; justify-content: space-between }
+  .segmented > button { flex-shrink: 1; min-width: 0 }
+}

@@ -122,3 +122,19 @@ test "the keys read every square, stop at the walls, and move no piece" {
   expect tab.attribute(css(".probed"), "transform") == "translate(145 -105)"
   expect loaded(tab) == before
 }
+
+// A touch screen has larger buttons.
+test "on a narrow phone, all of what a pot needs can be read, in the hand and in the kiln" {
+  tab = open_job("first-firing", has_touch: each(false, true))
+  tab.resize(each(320, 390), 640)
+  tab.tap("Wren's turquoise bud vase")
+  expect tab.texts(css(".facts small")) == ["2 × 4, needs 1160–1219° (cone 4)"]
+  expect not tab.overflows_horizontally(css("html, .inspector, .facts, .handling"))
+  need = tab.bounding_box(css(".facts small"))
+  expect need.y + need.height - tab.bounding_box(css("#top")).y <= 640.0
+
+  tab.finger_down(css("#kiln"), 70.0, -15.0)
+  tab.finger_up()
+  expect tab.texts(css(".facts small")) == ["needs 1160–1219° (cone 4)"]
+  expect not tab.overflows_horizontally(css("html, .inspector, .facts, .handling"))
+}
