@@ -26,7 +26,7 @@ meter gives the points and stars that firing now would earn, and how many pots w
 piece in the hand shows in the marks, but the meter waits until it's put down. With the heat hidden,
 the meter gives only the points loaded, and lights no star.
 
-The damper's button is on the kiln's shoulder, and says whether it's open or closed, even with the
+The damper's button is at the kiln's top right, and says whether it's open or closed, even with the
 heat hidden. Moving it is saved and undone as any move is. It shifts no piece, and whatever is
 selected or in the hand stays so. Emptying the kiln leaves it as it is. Each job has its own, which
 is open at first and in older saves. While a firing is on show it can't be moved, and says how that
@@ -140,7 +140,8 @@ heat, firing and reading the cones are proved never to panic. The rest is for ca
 - **Moves** (moves.stet). A move puts the piece where it was asked to go, and takes the pots that
   rest on it just as far. It leaves every other pot and shelf where it was, and loses or doubles
   none. It's refused only if no posts could make the result stand. Unloading takes out the piece and
-  what rests on it, and nothing else. Which reason a refusal gives is only tested.
+  what rests on it, and nothing else. Neither moves the damper, and setting the damper shifts no
+  piece (stack.stet). Which reason a refusal gives is only tested.
 - **The rack** (job.stet). Whatever plan was saved, the stack that it gives has only pieces from
   that job's rack, and each piece is waiting or in the kiln but not both. A stack's own plan gives
   back the same pieces in the same places. Aiming a piece never turns it into another, and the place
@@ -155,18 +156,22 @@ heat, firing and reading the cones are proved never to panic. The rest is for ca
 - **Results** (firing.stet, parts.stet). Every pot in the stack gets one result. Unless it has
   fused, that follows from its glaze and the heat of its middle square, or the lower left of its
   middle ones, and from nothing else.
-- **Heat** (heat.stet). A square gets what the nearest fire gives it, less exactly the degrees that
-  the rules above give for the floor and each shelf under it. The proof counts the squares that pots
-  fill, so a nest counts once. Each square is cooler than those below it, and none is over 1339°.
+- **Heat** (heat.stet). With the damper open, a square gets what the nearest fire gives it, less
+  exactly the degrees that the rules above give for the floor and each shelf under it. The proof
+  counts the squares that pots fill, so a nest counts once. Whatever is in the kiln, closing the
+  damper takes just 20° from that and adds 3° for each unit up, which brings any two squares of a
+  column closer in heat. Either way, each square is cooler than those below it, and none is over
+  1339°.
 - **Cones** (cones.stet). There's a pack in each ninth of the kiln, and it has the heat of the square
   where it stands. A cone is flat exactly when it has had its heat, more heat never leaves it
   straighter, and the number of flat cones in a pack gives its zone.
 - **Score** (score.stet). Only glossy and sound pots earn points, and glaze triples them. Each goal
   that's reached is a star, except that there's no third if a pot was spoiled.
-- **The kept stack** (keeping.stet). A firing's plan is kept exactly when the job has no kept stack,
-  or it earns more stars, or as many stars and more points. So no firing loses a kept stack, makes
-  it worse or touches another job's. The score that's given for a kept stack is what its plan earns
-  when it's loaded and fired again. Whether the kiln holds it already is only tested.
+- **The kept stack** (keeping.stet). A firing's plan and damper are kept exactly when the job has no
+  kept stack, or it earns more stars, or as many stars and more points. So no firing loses a kept
+  stack, makes it worse or touches another job's. The score that's given for a kept stack is what it
+  earns when it's loaded and fired again with that damper. Whether the kiln holds it already is only
+  tested.
 
 These are proved for every term, likewise for calls that don't panic.
 
@@ -180,10 +185,11 @@ These are proved for every term, likewise for calls that don't panic.
   each week's points, less 5 for each such pot and 10 for each such member. Stars are as the rules
   above give them.
 - **Each week counts once** (logbook.stet). A move or a lighting takes effect exactly when the term
-  is unfinished, and the tab has the same term, week and stack as what's saved. A restart needs the
-  same term and week. Otherwise nothing changes. Lighting adds that one week and empties the kiln,
-  and the term that's then worked out from the save is the one that firing its stack foretold. Only
-  a finished term changes the best, which never gets worse.
+  is unfinished, and the tab has the same term, week, stack and damper as what's saved. A restart
+  needs the same term and week. Otherwise nothing changes. Lighting adds that one week with its
+  damper, and the term that's then worked out from the save is the one that firing its stack
+  foretold. Lighting and restarting both empty the kiln and open the damper. Only a finished term
+  changes the best, which never gets worse.
 
 The proofs take the tables as they find them: each pot's size and points, each glaze's cone, each
 kiln's size, fires and rates of cooling, and the term's members and arrivals. Tests check those
@@ -194,10 +200,14 @@ job's best scores, and all that the page draws and says are only tested. That in
 are offered for keeping, and that a tab compares them with the newest kept stack. A browser has no
 lock on its storage, so if two tabs light their kilns within a few milliseconds, one's save may be
 lost. The meter and the marks call the same rules as a firing does, and a test compares them with
-the opened kiln in every job. That the term and the jobs leave each other alone is only tested. Two
-rules are checked after every event of every page test: the hand holds only this job's pieces
-(hand.stet), and while a firing is on show, its week is saved, or else its score and a stack that's
-at least as good (burn.stet).
+the opened kiln in every job, with the damper open and closed. That each job saves its own damper,
+that older saves have it open, and that the term and the jobs leave each other alone are only
+tested. Two rules are checked after every event of every page test: the hand holds only this job's
+pieces (hand.stet), and while a firing is on show, its week is saved, or else its score and a stack
+that's at least as good (burn.stet).
+
+All of this is about tabs that run this version. One that's been open since before kilns had dampers
+drops them from whatever it saves, so that those kept stacks or weeks count as fired with it open.
 
 The page tests use a mouse, a finger and the keys, and compare the figures and marks with answers
 that were worked out by hand. One plays a long session by keys beside the rules and a plain list of
@@ -211,8 +221,8 @@ or the pots fading to show the cones.
 
 - site/src/rules has the rules, with no state or views. jobs.stet has the eight firings, and
   arrivals.stet the term's work. Each week of a term is stacked as a job (term.stet), and only the
-  weeks' plans are saved (logbook.stet), under a key of their own. The longer proofs are in its
-  proofs folder, and the lemmas about sums in counting.stet.
+  weeks' plans and dampers are saved (logbook.stet), under a key of their own. The longer proofs are
+  in its proofs folder, and the lemmas about sums in counting.stet.
 - site/src/art has the drawings.
 - In site/src, the state is in studio.stet (what's saved), hand.stet (what's held), pointer.stet
   (gestures), commands.stet (keys), probe.stet (the square that's being read) and burn.stet (a

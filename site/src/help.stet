@@ -143,7 +143,13 @@ fn pot(id: Int, glaze: Glaze?, shape: Shape, left: Position, bottom: Position) -
 }
 
 // The picture is a corner of a real stack, so its marks come from the same rules as the game's.
-view Rule(title: Str, pieces: [Part], shows_heat: Bool = false, damper: Damper = :open, children: view()) {
+view Rule(
+  title: Str,
+  pieces: [Part],
+  shows_heat: Bool = false,
+  damper: Damper = :open,
+  children: view(),
+) {
   live stack: Stack = arrange(:small, pieces, damper) catch _ { panic("the picture can't stand") }
 
   <section>

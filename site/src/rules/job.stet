@@ -14,8 +14,8 @@ pub fn lot(count: Int, maker: Str, glaze: Glaze?, shape: Shape) -> Lot {
 // A piece's id, left and bottom.
 pub type Placement = (Int, Position, Position)
 
-// `goals` has the points that each star takes, and `example` is a plan that earns them all
-// with the damper open.
+// `goals` has the points that each star takes, and `example` is a plan that earns them all with the
+// damper open.
 pub data Job {
   key name: Text,
   title: Text,
