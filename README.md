@@ -128,30 +128,34 @@ These must always hold:
 
 ## What's proved, and what's only tested
 
-These are proved for every stack, in site/src/rules. Putting a piece in, unloading one, working out
-heat, firing and reading the cones are proved never to panic. The rest is for calls that don't.
+The proofs are in site/src/rules. Putting a piece in, unloading one, working out heat, firing and
+reading the cones are proved never to stop with an error. The other proofs don't rule out an error,
+and hold whenever there isn't one.
+
+These are proved for every stack.
 
 - **Support** (stack.stet, parts.stet). Everything is inside the kiln, nothing floats, no pot hangs
   over a shelf's end, and the only things that overlap are a bowl and one at least as wide that it's
   centered in. Each end of a shelf is exactly as high as its post plus what that post stands on.
-  Every post holds up its own shelf, and no two pieces share an id. This is checked on every move
-  and every load, and the check is proved to refuse just the stacks that break it. A post's blocks
-  add up to its height (posts.stet).
-- **Moves** (moves.stet). A move puts the piece where it was asked to go, and takes the pots that
-  rest on it just as far. It leaves every other pot and shelf where it was, and loses or doubles
-  none. It's refused only if no posts could make the result stand. Unloading takes out the piece and
-  what rests on it, and nothing else. Neither moves the damper, and setting the damper shifts no
-  piece (stack.stet). Which reason a refusal gives is only tested.
-- **The rack** (job.stet). Whatever plan was saved, the stack that it gives has only pieces from
-  that job's rack, and each piece is waiting or in the kiln but not both. A stack's own plan gives
-  back the same pieces in the same places. Aiming a piece never turns it into another, and the place
-  that a key finds for it always fits (aiming.stet). Which place is chosen, and that the keys
-  reach every place that fits, are only tested.
+  Every post holds up its own shelf, and no piece is there twice. This is checked on every move and
+  whenever a save is opened, and the check is proved to refuse just the stacks that break it. A
+  post's blocks add up to its height (posts.stet).
+- **Moves** (moves.stet). A move puts the piece where it was aimed, and carries along the pots that
+  stand or nest on it. Every other pot and shelf stays where it was, even a shelf whose posts stood
+  on the one that moved, and none is lost or doubled. A move is refused only if the pieces couldn't
+  stand in those places, with posts of any height. Unloading takes out the piece and all that it
+  holds up, including higher shelves and their pots, and nothing else. Neither moves the damper, and
+  setting the damper shifts no piece (stack.stet). Which reason a refusal gives is only tested.
+- **The rack** (job.stet). Whatever a save says, the kiln has only pieces from that job's rack, and
+  each piece is waiting or in the kiln but not both. A stack's plan, which is the list of places
+  that's saved, gives back the same pieces in the same places. Aiming a piece never turns it into
+  another, and the place that a key finds for it always fits (aiming.stet). Which place a drag or a
+  key aims at, and that the keys reach every place that fits, are only tested.
 - **More work than room** (capacity.stet). However any of the eight jobs is stacked, a pot is left
   waiting or a pot fuses. That's proved for any rack that needs more columns than its floor and
   shelves have, and the build counts the columns of these eight.
 - **Glaze** (firing.stet). Two pots that touch both fuse if either is glazed. A glazed pot escapes
-  fusing exactly when it has a clear square all round, apart from a shelf that's level with its
+  fusing exactly when it has a clear square all round, apart from the floor or a shelf at its
   foot. A bare pot fuses only if it touches glaze.
 - **Results** (firing.stet, parts.stet). Every pot in the stack gets one result. Unless it has
   fused, that follows from its glaze and the heat of its middle square, or the lower left of its
@@ -173,49 +177,55 @@ heat, firing and reading the cones are proved never to panic. The rest is for ca
   earns when it's loaded and fired again with that damper. Whether the kiln holds it already is only
   tested.
 
-These are proved for every term, likewise for calls that don't panic.
+These are proved for every term.
 
 - **Where each pot is** (term.stet, wares.stet). Every pot is waiting, home or lost. A week's rack
   has just those that have arrived and are waiting, each once, and as in a job, each is on the rack
   or in the kiln but not both. A firing sends each pot where its own result says, and changes no pot
   that wasn't in the kiln. One that's home or lost stays so. That a new term has the 38 pots, and
   the summary's count for each member, are only tested.
-- **Costs and stars** (term.stet). A week charges for just the pots that are promised for it and
-  aren't home, and for just the members who are passed over in it and the week before. The total is
-  each week's points, less 5 for each such pot and 10 for each such member. Stars are as the rules
-  above give them.
-- **Each week counts once** (logbook.stet). A move or a lighting takes effect exactly when the term
-  is unfinished, and the tab has the same term, week, stack and damper as what's saved. A restart
-  needs the same term and week. Otherwise nothing changes. Lighting adds that one week with its
-  damper, and the term that's then worked out from the save is the one that firing its stack
-  foretold. Lighting and restarting both empty the kiln and open the damper. Only a finished term
-  changes the best, which never gets worse.
+- **Costs and stars** (term.stet). A week costs 5 for each pot that's promised for it and isn't
+  home, and 10 for each member who's passed over in it and the week before. The total is the weeks'
+  points less those costs. Stars are as the rules above give them. That the list of costs names the
+  right pots is only tested.
+- **Each week counts once** (logbook.stet). A tab's move or lighting takes effect exactly when the
+  term is unfinished, and the tab shows the term, week, stack and damper that are saved. A restart
+  needs just the same term and week. Otherwise nothing changes. Lighting adds that one
+  week with its damper, and working the term out again from its save gives the same result. Lighting
+  and restarting both empty the kiln and open the damper. Only a finished term changes the best,
+  which never gets worse.
 
-The proofs take the tables as they find them: each pot's size and points, each glaze's cone, each
-kiln's size, fires and rates of cooling, and the term's members and arrivals. Tests check those
-against worked examples.
+The proofs wouldn't notice a wrong figure in the game's tables: each pot's size and points, each
+glaze's heat, each kiln's size, fires and rates of cooling, each job's rack and goals, and the
+term's members, arrivals, kilns and shelves. Tests check those against worked examples.
 
-The proofs stop where the page calls the rules. So the gestures, the browser's storage, undo, a
-job's best scores, and all that the page draws and says are only tested. That includes which firings
-are offered for keeping, and that a tab compares them with the newest kept stack. A browser has no
-lock on its storage, so if two tabs light their kilns within a few milliseconds, one's save may be
-lost. The meter and the marks call the same rules as a firing does, and a test compares them with
-the opened kiln in every job, with the damper open and closed. That each job saves its own damper,
-that older saves have it open, and that the term and the jobs leave each other alone are only
-tested. Two rules are checked after every event of every page test: the hand holds only this job's
-pieces (hand.stet), and while a firing is on show, its week is saved, or else its score and a stack
-that's at least as good (burn.stet).
+The proofs stop where the page calls the rules, so these are only tested:
 
-All of this is about tabs that run this version. One that's been open since before kilns had dampers
-drops them from whatever it saves, so that those kept stacks or weeks count as fired with it open.
+- The gestures, the browser's storage, Undo, a job's best scores, and all that the page draws and
+  says.
+- That the meter and the marks agree with a firing. They call the same rules, and a test compares
+  them with the opened kiln in every job, with the damper open and closed.
+- Which firings are offered for keeping, and that a tab checks against the newest save. In a job,
+  the whole rule that drops a move from an out-of-date tab is only tested.
+- That each job saves its own damper, that older saves have it open, and that the term and the jobs
+  leave each other alone.
+- That the hand holds only this job's pieces (hand.stet), and that a firing on show has been saved:
+  its week in a term, or in a job its score and a stack that's at least as good (burn.stet). These
+  two are checked after every event of every page test.
+
+Saving has two known gaps. If two tabs save within a few milliseconds of each other, one's
+save may be lost, since a browser has no lock on its storage. And if the site goes back to a version
+from before kilns had dampers, that version drops them as it saves. Kept stacks and past weeks then
+count as fired with the damper open, which can change their points and the pots in this week's kiln.
 
 The page tests use a mouse, a finger and the keys, and compare the figures and marks with answers
 that were worked out by hand. One plays a long session by keys beside the rules and a plain list of
 undo steps. Another follows the rack's signs to every lot of every job. Each job's example is tested
 to earn three stars. The examples came from a search, so they may not be the best possible. Terms
 that are stacked at random are compared with a plain model, and one page test plays a whole term by
-mouse. Tests measure the cones and the labels, but none sees colors, the glow that marks the focus,
-or the pots fading to show the cones.
+mouse. A finger's drag from the rack is tested only on a phone, starting upward. Tests measure the
+cones and the labels, but none sees colors, the glow that marks the focus, or the pots fading to
+show the cones.
 
 ## The code
 
