@@ -58,3 +58,72 @@ All of it was on the built page, in headless Chromium, with touch emulated.
   the kiln or emptied it. Two tabs lighting the same week at once, ten times: it counted once.
 - Full storage, which the page reports, and Undo after the focused piece was deleted.
 - "More" against the rack's headings, in every job and a term's week 4, at six sizes of window.
+
+## 2027-01-09, a second look, of a6c5104
+
+Two more bugs were found. Both are in what the page shows, and neither changes a score or a save.
+The code is the same as in the review above, so that one's bug is still open.
+
+### Bug 1: in the opened kiln, a sound pot can be labeled "fused", and a fused one can wear a tick
+
+- **Input.** In "The tea party" at 1280 by 800, load in this order: a shelf of 17 at (0, 6), a bare
+  mug at (10, 7), bare rice bowls at (7, 7) and (7, 8), and a celadon teapot at (2, 7). Fire it. As a
+  page test, where the first result is the mug's and the third the upper bowl's:
+
+      tab = open_job("tea-party", [(0, 0, 6), (26, 10, 7), (21, 7, 7), (22, 7, 8), (9, 2, 7)])
+      fire_at_once(tab)
+      results = tab.bounding_boxes(css(".result"))
+      expect not results[0].overlaps(results[2])
+
+- **The right answer.** The mug touches only bare clay, so it's sound and wears a tick. The teapot
+  and both bowls are marked as fused. README.md says "Each pot has a tick or a word for what went
+  wrong", and the report beside the kiln gives the mug "+3".
+- **What it did.** The mug was labeled "fused", its tick was hidden under that word, and the upper
+  bowl had no result on it. At 390 by 800 the mug wore a cross. If the mug is loaded last, it has
+  both the word and a tick.
+- **The other way round.** In "A tall order", nest bare rice bowls at (7, 0), (7, 1) and (7, 2), and
+  load a bare tall vase at (10, 0) and a plum cup at (13, 0). The vase fuses, but wears a tick as
+  well as its word. The top bowl is sound, and has no tick.
+- It's uncommon: none of the eight examples or of 192 random stacks showed it.
+
+### Bug 2: at 320 wide, a finished term's summary runs off the screen
+
+- **Input.** Finish any term at 320 by 640, which is a size that the damper's ticket asks for. As a
+  page test:
+
+      tab = open_term(good)
+      tab.resize(320, 640)
+      expect not tab.overflows_horizontally(css("html"))
+
+- **The right answer.** The summary fits, as it does at 360, and as every job and every other week
+  does at 320. The term's ticket asks for "each member's pots home, lost and waiting", and says that
+  all of it works "on a phone".
+- **What it did.** The page became 351 wide. Every figure under "Waiting", most of the third star and
+  the end of the line under the total were off the screen, until the page was scrolled sideways.
+
+### For the owner to decide
+
+1. **On a phone, a tap in the kiln's top row can move the damper.** At 390 by 800 in "The long fire",
+   load a shelf of 13 at (13, 8), tap a cobalt cup, and tap the middle of the square (20, 12). With a
+   fingertip 24 pixels across or more, the damper closed and the cup stayed in the hand. With one of
+   16, or a row lower, the cup was loaded. Undo mends it.
+2. **A damaged save starts afresh, and nothing says so.** With the jobs' save or the term's cut
+   short, the page opened as new. After the next move, the old text was still in storage, under a key
+   that ends in ".unread", but the page doesn't offer it. I cut the saves by hand.
+3. **With the browser's font set to 24 pixels, some windows are hard to play in.** At 900 by 500,
+   the inside of the kiln is only 67 to 89 pixels high in all but the bottle kiln. At 320 wide, the
+   page scrolls sideways in every job and week, and a job's meter has labels that run together.
+
+### What else was tried, and held
+
+All of it was on the released site, in headless Chromium, with touch emulated.
+
+- Every job and week, while stacking and once fired, in 14 windows from 280 by 653 to 2560 by 1400.
+  With the usual font, every button could be reached. Apart from bug 2, the only flaw was that the
+  first job's "spoiled" meets its first goal at 280 wide.
+- A click on each of 457 squares of three examples picked the right piece, in nests too.
+- The arrows, Delete, Ctrl+Z and H, with a pot selected behind each of four dialogs. None got through.
+- Coming back by the Back button after another tab's move, sorting the summary, and forced colors.
+- A double press on "Put it here", and on "Back to the rack". On a phone, "Fire the kiln" can slide
+  up under the edge of the latter, but only a second tap that came a second later lit the week.
+- The arrows in kilns of 21 and 26 pieces, with the processor slowed six times: 240 ms at worst.
