@@ -149,3 +149,42 @@ test "a finger taps a piece to inspect it, and an empty square to let go of it" 
     expect tab.texts(css(".facts h3")) == [title]
   }
 }
+
+// The finger starts in the middle of the lot, and goes straight to the middle of the square.
+fn drag_by_finger(tab: BrowserTab, lot: Str, column: Int, row: Int) {
+  box = tab.bounding_box(lot)
+  tab.finger_down(lot, box.width / 2.0, box.height / 2.0)
+  tab.finger_move(css("#kiln"), F64(10 * column + 5), F64(-10 * row - 5))
+  tab.finger_up()
+}
+
+test "on a tablet, a finger drags a pot or a shelf straight into the kiln" {
+  set_time_limit(120s)
+  (width, height) = each((1024, 768), (1180, 820), (932, 430), (768, 1024))
+  tab = open_job("first-firing", has_touch: true)
+  tab.resize(width, height)
+  for (lot, row, place, points) in [
+    (mug, 0, "6 across and 0 up", 9),
+    ("Bo's bare planter", 0, "6 across and 0 up", 4),
+    ("Shelf, 15 wide", 4, "0 across and 4 up", 0),
+  ] {
+    drag_by_finger(tab, lot, 7, row)
+    expect loaded(tab) == ["{lot}, {place}"]
+    expect tab.texts(css(".meter p")) == ["{points} points if fired"]
+    tab.click("Empty the kiln")
+  }
+}
+
+test "on a phone, a level swipe scrolls the rack, and a drag up from it loads a pot" {
+  tab = open_job("first-firing", has_touch: true)
+  tab.resize(390, 800)
+  cup = "Ines's plum cup"
+  before = tab.bounding_box(cup)
+  tab.finger_down(cup, 20.0, 20.0)
+  tab.finger_move(cup, -100.0, 20.0)
+  tab.finger_up()
+  expect tab.bounding_box(cup).x < before.x - 60.0 and loaded(tab).is_empty()
+
+  drag_by_finger(tab, "Tomas's honey mug", 7, 0)
+  expect loaded(tab) == ["Tomas's honey mug, 6 across and 0 up"]
+}
