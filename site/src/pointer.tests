@@ -1,5 +1,6 @@
-import test_tabs { BrowserTab, css, role }
-import ./driving { click_at, drag_in, loaded, open_job, point, storage_key }
+import test_tabs { BrowserTab, css, role, wait }
+import ./driving { click_at, drag_in, loaded, open_job, open_term, point, storage_key }
+import ./rules/sample_terms { idle }
 
 with test_tabs
 
@@ -187,4 +188,74 @@ test "on a phone, a level swipe scrolls the rack, and a drag up from it loads a 
 
   drag_by_finger(tab, "Tomas's honey mug", 7, 0)
   expect loaded(tab) == ["Tomas's honey mug, 6 across and 0 up"]
+}
+
+// Each lot that's in sight is dragged to another square, so the drags set off at many angles.
+fn compare_finger_with_mouse(tab: BrowserTab, columns: Int, rows: Int) {
+  bench = tab.bounding_box(css(".bench"))
+  var compared = 0
+  for id in 0..40 {
+    lot = css("#lot-{id}")
+    if tab.count(lot) == 0 { continue }
+    box = tab.bounding_box(lot)
+    if box.y + box.height > bench.y + bench.height + 1.0
+        or box.x + box.width > bench.x + bench.width {
+      continue
+    }
+
+    (column, row) = (id * 7 % columns, id * 5 % rows)
+    drag_in(tab, lot, F64(column) + 0.5, F64(row) + 0.5)
+    by_mouse = tab.name_of(css(".piece"))
+    tab.click("Undo")
+    drag_by_finger(tab, lot, column, row)
+    expect tab.count(css(".piece")) == 1 and tab.name_of(css(".piece")) == by_mouse
+    tab.click("Undo")
+    compared += 1
+  }
+
+  expect compared >= 4
+}
+
+test "with the rack beside the kiln or all in sight, a finger loads each lot where a mouse does" {
+  set_time_limit(120s)
+  (name, columns, rows, width, height) = each(
+    ("first-firing", 15, 11, 768, 1024),
+    ("first-firing", 15, 11, 899, 700),
+    ("tall-order", 17, 19, 1024, 640),
+    ("winter-market", 22, 15, 1366, 1024),
+    ("term", 26, 13, 900, 800),
+  )
+
+  tab = if name == "term" { open_term(idle[..3]) } else { open_job(name, has_touch: true) }
+  tab.resize(width, height)
+  wait(100ms)
+  compare_finger_with_mouse(tab, columns, rows)
+}
+
+test "where the rack is a strip, a drag that sets off more up than sideways loads the piece" {
+  tab = open_job("first-firing", has_touch: true)
+  tab.resize(390, 800)
+  (across, up) = each((-40.0, 50.0), (40.0, 50.0), (-50.0, 40.0))
+  tab.finger_down(mug, 20.0, 20.0)
+  tab.finger_move(mug, 20.0 + across, 20.0 - up)
+  tab.finger_move(css("#kiln"), 75.0, -5.0)
+  tab.finger_up()
+  expect loaded(tab).size == if up > across.abs() { 1 } else { 0 }
+}
+
+test "no swipe from any part of the rack takes the browser back a page" {
+  set_time_limit(120s)
+  (width, height) = each((390, 800), (768, 1024), (1024, 640))
+  tab = open_job(if width == 1024 { "tall-order" } else { "first-firing" }, has_touch: true)
+  tab.visit("/?later")
+  tab.resize(width, height)
+  wait(100ms)
+  for part in ["#lot-0", ".plank:first-child h3", ".more button"].map(it => css(it)) {
+    if tab.count(part) == 0 { continue }
+    tab.finger_down(part, 15.0, 15.0)
+    tab.finger_move(part, 375.0, 5.0)
+    tab.finger_up()
+    wait(1s)
+    expect tab.address() == "/?later"
+  }
 }
