@@ -20,6 +20,11 @@ on it. Pick anything to inspect it, or point at a square to read its heat. Where
 fit, a "More" button at that edge points to the rest and scrolls to it. A swipe, the wheel or Tab
 gets there too.
 
+Where the rack is beside the kiln, a finger on a lot always drags it, so a swipe starts off the lots,
+as on a heading. Where it's a strip under the kiln, a finger that sets off more sideways than up
+scrolls the rack, if there's more of it to bring into sight that way. Any other drag picks the piece
+up. No drag or swipe from the rack takes the browser back a page.
+
 While the heat is shown, each pot wears a mark for how it would come out: a tick if glossy or sound,
 a snowflake if underdone, a flame if overfired, and a cross if it would fuse, whatever its heat. The
 meter gives the points and stars that firing now would earn, and how many pots would be spoiled. A
@@ -223,9 +228,9 @@ that were worked out by hand. One plays a long session by keys beside the rules 
 undo steps. Another follows the rack's signs to every lot of every job. Each job's example is tested
 to earn three stars. The examples came from a search, so they may not be the best possible. Terms
 that are stacked at random are compared with a plain model, and one page test plays a whole term by
-mouse. A finger's drag from the rack is tested only on a phone, starting upward. Tests measure the
-cones and the labels, but none sees colors, the glow that marks the focus, or the pots fading to
-show the cones.
+mouse. Another drags each lot in sight by finger and by mouse, in five windows, and compares where
+they land. Tests measure the cones and the labels, but none sees colors, the glow that marks the
+focus, or the pots fading to show the cones.
 
 ## The code
 

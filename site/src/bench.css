@@ -3,6 +3,13 @@
 /* The padding keeps a lot that Tab reaches clear of the edges. */
 .bench { height: 100%; container-type: size; overflow: auto; scrollbar-width: thin; scroll-padding: 40px }
 
+/* A finger swipes sideways only toward a sign, since a swipe that scrolled nothing would take the
+   browser back a page. Not every browser knows pan-left and pan-right. */
+.bench, button { touch-action: pan-y pinch-zoom }
+.bench:has(~ .left, ~ .right) { touch-action: pan-x pan-y pinch-zoom }
+.bench:has(~ .left):not(:has(~ .right)) { touch-action: pan-left pan-y pinch-zoom }
+.bench:has(~ .right):not(:has(~ .left)) { touch-action: pan-right pan-y pinch-zoom }
+
 /* The rack fades out toward the edge, and can still be swiped and picked from through the fade. */
 .more { position: absolute; inset: 0; pointer-events: none; --fade: transparent, #1b1512cc }
 .up { bottom: auto; height: 28px; background: linear-gradient(to top, var(--fade)) }

@@ -115,7 +115,9 @@ pub fn cancel() {
   probe.choose(none)
 }
 
-fn middle_grip(piece: Part) -> Point { Point { x: F64(piece.width()) / 2.0, y: 0.5 } }
+// Aimed at the very middle of a square, a piece of even width would be as near to two places. So
+// it's held a hair to the left, and goes to the same one in every window.
+fn middle_grip(piece: Part) -> Point { Point { x: F64(piece.width()) / 2.0 - 0.05, y: 0.5 } }
 
 fn in_pixels(event: PointerEvent) -> Point { Point { x: event.client_x, y: event.client_y } }
 

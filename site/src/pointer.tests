@@ -188,6 +188,11 @@ test "on a phone, a level swipe scrolls the rack, and a drag up from it loads a 
 
   drag_by_finger(tab, "Tomas's honey mug", 7, 0)
   expect loaded(tab) == ["Tomas's honey mug, 6 across and 0 up"]
+
+  tab.finger_down(cup, 20.0, 20.0)
+  tab.finger_move(cup, 220.0, 20.0)
+  tab.finger_up()
+  expect tab.bounding_box(cup) == before and loaded(tab).size == 1
 }
 
 // Each lot that's in sight is dragged to another square, so the drags set off at many angles.
@@ -232,15 +237,24 @@ test "with the rack beside the kiln or all in sight, a finger loads each lot whe
   compare_finger_with_mouse(tab, columns, rows)
 }
 
-test "where the rack is a strip, a drag that sets off more up than sideways loads the piece" {
+// The strip is at its left end, so a finger that goes right has nothing to bring into sight.
+test "on a strip, a drag loads the piece unless it sets off sideways and can scroll the rack" {
   tab = open_job("first-firing", has_touch: true)
   tab.resize(390, 800)
-  (across, up) = each((-40.0, 50.0), (40.0, 50.0), (-50.0, 40.0))
+  wait(100ms)
+  (across, up, count) = each((-40.0, 50.0, 1), (40.0, 50.0, 1), (50.0, 10.0, 1), (-50.0, 40.0, 0))
   tab.finger_down(mug, 20.0, 20.0)
   tab.finger_move(mug, 20.0 + across, 20.0 - up)
   tab.finger_move(css("#kiln"), 75.0, -5.0)
   tab.finger_up()
-  expect loaded(tab).size == if up > across.abs() { 1 } else { 0 }
+  expect loaded(tab).size == count
+}
+
+fn swipe_right(tab: BrowserTab, from: Str, window_width: Int) {
+  tab.finger_down(from, 15.0, 15.0)
+  tab.finger_move(from, F64(window_width - 2) - tab.bounding_box(from).x, 5.0)
+  tab.finger_up()
+  wait(1s)
 }
 
 test "no swipe from any part of the rack takes the browser back a page" {
@@ -250,12 +264,15 @@ test "no swipe from any part of the rack takes the browser back a page" {
   tab.visit("/?later")
   tab.resize(width, height)
   wait(100ms)
-  for part in ["#lot-0", ".plank:first-child h3", ".more button"].map(it => css(it)) {
-    if tab.count(part) == 0 { continue }
-    tab.finger_down(part, 15.0, 15.0)
-    tab.finger_move(part, 375.0, 5.0)
-    tab.finger_up()
-    wait(1s)
+  for part in ["#lot-0", ".plank:first-child h3"] {
+    swipe_right(tab, css(part), width)
     expect tab.address() == "/?later"
   }
+
+  // At 768 the whole rack is in sight, so it has no sign.
+  if width == 768 { return }
+  tab.click(css(".more button"))
+  wait(100ms)
+  swipe_right(tab, css(".bench + .more button"), width)
+  expect tab.address() == "/?later"
 }

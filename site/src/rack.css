@@ -27,7 +27,7 @@ h3 small { display: block; color: var(--chalk); font-size: 0.68rem; font-weight:
   border-radius: 8px 8px 0 0;
   cursor: grab;
   user-select: none;
-  touch-action: pan-x;
+  touch-action: none;
 }
 
 .lot svg { display: block; max-width: 100%; height: auto; overflow: visible; font-size: clamp(8px, min((100cqh - 180px) / var(--upward), (100cqw - 134px) / var(--across)), 17px) }
@@ -60,6 +60,8 @@ h3 small { display: block; color: var(--chalk); font-size: 0.68rem; font-weight:
   .plank { grid-template-columns: auto; align-content: space-between }
   h3 { padding: 0 6px; font-size: 0.85rem; white-space: nowrap }
   h3 small { display: inline }
+  /* On a strip, a finger that sets off sideways is swiping, if bench.css lets the rack go that way. */
+  .lot { touch-action: pan-x }
   .lot svg { font-size: 10px }
   .is-term .lot svg { font-size: 8px }
 }
