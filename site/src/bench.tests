@@ -1,5 +1,5 @@
 import test_tabs { BoundingBox, BrowserTab, css, wait }
-import ./driving { click_at, loaded, open_job, open_term, pots_on_rack, standing }
+import ./driving { click_at, is_within, loaded, open_job, open_term, pots_on_rack, standing, window_of }
 import ./rules/jobs { jobs }
 import ./rules/sample_terms { idle }
 
@@ -12,13 +12,6 @@ fn signs(tab: BrowserTab) -> List<Text> {
   wait(100ms)
   ways: List<Text> = ["left", "right", "up", "down"]
   ways.filter(way => tab.is_visible(more(way)))
-}
-
-fn is_within(inner: BoundingBox, outer: BoundingBox) -> Bool {
-  inner.x >= outer.x - 1.0
-    and inner.y >= outer.y - 1.0
-    and inner.x + inner.width <= outer.x + outer.width + 1.0
-    and inner.y + inner.height <= outer.y + outer.height + 1.0
 }
 
 fn is_in_sight(tab: BrowserTab, target: Str) -> Bool {
@@ -105,7 +98,7 @@ test "the signs follow the window and the job, and come back after a firing" {
 
 test "when the window ends above the foot of the rack, a sign in the window leads down to it" {
   (width, height) = each((740, 330), (1024, 400), (915, 280))
-  window = BoundingBox { x: 0.0, y: 0.0, width: F64(width), height: F64(height) }
+  window = window_of(width, height)
   tab = open_job("bowl-night")
   tab.resize(width, 600)
   expect not signs(tab).has("down")

@@ -1,6 +1,6 @@
 // What the page tests share.
 import json
-import test_tabs { BrowserTab, css, open_blank_tab }
+import test_tabs { BoundingBox, BrowserTab, css, open_blank_tab }
 import ./rules/job { Placement }
 import ./rules/logbook { Logbook, term_from }
 import ./rules/sample_terms { Layout, plan_in }
@@ -40,6 +40,17 @@ pub fn open_term(fired: [Layout] = [], loading: Layout = []) -> BrowserTab {
   tab.store(:local, term_key, json.encode(logbook_of(fired, loading)))
   tab.visit("/")
   tab
+}
+
+pub fn is_within(inner: BoundingBox, outer: BoundingBox) -> Bool {
+  inner.x >= outer.x - 1.0
+    and inner.y >= outer.y - 1.0
+    and inner.x + inner.width <= outer.x + outer.width + 1.0
+    and inner.y + inner.height <= outer.y + outer.height + 1.0
+}
+
+pub fn window_of(width: Int, height: Int) -> BoundingBox {
+  BoundingBox { x: 0.0, y: 0.0, width: F64(width), height: F64(height) }
 }
 
 pub fn pots_on_rack(tab: BrowserTab) -> Int { tab.count(css(".stocked:not(.is-gone) .pot")) }

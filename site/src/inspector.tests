@@ -1,5 +1,5 @@
 import test_tabs { BrowserTab, css }
-import ./driving { loaded, open_job, point }
+import ./driving { click_at, is_within, loaded, open_job, open_term, point, window_of }
 import ./rules/heat { heat_at }
 import ./rules/jobs { jobs }
 import ./rules/parts { Square }
@@ -137,4 +137,46 @@ test "on a narrow phone, all of what a pot needs can be read, in the hand and in
   tab.finger_up()
   expect tab.texts(css(".facts small")) == ["needs 1160–1219° (cone 4)"]
   expect not tab.overflows_horizontally(css("html, .inspector, .facts, .handling"))
+}
+
+// The lines that can be read without scrolling the inspector or the page.
+fn lines_in_sight(tab: BrowserTab, width: Int, height: Int) -> List<Text> {
+  frames = tab.bounding_boxes(css(".inspector, .facts")) + [window_of(width, height)]
+  var lines = List<Text>()
+  for line in tab.texts(css(".facts > *")) {
+    box = tab.bounding_box(css(".facts > *", text: line))
+    if frames.all(frame => is_within(box, frame)) { lines.push(line) }
+  }
+
+  lines
+}
+
+const wall_warning = "It's touching the wall, and will fuse."
+
+fn pick_vase_at_wall(width: Int, height: Int) -> List<Text> {
+  tab = open_job("first-firing", [(0, 0, 4), (6, 0, 5)], has_touch: each(false, true))
+  tab.resize(width, height)
+  click_at(tab, 1.0, 6.5)
+  lines_in_sight(tab, width, height)
+}
+
+test "on a tablet, a vase's warning is in sight with its heat" {
+  (width, height) = each((960, 1000), (900, 700))
+  expect pick_vase_at_wall(width, height) == [
+    "Wren's turquoise bud vase needs 1160–1219° (cone 4)",
+    "The heat here is 1189°, which is right for it.",
+    wall_warning,
+  ]
+}
+
+test "on a phone held sideways, the warning is in sight" {
+  expect pick_vase_at_wall(932, 430).has(wall_warning)
+}
+
+test "on a tablet, a term's promise is in sight with the warning" {
+  tab = open_term([], [("oxblood mug", 0, 0)])
+  tab.resize(1024, 768)
+  click_at(tab, 1.0, 1.5)
+  expect lines_in_sight(tab, 1024, 768)[1..]
+    == ["The heat here is 1268°, which is 12° too cool.", wall_warning, "Promised for this week."]
 }
