@@ -1,8 +1,9 @@
-import test_tabs { BrowserTab, css }
+import test_tabs { BrowserTab, css, wait }
 import ./driving { click_at, is_within, loaded, open_job, open_term, point, window_of }
 import ./rules/heat { heat_at }
 import ./rules/jobs { jobs }
 import ./rules/parts { Square }
+import ./rules/sample_terms { idle }
 
 with test_tabs
 
@@ -179,4 +180,73 @@ test "on a tablet, a term's promise is in sight with the warning" {
   click_at(tab, 1.0, 1.5)
   expect lines_in_sight(tab, 1024, 768)[1..]
     == ["The heat here is 1268°, which is 12° too cool.", wall_warning, "Promised for this week."]
+}
+
+// A glazed bowl in the middle of three nests, where it touches twelve others.
+fn open_nests() -> BrowserTab {
+  open_job(
+    "bowl-night",
+    [
+      (4, 0, 0), (5, 0, 1), (6, 0, 2), (7, 0, 3), (12, 0, 4), (8, 5, 0), (9, 5, 1), (14, 5, 2),
+      (10, 5, 3), (11, 5, 4), (15, 8, 0), (16, 8, 1), (17, 8, 2),
+    ],
+    has_touch: true,
+  )
+}
+
+// A tab, the point of a piece that there's a great deal to say about, and a way that it can't go.
+// The bottle kiln leaves the inspector the least height, and a term's rack the least width.
+fn open_wordy(number: Int) -> (BrowserTab, F64, F64, Text) {
+  match number {
+    0 => (open_nests(), 6.5, 3.5, "down")
+    1 => (
+      open_term(idle[..2], [
+        ("bare soup bowl", 0, 0), ("bare soup bowl", 0, 1), ("bare soup bowl", 0, 2),
+        ("turquoise bud vase", 5, 0), ("bare rice bowl", 7, 0), ("bare rice bowl", 7, 1),
+        ("bare rice bowl", 7, 2), ("bare salad bowl", 10, 0), ("shelf 10", 0, 4),
+      ]),
+      6.0,
+      1.5,
+      "down",
+    )
+    else =>
+      (open_job("bowl-night", [(0, 0, 3), (1, 8, 7), (2, 0, 4), (4, 9, 8)]), 11.5, 7.5, "right")
+  }
+}
+
+test "at any width, all of the inspector's lines show, and it neither moves nor hides a square" {
+  set_time_limit(120s)
+  (tab, across, up, blocked) = open_wordy(each(0..3))
+  for (width, height) in [
+    (320, 640), (480, 800), (899, 600), (900, 600), (960, 1000), (1024, 600), (1100, 640),
+    (1180, 600), (1280, 720), (1920, 1080), (740, 330), (932, 430), (1280, 590),
+  ] {
+    tab.resize(width, height)
+    point(tab, across, up)
+    chamber = tab.bounding_box(css("#chamber"))
+    click_at(tab, across, up)
+    tab.press(blocked)
+    expect tab.has_text(css(".facts"), "There's no room for it further {blocked}.")
+    inspector = tab.bounding_box(css(".inspector"))
+    expect tab.bounding_box(css("#chamber")) == chamber and not inspector.overlaps(chamber)
+    for line in tab.bounding_boxes(css(".facts > *, .facts small, .handling")) {
+      expect is_within(line, inspector)
+    }
+
+    // In a smaller window, it's the page that may have to be scrolled.
+    if width >= 900 and height >= 600 { expect is_within(inspector, window_of(width, height)) }
+    tab.press("escape")
+  }
+}
+
+test "at the foot of a phone's page, picking a piece with less to say doesn't move the kiln" {
+  tab = open_nests()
+  tab.resize(320, 640)
+  click_at(tab, 6.5, 3.5)
+  tab.scroll_by(css(".inspector"), 0.0, 900.0)
+  wait(1s)
+  chamber = tab.bounding_box(css("#chamber"))
+  click_at(tab, 2.5, 0.5)
+  expect tab.has_text(css(".facts h3"), "Bo's bare soup bowl")
+  expect tab.bounding_box(css("#chamber")) == chamber
 }
