@@ -25,6 +25,10 @@ as on a heading. Where it's a strip under the kiln, a finger that sets off more 
 scrolls the rack, if there's more of it to bring into sight that way. Any other drag picks the piece
 up. No drag or swipe from the rack takes the browser back a page.
 
+The inspector grows to hold all of its lines, and never scrolls or moves the kiln. In a window that's
+under 900 wide or 600 high, the page may have to be scrolled to it. In a wide, low one, as on a large
+phone held sideways, its top is kept in the window, and a warning is its first line.
+
 While the heat is shown, each pot wears a mark for how it would come out: a tick if glossy or sound,
 a snowflake if underdone, a flame if overfired, and a cross if it would fuse, whatever its heat. The
 meter gives the points and stars that firing now would earn, and how many pots would be spoiled. A

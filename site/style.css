@@ -26,6 +26,11 @@ body {
   background: #1b1512 radial-gradient(ellipse 70% 70% at 34% 68%, #3b271c, transparent) fixed;
 }
 
+/* A scrollbar that came as the inspector grew would push the kiln aside. */
+@media (max-width: 899px) {
+  html:not(:has(:modal)) { overflow-y: scroll }
+}
+
 [data-zone="cold"] { --zone: var(--cold) }
 [data-zone="cool"] { --zone: var(--cool) }
 [data-zone="warm"] { --zone: var(--warm) }

@@ -1,5 +1,7 @@
 import test_tabs { BoundingBox, BrowserTab, css, wait }
-import ./driving { click_at, is_within, loaded, open_job, open_term, pots_on_rack, standing, window_of }
+import ./driving {
+  click_at, is_within, loaded, open_job, open_term, pots_on_rack, standing, window_of,
+}
 import ./rules/jobs { jobs }
 import ./rules/sample_terms { idle }
 

@@ -1,5 +1,6 @@
 // Says all that decides the fate of the piece that's held or selected.
 import icons { Icon }
+import page { Rect }
 import ./burn
 import ./commands
 import ./hand
@@ -13,8 +14,27 @@ import ./words
 
 pub view Inspector() {
   live trouble = hand.refusal else hand.notice
+  live has_piece = hand.held is not none or hand.selected is not none or burn.inspected is not none
 
-  <section class="inspector" aria-label="Inspector">
+  // While pieces are being picked, it doesn't shrink unless its width changes. If the page were
+  // scrolled to its foot, shrinking would pull the kiln down.
+  var held_box: Rect? = none
+
+  task hold_height {
+    restart on @has_piece
+
+    @held_box = none
+    if not @has_piece { return }
+    await page.watch_rect(".inspector", box => {
+      @held_box = if @held_box is none or box?.width == @held_box?.width { box } else { none }
+    })
+  }
+
+  <section
+    class="inspector"
+    aria-label="Inspector"
+    style.--tallest="{@held_box?.height else 0.0}px"
+  >
     <div class="facts" role="status">
       if burn.firing is some(firing) {
         <Aftermath stack={firing.stack} has_fates={firing.occasion is :week(_)}/>

@@ -201,11 +201,11 @@ fn open_wordy(number: Int) -> (BrowserTab, F64, F64, Text) {
     0 => (open_nests(), 6.5, 3.5, "down")
     1 => (
       open_term(idle[..2], [
-        ("bare soup bowl", 0, 0), ("bare soup bowl", 0, 1), ("bare soup bowl", 0, 2),
-        ("turquoise bud vase", 5, 0), ("bare rice bowl", 7, 0), ("bare rice bowl", 7, 1),
-        ("bare rice bowl", 7, 2), ("bare salad bowl", 10, 0), ("shelf 10", 0, 4),
+        ("bare soup bowl", 1, 0), ("bare soup bowl", 1, 1), ("bare soup bowl", 1, 2),
+        ("turquoise bud vase", 6, 0), ("bare rice bowl", 8, 0), ("bare rice bowl", 8, 1),
+        ("bare rice bowl", 8, 2), ("shelf 17", 0, 4),
       ]),
-      6.0,
+      7.0,
       1.5,
       "down",
     )
@@ -245,6 +245,7 @@ test "at the foot of a phone's page, picking a piece with less to say doesn't mo
   click_at(tab, 6.5, 3.5)
   tab.scroll_by(css(".inspector"), 0.0, 900.0)
   wait(1s)
+  point(tab, 2.5, 0.5)
   chamber = tab.bounding_box(css("#chamber"))
   click_at(tab, 2.5, 0.5)
   expect tab.has_text(css(".facts h3"), "Bo's bare soup bowl")
