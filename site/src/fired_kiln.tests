@@ -1,6 +1,9 @@
-import test_tabs { BrowserTab, css }
+import test_tabs { BoundingBox, BrowserTab, css, wait }
 import ./driving { fire_at_once, mixed, open_job, open_term }
+import ./rules/firing { Outcome }
+import ./rules/job { Job, Placement }
 import ./rules/jobs { jobs }
+import ./rules/parts { Square }
 import ./rules/sample_terms { bad, good }
 
 with test_tabs
@@ -44,4 +47,56 @@ test "on a phone, a spoiled pot has its badge in place of a word that would be t
   tab.resize(390, 800)
   expect words_shown(tab) == 0
   expect tab.bounding_boxes(css(".result")).count(box => box.height >= 14.0) == 6
+}
+
+fn middle_of(box: BoundingBox) -> (F64, F64) { (box.x + box.width / 2.0, box.y + box.height / 2.0) }
+
+// For each pot in the plan's order, the results whose middles are where that pot shows.
+fn worn(tab: BrowserTab, job: Job, plan: [Placement]) -> List<Text> {
+  wait(100ms)
+  (stack, chamber) = (job.stack_or_empty(plan), tab.bounding_box(css("#chamber")))
+  side = chamber.width / F64(job.kiln.width)
+  var found = Map<Int, List<Text>>()
+  for outcome in Outcome.all {
+    results = css(".result:has([data-outcome={outcome.name}])")
+    if tab.count(results) == 0 { continue }
+    for box in tab.bounding_boxes(results) {
+      (x, y) = middle_of(box)
+      square = Square {
+        column: ((x - chamber.x) / side).floor().to_int_clamped(-99, 99),
+        row: ((chamber.y + chamber.height - y) / side).floor().to_int_clamped(-99, 99),
+      }
+
+      if stack.part_at(square) is some(part) { found.get_or_insert(part.id, []).push(outcome.name) }
+    }
+  }
+
+  stack.pots().map(pot => found.get(pot.id)?.join(" and ") else "nothing")
+}
+
+fn open_fired(job: Job, plan: List<Placement>) -> BrowserTab {
+  tab = open_job(job.name, plan)
+  fire_at_once(tab)
+  tab
+}
+
+test "a sound mug beside a fused nest wears just its tick, whether it's loaded first or last" {
+  mug: List<Placement> = [(26, 10, 7)]
+  others: List<Placement> = [(0, 0, 6), (21, 7, 7), (22, 7, 8), (9, 2, 7)]
+  (plan, results) =
+    each((mug + others, "sound, fused, fused, fused"), (others + mug, "fused, fused, fused, sound"))
+
+  tab = open_fired(jobs[6], plan)
+  expect tab.texts(css(".verdict h2")) == ["3 points"]
+  for (width, height) in [(1280, 800), (390, 800)] {
+    tab.resize(width, height)
+    expect worn(tab, jobs[6], plan).join(", ") == results
+  }
+}
+
+test "a fused vase beside a sound nest wears no tick, and each bowl has its own" {
+  plan: List<Placement> = [(19, 7, 0), (20, 7, 1), (21, 7, 2), (17, 10, 0), (6, 13, 0)]
+  tab = open_fired(jobs[3], plan)
+  expect tab.texts(css(".verdict h2")) == ["6 points"]
+  expect worn(tab, jobs[3], plan) == ["sound", "sound", "sound", "fused", "fused"]
 }
