@@ -8,6 +8,7 @@ import ./art/scale { at_base, unit, x_of, y_of }
 import ./burn { Firing }
 import ./rules/cones { Pack, packs }
 import ./rules/firing { Fired }
+import ./rules/parts { Part }
 import ./rules/stack { Stack }
 
 // How far the middle of a pot's result has to be from that of a pack, to be clear of it.
@@ -63,9 +64,24 @@ view Load(firing: Firing) {
   </g>
 }
 
+// Whether a point of the picture is inside the pot's squares, and clear of any part that could hide
+// it. The lower of two is drawn in front.
+spec fn shows_at(stack: Stack, pot: Part, x: Int, y: Int) -> Bool {
+  10 * pot.left < x < 10 * pot.right()
+    and 10 * pot.bottom < -y < 10 * pot.top()
+    and every other in stack.parts {
+      other == pot
+        or other.bottom > pot.bottom
+        or not (10 * other.left <= x <= 10 * other.right() and -y <= 10 * other.top())
+    }
+}
+
 // The middle of the pot's top row, unless a pack of cones is there. Then it's a row lower, or to
 // one side for a nested bowl, which shows only that row.
 fn place_for_result(fired: Fired, stack: Stack, shown: [Pack]) -> (Int, Int) {
+  require stack.parts.has(fired.pot) and fired.pot.is_pot()
+  claim shows_at(stack, fired.pot, result.0, result.1)
+
   pot = fired.pot
   (x, y) = (x_of(pot.left + pot.right()) / 2, y_of(pot.top()) + unit / 2)
   clearance = if fired.outcome.is_good { tick_clearance } else { tag_clearance }

@@ -1,10 +1,12 @@
 import test_tabs { BoundingBox, BrowserTab, css, wait }
+import ./art/scale { at_base }
 import ./driving { fire_at_once, mixed, open_job, open_term }
-import ./rules/firing { Outcome }
-import ./rules/job { Job, Placement }
+import ./rules/firing { Outcome, fire }
+import ./rules/job { Job, Placement, plan_of }
 import ./rules/jobs { jobs }
 import ./rules/parts { Square }
 import ./rules/sample_terms { bad, good }
+import ./rules/samples { crammed }
 
 with test_tabs
 
@@ -99,4 +101,32 @@ test "a fused vase beside a sound nest wears no tick, and each bowl has its own"
   tab = open_fired(jobs[3], plan)
   expect tab.texts(css(".verdict h2")) == ["6 points"]
   expect worn(tab, jobs[3], plan) == ["sound", "sound", "sound", "fused", "fused"]
+}
+
+fn core_of(box: BoundingBox) -> BoundingBox {
+  (x, y) = middle_of(box)
+  (width, height) = (0.6 * box.width, 0.6 * box.height)
+  BoundingBox { x: x - width / 2.0, y: y - height / 2.0, width, height }
+}
+
+test "in a crammed kiln of any size, each result is on its own pot's clay, and can be read" {
+  set_time_limit(120s)
+  (number, seed) = each((1, 1), (1, 2), (3, 1), (4, 1), (5, 1), (6, 1), (7, 1))
+  (job, stack) = (jobs[number], crammed(jobs[number], seed))
+  tab = open_fired(job, plan_of(stack))
+  for (width, height) in [(1280, 800), (1024, 768), (390, 800), (740, 330)] {
+    tab.resize(width, height)
+    expect worn(tab, job, plan_of(stack)) == fire(stack).map(fired => Text(fired.outcome.name))
+    (results, niches) = (tab.bounding_boxes(css(".result")), tab.bounding_boxes(css(".niche")))
+    for i, result in results {
+      expect result.height >= 6.0
+      expect results.count(other => other.overlaps(core_of(result))) == 1
+      expect not niches.any(niche => core_of(result).overlaps(core_of(niche)))
+
+      // Pointing fails unless it's this pot that's drawn there.
+      pot = css(".fired[transform=\"{at_base(stack.pots()[i])}\"]")
+      (box, (x, y)) = (tab.bounding_box(pot), middle_of(result))
+      tab.point_at(pot, x - box.x, y - box.y)
+    }
+  }
 }

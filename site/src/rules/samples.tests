@@ -1,6 +1,11 @@
-// Short ways for tests to write parts.
+// Short ways for tests to write parts and stacks.
+import random
+import ./aiming { landing }
+import ./job { Job }
+import ./moves { put }
 import ./parts { Part, Position, ShelfWidth }
 import ./pots { Glaze, Length, Pot, Shape }
+import ./stack { Stack }
 
 pub fn bare(id: Int, shape: Shape, left: Position, bottom: Position) -> Part {
   Part { id, kind: :pot(Pot { maker: "Bo", shape }), left, bottom }
@@ -16,4 +21,25 @@ pub fn shelf(id: Int, width: ShelfWidth, left: Position, bottom: Position) -> Pa
 
 pub fn post(id: Int, height: Length, left: Position, bottom: Position) -> Part {
   Part { id, kind: :post(height), left, bottom }
+}
+
+// The whole rack is dropped in at random, with bowls aimed into nests and pots up against them.
+pub fn crammed(job: Job, seed: Int) -> Stack {
+  var rng = random.new(seed), stack = Stack.empty(job.kiln), pieces = job.stock()
+  rng.shuffle(edit pieces)
+  for piece in pieces.sorted_by(piece => (piece.is_pot(), not piece.is_bowl())) {
+    for _ in 0..if piece.is_shelf() { 1 } else { 4 } {
+      var (left, row) = (rng.below(job.kiln.width), rng.below(job.kiln.height))
+      if rng.choice(stack.pots()) is some(other) and rng.chance(0.7) {
+        is_nesting = piece.is_bowl() and rng.chance(0.7)
+        beside = if rng.chance(0.5) { other.right() } else { other.left - piece.width() }
+        (left, row) = (if is_nesting { other.left } else { beside }, other.bottom)
+      }
+
+      stack = put(stack, landing(stack, piece, left, row)) catch _ { continue }
+      break
+    }
+  }
+
+  stack
 }
