@@ -48,9 +48,10 @@ square's heat. The damper is next, and Enter or Space moves it.
 
 In a fired kiln, the nine packs of cones are drawn in front of the pots, on the squares where they
 stood. Tab to the report's cones or point at them, and the pots fade. Each pot has a tick or a word
-for what went wrong, and in a narrow picture its mark in place of that word. The ruler, marks and
-labels are drawn larger as the picture gets narrower. After a job's firing, you can also see the
-technician's three-star stack.
+for what went wrong, and wears it on a part of itself that shows, whatever the order of loading. In
+a small picture, or where a pack leaves no room, it has its mark in place of that word, which may
+cover an edge of the pack. The ruler, marks and labels are drawn larger as the picture gets
+narrower. After a job's firing, you can also see the technician's three-star stack.
 
 Each move is saved in the browser, and so is a score as soon as the kiln is lit. All tabs show the
 same job, or all the term. If one has slept through a change to its stack, its next move is dropped,
@@ -93,6 +94,7 @@ These must always hold:
 - No firing, in any tab, replaces a kept stack with a worse one.
 - While the heat is shown and the hand is empty, the meter and the ticks agree with what firing
   would give.
+- In the opened kiln, each pot wears its own result and no other's.
 - Closing the damper changes each square's heat by just the amount above, whatever is in the kiln.
 - With the damper open, every stack fires as it did before kilns had dampers.
 
@@ -137,7 +139,7 @@ These must always hold:
 
 ## What's proved, and what's only tested
 
-The proofs are in site/src/rules. Putting a piece in, unloading one, working out heat, firing and
+The proofs are in site/src/rules, but for one that's named below. Putting a piece in, unloading one, working out heat, firing and
 reading the cones are proved never to stop with an error. The other proofs don't rule out an error,
 and hold whenever there isn't one.
 
@@ -178,6 +180,10 @@ These are proved for every stack.
 - **Cones** (cones.stet). There's a pack in each ninth of the kiln, and it has the heat of the square
   where it stands. A cone is flat exactly when it has had its heat, more heat never leaves it
   straighter, and the number of flat cones in a pack gives its zone.
+- **The opened kiln** (site/src/art/result_places.stet). Each pot is given its own result, once, at a
+  point inside its own squares that no pot in front of it fills. That the page draws it there, that
+  the point is within the pot's outline, and that it hides no other result and only an edge of a
+  pack, are only tested, on kilns that are crammed at random.
 - **Score** (score.stet). Only glossy and sound pots earn points, and glaze triples them. Each goal
   that's reached is a star, except that there's no third if a pot was spoiled.
 - **The kept stack** (keeping.stet). A firing's plan and damper are kept exactly when the job has no
@@ -242,11 +248,11 @@ focus, or the pots fading to show the cones.
   arrivals.stet the term's work. Each week of a term is stacked as a job (term.stet), and only the
   weeks' plans and dampers are saved (logbook.stet), under a key of their own. The longer proofs are
   in its proofs folder, and the lemmas about sums in counting.stet.
-- site/src/art has the drawings.
+- site/src/art has the drawings, and result_places.stet chooses where a fired pot wears its result.
 - In site/src, the state is in studio.stet (what's saved), hand.stet (what's held), pointer.stet
   (gestures), commands.stet (keys), probe.stet (the square that's being read) and burn.stet (a
-  firing). The rest are views and their words. bench.stet measures the rack for its signs, which is
-  why the page tests need a real browser.
+  firing). The rest are views and their words. bench.stet measures the rack for its signs, and the
+  inspector and the fired kiln measure themselves, which is why the page tests need a real browser.
 
 The page uses Stet's look, icons, dialog, tooltips, shortcuts, undo and data_table. It leaves
 extra/sortable, which puts rows in order, since pieces here go to places in a picture. It leaves

@@ -26,15 +26,6 @@
 .tag rect { fill: #2b0d12; stroke: var(--alarm); stroke-width: 0.4 }
 .tag text { fill: #ffd6dc; font-size: 3.9px; font-weight: 600; text-anchor: middle; dominant-baseline: central }
 
-.result:has(.tag) > :global(.heat-badge) { display: none }
-
-@container stage (max-width: 480px) {
-  /* Any larger, a badge would be cut by a pack in the next row. */
-  .result { --enlarge: 1.45 }
-  .result:has(.tag) > :global(.heat-badge) { display: inline }
-  .tag { display: none }
-}
-
 /* Pointing at the report's cones, or tabbing to them, picks them out in the kiln. */
 .load, .result { transition: opacity 0.4s }
 :global(main:has(.packs:hover, .packs:focus-visible)) :is(.load, .result) { opacity: 0.15 }

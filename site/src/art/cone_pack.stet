@@ -6,9 +6,9 @@ import ./scale { at_square }
 const length = 9.0
 const segments = 8
 
-pub view Niches(packs: [Pack]) {
+pub view Niches(packs: [Pack], enlarge: F64) {
   for pack in packs {
-    <g class="niche" transform={at_square(pack.square)}>
+    <g class="niche" transform={at_square(pack.square)} style.--enlarge={enlarge}>
       <g class="sized">
         <rect class="recess" x="-15" y="-12" width="30" height="13" rx="2.5"/>
         <ConePack heat={pack.heat}/>

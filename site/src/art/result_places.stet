@@ -1,0 +1,184 @@
+// Where each pot wears its result in the opened kiln: on itself, and as clear as it can be of the
+// other results and the packs of cones.
+import ../rules/cones { packs }
+import ../rules/firing { Fired, fire }
+import ../rules/parts { Part, Square }
+import ../rules/stack { Stack }
+import ./scale { unit, x_of, y_of }
+
+// As the picture shrinks, its marks and packs are enlarged by this percent, and then words give way
+// to marks.
+pub table Lettering | percent: Int | has_words: Bool {
+  roomy             | 100          | true
+  snug              | 115          | true
+  tight             | 145          | false
+}
+
+// The middle of a result, in the picture's points. A spoiled pot has a word if there's room for
+// one, and any other has its mark.
+pub data Place { x: Int, y: Int, is_word: Bool = false }
+
+// A middle, in points, and how far a drawing reaches from it, in hundredths of a point.
+data Extent { x: Int, y: Int, across: Int, upward: Int }
+
+// A place is at least this many points inside its pot's squares, which keeps it on the clay.
+const side_margin = 2
+const end_margin = 3
+
+pub fn results_of(stack: Stack, lettering: Lettering) -> List<(Fired, Place)> {
+  // Each pot has its own result, once, and wears it where no other pot is.
+  claim result.map(((fired, _)) => fired) == fire(stack)
+  claim every (fired, place) in result { shows_at(stack, fired.pot, place) }
+
+  shown_packs = packs(stack).map(pack => pack_extent(pack.square, lettering))
+  var placed = fire(stack).map(fired => (fired, top_middle(fired.pot)))
+  var taken = List<Extent>()
+  turns = List.filled_by(placed.size, i => i).sorted_by(i => turn_of(stack, placed[i].0.pot))
+  for i in turns {
+    fired = copy placed[i].0
+    place = best_place(stack, fired, lettering, shown_packs, taken)
+    taken.push(extent_of(fired, place, lettering))
+    placed[i] = (fired, place)
+  }
+
+  placed
+}
+
+// Whether a place is inside the pot's squares, and clear of any part that could hide it. The lower
+// of two is drawn in front.
+spec fn shows_at(stack: Stack, pot: Part, place: Place) -> Bool {
+  10 * pot.left < place.x < 10 * pot.right()
+    and 10 * pot.bottom < -place.y < 10 * pot.top()
+    and every other in stack.parts {
+      other == pot
+        or other.bottom > pot.bottom
+        or not (10 * other.left <= place.x <= 10 * other.right() and -place.y <= 10 * other.top())
+    }
+}
+
+// Those with the least choice go first, which are nested bowls, starting level with a pack. The
+// order of loading plays no part.
+fn turn_of(stack: Stack, pot: Part) -> (Bool, Int, Int, Int) {
+  rows_to_pack = packs(stack).map(pack => (pack.square.row - (pot.top() - 1)).abs()).min()
+    else panic("a kiln has packs")
+  (not is_nested(stack, pot), rows_to_pack, pot.bottom, pot.left)
+}
+
+fn is_nested(stack: Stack, pot: Part) -> Bool { stack.parts.any(outer => pot.nests_in(outer)) }
+
+fn top_middle(pot: Part) -> Place {
+  Place { x: x_of(pot.left + pot.right()) / 2, y: y_of(pot.top()) + unit / 2 }
+}
+
+// Every shape has clay all down its middle, and a bowl has it along its top row too. That row is
+// all that shows of a nested bowl.
+fn places_on(stack: Stack, pot: Part) -> List<Place> {
+  require stack.parts.has(pot) and pot.is_pot()
+  claim every place in result { shows_at(stack, pot, place) }
+
+  middle = top_middle(pot)
+  var found: List<Place> = [middle]
+  if pot.is_bowl() {
+    for x in x_of(pot.left) + side_margin..=x_of(pot.right()) - side_margin {
+      found.push(Place { ..middle, x })
+    }
+  }
+
+  if not is_nested(stack, pot) {
+    for y in y_of(pot.top()) + end_margin..=y_of(pot.bottom) - end_margin {
+      found.push(Place { ..middle, y })
+    }
+  }
+
+  found
+}
+
+fn best_place(
+  stack: Stack,
+  fired: Fired,
+  lettering: Lettering,
+  shown_packs: [Extent],
+  taken: [Extent],
+) -> Place {
+  require stack.parts.has(fired.pot) and fired.pot.is_pot()
+  claim shows_at(stack, fired.pot, result)
+
+  (pot, middle) = (fired.pot, top_middle(fired.pot))
+  places = places_on(stack, pot)
+  if lettering.has_words and not fired.outcome.is_good {
+    words = places.map(place => Place { ..place, is_word: true }).filter(place => {
+      word = extent_of(fired, place, lettering)
+      stays_on_pot = place.x == middle.x or holds_across(pot, word)
+      stays_on_pot and (shown_packs + taken).all(other => depth(word, other) == 0)
+    })
+
+    if words.min_by(place => distance(place, middle)) is some(place) { return place }
+  }
+
+  // Marks that are taller than a row go up a nest in a zigzag.
+  reach = extent_of(fired, middle, lettering).upward.ceil_div(100)
+  aside = if is_nested(stack, pot) and 2 * reach > unit { reach } else { 0 }
+  wanted = Place { ..middle, x: middle.x + if pot.bottom % 2 == 0 { aside } else { -aside } }
+  places.min_by(place => {
+    mark = extent_of(fired, place, lettering)
+    (
+      shown_packs.any(pack => depth(mark, core_of(pack)) > 0),
+      taken.sum(other => area(mark, other).pow(2)),
+      shown_packs.sum(pack => depth(mark, pack)),
+      distance(place, wanted),
+      stack.pots().count(other => depth(mark, pot_extent(other)) > 0),
+    )
+  }) else panic("a pot has a place in its top row")
+}
+
+fn distance(a: Place, b: Place) -> Int { (a.x - b.x).abs() + (a.y - b.y).abs() }
+
+// These sizes are those of the drawings in fired_kiln, gauges and cone_pack, with their strokes.
+fn extent_of(fired: Fired, place: Place, lettering: Lettering) -> Extent {
+  if place.is_word {
+    return Extent { x: place.x, y: place.y, across: 1170, upward: 300 }
+  }
+
+  radius = (if fired.outcome.is_good { 385 } else { 485 }) * lettering.percent / 100
+  Extent { x: place.x, y: place.y, across: radius, upward: radius }
+}
+
+fn pack_extent(square: Square, lettering: Lettering) -> Extent {
+  percent = min(lettering.percent, 115)
+  Extent {
+    x: x_of(square.column) + unit / 2,
+    y: y_of(square.row) - unit / 2,
+    across: 1224 * percent / 100,
+    upward: 544 * percent / 100,
+  }
+}
+
+// All but a pack's edges. A mark at the end of the narrowest bowl just clears this.
+fn core_of(pack: Extent) -> Extent {
+  Extent { ..pack, across: pack.across * 2 / 5, upward: pack.upward * 2 / 5 }
+}
+
+fn pot_extent(pot: Part) -> Extent {
+  Extent {
+    x: x_of(pot.left + pot.right()) / 2,
+    y: y_of(pot.bottom + pot.top()) / 2,
+    across: 50 * unit * pot.width(),
+    upward: 50 * unit * pot.height(),
+  }
+}
+
+fn holds_across(pot: Part, word: Extent) -> Bool {
+  whole = pot_extent(pot)
+  100 * (word.x - whole.x).abs() + word.across <= whole.across
+}
+
+// How far two drawings run into each other, across and upward.
+fn overlap(a: Extent, b: Extent) -> (Int, Int) {
+  (
+    max(0, a.across + b.across - 100 * (a.x - b.x).abs()),
+    max(0, a.upward + b.upward - 100 * (a.y - b.y).abs()),
+  )
+}
+
+fn area(a: Extent, b: Extent) -> Int { overlap(a, b).0 * overlap(a, b).1 }
+fn depth(a: Extent, b: Extent) -> Int { min(overlap(a, b).0, overlap(a, b).1) }
