@@ -6,7 +6,7 @@ needs. Then you fire it, watch the test cones slump, and see what came out. Ther
 in four kilns, with three stars to earn in each, and a term of four weeks in which work carries over.
 
     stet run --watch    # serves it at http://127.0.0.1:8080, with Node 22.15 or later
-    stet test           # the page tests need Chromium
+    stet test           # the page tests need Chromium, and --scripts needs Python too
     stet prove
     stet release        # writes the site to site/dist
 
@@ -40,6 +40,10 @@ heat hidden. Moving it is saved and undone as any move is. It shifts no piece, a
 selected or in the hand stays so. Emptying the kiln leaves it as it is. Each job has its own, which
 is open at first and in older saves. While a firing is on show it can't be moved, and says how that
 firing had it. The technician always leaves it open.
+
+A tap acts on the square that the middle of the fingertip is on, however near the damper or another
+pot is. A piece that's aimed evenly between two places takes the one toward the kiln's middle, or at
+the very middle the right one.
 
 By keyboard, Enter picks a piece up from the rack, the arrows move it, and Enter puts it down.
 Up and down go to the nearest level that has room, even if that's to one side. Delete unloads a
@@ -95,6 +99,7 @@ These must always hold:
 - While the heat is shown and the hand is empty, the meter and the ticks agree with what firing
   would give.
 - In the opened kiln, each pot wears its own result and no other's.
+- A finger loads a piece where a mouse would, and a tap on a square never moves the damper.
 - Closing the damper changes each square's heat by just the amount above, whatever is in the kiln.
 - With the damper open, every stack fires as it did before kilns had dampers.
 
@@ -239,8 +244,10 @@ undo steps. Another follows the rack's signs to every lot of every job. Each job
 to earn three stars. The examples came from a search, so they may not be the best possible. Terms
 that are stacked at random are compared with a plain model, and one page test plays a whole term by
 mouse. Another drags each lot in sight by finger and by mouse, in five windows, and compares where
-they land. Tests measure the cones and the labels, but none sees colors, the glow that marks the
-focus, or the pots fading to show the cones.
+they land. A page test's finger has no width, so test/fingertips.py drives Chromium itself, and taps
+the squares near each button with fingertips of 24 and 40 pixels. All touch is emulated. Tests
+measure the cones, the labels and the inspector's longest texts, but none sees colors, the glow that
+marks the focus, or the pots fading to show the cones.
 
 ## The code
 

@@ -13,12 +13,20 @@ import ./inspector { Inspector }
 import ./job_list { JobList }
 import ./kiln { KilnPicture }
 import ./meter { Meter }
+import ./pointer
 import ./rack { Carried }
 import ./report { Report }
 import ./studio
 
 view Page() {
-  <div id="top" class="studio dark" on.keydown={commands.press(event)}>
+  <div
+    id="top"
+    class="studio dark"
+    on.keydown={commands.press(event)}
+    on.pointermove={pointer.follow_stray(event)}
+    on.pointerup={pointer.release_stray(event)}
+    on.pointercancel={pointer.cancel_stray(event)}
+  >
     <Paints/>
     <header>
       <h1>"Stacking the Kiln"</h1>

@@ -2,6 +2,7 @@
 import icons { Icon }
 import page { Rect }
 import ./inspector { arrow_for }
+import ./pointer
 import ./rack { Rack }
 import ./rules/aiming { Direction }
 
@@ -45,7 +46,8 @@ pub view Bench() {
         <button
           class="small"
           aria-label="More of the rack, further {direction.name}"
-          on.click={scroll(direction)}
+          on.pointerdown={pointer.press_near_kiln(event)}
+          on.click={if pointer.is_meant(event) { scroll(direction) }}
         >
           "More" <Icon name={arrow_for(direction)}/>
         </button>

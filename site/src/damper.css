@@ -21,6 +21,7 @@
   line-height: 1.1;
   text-align: left;
   pointer-events: auto;
+  touch-action: none;
 }
 
 .damper:enabled:hover { border-color: var(--chalk) }

@@ -1,6 +1,7 @@
 // The button on the kiln's shoulder, which moves the damper and says how it's set.
 import ./art/masonry { picture_size }
 import ./burn
+import ./pointer
 import ./studio
 
 pub view DamperButton() {
@@ -18,7 +19,8 @@ pub view DamperButton() {
       class="damper plain"
       class.is-closed={@stack.damper == :closed}
       disabled={burn.firing is not none}
-      on.click={move_damper()}
+      on.pointerdown={pointer.press_near_kiln(event)}
+      on.click={if pointer.is_meant(event) { move_damper() }}
     >
       <svg viewBox="-8 -11 16 22" aria-hidden="true">
         <path class="flue" d="M-7-10v20M7-10v20"/>

@@ -8,6 +8,7 @@ import ./art/pieces { PartArt }
 import ./art/result_places { Lettering, results_of }
 import ./art/scale { at_base, x_of, y_of }
 import ./burn { Firing }
+import ./pointer
 import ./rules/cones { packs }
 import ./rules/firing { Fired }
 import ./rules/kilns { Kiln }
@@ -23,6 +24,12 @@ pub view FiredKiln(firing: Firing) {
 
   task measure { await page.watch_rect("#kiln", measured => @box = measured) }
 
+  // The browser would give a fingertip's click to any pot that's near it.
+  fn inspect_under(event: PointerEvent) {
+    part = firing.stack.part_at(pointer.square_under(event, @kiln) else return) else return
+    burn.inspect(firing.results.first_where(fired => fired.pot == part) else return)
+  }
+
   <svg
     id="kiln"
     viewBox={view_box(@kiln)}
@@ -31,6 +38,7 @@ pub view FiredKiln(firing: Firing) {
     role="group"
     aria-label={@kiln.label}
     class.is-heating={burn.is_heating}
+    on.pointerup={if event.button == 0 { inspect_under(event) }}
   >
     <Masonry kiln={@kiln}/>
     <rect
@@ -96,10 +104,8 @@ fn lettering_for(box: Rect, kiln: Kiln) -> Lettering {
 view FiredPot(fired: Fired) {
   <g
     class="fired"
-    role="presentation"
     class.is-inspected={burn.inspected?.pot.id == fired.pot.id}
     transform={at_base(fired.pot)}
-    on.click={burn.inspect(fired)}
   >
     <PartArt part={fired.pot} outcome={if burn.is_open { fired.outcome } else { none }}/>
   </g>

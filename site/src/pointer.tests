@@ -276,3 +276,16 @@ test "no swipe from any part of the rack takes the browser back a page" {
   swipe_right(tab, css(".bench + .more button"), width)
   expect tab.address() == "/?later"
 }
+
+test "a piece that's as near to two places takes the one toward the kiln's middle, in any window" {
+  set_time_limit(120s)
+  tab = open_job("first-firing")
+  for (width, height) in [(1280, 800), (1180, 820), (768, 1024), (390, 800)] {
+    tab.resize(width, height)
+    for (across, left) in [(3.5, 3), (7.5, 7), (11.5, 10)] {
+      drag_in(tab, "Ines's plum cup", across, 0.5)
+      expect tab.name_of(css(".piece")) == "Ines's plum cup, {left} across and 0 up"
+      tab.click("Undo")
+    }
+  }
+}
