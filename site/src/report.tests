@@ -1,7 +1,7 @@
 import test_tabs { css }
-import ./driving { fire_at_once, open_job, open_mixed, open_term }
+import ./driving { fire_at_once, is_within, open_job, open_mixed, open_term, window_of }
 import ./rules/jobs { jobs }
-import ./rules/sample_terms { bad, good, idle, with_fused_mug }
+import ./rules/sample_terms { Layout, bad, good, idle, with_fused_mug }
 
 with test_tabs
 
@@ -113,4 +113,20 @@ test "the summary counts lost pots, and says when one has cost the third star" {
     "Your best is 293",
   ]
   expect tab.name_of(css(".verdict .stars")) == "2 of 3 stars"
+}
+
+test "at 320 wide, all of a finished term's stars and figures are on the screen" {
+  weeks: List<Layout> = [[("oxblood mug", 6, 0)], [("plum teapot", 1, 0)], [("plum cup", 7, 0)]]
+  tab = open_term(weeks, [("oxblood moon jar", 2, 0)])
+  tab.resize(320, 640)
+  fire_at_once(tab)
+  expect tab.texts(css(".verdict h2, .tally > p"))
+    == ["−105 points", "4 pots home, 0 lost and 34 waiting."]
+  expect tab.name_of(css(".verdict .stars")) == "0 of 3 stars"
+  expect tab.texts(css(".tally tbody tr"))
+    == ["Bo 0 0 7", "Ines 2 0 5", "Kenji 2 0 2", "Noor 0 0 7", "Tomas 0 0 5", "Wren 0 0 8"]
+  expect not tab.overflows_horizontally(css("html"))
+  for box in tab.bounding_boxes(css(".verdict .stars svg, .tally td")) {
+    expect is_within(box, window_of(320, 2000))
+  }
 }
