@@ -1,7 +1,7 @@
-import test_tabs { css, role, wait }
-import ./driving { fire_at_once, loaded, open_job, open_mixed, open_term }
+import test_tabs { BoundingBox, BrowserTab, css, role, wait }
+import ./driving { fire_at_once, is_within, loaded, open_job, open_mixed, open_term, window_of }
 import ./rules/jobs { jobs }
-import ./rules/sample_terms { good }
+import ./rules/sample_terms { good, idle }
 
 with test_tabs
 
@@ -92,4 +92,37 @@ test "a tall kiln is in view on a phone when it's fired from the foot of the pag
   wait(1s)
   kiln = tab.bounding_box(css("#kiln"))
   expect kiln.y >= 0.0 and kiln.y + kiln.height <= 600.0
+}
+
+// Only the rack may go on past the window. A box that scrolled would hide things just as well.
+fn check_fits_320(tab: BrowserTab) {
+  expect not tab.overflows_horizontally(css("html, main > :not(.waiting), .report, .tally div"))
+  for box in tab.bounding_boxes(css("header button, main :is(p, h2, li, dd, th, td, .stars)")) {
+    expect is_within(BoundingBox { ..box, y: 0.0 }, window_of(320, 640))
+  }
+}
+
+// A touch screen has larger buttons.
+test "at 320 wide, every job and week fits, while it's stacked and once it's fired" {
+  set_time_limit(120s)
+  number = each(0..12)
+  tab = if number < 8 {
+    open_job(jobs[number].name, jobs[number].example, has_touch: true)
+  } else {
+    open_term(good[..number - 8], good[number - 8], has_touch: true)
+  }
+
+  tab.resize(320, 640)
+  check_fits_320(tab)
+  fire_at_once(tab)
+  check_fits_320(tab)
+}
+
+test "at 320 wide, a finished term fits however its summary is sorted" {
+  tab = open_term(idle, has_touch: each(false, true))
+  tab.resize(320, 640)
+  for column in 1..=4 {
+    tab.click(css(".tally th:nth-child({column}) button"))
+    check_fits_320(tab)
+  }
 }
