@@ -1,4 +1,4 @@
-.report { position: relative; display: grid; gap: 6px; align-content: start }
+.report { position: relative; display: grid; grid-template-columns: minmax(0, 1fr); gap: 6px; align-content: start }
 
 .verdict { min-height: 5rem }
 
