@@ -233,10 +233,14 @@ The proofs stop where the page calls the rules, so these are only tested:
   its week in a term, or in a job its score and a stack that's at least as good (burn.stet). These
   two are checked after every event of every page test.
 
-Saving has two known gaps. If two tabs save within a few milliseconds of each other, one's
-save may be lost, since a browser has no lock on its storage. And if the site goes back to a version
-from before kilns had dampers, that version drops them as it saves. Kept stacks and past weeks then
-count as fired with the damper open, which can change their points and the pots in this week's kiln.
+With a large browser font, a small window can be crowded: the kiln gets tiny in a low one, and at 320
+wide the page scrolls sideways. The layout is tested only with the usual font.
+
+Saving has three known gaps. A damaged save starts afresh, and nothing says so. If two tabs save
+within a few milliseconds of each other, one's save may be lost, since a browser has no lock on its
+storage. And if the site goes back to a version from before kilns had dampers, that version drops
+them as it saves. Kept stacks and past weeks then count as fired with the damper open, which can
+change their points and the pots in this week's kiln.
 
 The page tests use a mouse, a finger and the keys, and compare the figures and marks with answers
 that were worked out by hand. One plays a long session by keys beside the rules and a plain list of
