@@ -20,14 +20,14 @@ on it. Pick anything to inspect it, or point at a square to read its heat. Where
 fit, a "More" button at that edge points to the rest and scrolls to it. A swipe, the wheel or Tab
 gets there too.
 
-Where the rack is beside the kiln, a finger on a lot always drags it, so a swipe starts off the lots,
-as on a heading. Where it's a strip under the kiln, a finger that sets off more sideways than up
-scrolls the rack, if there's more of it to bring into sight that way. Any other drag picks the piece
-up. No drag or swipe from the rack takes the browser back a page.
+Where the rack is beside the kiln, a finger on a lot always drags it, so a swipe starts off the
+lots, as on a heading. Where it's a strip under the kiln, a finger that sets off more sideways than
+up scrolls the rack, if there's more of it to bring into sight that way. Any other drag picks the
+piece up. No drag or swipe from the rack takes the browser back a page.
 
-The inspector grows to hold all of its lines, and never scrolls or moves the kiln. In a window that's
-under 900 wide or 600 high, the page may have to be scrolled to it. In a wide, low one, as on a large
-phone held sideways, its top is kept in the window, and a warning is its first line.
+The inspector grows to hold all of its lines, and never scrolls or moves the kiln. In a window
+that's under 900 wide or 600 high, the page may have to be scrolled to it. In a wide, low one, as on
+a large phone held sideways, its top is kept in the window, and a warning is its first line.
 
 While the heat is shown, each pot wears a mark for how it would come out: a tick if glossy or sound,
 a snowflake if underdone, a flame if overfired, and a cross if it would fuse, whatever its heat. The
@@ -144,9 +144,9 @@ These must always hold:
 
 ## What's proved, and what's only tested
 
-The proofs are in site/src/rules, but for one that's named below. Putting a piece in, unloading one, working out heat, firing and
-reading the cones are proved never to stop with an error. The other proofs don't rule out an error,
-and hold whenever there isn't one.
+The proofs are in site/src/rules, apart from the opened kiln's. Putting a piece in, unloading one,
+working out heat, firing and reading the cones are proved never to stop with an error. The other
+proofs don't rule out an error, and hold whenever there isn't one.
 
 These are proved for every stack.
 
@@ -233,8 +233,8 @@ The proofs stop where the page calls the rules, so these are only tested:
   its week in a term, or in a job its score and a stack that's at least as good (burn.stet). These
   two are checked after every event of every page test.
 
-With a large browser font, a small window can be crowded: the kiln gets tiny in a low one, and at 320
-wide the page scrolls sideways. The layout is tested only with the usual font.
+With a large browser font, a small window can be crowded: the kiln gets tiny in a low one, and at
+320 wide the page scrolls sideways. The layout is tested only with the usual font.
 
 Saving has three known gaps. A damaged save starts afresh, and nothing says so. If two tabs save
 within a few milliseconds of each other, one's save may be lost, since a browser has no lock on its
