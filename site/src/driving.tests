@@ -34,7 +34,11 @@ pub fn logbook_of(fired: [Layout], loading: Layout = []) -> Logbook {
   book
 }
 
-pub fn open_term(fired: [Layout] = [], loading: Layout = [], has_touch: Bool = false) -> BrowserTab {
+pub fn open_term(
+  fired: [Layout] = [],
+  loading: Layout = [],
+  has_touch: Bool = false,
+) -> BrowserTab {
   tab = open_blank_tab()
   if has_touch { tab.add_touch_screen() }
   tab.store(:local, storage_key, `{"job":"term"}`)
