@@ -102,11 +102,23 @@ class Tab:
         box = self.box(selector)
         return box["x"] + box["width"] / 2, box["y"] + box["height"] / 2
 
-    def touch(self, places, across=1):
+    def slide(self, places, across=1):
         """Puts a fingertip that's this many pixels across on the first place, and slides it."""
         for i, (x, y) in enumerate(places):
             finger = {"x": x, "y": y, "radiusX": across / 2, "radiusY": across / 2}
             kind = "touchMove" if i else "touchStart"
             self.call("Input.dispatchTouchEvent", type=kind, touchPoints=[finger])
-        self.call("Input.dispatchTouchEvent", type="touchEnd", touchPoints=[])
+
+    def end_touch(self, kind="touchEnd"):
+        self.call("Input.dispatchTouchEvent", type=kind, touchPoints=[])
+        self.settle()
+
+    def touch(self, places, across=1):
+        self.slide(places, across)
+        self.end_touch()
+
+    def press_enter(self, selector):
+        self.each(selector, "it.focus()")
+        for kind in ["keyDown", "keyUp"]:
+            self.call("Input.dispatchKeyEvent", type=kind, key="Enter", text="\r")
         self.settle()

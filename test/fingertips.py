@@ -95,6 +95,23 @@ def a_pot_is_dragged_from_under_the_damper(tab):
     )
 
 
+def a_canceled_drag_from_under_the_damper_changes_nothing(tab):
+    when = "a canceled drag from under the damper"
+    tab.open(390, 800, "long-fire", [(0, 13, 10), (17, 20, 11)])
+    tab.slide([point_in(tab, "long-fire", 20.5 - i / 2, 12.5) for i in range(9)], 40)
+    tab.settle()
+    expect(loaded(tab)[0], "Noor's cobalt cup, 16 across and 11 up", when)
+    tab.end_touch("touchCancel")
+    expect(loaded(tab)[0], "Noor's cobalt cup, 20 across and 11 up", when)
+    expect(text(tab, ".damper"), "Damper open", when)
+    expect(tab.each("[aria-label=Undo]", "it.disabled"), [True], when)
+
+    tab.press_enter(".damper")
+    expect(text(tab, ".damper"), "Damper closed", f"Enter after {when}")
+    tab.touch([tab.middle(".damper")], 40)
+    expect(text(tab, ".damper"), "Damper open", f"a tap after {when}")
+
+
 def a_tap_in_the_opened_kiln_inspects_its_own_pot(tab):
     # Each pot has a name, and the squares where it shows.
     pots = [
@@ -123,6 +140,7 @@ if not chromium.find():
 with chromium.Tab(os.environ["SITE"]) as tab:
     a_cup_is_placed_from_under_the_damper(tab)
     a_pot_is_dragged_from_under_the_damper(tab)
+    a_canceled_drag_from_under_the_damper_changes_nothing(tab)
     a_tap_in_the_opened_kiln_inspects_its_own_pot(tab)
     for window in WINDOWS:
         taps = sum(a_tap_near_a_button_reads_its_own_square(tab, job, window) for job in KILNS)

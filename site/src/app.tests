@@ -1,9 +1,36 @@
-import test_tabs { BoundingBox, BrowserTab, css, role, wait }
-import ./driving { fire_at_once, is_within, loaded, open_job, open_mixed, open_term, window_of }
+import test_tabs { BoundingBox, BrowserTab, css, open_tab, role, wait }
+import ./driving {
+  drag_in, fire_at_once, is_within, loaded, open_job, open_mixed, open_term, window_of,
+}
 import ./rules/jobs { jobs }
 import ./rules/sample_terms { good, idle }
 
 with test_tabs
+
+test "the README's example plays as it's written" {
+  tab = open_tab("/")
+  drag_in(tab, "Shelf, 15 wide", 7.5, 4.5)
+  for (lot, across, up, heat) in [
+    ("Ines's oxblood mug", 7.5, 0.5, 1322),
+    ("Tomas's honey mug", 9.5, 5.5, 1234),
+    ("Wren's turquoise bud vase", 3.0, 5.5, 1207),
+  ] {
+    drag_in(tab, lot, across, up)
+    expect tab.texts(css(".facts p")) == ["The heat here is {heat}°, which is right for it."]
+  }
+
+  expect loaded(tab) == [
+    "Shelf, 15 wide, 0 across and 4 up",
+    "Ines's oxblood mug, 6 across and 0 up",
+    "Tomas's honey mug, 8 across and 5 up",
+    "Wren's turquoise bud vase, 2 across and 5 up",
+  ]
+  expect tab.texts(css(".meter p")) == ["27 points if fired"]
+  fire_at_once(tab)
+  expect tab.texts(css(".verdict > *"))
+    == ["27 points", "Every pot came out well. The next star takes 40 points."]
+  expect tab.name_of(css(".verdict .stars")) == "1 of 3 stars"
+}
 
 test "the heat map's lowest row is hot in the middle and warm at the walls" {
   tab = open_job("first-firing")

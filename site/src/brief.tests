@@ -1,6 +1,6 @@
 import test_tabs { css, open_tab }
 import ./driving { drag_in, fire_at_once, loaded, open_term, pots_on_rack, standing }
-import ./rules/sample_terms { good, idle }
+import ./rules/sample_terms { Layout, good, idle }
 
 with test_tabs
 
@@ -44,6 +44,19 @@ test "a term's stars show only once its last kiln is open, and that outlasts a r
 test "a total can be negative" {
   expect open_term(idle).texts(css(".verdict > *"))
     == ["−131 points", "The term is over. The next star takes 150 points.", "Your best is −131"]
+}
+
+test "a total of one point, or of minus one, is in the singular" {
+  (loading, total, names): (Layout, Text, Text) = each(
+    ([("honey mug", 1, 0)], "−1 point", "Bo, Ines, Kenji, Noor and Wren"),
+    ([("honey mug", 1, 0), ("bare rice bowl", 8, 0)], "1 point", "Bo, Ines, Kenji and Wren"),
+  )
+
+  tab = open_term([], loading)
+  fire_at_once(tab)
+  expect tab.texts(css(".verdict h2")) == [total]
+  tab.click("On to week 2")
+  expect standing(tab)[1] == "{total} so far. Passed over last week: {names}."
 }
 
 test "a week can be loaded, fired and left by the keys alone" {

@@ -1,5 +1,5 @@
 import test_tabs { css, wait }
-import ./driving { fire_at_once, loaded, open_job, open_mixed }
+import ./driving { fire_at_once, loaded, open_job, open_mixed, three_pots }
 import ./rules/jobs { jobs }
 
 with test_tabs
@@ -82,4 +82,14 @@ test "a firing's stars show only once the kiln is open, and those from before st
   tab.click("Skip the wait")
   expect tab.name_of(css("nav button:first-child")) == "First firing, 3 of 3 stars"
   expect tab.count(css("nav .is-earned")) == 3
+}
+
+test "with reduced motion, the kiln opens at once, and the job has its star" {
+  tab = open_job("first-firing", three_pots)
+  is_reduced = each(true, false)
+  tab.set_reduced_motion(is_reduced)
+  tab.click("Fire the kiln")
+  expect tab.is_visible("Skip the wait") == not is_reduced
+  expect tab.texts(css(".verdict h2")) == [if is_reduced { "27 points" } else { "Firing…" }]
+  expect tab.is_visible("First firing, 1 of 3 stars") == is_reduced
 }

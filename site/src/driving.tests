@@ -111,6 +111,9 @@ pub const mixed: List<Placement> = [
 
 pub fn open_mixed() -> BrowserTab { open_job("first-firing", mixed) }
 
+// It's the README's example: a shelf, an oxblood mug, the honey mug and a turquoise bud vase.
+pub const three_pots: List<Placement> = [(0, 0, 4), (1, 6, 0), (4, 8, 5), (6, 2, 5)]
+
 pub fn fire_at_once(tab: BrowserTab) {
   tab.click("Fire the kiln")
   tab.click("Skip the wait")

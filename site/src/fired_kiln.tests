@@ -1,6 +1,6 @@
 import test_tabs { BoundingBox, BrowserTab, css, wait }
 import ./art/scale { at_base }
-import ./driving { fire_at_once, mixed, open_job, open_term }
+import ./driving { click_at, fire_at_once, mixed, open_job, open_term, three_pots }
 import ./rules/firing { Outcome, fire }
 import ./rules/job { Job, Placement, plan_of }
 import ./rules/jobs { jobs }
@@ -52,6 +52,49 @@ test "on a phone, a spoiled pot has its badge in place of a word that would be t
   tab.resize(390, 800)
   expect words_shown(tab) == 0
   expect tab.bounding_boxes(css(".result")).count(box => box.height >= 14.0) == 6
+}
+
+// Each result in the order of loading, as its word or else as the outcome that its mark stands for.
+fn results_shown(tab: BrowserTab) -> List<Text> {
+  wait(100ms)
+  List.filled_by(tab.count(css(".result")), i => {
+    result = ":nth-child({i + 1} of .result)"
+    if tab.count(css("{result} .tag")) > 0 { return tab.texts(css("{result} .tag"))[0] }
+    "{tab.attribute(css("{result} .heat-badge"), "data-outcome") else "no"} mark"
+  })
+}
+
+test "spoiled pots wear words on a laptop and a tablet, and marks in a low window" {
+  tab = open_job("first-firing", [(1, 0, 0), (4, 6, 0), (8, 11, 0)])
+  fire_at_once(tab)
+  expect tab.texts(css(".verdict h2")) == ["4 points"]
+  for (width, height) in [(1280, 800), (1024, 768)] {
+    tab.resize(width, height)
+    expect results_shown(tab) == ["fused", "overfired", "sound mark"]
+  }
+
+  for (width, height) in [(932, 430), (740, 330)] {
+    tab.resize(width, height)
+    expect results_shown(tab) == ["fused mark", "overfired mark", "sound mark"]
+  }
+}
+
+test "only a left click on a pot in the opened kiln picks it" {
+  tab = open_job("first-firing", three_pots)
+  tab.click("Fire the kiln")
+  click_at(tab, 9.5, 6.5)
+  tab.click("Skip the wait")
+  expect tab.texts(css(".facts h3")) == ["The kiln is open"]
+  expect tab.count(css(".is-inspected")) == 0
+
+  click_at(tab, 9.5, 6.5)
+  expect tab.texts(css(".pyrometer")) == ["1234° warm"]
+
+  // These are the shelf, a post and an empty square.
+  for (across, up) in [(5.5, 4.5), (0.5, 1.5), (12.5, 8.5)] { click_at(tab, across, up) }
+  tab.right_click(css(".fired:has([data-glaze=oxblood])"))
+  expect tab.texts(css(".pyrometer")) == ["1234° warm"]
+  expect tab.count(css(".is-inspected [data-glaze=honey]")) == 1
 }
 
 fn middle_of(box: BoundingBox) -> (F64, F64) { (box.x + box.width / 2.0, box.y + box.height / 2.0) }

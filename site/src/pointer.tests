@@ -1,5 +1,5 @@
 import test_tabs { BrowserTab, css, role, wait }
-import ./driving { click_at, drag_in, loaded, open_job, open_term, point, storage_key }
+import ./driving { click_at, drag_in, loaded, open_job, open_term, point, storage_key, three_pots }
 import ./rules/sample_terms { idle }
 
 with test_tabs
@@ -31,6 +31,22 @@ test "a click picks a pot up and another puts it down, until its lot runs out" {
   }
 
   expect loaded(tab) == ["{mug}, 1 across and 0 up", "{mug}, 6 across and 0 up"]
+}
+
+test "only the left button puts a piece down" {
+  tab = open_job("first-firing", three_pots)
+  click_at(tab, 5.5, 4.5)
+  tab.press("backspace")
+  expect loaded(tab) == ["{mug}, 6 across and 0 up"] and tab.texts(css(".meter b")) == ["9"]
+
+  // The cup shows where it's aimed, so its middle is on the line between columns 3 and 4.
+  cup = "Ines's plum cup"
+  tab.click(cup)
+  point(tab, 4.0, 0.5)
+  tab.right_click(css("#piece-3"))
+  expect tab.attribute(cup, "aria-pressed") == "true" and tab.texts(css(".meter b")) == ["9"]
+  click_at(tab, 4.0, 0.5)
+  expect loaded(tab)[1] == "{cup}, 3 across and 0 up" and tab.texts(css(".meter b")) == ["15"]
 }
 
 test "a shelf is raised by its post, and takes its pot along" {
