@@ -81,8 +81,8 @@ def a_tap_anywhere_on_the_damper_moves_it(tab, job, window):
     places = [(box["left"] + 6, box["bottom"] - 2), (box["right"] - 6, box["bottom"] - 2)]
     for i, place in enumerate(places + [tab.middle(".damper")]):
         tab.touch([place], 40)
-        setting = "Damper open" if i % 2 else "Damper closed"
-        expect(text(tab, ".damper"), setting, f"{job} at {window}, a tap at {place}")
+        label = "Damper open" if i % 2 else "Damper closed"
+        expect(text(tab, ".damper"), label, f"{job} at {window}, a tap at {place}")
 
 
 def a_pot_is_dragged_from_under_the_damper(tab):

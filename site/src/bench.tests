@@ -1,6 +1,6 @@
-import test_tabs { BoundingBox, BrowserTab, css, wait }
+import test_tabs { BrowserTab, css, wait }
 import ./driving {
-  click_at, is_within, loaded, open_job, open_term, pots_on_rack, standing, window_of,
+  click_at, is_within, loaded, open_job, open_term, pots_on_rack, standing, tap_at, window_of,
 }
 import ./rules/jobs { jobs }
 import ./rules/sample_terms { idle }
@@ -38,8 +38,7 @@ test "on a phone, a finger follows the sign to a bare planter, and loads it" {
 
   expect signs(tab) == ["left"] and is_in_sight(tab, planter)
   tab.tap(planter)
-  tab.finger_down(css("#kiln"), 70.0, -15.0)
-  tab.finger_up()
+  tap_at(tab, 7.0, 1.5)
   expect loaded(tab) == ["{planter}, 5 across and 0 up"]
 }
 
@@ -113,16 +112,12 @@ test "when the window ends above the foot of the rack, a sign in the window lead
     and bare.y + bare.height <= window.height + 1.0
 }
 
-fn overlaps(a: BoundingBox, b: BoundingBox) -> Bool {
-  a.x < b.x + b.width and b.x < a.x + a.width and a.y < b.y + b.height and b.y < a.y + a.height
-}
-
 // The position of each lot that shows whole, with no button over it.
 fn lots_in_sight(tab: BrowserTab) -> List<Int> {
   (bench, lots) = (tab.bounding_box(css(".bench")), tab.bounding_boxes(css(".lot")))
   buttons = signs(tab).map(way => tab.bounding_box(more(way)))
   List.filled_by(lots.size, i => i).filter(i => {
-    is_within(lots[i], bench) and not buttons.any(button => overlaps(button, lots[i]))
+    is_within(lots[i], bench) and not buttons.any(button => button.overlaps(lots[i]))
   })
 }
 
@@ -162,14 +157,13 @@ test "on a phone, a finger reaches every lot of an idle term's last week" {
   expect seen.size == lots and lots == 18
   tab.tap("Kenji's oxblood moon jar")
   expect tab.texts(css(".facts .notes")) == ["Promised for this week."]
-  tab.finger_down(css("#kiln"), 45.0, -15.0)
-  tab.finger_up()
+  tap_at(tab, 4.5, 1.5)
   expect loaded(tab) == ["Kenji's oxblood moon jar, 2 across and 0 up"]
 }
 
 fn covers_a_heading(tab: BrowserTab) -> Bool {
   buttons = signs(tab).map(way => tab.bounding_box(more(way)))
-  tab.bounding_boxes(css(".plank h3")).any(heading => buttons.any(it => overlaps(it, heading)))
+  tab.bounding_boxes(css(".plank h3")).any(heading => buttons.any(it => it.overlaps(heading)))
 }
 
 test "on a phone, no sign covers a heading, however the rack is scrolled" {

@@ -1,9 +1,10 @@
 import json
 import test_tabs { BrowserTab, css, open_blank_tab, open_tab }
 import ./driving {
-  cup_and_mug, drag_in, fire_at_once, loaded, mixed, open_job, open_mixed, setting, storage_key,
+  damper_label, drag_in, fire_at_once, loaded, mixed, open_job, open_mixed, storage_key,
 }
 import ./rules/jobs { jobs }
+import ./rules/samples { cup_and_mug }
 
 with test_tabs
 
@@ -127,9 +128,9 @@ test "the best stack comes back with its damper, in one step of Undo, and earns 
   expect offered(tab) == "15 points, 0 of 3 stars"
 
   tab.click(css(button))
-  expect setting(tab) == "Damper closed" and loaded(tab).size == 2
+  expect damper_label(tab) == "Damper closed" and loaded(tab).size == 2
   tab.click("Undo")
-  expect setting(tab) == "Damper open" and loaded(tab).is_empty()
+  expect damper_label(tab) == "Damper open" and loaded(tab).is_empty()
   tab.click("Redo")
   expect earned(tab) == "15 points, 0 of 3 stars"
 }
@@ -141,7 +142,7 @@ test "a stack that was kept before kilns had dampers comes back with it open" {
   tab.click("Damper open")
   expect offered(tab) == "6 points, 0 of 3 stars"
   tab.click(css(button))
-  expect setting(tab) == "Damper open"
+  expect damper_label(tab) == "Damper open"
 }
 
 fn move_cup_twice(tab: BrowserTab, key: Str) {

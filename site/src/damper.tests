@@ -1,11 +1,11 @@
 import test_tabs { BrowserTab, css, open_tab }
 import ./driving {
-  cup_and_mug, damper, drag_in, fire_at_once, loaded, mark_at, mixed, open_job, open_term, point,
-  setting,
+  damper, damper_label, drag_in, fire_at_once, loaded, mark_at, mixed, open_job, open_term, point,
 }
 import ./rules/job { Placement }
 import ./rules/jobs { jobs }
 import ./rules/sample_terms { good }
+import ./rules/samples { cup_and_mug }
 
 with test_tabs
 
@@ -96,16 +96,16 @@ test "moving the damper is a step of Undo, is saved for its own job, and outlast
   pieces = loaded(tab)
   tab.click("Damper open")
   tab.click("Undo")
-  expect setting(tab) == "Damper open" and loaded(tab) == pieces and tab.is_disabled("Undo")
+  expect damper_label(tab) == "Damper open" and loaded(tab) == pieces and tab.is_disabled("Undo")
   expect meter(tab)[0] == "6 points if fired"
   tab.click("Redo")
-  expect setting(tab) == "Damper closed" and loaded(tab) == pieces
+  expect damper_label(tab) == "Damper closed" and loaded(tab) == pieces
   tab.reload()
-  expect setting(tab) == "Damper closed" and meter(tab) == ["15 points if fired"]
+  expect damper_label(tab) == "Damper closed" and meter(tab) == ["15 points if fired"]
 
   for other in ["Bowl night", "The term"] {
     tab.click("{other}, 0 of 3 stars")
-    expect setting(tab) == "Damper open"
+    expect damper_label(tab) == "Damper open"
   }
 
   tab.click("First firing, 0 of 3 stars")
@@ -138,7 +138,7 @@ test "the keys reach the damper from the plate and work it, and a pot stays in t
   tab.press("space")
   expect tab.is_focused("Damper open")
   tab.press("ctrl+z")
-  expect setting(tab) == "Damper closed" and loaded(tab).is_empty()
+  expect damper_label(tab) == "Damper closed" and loaded(tab).is_empty()
 
   tab.press_in("Tomas's honey mug", "enter")
   tab.press_in(css(damper), "enter")
@@ -151,7 +151,7 @@ test "a drag that ends on the damper doesn't move it" {
   tab.pointer_down()
   point(tab, 13.0, 13.0)
   tab.pointer_up()
-  expect setting(tab) == "Damper open" and tab.count(css(".carried")) == 0
+  expect damper_label(tab) == "Damper open" and tab.count(css(".carried")) == 0
 }
 
 test "in each kiln and window, the damper is by the kiln and hides nothing" {

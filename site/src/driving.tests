@@ -96,6 +96,11 @@ pub fn click_at(tab: BrowserTab, across: F64, up: F64) {
   tab.pointer_up()
 }
 
+pub fn tap_at(tab: BrowserTab, across: F64, up: F64) {
+  tab.finger_down(css("#kiln"), across * 10.0, -up * 10.0)
+  tab.finger_up()
+}
+
 pub fn drag_in(tab: BrowserTab, lot: Str, across: F64, up: F64) {
   tab.hover(lot)
   tab.pointer_down()
@@ -121,7 +126,4 @@ pub fn fire_at_once(tab: BrowserTab) {
 
 pub const damper = ".damper"
 
-pub fn setting(tab: BrowserTab) -> Text { tab.name_of(css(damper)) }
-
-// In the first job, the plum cup is safe either way, and the honey mug only with the damper closed.
-pub const cup_and_mug: List<Placement> = [(3, 3, 0), (4, 10, 0)]
+pub fn damper_label(tab: BrowserTab) -> Text { tab.name_of(css(damper)) }

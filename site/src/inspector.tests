@@ -1,5 +1,5 @@
 import test_tabs { BrowserTab, css, wait }
-import ./driving { click_at, is_within, loaded, open_job, open_term, point, window_of }
+import ./driving { click_at, is_within, loaded, open_job, open_term, point, tap_at, window_of }
 import ./rules/heat { heat_at }
 import ./rules/jobs { jobs }
 import ./rules/parts { Square }
@@ -134,8 +134,7 @@ test "on a narrow phone, all of what a pot needs can be read, in the hand and in
   need = tab.bounding_box(css(".facts small"))
   expect need.y + need.height - tab.bounding_box(css("#top")).y <= 640.0
 
-  tab.finger_down(css("#kiln"), 70.0, -15.0)
-  tab.finger_up()
+  tap_at(tab, 7.0, 1.5)
   expect tab.texts(css(".facts small")) == ["needs 1160–1219° (cone 4)"]
   expect not tab.overflows_horizontally(css("html, .inspector, .facts, .handling"))
 }

@@ -1,11 +1,10 @@
 import random
 import test_tabs { BrowserTab, css }
 import ./driving { fire_at_once, mark_at, open_job, open_mixed, open_term }
-import ./rules/aiming { landing }
 import ./rules/job { plan_of }
 import ./rules/jobs { jobs }
-import ./rules/moves { put }
 import ./rules/sample_terms { bad, good, idle, with_extra_cup, with_fused_mug }
+import ./rules/samples { drop_at_random }
 
 with test_tabs
 
@@ -60,15 +59,11 @@ table mark_for(outcome: Str) -> Str {
 test "in every job, the meter and the marks foretell what the opened kiln shows" {
   set_time_limit(120s)
   number = each(0..8)
-  (job, stock) = (jobs[number], jobs[number].stock())
+  job = jobs[number]
 
   // It's the job's example, with a few pieces dropped in at random or moved.
   var rng = random.new(u64(number)), stack = job.stack_or_empty(job.example)
-  for _ in 0..8 {
-    piece = stock[rng.below(stock.size)]
-    place = landing(stack, piece, rng.below(job.kiln.width), rng.below(job.kiln.height))
-    stack = put(stack, place) catch _ { continue }
-  }
+  drop_at_random(edit stack, job, 8, edit rng)
 
   tab = open_job(job.name, plan_of(stack))
   if each(false, true) { tab.click("Damper open") }

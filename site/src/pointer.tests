@@ -1,5 +1,7 @@
 import test_tabs { BrowserTab, css, role, wait }
-import ./driving { click_at, drag_in, loaded, open_job, open_term, point, storage_key, three_pots }
+import ./driving {
+  click_at, drag_in, loaded, open_job, open_term, point, storage_key, tap_at, three_pots,
+}
 import ./rules/sample_terms { idle }
 
 with test_tabs
@@ -99,8 +101,7 @@ test "a touch that's interrupted leaves the pot where it was, and a second finge
 test "a finger taps a pot on the rack, and then its place" {
   tab = open_job("first-firing")
   tab.tap(mug)
-  tab.finger_down(css("#kiln"), 75.0, -15.0)
-  tab.finger_up()
+  tap_at(tab, 7.5, 1.5)
   expect loaded(tab) == ["{mug}, 6 across and 0 up"]
 }
 
@@ -130,8 +131,7 @@ test "a pot that's put down by tapping a shelf is the one that then goes back to
   tab = open_job("first-firing", [(0, 0, 4), (2, 1, 5)])
   before = loaded(tab)
   tab.tap(mug)
-  tab.finger_down(css("#kiln"), 75.0, -45.0)
-  tab.finger_up()
+  tap_at(tab, 7.5, 4.5)
   expect loaded(tab).size == 3
   tab.tap("Back to the rack")
   expect loaded(tab) == before
@@ -145,13 +145,7 @@ test "whatever a finger or a mouse puts a piece down on, that piece is then the 
   is_by_finger = each(false, true)
   for (across, up) in [(4.5, 1.0), (2.5, 4.5), (12.5, 2.0), (7.7, 6.0), (10.5, 9.0)] {
     tab.click(bowl)
-    if is_by_finger {
-      tab.finger_down(css("#kiln"), across * 10.0, -up * 10.0)
-      tab.finger_up()
-    } else {
-      click_at(tab, across, up)
-    }
-
+    if is_by_finger { tap_at(tab, across, up) } else { click_at(tab, across, up) }
     expect tab.attribute(bowl, "aria-description") == "3 waiting"
     expect tab.texts(css(".facts h3")) == ["{bowl} needs 1130° or more"]
     tab.click("Undo")
@@ -160,9 +154,8 @@ test "whatever a finger or a mouse puts a piece down on, that piece is then the 
 
 test "a finger taps a piece to inspect it, and an empty square to let go of it" {
   tab = open_job("first-firing", [(1, 4, 0)])
-  for (x, title) in [(55.0, "{mug} needs 1280–1339° (cone 10)"), (115.0, "Nothing is selected")] {
-    tab.finger_down(css("#kiln"), x, -15.0)
-    tab.finger_up()
+  for (x, title) in [(5.5, "{mug} needs 1280–1339° (cone 10)"), (11.5, "Nothing is selected")] {
+    tap_at(tab, x, 1.5)
     expect tab.texts(css(".facts h3")) == [title]
   }
 }

@@ -1,7 +1,7 @@
 // The very texts that are in the browser's storage. They're spelled out here, and not made by the
 // game's own types, so that a change to those types can't go unnoticed.
 import test_tabs { BrowserTab, css, open_blank_tab, open_tab }
-import ./driving { drag_in, fire_at_once, setting, standing }
+import ./driving { damper_label, drag_in, fire_at_once, standing }
 
 with test_tabs
 
@@ -43,9 +43,9 @@ test "a job and two weeks of a term are written as these texts" {
 test "a browser that has only those texts goes on from there" {
   tab = open_with(todays)
   expect standing(tab)[0] == "Week 3 of 4" and standing(tab)[1].starts_with("−26 points so far.")
-  expect setting(tab) == "Damper closed"
+  expect damper_label(tab) == "Damper closed"
   tab.click("First firing, 0 of 3 stars")
-  expect setting(tab) == "Damper closed" and tab.texts(css(".meter b")) == ["15"]
+  expect damper_label(tab) == "Damper closed" and tab.texts(css(".meter b")) == ["15"]
   expect tab.texts(css(".kept small")) == ["15 points"] and tab.is_disabled(css(".kept"))
 }
 
@@ -64,7 +64,7 @@ test "texts from before kilns had dampers open with each one open, and gain only
     `{"restarts":0,"fired":[[[8,2,0]]],"plan":[[21,4,0]]}`,
   ])
 
-  expect setting(tab) == "Damper open" and tab.texts(css(".meter b")) == ["6"]
+  expect damper_label(tab) == "Damper open" and tab.texts(css(".meter b")) == ["6"]
   expect tab.texts(css(".kept small")) == ["6 points"] and tab.is_disabled(css(".kept"))
   fire_at_once(tab)
   tab.click("Bowl night, 0 of 3 stars")

@@ -1,7 +1,7 @@
 import test_tabs { BrowserTab, css, open_blank_tab, open_tab, wait }
 import ./driving {
-  drag_in, fire_at_once, loaded, logbook_of, open_job, open_mixed, open_term, pots_on_rack, setting,
-  standing, storage_key, term_key,
+  damper_label, drag_in, fire_at_once, loaded, logbook_of, open_job, open_mixed, open_term,
+  pots_on_rack, standing, storage_key, term_key,
 }
 import ./rules/parts { Part }
 import ./rules/sample_terms { Layout, bad, good, idle, played, stack_in }
@@ -140,7 +140,7 @@ test "a move in a tab that slept while the damper was closed doesn't open it aga
   newer = `{"plans":{"first-firing":[[1,4,0]]},"dampers":{"first-firing":"closed"}}`
   tab.store(:local, storage_key, newer, is_heard: false)
   tab.press_in(css("#piece-1"), "right")
-  expect setting(tab) == "Damper closed" and tab.is_disabled("Undo")
+  expect damper_label(tab) == "Damper closed" and tab.is_disabled("Undo")
   expect loaded(tab) == ["Ines's oxblood mug, 4 across and 0 up"]
 }
 
@@ -148,12 +148,12 @@ test "a damper that's moved in another tab moves here, but not in a kiln that's 
   tab = open_job("first-firing", [(1, 4, 0)])
   other = open_tab("/")
   other.click("Damper open")
-  expect setting(tab) == "Damper closed"
+  expect damper_label(tab) == "Damper closed"
   fire_at_once(tab)
   other.click("Damper closed")
-  expect setting(tab) == "Damper closed"
+  expect damper_label(tab) == "Damper closed"
   tab.click("Restack")
-  expect setting(tab) == "Damper open"
+  expect damper_label(tab) == "Damper open"
 }
 
 const week_2: List<Text> = [
@@ -188,17 +188,17 @@ test "a week keeps the damper that it was lit with, and the next starts with it 
   tab.reload()
   expect fire_week(tab) == "31" and tab.is_disabled("Damper closed")
   tab.click("On to week 2")
-  expect setting(tab) == "Damper open" and tab.is_disabled("Undo")
+  expect damper_label(tab) == "Damper open" and tab.is_disabled("Undo")
   tab.reload()
   expect standing(tab)[1].starts_with("31 points so far.") and pots_on_rack(tab) == 21
 
   tab.click("Damper open")
   tab.click("Bowl night, 0 of 3 stars")
-  expect setting(tab) == "Damper open"
+  expect damper_label(tab) == "Damper open"
   tab.click("The term, 0 of 3 stars")
-  expect setting(tab) == "Damper closed"
+  expect damper_label(tab) == "Damper closed"
   wake_to(tab, :restart)
-  expect setting(tab) == "Damper open"
+  expect damper_label(tab) == "Damper open"
 }
 
 test "a finished term's last kiln still shows its damper after a reload" {

@@ -1,8 +1,6 @@
 import ../rules/job { plan_of }
 import ../rules/jobs { jobs }
-import ../rules/samples { crammed }
-
-type JobNumber = Int where 0 <= it <= 7
+import ../rules/samples { JobNumber, crammed }
 
 // A mark's symbol fills the middle two thirds of its disc, and a word all of its label.
 fn hides(over: Extent, under: Extent) -> Bool {

@@ -1,4 +1,5 @@
 import ./jobs { jobs }
+import ./samples { cup_and_mug }
 
 const first = jobs[0]
 const winter = jobs[7]
@@ -50,7 +51,6 @@ test "the kiln holds the kept stack if like pieces are in the same places, and n
 }
 
 test "a stack is kept with its damper, and the same pieces under the other damper aren't it" {
-  cup_and_mug: List<Placement> = [(3, 3, 0), (4, 10, 0)]
   var keeping = after_firing(first, [cup_and_mug])
   expect keeping.kept_for(first)?.score.points == 6
   keeping.offer(first, cup_and_mug, :closed)

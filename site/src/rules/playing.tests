@@ -5,9 +5,9 @@ import ./job { Job, plan_of }
 import ./jobs { jobs }
 import ./moves { fits, put, remove }
 import ./parts { Part }
+import ./samples { JobNumber }
 import ./stack { Stack }
 
-type JobNumber = Int where 0 <= it <= 7
 type Pick = Int where 0 <= it <= 35
 type Aim = Int where -2 <= it <= 27
 type Gesture = drop(Pick, left: Aim, row: Aim) | nudge(Pick, Direction) | unload(Pick)

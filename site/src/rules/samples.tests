@@ -1,11 +1,17 @@
 // Short ways for tests to write parts and stacks.
 import random
 import ./aiming { landing }
-import ./job { Job }
+import ./job { Job, Placement }
 import ./moves { put }
 import ./parts { Part, Position, ShelfWidth }
 import ./pots { Glaze, Length, Pot, Shape }
 import ./stack { Stack }
+
+// A job's position in the list of jobs, for a test to generate.
+pub type JobNumber = Int where 0 <= it <= 7
+
+// In the first job, the plum cup is safe either way, and the honey mug only with the damper closed.
+pub const cup_and_mug: List<Placement> = [(3, 3, 0), (4, 10, 0)]
 
 pub fn bare(id: Int, shape: Shape, left: Position, bottom: Position) -> Part {
   Part { id, kind: :pot(Pot { maker: "Bo", shape }), left, bottom }
@@ -21,6 +27,16 @@ pub fn shelf(id: Int, width: ShelfWidth, left: Position, bottom: Position) -> Pa
 
 pub fn post(id: Int, height: Length, left: Position, bottom: Position) -> Part {
   Part { id, kind: :post(height), left, bottom }
+}
+
+// Each try drops any of the job's pieces anywhere, and moves it if it's already in the kiln.
+pub fn drop_at_random(edit stack: Stack, job: Job, tries: Int, edit rng: random.Rng) {
+  stock = job.stock()
+  for _ in 0..tries {
+    piece = stock[rng.below(stock.size)]
+    place = landing(stack, piece, rng.below(job.kiln.width), rng.below(job.kiln.height))
+    stack = put(stack, place) catch _ { continue }
+  }
 }
 
 // The whole rack is dropped in at random, with bowls aimed into nests and pots up against them.

@@ -1,8 +1,7 @@
 import random
-import ./aiming { landing }
 import ./kilns { Damper }
-import ./moves { put }
 import ./sample_terms { Layout, bad, good, idle, played, with_extra_cup, with_fused_mug }
+import ./samples { drop_at_random }
 
 fn rack(term: Term) -> List<Text> { term.job().stock().filter_map(piece => piece.pot()?.name()) }
 
@@ -71,8 +70,8 @@ test "a pot that's lost before its week is charged in that week" {
     == ["oxblood mug, oxblood mug", "plum teapot"]
 }
 
-// A plain model, from the ticket's words. It moves pots between lists, and finds each by what it
-// is.
+// A plain model of the term's rules, as the README gives them. It moves pots between lists, and
+// finds each by what it is.
 data Model {
   rack: List<Pot> = [],
   home: List<Pot> = [],
@@ -129,12 +128,8 @@ test "a term that's stacked at random agrees with a plain model" (seed: u64) {
     expect described(stock.filter_map(piece => piece.pot())) == described(model.rack)
 
     var stack = Stack.empty(job.kiln, Damper.all[rng.below(2)])
-    for _ in 0..rng.below(25) {
-      piece = stock[rng.below(stock.size)]
-      place = landing(stack, piece, rng.below(job.kiln.width), rng.below(job.kiln.height))
-      stack = put(stack, place) catch _ { continue }
-    }
-
+    tries = rng.below(25)
+    drop_at_random(edit stack, job, tries, edit rng)
     term = term.after(stack)
     model.settle(week, fire(stack))
     expect term.total() == model.total and term.passed_over_last_week() == model.passed_over
