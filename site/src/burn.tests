@@ -93,3 +93,34 @@ test "with reduced motion, the kiln opens at once, and the job has its star" {
   expect tab.texts(css(".verdict h2")) == [if is_reduced { "27 points" } else { "Firing…" }]
   expect tab.is_visible("First firing, 1 of 3 stars") == is_reduced
 }
+
+test "a star leads on to the next job, unless it was the last" {
+  tab = open_job("first-firing", jobs[0].example)
+  fire_at_once(tab)
+  tab.click("Next firing")
+  expect tab.texts(css("h2")) == ["Bowl night"]
+
+  last = open_job("winter-market", jobs[7].example)
+  fire_at_once(last)
+  expect last.texts(css(".verdict h2")) == ["119 points"] and not last.is_visible("Next firing")
+}
+
+test "the technician's stack earns the player nothing, and leaves theirs alone" {
+  tab = open_mixed()
+  before = loaded(tab)
+  fire_at_once(tab)
+  tab.click("See how the technician would stack it")
+  tab.click("Skip the wait")
+  expect tab.texts(css(".verdict h2")) == ["60 points"]
+  tab.click("Back to my stack")
+  expect loaded(tab) == before
+  expect tab.is_visible("First firing, 0 of 3 stars") and tab.is_visible("Your best is 13")
+}
+
+test "leaving in the middle of a firing gives no stars to the other job" {
+  tab = open_job("first-firing", jobs[0].example)
+  tab.click("Fire the kiln")
+  tab.click("Bowl night, 0 of 3 stars")
+  wait(5s)
+  expect tab.is_visible("Bowl night, 0 of 3 stars") and tab.is_visible("The kiln is empty")
+}

@@ -116,12 +116,25 @@ pub const mixed: List<Placement> = [
 
 pub fn open_mixed() -> BrowserTab { open_job("first-firing", mixed) }
 
+// The floor has 10 of its 15 units covered, which is 66%, so it holds back 16 degrees.
+pub fn open_crowded() -> BrowserTab {
+  open_job("first-firing", [(0, 0, 4), (1, 2, 0), (4, 6, 0), (8, 10, 0), (2, 0, 5), (3, 3, 5)])
+}
+
 // It's the README's example: a shelf, an oxblood mug, the honey mug and a turquoise bud vase.
 pub const three_pots: List<Placement> = [(0, 0, 4), (1, 6, 0), (4, 8, 5), (6, 2, 5)]
 
 pub fn fire_at_once(tab: BrowserTab) {
   tab.click("Fire the kiln")
   tab.click("Skip the wait")
+}
+
+// Returns the total, which the meter has to have foretold.
+pub fn fire_week(tab: BrowserTab) -> Text {
+  foretold = tab.texts(css(".meter b"))[0]
+  fire_at_once(tab)
+  expect tab.texts(css(".verdict h2")) == ["{foretold} points"]
+  foretold
 }
 
 pub const damper = ".damper"

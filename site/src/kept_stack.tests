@@ -1,3 +1,4 @@
+// The stack of a job's best firing, and the button that brings it back.
 import json
 import test_tabs { BrowserTab, css, open_blank_tab, open_tab }
 import ./driving {
