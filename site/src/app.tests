@@ -1,6 +1,7 @@
 import test_tabs { BoundingBox, BrowserTab, css, open_tab, role, wait }
 import ./driving {
-  drag_in, fire_at_once, is_within, loaded, open_job, open_mixed, open_term, window_of,
+  drag_in, fire_at_once, is_within, loaded, open_example, open_job, open_mixed, open_term,
+  window_of,
 }
 import ./rules/jobs { jobs }
 import ./rules/sample_terms { good, idle }
@@ -79,7 +80,7 @@ test "the help gives the term's costs and goals" {
 }
 
 test "the widest job fits a phone, before and after its firing" {
-  tab = open_job("blue-month", jobs[5].example)
+  tab = open_example(jobs[5])
   tab.resize(360, 740)
   expect not tab.overflows_horizontally(css("html"))
   fire_at_once(tab)
@@ -88,7 +89,7 @@ test "the widest job fits a phone, before and after its firing" {
 
 test "nothing that's done at random makes the page panic" {
   set_time_limit(120s)
-  open_job("bowl-night", jobs[1].example).run_random_steps(60)
+  open_example(jobs[1]).run_random_steps(60)
 }
 
 test "nothing that's done at random in a term makes the page panic" {
@@ -113,7 +114,7 @@ test "on a phone, the first job's button to fire is in sight, whatever is select
 }
 
 test "a tall kiln is in view on a phone when it's fired from the foot of the page" {
-  tab = open_job("tall-order", jobs[3].example)
+  tab = open_example(jobs[3])
   tab.resize(360, 600)
   tab.click("Fire the kiln")
   wait(1s)
@@ -134,7 +135,7 @@ test "at 320 wide, every job and week fits, while it's stacked and once it's fir
   set_time_limit(120s)
   number = each(0..12)
   tab = if number < 8 {
-    open_job(jobs[number].name, jobs[number].example, has_touch: true)
+    open_example(jobs[number], has_touch: true)
   } else {
     open_term(good[..number - 8], good[number - 8], has_touch: true)
   }

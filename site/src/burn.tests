@@ -1,5 +1,5 @@
 import test_tabs { css, wait }
-import ./driving { fire_at_once, loaded, open_job, open_mixed, three_pots }
+import ./driving { fire_at_once, loaded, open_example, open_job, open_mixed, three_pots }
 import ./rules/jobs { jobs }
 
 with test_tabs
@@ -64,14 +64,14 @@ test "a pot that's still in the hand isn't fired" {
 }
 
 test "a firing's stars aren't lost by going on to another job while it heats" {
-  tab = open_job("first-firing", jobs[0].example)
+  tab = open_example(jobs[0])
   tab.click("Fire the kiln")
   tab.click("Bowl night, 0 of 3 stars")
   expect tab.name_of(css("nav button:first-child")) == "First firing, 3 of 3 stars"
 }
 
 test "a firing's stars show only once the kiln is open, and those from before stay meanwhile" {
-  tab = open_job("first-firing", jobs[0].example)
+  tab = open_example(jobs[0])
   tab.press_in(css("#piece-0"), "delete")
   fire_at_once(tab)
   tab.click("Restack")
@@ -95,12 +95,12 @@ test "with reduced motion, the kiln opens at once, and the job has its star" {
 }
 
 test "a star leads on to the next job, unless it was the last" {
-  tab = open_job("first-firing", jobs[0].example)
+  tab = open_example(jobs[0])
   fire_at_once(tab)
   tab.click("Next firing")
   expect tab.texts(css("h2")) == ["Bowl night"]
 
-  last = open_job("winter-market", jobs[7].example)
+  last = open_example(jobs[7])
   fire_at_once(last)
   expect last.texts(css(".verdict h2")) == ["119 points"] and not last.is_visible("Next firing")
 }
@@ -118,7 +118,7 @@ test "the technician's stack earns the player nothing, and leaves theirs alone" 
 }
 
 test "leaving in the middle of a firing gives no stars to the other job" {
-  tab = open_job("first-firing", jobs[0].example)
+  tab = open_example(jobs[0])
   tab.click("Fire the kiln")
   tab.click("Bowl night, 0 of 3 stars")
   wait(5s)

@@ -1,6 +1,6 @@
 import random
 import test_tabs { css, open_tab, role }
-import ./driving { loaded, open_job, point }
+import ./driving { loaded, open_example, open_job, point }
 import ./rules/aiming { step }
 import ./rules/jobs { jobs }
 import ./rules/moves { put, remove }
@@ -146,7 +146,7 @@ fn labels(stack: Stack) -> List<Text> {
 
 test "the page follows the rules and a plain list of undo steps, key by key" {
   set_time_limit(120s)
-  tab = open_job(bowl_night.name, bowl_night.example)
+  tab = open_example(bowl_night)
   var stacks: List<Stack> = [bowl_night.stack_or_empty(bowl_night.example)], at = 0
   for keystroke in keystrokes(each(1, 2)) {
     var changed: Stack? = none

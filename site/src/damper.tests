@@ -2,8 +2,8 @@ import test_tabs { BrowserTab, css, open_tab }
 import ./driving {
   damper, damper_label, drag_in, fire_at_once, loaded, mark_at, mixed, open_job, open_term, point,
 }
-import ./rules/job { Placement }
 import ./rules/jobs { jobs }
+import ./rules/plan { Placement }
 import ./rules/sample_terms { good }
 import ./rules/samples { cup_and_mug }
 

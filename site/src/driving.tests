@@ -1,36 +1,43 @@
 // What the page tests share.
 import json
 import test_tabs { BoundingBox, BrowserTab, css, open_blank_tab }
-import ./rules/job { Placement }
-import ./rules/logbook { Logbook, term_from }
-import ./rules/sample_terms { Layout, plan_in }
+import ./rules/job { Job }
+import ./rules/logbook { Logbook }
+import ./rules/plan { Placement }
+import ./rules/sample_terms { Layout, load, play }
 
 pub const storage_key = "stacking-the-kiln"
 
-// Opens the page as it would be if this job had been left with this plan.
-pub fn open_job(name: Str, plan: List<Placement> = [], has_touch: Bool = false) -> BrowserTab {
+// Opens the page as it would be if this job had been left with these pieces in its kiln.
+pub fn open_job(
+  name: Str,
+  placements: List<Placement> = [],
+  has_touch: Bool = false,
+) -> BrowserTab {
   tab = open_blank_tab()
   if has_touch { tab.add_touch_screen() }
   tab.store(
     :local,
     storage_key,
-    "\{\"job\":\"{name}\",\"plans\":\{\"{name}\":{json.encode(plan)}}}",
+    "\{\"job\":\"{name}\",\"plans\":\{\"{name}\":{json.encode(placements)}}}",
   )
   tab.visit("/")
   tab
 }
 
+// The technician's damper is always open.
+pub fn open_example(job: Job, has_touch: Bool = false) -> BrowserTab {
+  open_job(job.name, job.example.placements, has_touch)
+}
+
 pub const term_key = "stacking-the-kiln-term"
 
 // What's saved once these weeks have been fired, and the next has been loaded.
-pub fn logbook_of(fired: [Layout], loading: Layout = []) -> Logbook {
-  var book = Logbook {}
-  for layout in fired {
-    book.plan = plan_in(term_from(book.firings()), layout)
-    _ = book.light(copy book)
-  }
-
-  book.plan = plan_in(term_from(book.firings()), loading)
+pub fn logbook_of(fired: [Layout], loading: Layout = [], restarts: Int = 0) -> Logbook {
+  var book = Logbook()
+  for _ in 0..restarts { book.restart(book.stage()) }
+  play(edit book, fired)
+  load(edit book, loading)
   book
 }
 

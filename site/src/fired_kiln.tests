@@ -1,17 +1,18 @@
 import test_tabs { BoundingBox, BrowserTab, css, wait }
 import ./art/scale { at_base }
-import ./driving { click_at, fire_at_once, mixed, open_job, open_term, three_pots }
+import ./driving { click_at, fire_at_once, mixed, open_example, open_job, open_term, three_pots }
 import ./rules/firing { Outcome, fire }
-import ./rules/job { Job, Placement, plan_of }
+import ./rules/job { Job }
 import ./rules/jobs { jobs }
 import ./rules/parts { Square }
+import ./rules/plan { Placement, plan_of }
 import ./rules/sample_terms { bad, good }
-import ./rules/samples { crammed }
+import ./rules/samples { crammed, stack_of }
 
 with test_tabs
 
 test "once Open house is fired, all nine packs show in front of the pots" {
-  tab = open_job("open-house", jobs[2].example)
+  tab = open_example(jobs[2])
   tab.resize(1280, 800)
   fire_at_once(tab)
   expect tab.count(css(".load ~ .niche")) == 9
@@ -26,9 +27,9 @@ test "each pot has its result on show, and none covers a pack if its pot has roo
   set_time_limit(120s)
   number = each(0..5)
   tab = match number {
-    0 => open_job("open-house", jobs[2].example)
+    0 => open_example(jobs[2])
     1 => open_job("first-firing", mixed)
-    2 => open_job("bowl-night", jobs[1].example)
+    2 => open_example(jobs[1])
     3 => open_term([], bad[0])
     else => open_term([], good[0])
   }
@@ -99,10 +100,10 @@ test "only a left click on a pot in the opened kiln picks it" {
 
 fn middle_of(box: BoundingBox) -> (F64, F64) { (box.x + box.width / 2.0, box.y + box.height / 2.0) }
 
-// For each pot in the plan's order, the results whose middles are where that pot shows.
-fn worn(tab: BrowserTab, job: Job, plan: [Placement]) -> List<Text> {
+// For each pot in the order of loading, the results whose middles are where that pot shows.
+fn worn(tab: BrowserTab, job: Job, placements: [Placement]) -> List<Text> {
   wait(100ms)
-  (stack, chamber) = (job.stack_or_empty(plan), tab.bounding_box(css("#chamber")))
+  (stack, chamber) = (stack_of(job, placements), tab.bounding_box(css("#chamber")))
   side = chamber.width / F64(job.kiln.width)
   var found = Map<Int, List<Text>>()
   for outcome in Outcome.all {
@@ -122,8 +123,8 @@ fn worn(tab: BrowserTab, job: Job, plan: [Placement]) -> List<Text> {
   stack.pots().map(pot => found.get(pot.id)?.join(" and ") else "nothing")
 }
 
-fn open_fired(job: Job, plan: List<Placement>) -> BrowserTab {
-  tab = open_job(job.name, plan)
+fn open_fired(job: Job, placements: List<Placement>) -> BrowserTab {
+  tab = open_job(job.name, placements)
   fire_at_once(tab)
   tab
 }
@@ -131,22 +132,22 @@ fn open_fired(job: Job, plan: List<Placement>) -> BrowserTab {
 test "a sound mug beside a fused nest wears just its tick, whether it's loaded first or last" {
   mug: List<Placement> = [(26, 10, 7)]
   others: List<Placement> = [(0, 0, 6), (21, 7, 7), (22, 7, 8), (9, 2, 7)]
-  (plan, results) =
+  (placements, results) =
     each((mug + others, "sound, fused, fused, fused"), (others + mug, "fused, fused, fused, sound"))
 
-  tab = open_fired(jobs[6], plan)
+  tab = open_fired(jobs[6], placements)
   expect tab.texts(css(".verdict h2")) == ["3 points"]
   for (width, height) in [(1280, 800), (390, 800)] {
     tab.resize(width, height)
-    expect worn(tab, jobs[6], plan).join(", ") == results
+    expect worn(tab, jobs[6], placements).join(", ") == results
   }
 }
 
 test "a fused vase beside a sound nest wears no tick, and each bowl has its own" {
-  plan: List<Placement> = [(19, 7, 0), (20, 7, 1), (21, 7, 2), (17, 10, 0), (6, 13, 0)]
-  tab = open_fired(jobs[3], plan)
+  placements: List<Placement> = [(19, 7, 0), (20, 7, 1), (21, 7, 2), (17, 10, 0), (6, 13, 0)]
+  tab = open_fired(jobs[3], placements)
   expect tab.texts(css(".verdict h2")) == ["6 points"]
-  expect worn(tab, jobs[3], plan) == ["sound", "sound", "sound", "fused", "fused"]
+  expect worn(tab, jobs[3], placements) == ["sound", "sound", "sound", "fused", "fused"]
 }
 
 fn core_of(box: BoundingBox) -> BoundingBox {
@@ -159,10 +160,11 @@ test "in a crammed kiln of any size, each result is on its own pot's clay, and c
   set_time_limit(120s)
   (number, seed) = each((1, 1), (1, 2), (3, 1), (4, 1), (5, 1), (6, 1), (7, 1))
   (job, stack) = (jobs[number], crammed(jobs[number], seed))
-  tab = open_fired(job, plan_of(stack))
+  tab = open_fired(job, plan_of(stack).placements)
   for (width, height) in [(1280, 800), (1024, 768), (390, 800), (740, 330)] {
     tab.resize(width, height)
-    expect worn(tab, job, plan_of(stack)) == fire(stack).map(fired => Text(fired.outcome.name))
+    expect worn(tab, job, plan_of(stack).placements)
+      == fire(stack).map(fired => Text(fired.outcome.name))
     (results, niches) = (tab.bounding_boxes(css(".result")), tab.bounding_boxes(css(".niche")))
     for i, result in results {
       expect result.height >= 6.0

@@ -2,7 +2,8 @@
 import json
 import test_tabs { BrowserTab, css, open_blank_tab, open_tab }
 import ./driving {
-  damper_label, drag_in, fire_at_once, loaded, mixed, open_job, open_mixed, storage_key,
+  damper_label, drag_in, fire_at_once, loaded, mixed, open_example, open_job, open_mixed,
+  storage_key,
 }
 import ./rules/jobs { jobs }
 import ./rules/samples { cup_and_mug }
@@ -27,7 +28,7 @@ fn earned(tab: BrowserTab) -> Text {
 
 test "the best stack outlasts reloads and a worse firing, and comes back as one step of Undo" {
   set_time_limit(120s)
-  tab = open_job("first-firing", jobs[0].example)
+  tab = open_example(jobs[0])
   best = loaded(tab)
   expect offered(tab) == "nothing"
   tab.click("Fire the kiln")
@@ -55,7 +56,7 @@ test "the best stack outlasts reloads and a worse firing, and comes back as one 
 }
 
 test "on a tie, the earlier stack is the one that comes back" {
-  tab = open_job("first-firing", jobs[0].example)
+  tab = open_example(jobs[0])
   expect earned(tab) == "60 points, 3 of 3 stars"
   tab.press_in(css("#piece-3"), "left")
   expect loaded(tab).has("Ines's plum cup, 2 across and 0 up")
@@ -66,7 +67,7 @@ test "on a tie, the earlier stack is the one that comes back" {
 
 test "the kept stack is the one with most stars, though the best points are another's" {
   set_time_limit(120s)
-  tab = open_job("winter-market", jobs[7].example)
+  tab = open_example(jobs[7])
   tab.press_in(css("#piece-12"), "delete")
   best = loaded(tab)
   expect earned(tab) == "110 points, 3 of 3 stars"
@@ -152,7 +153,7 @@ fn move_cup_twice(tab: BrowserTab, key: Str) {
 }
 
 test "two tabs that fire at once keep the better stack, whichever is lit first" {
-  tab = open_job("first-firing", jobs[0].example)
+  tab = open_example(jobs[0])
   other = open_tab("/")
 
   // Two steps to the left, the cup fuses to the post.
@@ -170,7 +171,7 @@ test "two tabs that fire at once keep the better stack, whichever is lit first" 
 
 // Saves what another tab would on firing the first job's example, without this one hearing it.
 fn sleep_through_best_firing(tab: BrowserTab) {
-  plans = "\"plans\":\{\"first-firing\":{json.encode(jobs[0].example)}}"
+  plans = "\"plans\":\{\"first-firing\":{json.encode(jobs[0].example.placements)}}"
   tab.store(:local, storage_key, "\{\"job\":\"first-firing\",{plans}}", is_heard: false)
   tab.store(:local, "stacking-the-kiln-kept", "\{{plans}}", is_heard: false)
 }
@@ -211,8 +212,8 @@ test "a stack is kept until the page closes, even when nothing can be saved" {
 }
 
 test "a tab that slept while another job was opened keeps its firing for its own job" {
-  tab = open_job("first-firing", jobs[0].example)
-  plans = "\"plans\":\{\"first-firing\":{json.encode(jobs[0].example)}}"
+  tab = open_example(jobs[0])
+  plans = "\"plans\":\{\"first-firing\":{json.encode(jobs[0].example.placements)}}"
   opened = each("bowl-night", "term")
   tab.store(:local, storage_key, "\{\"job\":\"{opened}\",{plans}}", is_heard: false)
   tab.click("Fire the kiln")

@@ -1,5 +1,5 @@
 import test_tabs { BrowserTab, css }
-import ./driving { fire_at_once, mark_at, open_job, open_mixed }
+import ./driving { fire_at_once, mark_at, open_example, open_job, open_mixed }
 import ./rules/jobs { jobs }
 
 with test_tabs
@@ -17,7 +17,7 @@ fn edges(tab: BrowserTab, target: Str, units_across: Int) -> List<Int> {
 test "each piece is drawn in the squares that the rules give it" {
   set_time_limit(120s)
   for job in [jobs[1], jobs[3], jobs[4], jobs[5]] {
-    tab = open_job(job.name, job.example)
+    tab = open_example(job)
     stack = job.stack_from(job.example) else panic("the example can't stand")
     for piece in stack.pieces() {
       expect edges(tab, css("#piece-{piece.id}"), job.kiln.width)
@@ -57,7 +57,7 @@ test "a bare pot has no tick if it touches glaze, or if it's too cold" {
 
 // A line of text is a whole number of pixels high, and about a tenth taller than its font.
 test "on a phone, even the widest kiln's ruler, marks and crowding labels are large enough to read" {
-  tab = open_job("long-fire", jobs[4].example)
+  tab = open_example(jobs[4])
   tab.resize(390, 800)
   for (selector, count, least) in [
     (".ruler text", 14, 12.0), (".crowding text", 3, 12.0), (".heat-badge circle", 11, 14.0),

@@ -1,8 +1,8 @@
 import random
 import test_tabs { BrowserTab, css }
-import ./driving { fire_at_once, mark_at, open_job, open_mixed, open_term }
-import ./rules/job { plan_of }
+import ./driving { fire_at_once, mark_at, open_example, open_job, open_mixed, open_term }
 import ./rules/jobs { jobs }
+import ./rules/plan { plan_of }
 import ./rules/sample_terms { bad, good, idle, with_extra_cup, with_fused_mug }
 import ./rules/samples { drop_at_random }
 
@@ -30,7 +30,7 @@ test "with the heat hidden, the meter counts all that's loaded, and promises no 
 }
 
 test "a spoiled pot keeps the third star unlit, even at its goal" {
-  tab = open_job("first-firing", jobs[0].example)
+  tab = open_example(jobs[0])
   tab.press_in(css("#piece-3"), "left")
   tab.press("left")
   expect reading(tab) == ["54 points if fired", "1 spoiled", "★ 20", "★★ 40"]
@@ -65,7 +65,7 @@ test "in every job, the meter and the marks foretell what the opened kiln shows"
   var rng = random.new(u64(number)), stack = job.stack_or_empty(job.example)
   drop_at_random(edit stack, job, 8, edit rng)
 
-  tab = open_job(job.name, plan_of(stack))
+  tab = open_job(job.name, plan_of(stack).placements)
   if each(false, true) { tab.click("Damper open") }
   (words, stars) = (tab.texts(css(".meter p")), tab.count(css(".goal.is-reached")))
   marks = stack.pots().map(pot => mark_at(tab, pot.middle().column, pot.middle().row))

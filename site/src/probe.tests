@@ -1,5 +1,5 @@
 import test_tabs { css }
-import ./driving { loaded, open_crowded, open_job, point }
+import ./driving { loaded, open_crowded, open_example, open_job, point }
 import ./rules/jobs { jobs }
 
 with test_tabs
@@ -37,7 +37,7 @@ test "the keys read a square's heat too, starting from the middle of the kiln" {
 
 test "the keys read every square, stop at the walls, and move no piece" {
   set_time_limit(120s)
-  tab = open_job("first-firing", jobs[0].example)
+  tab = open_example(jobs[0])
   (stack, before) = (jobs[0].stack_or_empty(jobs[0].example), loaded(tab))
   tab.focus(css("#piece-3"))
   tab.focus("Read a square's heat with the arrow keys")

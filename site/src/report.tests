@@ -1,5 +1,5 @@
 import test_tabs { css }
-import ./driving { fire_at_once, is_within, open_job, open_mixed, open_term, window_of }
+import ./driving { fire_at_once, is_within, open_example, open_mixed, open_term, window_of }
 import ./rules/jobs { jobs }
 import ./rules/sample_terms { Layout, bad, good, idle, with_fused_mug }
 
@@ -39,7 +39,7 @@ test "a fired pot says what heat it had, and why it came out as it did" {
 }
 
 test "enough points earn three stars, but only two if a pot is spoiled" {
-  tab = open_job("first-firing", jobs[0].example)
+  tab = open_example(jobs[0])
   fire_at_once(tab)
   expect tab.texts(css(".verdict h2")) == ["60 points"]
   expect tab.name_of(css(".verdict .stars")) == "3 of 3 stars"

@@ -1,12 +1,13 @@
 // The job or the week in hand and its stack, which are saved in the browser with all the others.
+import format { Flat }
 import json { Json }
 import storage
 import extra/undo { History }
-import ./rules/job { Job, Placement, plan_of }
+import ./rules/job { Job }
 import ./rules/jobs { jobs }
 import ./rules/keeping { Keeping }
-import ./rules/kilns { Damper }
 import ./rules/logbook { Logbook, Stage, term_from }
+import ./rules/plan { JobPlans, Plan, plan_of }
 import ./rules/score { Best, Score }
 import ./rules/stack { Stack }
 import ./rules/term { Term }
@@ -14,18 +15,16 @@ import ./rules/term { Term }
 // This stands for a job's name while the term is open.
 const term_name = "term"
 
-// The maps are keyed by a job's name.
+// The bests are keyed by a job's name.
 data Saved {
   job: Text = "",
-  plans: Map<Text, List<Placement>> = Map(),
-  dampers: Map<Text, Damper> = Map(),
+  plans: Flat<JobPlans> = Flat(JobPlans()),
   bests: Map<Text, Best> = Map(),
 }
 
 Saved is Json { omits_defaults = true }
 
-fn Saved.plan_for(self, name: Str) -> List<Placement> { @plans.get(name) else [] }
-fn Saved.damper_for(self, name: Str) -> Damper { @dampers.get(name) else :open }
+fn Saved.plan_for(self, name: Str) -> Plan { @plans.value.get(name) }
 
 var history = History<Stack>.new()
 
@@ -37,7 +36,7 @@ live keeping = storage.slot("stacking-the-kiln-kept", Keeping {})
 
 // So has the term, for that reason too.
 live logbook =
-  storage.slot("stacking-the-kiln-term", Logbook {}, on.outside_change: @history.clear())
+  storage.slot("stacking-the-kiln-term", Logbook(), on.outside_change: @history.clear())
 
 // Undo mustn't erase what was done in another tab, and a tab that missed that one's moves may have
 // missed its firings too.
@@ -50,9 +49,9 @@ fn catch_up() {
 pub live is_term = @store.value.job == term_name
 
 // A move leaves these as they were, so it doesn't fire the earlier weeks over again.
-live firings = @logbook.value.firings()
+live fired_plans = @logbook.value.fired_plans()
 
-pub live term = term_from(@firings)
+pub live term = term_from(@fired_plans)
 pub live stage = @logbook.value.stage()
 pub live best_term = @logbook.value.best
 
@@ -68,9 +67,9 @@ pub type Round = job(name: Text) | week(Stage)
 pub live round: Round = if @is_term { :week(@stage) } else { :job(@job.name) }
 
 pub live stack = if @is_term {
-  @job.stack_or_empty(@logbook.value.plan, @logbook.value.damper)
+  @job.stack_or_empty(@logbook.value.plan())
 } else {
-  @job.stack_or_empty(@store.value.plan_for(@job.name), @store.value.damper_for(@job.name))
+  @job.stack_or_empty(@store.value.plan_for(@job.name))
 }
 
 pub live term_if_fired: Term? = if @is_term and not @term.is_over() {
@@ -123,7 +122,7 @@ pub fn record(name: Str, score: Score) {
 pub fn kept_score_of(played: Job) -> Score? { @keeping.value.kept_for(played)?.score }
 
 pub fn keep_if_best(played: Job, fired: Stack) {
-  @keeping.change(newest => newest.offer(played, plan_of(fired), fired.damper))
+  @keeping.change(newest => newest.offer(played, plan_of(fired)))
 }
 
 pub fn change_to(changed: Stack) {
@@ -134,7 +133,7 @@ pub fn change_to(changed: Stack) {
 
 // Putting a piece back where it was changes only the order of the parts.
 fn is_same_stack(a: Stack, b: Stack) -> Bool {
-  a.damper == b.damper and plan_of(a).sorted() == plan_of(b).sorted()
+  a.damper == b.damper and plan_of(a).placements.sorted() == plan_of(b).placements.sorted()
 }
 
 pub fn undo() {
@@ -155,16 +154,13 @@ fn save(changed: Stack) {
 
 fn save_week(changed: Stack) {
   shown = copy @logbook.value
-  @logbook.change(newest => newest.restack(shown, plan_of(changed), changed.damper))
+  @logbook.change(newest => newest.restack(shown, plan_of(changed)))
 }
 
 fn save_job(changed: Stack) {
   name = copy @job.name
-  shown = (@store.value.plan_for(name), @store.value.damper_for(name))
+  shown = @store.value.plan_for(name)
   @store.change(saved => {
-    if (saved.plan_for(name), saved.damper_for(name)) == shown {
-      saved.plans[name] = plan_of(changed)
-      saved.dampers[name] = changed.damper
-    }
+    if saved.plan_for(name) == shown { saved.plans.value.set(name, plan_of(changed)) }
   })
 }

@@ -1,5 +1,5 @@
 import test_tabs { BrowserTab, css, open_tab, wait }
-import ./driving { damper_label, fire_at_once, loaded, open_job, storage_key }
+import ./driving { damper_label, fire_at_once, loaded, open_example, open_job, storage_key }
 
 with test_tabs
 
@@ -14,7 +14,7 @@ test "each job keeps its own stack, and Undo doesn't reach into another" {
 }
 
 test "the best firing is remembered, and a worse one doesn't replace it" {
-  tab = open_job("first-firing", jobs[0].example)
+  tab = open_example(jobs[0])
   fire_at_once(tab)
   tab.click("Restack")
   tab.press_in(css("#piece-0"), "delete")
@@ -85,17 +85,17 @@ test "whatever is done in a tab that missed a save, that save's stacks and score
   tab.press("right")
   tab.click("Undo")
 
-  newer = Saved {
-    job: each("first-firing", "bowl-night"),
-    plans: Map.of(jobs[..2], job => (job.name, job.example)),
-    bests: Map.of(jobs[..2], job => (job.name, Best { points: 49, stars: 2 })),
+  var newer = Saved { job: each("first-firing", "bowl-night") }
+  for job in jobs[..2] {
+    newer.plans.value.set(job.name, job.example)
+    newer.bests[job.name] = Best { points: 49, stars: 2 }
   }
 
   tab.store(:local, storage_key, json.encode(newer), is_heard: false)
   carry_out(tab, Deed.all[each(0..Deed.all.size)])
   saved = json.decode<Saved>(tab.stored(:local, storage_key) else "")
   expect saved.plans == newer.plans and saved.bests == newer.bests
-  expect saved.damper_for("first-firing") == :open
+  expect saved.plan_for("first-firing").damper == :open
 }
 
 test "a move in a tab that slept while the damper was closed doesn't open it again" {

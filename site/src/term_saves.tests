@@ -6,6 +6,7 @@ import ./driving {
   standing, term_key,
 }
 import ./rules/logbook { Logbook }
+import ./rules/plan { Plan }
 import ./rules/sample_terms { good, idle }
 
 with test_tabs
@@ -104,8 +105,11 @@ test "nor does one that slept through a restart, though the new term is loaded j
   set_time_limit(120s)
   tab = open_sleeper()
   before = loaded(tab)
-  saved = json.decode<Logbook>(tab.stored(:local, term_key) else "")
-  newest = json.encode(Logbook { ..saved, restarts: 1 })
+  var book = json.decode<Logbook>(tab.stored(:local, term_key) else "")
+  plan = book.plan()
+  book.restart(book.stage())
+  book.restack(copy book, plan)
+  newest = json.encode(book)
   tab.store(:local, term_key, newest, is_heard: false)
   wake_to(tab, each(TermDeed.move, TermDeed.fire, TermDeed.restart))
   expect tab.stored(:local, term_key) == newest
@@ -114,8 +118,9 @@ test "nor does one that slept through a restart, though the new term is loaded j
 
 test "a tab that slept while the damper was closed can't light the week on its old meter" {
   tab = open_sleeper()
-  saved = json.decode<Logbook>(tab.stored(:local, term_key) else "")
-  newest = json.encode(Logbook { ..saved, damper: :closed })
+  var book = json.decode<Logbook>(tab.stored(:local, term_key) else "")
+  book.restack(copy book, Plan { ..book.plan(), damper: :closed })
+  newest = json.encode(book)
   tab.store(:local, term_key, newest, is_heard: false)
   wake_to(tab, each(TermDeed.move, TermDeed.fire))
   expect tab.stored(:local, term_key) == newest and tab.is_enabled("Damper closed")
@@ -124,12 +129,7 @@ test "a tab that slept while the damper was closed can't light the week on its o
 
 test "a tab that slept on a finished term can't wipe out the next one" {
   tab = open_term(idle)
-  tab.store(
-    :local,
-    term_key,
-    json.encode(Logbook { ..logbook_of(good[..1]), restarts: 1 }),
-    is_heard: false,
-  )
+  tab.store(:local, term_key, json.encode(logbook_of(good[..1], restarts: 1)), is_heard: false)
   tab.click("Start a new term")
   expect standing(tab) == week_2
 }

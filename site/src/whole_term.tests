@@ -30,7 +30,7 @@ fn look_in_on_first_job(tab: BrowserTab) {
 test "a whole term is played by mouse beside an older save, which stays as it was" {
   set_time_limit(300s)
   tab = open_blank_tab()
-  plans = "\"plans\":\{\"first-firing\":{json.encode(jobs[0].example)}}"
+  plans = "\"plans\":\{\"first-firing\":{json.encode(jobs[0].example.placements)}}"
   bests = `"bests":{"first-firing":{"points":60,"stars":3}}`
   (old_save, old_kept) = ("\{\"job\":\"first-firing\",{plans},{bests}}", "\{{plans}}")
   tab.store(:local, storage_key, old_save)

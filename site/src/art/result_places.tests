@@ -1,6 +1,6 @@
-import ../rules/job { plan_of }
 import ../rules/jobs { jobs }
-import ../rules/samples { JobNumber, crammed }
+import ../rules/plan { plan_of }
+import ../rules/samples { JobNumber, crammed, stack_of }
 
 // A mark's symbol fills the middle two thirds of its disc, and a word all of its label.
 fn hides(over: Extent, under: Extent) -> Bool {
@@ -30,6 +30,6 @@ test "no result hides another, or more than the edge of a pack" (number: JobNumb
 test "the order of loading moves no result" (number: JobNumber, seed: u32, lettering: Lettering) {
   set_time_limit(120s)
   stack = crammed(jobs[number], seed)
-  reloaded = jobs[number].stack_or_empty(plan_of(stack).reversed())
+  reloaded = stack_of(jobs[number], plan_of(stack).placements.reversed())
   expect results_of(reloaded, lettering).reversed() == results_of(stack, lettering)
 }

@@ -1,4 +1,5 @@
 import ./job { lot }
+import ./samples { stack_of }
 
 // The first job's glazed pots need 17 + 7 columns and its planters 8, against 15 of floor and a
 // shelf that adds 14.
@@ -13,8 +14,7 @@ test "a rack that can all be fired isn't called overfull" {
     lots: [lot(3, "Bo", none, :planter), lot(2, "Bo", none, :rice_bowl)],
   }
 
-  stack = job.stack_from([(0, 0, 0), (1, 4, 0), (2, 8, 0), (3, 12, 0), (4, 12, 1)])
-    else panic("the full floor can't stand")
+  stack = stack_of(job, [(0, 0, 0), (1, 4, 0), (2, 8, 0), (3, 12, 0), (4, 12, 1)])
   expect job.waiting(stack).is_empty() and fire(stack).all(fired => fired.outcome == :sound)
   expect not is_overfull(job)
 }
@@ -22,10 +22,10 @@ test "a rack that can all be fired isn't called overfull" {
 // This is why the rule has to mention fusing.
 test "the first job's whole rack can be crammed in, but then its glazed pots all fuse" {
   job = jobs[0]
-  stack = job.stack_from([
+  stack = stack_of(job, [
     (0, 0, 4), (1, 1, 0), (2, 4, 0), (3, 7, 0), (4, 9, 0), (5, 0, 5), (6, 2, 5), (7, 4, 5),
     (8, 6, 5), (9, 10, 5),
-  ]) else panic("the crammed stack can't stand")
+  ])
   expect job.waiting(stack).is_empty()
   expect fire(stack).all(fired => fired.outcome == :fused or not fired.pot.is_glazed())
 }

@@ -1,7 +1,8 @@
 // One firing's worth of work, and the plan that says where its pieces have been put.
-import ./kilns { Damper, Kiln }
+import ./kilns { Kiln }
 import ./moves { arrange, put, remove, stand_alone_in }
-import ./parts { Kind, Part, Position, ShelfWidth }
+import ./parts { Kind, Part, ShelfWidth }
+import ./plan { Plan, plan_of }
 import ./pots { Glaze, Pot, Shape }
 import ./stack { Stack }
 
@@ -11,11 +12,7 @@ pub fn lot(count: Int, maker: Str, glaze: Glaze?, shape: Shape) -> Lot {
   Lot { count, pot: Pot { maker, shape, glaze } }
 }
 
-// A piece's id, left and bottom.
-pub type Placement = (Int, Position, Position)
-
-// `goals` has the points that each star takes, and `example` is a plan that earns them all with the
-// damper open.
+// `goals` has the points that each star takes, and `example` is a plan that earns them all.
 pub data Job {
   key name: Text,
   title: Text,
@@ -24,7 +21,7 @@ pub data Job {
   shelves: List<ShelfWidth>,
   lots: List<Lot>,
   goals: List<Int>,
-  example: List<Placement>,
+  example: Plan,
 }
 
 // Every shelf and pot, each with its position in this list as its id.
@@ -87,27 +84,22 @@ pub fn Job.waiting(self, stack: Stack) -> List<Part> {
   @stock().filter(piece => stack.piece(piece.id) is none)
 }
 
-pub fn plan_of(stack: Stack) -> List<Placement> {
-  stack.pieces().map(piece => (piece.id, piece.left, piece.bottom))
-}
-
 // A saved plan could say anything, so this is none unless it uses each piece at most once, and
 // the result can stand.
-pub fn Job.stack_from(self, plan: [Placement], damper: Damper = :open) -> Stack? {
+pub fn Job.stack_from(self, plan: Plan) -> Stack? {
   claim if result is some(stack) { @owns(stack) and plan_of(stack) == plan }
-  claim if result is some(stack) { stack.damper == damper }
 
   // The page saves each move and loads it again, so a stack has to come back as it went.
   claim every saved: Stack {
-    if @owns(saved) and plan_of(saved) == plan {
+    if @owns(saved) and plan_of(saved).placements == plan.placements {
       result is some(stack) and stack.pieces() == saved.pieces()
     }
   }
 
   stock = @stock()
   var pieces = List<Part>()
-  for at, (id, left, bottom) in plan {
-    invariant pieces.map(piece => (piece.id, piece.left, piece.bottom)) == plan[..at]
+  for at, (id, left, bottom) in plan.placements {
+    invariant pieces.map(piece => (piece.id, piece.left, piece.bottom)) == plan.placements[..at]
     invariant every piece in pieces { @supplies(piece) and not piece.is_post() }
 
     if pieces.any(piece => piece.id == id) { return none }
@@ -115,22 +107,18 @@ pub fn Job.stack_from(self, plan: [Placement], damper: Damper = :open) -> Stack?
   }
 
   prove every saved: Stack {
-    if @owns(saved) and plan_of(saved) == plan {
+    if @owns(saved) and plan_of(saved).placements == plan.placements {
       pieces == saved.pieces() and stand_alone_in(pieces, saved)
     }
   }
 
-  arrange(@kiln, pieces, damper) catch _ { none }
+  arrange(@kiln, pieces, plan.damper) catch _ { none }
 }
 
 // The stack that the page shows, whatever was saved.
-pub fn Job.stack_or_empty(self, plan: [Placement], damper: Damper = :open) -> Stack {
-  claim @owns(result) and result.damper == damper
-  claim if @stack_from(plan, damper) is some(stack) {
-    result == stack
-  } else {
-    result.parts.is_empty()
-  }
+pub fn Job.stack_or_empty(self, plan: Plan) -> Stack {
+  claim @owns(result) and result.damper == plan.damper
+  claim if @stack_from(plan) is some(stack) { result == stack } else { result.parts.is_empty() }
 
-  @stack_from(plan, damper) else Stack.empty(@kiln, damper: damper)
+  @stack_from(plan) else Stack.empty(@kiln, plan.damper)
 }

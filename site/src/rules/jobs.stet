@@ -1,6 +1,7 @@
 // The eight firings, in the order that they're played. Saved stacks refer to a job by its name and
 // to a piece by its place in the stock, so change a job's name if you change its shelves or lots.
 import ./job { Job, lot }
+import ./plan { with_damper_open }
 
 pub const jobs: List<Job> = [
   Job {
@@ -19,9 +20,9 @@ pub const jobs: List<Job> = [
       lot(2, "Bo", none, :planter),
     ],
     goals: [20, 40, 54],
-    example: [
+    example: with_damper_open([
       (0, 0, 4), (1, 6, 0), (2, 10, 0), (3, 3, 0), (4, 8, 5), (5, 5, 5), (6, 2, 5), (7, 12, 5),
-    ],
+    ]),
   },
   Job {
     name: "bowl-night",
@@ -40,10 +41,10 @@ pub const jobs: List<Job> = [
       lot(1, "Wren", :turquoise, :cup),
     ],
     goals: [20, 35, 44],
-    example: [
+    example: with_damper_open([
       (0, 0, 3), (1, 8, 7), (2, 0, 4), (3, 0, 5), (4, 1, 7), (5, 1, 8), (6, 1, 9), (7, 1, 6),
       (8, 12, 8), (9, 9, 0), (10, 9, 1), (11, 12, 9), (12, 3, 0), (17, 10, 4), (18, 8, 8),
-    ],
+    ]),
   },
   Job {
     name: "open-house",
@@ -65,11 +66,11 @@ pub const jobs: List<Job> = [
       lot(3, "Noor", none, :cup),
     ],
     goals: [50, 75, 94],
-    example: [
+    example: with_damper_open([
       (0, 0, 9), (1, 0, 4), (2, 11, 11), (3, 11, 6), (4, 2, 0), (5, 6, 0), (7, 14, 0), (8, 6, 5),
       (9, 17, 7), (10, 2, 5), (11, 13, 7), (12, 1, 10), (13, 5, 10), (14, 8, 10), (15, 19, 12),
       (16, 13, 12),
-    ],
+    ]),
   },
   Job {
     name: "tall-order",
@@ -90,11 +91,11 @@ pub const jobs: List<Job> = [
       lot(2, "Noor", none, :mug),
     ],
     goals: [50, 75, 94],
-    example: [
+    example: with_damper_open([
       (0, 0, 14), (2, 7, 5), (3, 0, 8), (5, 2, 0), (6, 9, 0), (7, 12, 0), (8, 8, 6), (9, 12, 6),
       (11, 5, 9), (14, 2, 9), (15, 4, 15), (16, 10, 15), (20, 0, 16), (21, 0, 15), (22, 0, 17),
       (23, 14, 15),
-    ],
+    ]),
   },
   Job {
     name: "long-fire",
@@ -117,10 +118,10 @@ pub const jobs: List<Job> = [
       lot(3, "Noor", none, :bud_vase),
     ],
     goals: [50, 80, 97],
-    example: [
+    example: with_damper_open([
       (0, 0, 6), (1, 13, 4), (2, 10, 8), (4, 2, 0), (5, 1, 7), (11, 15, 0), (12, 8, 0), (13, 6, 7),
       (14, 20, 5), (15, 10, 9), (16, 19, 0), (17, 15, 5), (18, 14, 9), (26, 17, 9),
-    ],
+    ]),
   },
   Job {
     name: "blue-month",
@@ -139,11 +140,11 @@ pub const jobs: List<Job> = [
       lot(3, "Kenji", none, :soup_bowl),
     ],
     goals: [50, 75, 94],
-    example: [
+    example: with_damper_open([
       (0, 0, 8), (1, 9, 3), (2, 0, 3), (3, 13, 9), (4, 9, 9), (5, 5, 9), (6, 1, 9), (10, 10, 4),
       (11, 16, 4), (13, 19, 0), (14, 16, 0), (15, 22, 0), (16, 10, 0), (17, 1, 0), (18, 17, 9),
       (20, 5, 0), (22, 6, 4), (23, 1, 6), (24, 1, 4), (25, 1, 5),
-    ],
+    ]),
   },
   Job {
     name: "tea-party",
@@ -164,11 +165,11 @@ pub const jobs: List<Job> = [
       lot(3, "Noor", none, :mug),
     ],
     goals: [45, 70, 87],
-    example: [
+    example: with_damper_open([
       (0, 0, 3), (1, 0, 14), (2, 0, 8), (3, 9, 10), (6, 6, 0), (7, 9, 0), (8, 2, 0), (9, 2, 4),
       (10, 3, 9), (11, 9, 11), (15, 11, 15), (16, 3, 15), (19, 12, 11), (20, 11, 4), (21, 13, 1),
       (24, 13, 0),
-    ],
+    ]),
   },
   Job {
     name: "winter-market",
@@ -192,10 +193,10 @@ pub const jobs: List<Job> = [
       lot(4, "Kenji", none, :cup),
     ],
     goals: [55, 85, 107],
-    example: [
+    example: with_damper_open([
       (0, 0, 8), (1, 0, 4), (3, 14, 11), (4, 16, 0), (5, 2, 0), (7, 6, 0), (11, 10, 0), (12, 1, 9),
       (14, 2, 5), (15, 14, 5), (16, 17, 5), (17, 5, 5), (18, 4, 9), (19, 19, 12), (20, 11, 5),
       (21, 8, 5), (22, 10, 9), (24, 15, 12), (32, 17, 9),
-    ],
+    ]),
   },
 ]

@@ -1,5 +1,5 @@
 import ./firing { fire }
-import ./job { plan_of }
+import ./plan { plan_of }
 import ./score { score }
 
 // The totals are those of the search that found the examples, which had its own copy of the rules.
@@ -27,10 +27,10 @@ test "every job has three goals, each higher than the last" {
 
 test "a plan is refused if it uses a piece twice, invents one or can't stand" {
   job = jobs[0]
-  expect job.stack_from([(1, 1, 0), (2, 5, 0)]) is not none
-  expect job.stack_from([(1, 1, 0), (1, 5, 0)]) is none
-  expect job.stack_from([(99, 1, 0)]) is none
-  expect job.stack_from([(-1, 1, 0)]) is none
-  expect job.stack_from([(1, 1, 5)]) is none
-  expect job.stack_from([(0, 999, 999)]) is none
+  expect job.stack_from(with_damper_open([(1, 1, 0), (2, 5, 0)])) is not none
+  expect job.stack_from(with_damper_open([(1, 1, 0), (1, 5, 0)])) is none
+  expect job.stack_from(with_damper_open([(99, 1, 0)])) is none
+  expect job.stack_from(with_damper_open([(-1, 1, 0)])) is none
+  expect job.stack_from(with_damper_open([(1, 1, 5)])) is none
+  expect job.stack_from(with_damper_open([(0, 999, 999)])) is none
 }

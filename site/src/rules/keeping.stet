@@ -1,45 +1,39 @@
 // The stack of each job's best firing.
+import format { Flat }
 import json { Json }
 import ./firing { fire }
-import ./job { Job, Placement, plan_of }
-import ./kilns { Damper }
+import ./job { Job }
 import ./parts { Part }
+import ./plan { JobPlans, Plan, plan_of }
 import ./score { Score, score }
 import ./stack { Stack }
 
-// Plans and their dampers, by their jobs' names. A score isn't saved with its plan, so the two
-// can't disagree.
-pub data Keeping { plans: Map<Text, List<Placement>> = Map(), dampers: Map<Text, Damper> = Map() }
+// A score isn't saved with its plan, so the two can't disagree.
+pub data Keeping { plans: Flat<JobPlans> = Flat(JobPlans()) }
 Keeping is Json
 
 pub data Kept { stack: Stack, score: Score }
 
-// A plan that can't stand counts as none, so that the next firing replaces it. One that was kept
-// before kilns had dampers was fired as if it were open.
+// A plan that can't stand counts as none, so that the next firing replaces it.
 pub fn Keeping.kept_for(self, job: Job) -> Kept? {
   claim result?.stack
-    == if @plans.get(job.name) is some(plan) {
-      job.stack_from(plan, @dampers.get(job.name) else :open)
-    } else {
-      none
-    }
-
+    == if @plans.value.has(job.name) { job.stack_from(@plans.value.get(job.name)) } else { none }
   claim if result is some(kept) { kept.score == score(fire(kept.stack), job.goals) }
 
-  loaded(job, try @plans.get(job.name), @dampers.get(job.name) else :open)
+  if @plans.value.has(job.name) { loaded(job, @plans.value.get(job.name)) } else { none }
 }
 
-fn loaded(job: Job, plan: [Placement], damper: Damper) -> Kept? {
-  stack = try job.stack_from(plan, damper)
+fn loaded(job: Job, plan: Plan) -> Kept? {
+  stack = try job.stack_from(plan)
   Kept { stack, score: score(fire(stack), job.goals) }
 }
 
-// Keeps the plan and the damper of a firing, unless the job has one that's as good.
-pub fn Keeping.offer(edit self, job: Job, plan: [Placement], damper: Damper) {
+// Keeps the plan of a firing, unless the job has one that's as good.
+pub fn Keeping.offer(edit self, job: Job, plan: Plan) {
   spec before = (old self).kept_for(job)
 
   // More stars wins, then more points, and on a tie the earlier one stays.
-  claim if job.stack_from(plan, damper) is some(stack) {
+  claim if job.stack_from(plan) is some(stack) {
     earned = score(fire(stack), job.goals)
     if before is some(kept)
         and (kept.score.stars > earned.stars
@@ -58,15 +52,12 @@ pub fn Keeping.offer(edit self, job: Job, plan: [Placement], damper: Damper) {
   }
 
   claim every name: Text {
-    name == job.name
-      or (@plans.get(name) == (old @plans).get(name)
-        and @dampers.get(name) == (old @dampers).get(name))
+    name == job.name or @plans.value.is_same_for(name, (old @plans).value)
   }
 
-  offered = loaded(job, plan, damper) else return
+  offered = loaded(job, plan) else return
   if @kept_for(job) is some(kept) and rank(kept.score) >= rank(offered.score) { return }
-  @plans[job.name] = plan
-  @dampers[job.name] = damper
+  @plans.value.set(job.name, plan)
 }
 
 fn rank(earned: Score) -> (Int, Int) { (earned.stars, earned.points) }
@@ -83,11 +74,10 @@ fn has_all_of(stack: Stack, other: Stack) -> Bool {
   other.pieces().all(piece => stack.parts.any(part => Part { ..part, id: piece.id } == piece))
 }
 
-// The page brings a stack back by saving its plan and damper as the kiln's, and fires what they
-// give.
+// The page brings a stack back by saving its plan as the kiln's, and fires what that gives.
 pub proof fn a_kept_stack_earns_its_score_again(keeping: Keeping, job: Job) {
   claim if keeping.kept_for(job) is some(kept) {
-    brought_back = job.stack_or_empty(plan_of(kept.stack), kept.stack.damper)
+    brought_back = job.stack_or_empty(plan_of(kept.stack))
     score(fire(brought_back), job.goals) == kept.score
   }
 }

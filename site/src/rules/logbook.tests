@@ -1,18 +1,8 @@
-import ./sample_terms { Layout, bad, good, idle, plan_in, with_extra_cup, with_fused_mug }
-
-fn load(edit book: Logbook, layout: Layout, damper: Damper = :open) {
-  book.restack(copy book, plan_in(term_from(book.firings()), layout), damper)
-}
-
-fn play(edit book: Logbook, weeks: [Layout]) {
-  for layout in weeks {
-    load(edit book, layout)
-    expect book.light(copy book)
-  }
-}
+import ./plan { with_damper_open }
+import ./sample_terms { bad, good, idle, load, plan_in, play, with_extra_cup, with_fused_mug }
 
 test "only a finished term sets a best, which may be negative" {
-  var book = Logbook {}
+  var book = Logbook()
   play(edit book, good[..3])
   book.restart(book.stage())
   expect book.best is none
@@ -21,7 +11,7 @@ test "only a finished term sets a best, which may be negative" {
 }
 
 test "the best total and the best stars may be from different terms, and outlast a worse one" {
-  var book = Logbook {}
+  var book = Logbook()
   for weeks in [with_fused_mug(), with_extra_cup(), idle] {
     play(edit book, weeks)
     book.restart(book.stage())
@@ -31,7 +21,7 @@ test "the best total and the best stars may be from different terms, and outlast
 }
 
 test "nothing comes of a tab that missed a firing or a restart" {
-  var book = Logbook {}
+  var book = Logbook()
   load(edit book, good[0])
   shown = copy book
   expect book.light(shown)
@@ -44,13 +34,13 @@ test "nothing comes of a tab that missed a firing or a restart" {
 
   newest = copy book
   expect not book.light(shown)
-  book.restack(shown, [], :closed)
+  book.restack(shown, Plan { placements: [], damper: :closed })
   book.restart(shown.stage())
   expect book == newest
 }
 
 test "a tab that missed a move can't light the kiln" {
-  var book = Logbook {}
+  var book = Logbook()
   load(edit book, good[0])
   shown = copy book
   load(edit book, bad[0])
@@ -58,42 +48,42 @@ test "a tab that missed a move can't light the kiln" {
 }
 
 test "a finished term has no fifth week" {
-  var book = Logbook {}
+  var book = Logbook()
   play(edit book, idle)
-  book.restack(copy book, [(4, 0, 0)], :open)
-  expect book.plan.is_empty() and not book.light(copy book)
+  book.restack(copy book, with_damper_open([(4, 0, 0)]))
+  expect book.plan() == empty_plan and not book.light(copy book)
   expect json.try_decode<Logbook>(`{"fired":[[],[],[],[],[]]}`) is none
 }
 
 test "a tab that missed a move of the damper can neither light the kiln nor open it again" {
-  var book = Logbook {}
+  var book = Logbook()
   load(edit book, good[0])
   shown = copy book
   load(edit book, good[0], :closed)
-  book.restack(shown, [], :open)
-  expect not book.light(shown) and book.damper == :closed and book.plan == shown.plan
+  book.restack(shown, empty_plan)
+  expect not book.light(shown) and book.plan() == Plan { ..shown.plan(), damper: :closed }
 }
 
 test "a week stays as its damper fired it, and the next week or term starts with it open" {
-  var book = Logbook {}
+  var book = Logbook()
   load(edit book, good[0], :closed)
   expect book.light(copy book) and book.damper == :open
   load(edit book, [], :closed)
-  expect term_from(book.firings()).total() == 31
+  expect term_from(book.fired_plans()).total() == 31
 
   book.restart(book.stage())
   expect book.damper == :open
   play(edit book, good[..1])
-  expect term_from(book.firings()).total() == 45
+  expect term_from(book.fired_plans()).total() == 45
 }
 
 test "a term from before kilns had dampers goes on, and closing one leaves its past weeks open" {
-  plan = json.encode(plan_in(new_term, good[0]))
+  plan = json.encode(plan_in(new_term, good[0], :open).placements)
   var book = json.decode<Logbook>("\{\"restarts\":2,\"fired\":[{plan}],\"plan\":[]}")
   expect book.damper == :open
   load(edit book, good[1], :closed)
   expect book.light(copy book)
-  accounts = term_from(book.firings()).accounts
+  accounts = term_from(book.fired_plans()).accounts
   expect accounts.map(account => account.stack.damper) == [Damper.open, :closed]
   expect accounts[0].total() == 45
 }

@@ -1,10 +1,11 @@
 // Plays the real jobs through the same calls as the page. Random places seldom fit, so each move
 // here is aimed as a player's is, which builds nests and shelves on shelves.
 import ./aiming { Direction, first_place, landing, step }
-import ./job { Job, plan_of }
+import ./job { Job }
 import ./jobs { jobs }
 import ./moves { fits, put, remove }
 import ./parts { Part }
+import ./plan { plan_of }
 import ./samples { JobNumber }
 import ./stack { Stack }
 

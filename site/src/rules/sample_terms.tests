@@ -1,6 +1,8 @@
 // The terms that the tests play, a week at a time.
-import ./job { Placement }
+import ./kilns { Damper }
+import ./logbook { Logbook, term_from }
 import ./parts { Part, Position }
+import ./plan { Placement, Plan }
 import ./stack { Stack }
 import ./term { Term }
 
@@ -67,25 +69,36 @@ pub const idle: List<Layout> = [
 
 fn short_name(piece: Part) -> Text { piece.pot()?.name() else "shelf {piece.width()}" }
 
-pub fn plan_in(term: Term, layout: Layout) -> List<Placement> {
-  var plan = List<Placement>()
+pub fn plan_in(term: Term, layout: Layout, damper: Damper) -> Plan {
+  var placements = List<Placement>()
   for (name, left, bottom) in layout {
     piece = term.job().stock().first_where(piece => {
-      short_name(piece) == name and not plan.any(placed => placed.0 == piece.id)
+      short_name(piece) == name and not placements.any(placed => placed.0 == piece.id)
     }) else panic("the rack has no {name}")
 
-    plan.push((piece.id, left, bottom))
+    placements.push((piece.id, left, bottom))
   }
 
-  plan
+  Plan { placements, damper }
 }
 
 pub fn stack_in(term: Term, layout: Layout) -> Stack {
-  term.job().stack_from(plan_in(term, layout)) else panic("the layout can't stand")
+  term.job().stack_from(plan_in(term, layout, :open)) else panic("the layout can't stand")
 }
 
 pub fn played(weeks: [Layout]) -> Term {
   var term = Term()
   for layout in weeks { term = term.after(stack_in(term, layout)) }
   term
+}
+
+pub fn load(edit book: Logbook, layout: Layout, damper: Damper = :open) {
+  book.restack(copy book, plan_in(term_from(book.fired_plans()), layout, damper))
+}
+
+pub fn play(edit book: Logbook, weeks: [Layout]) {
+  for layout in weeks {
+    load(edit book, layout)
+    expect book.light(copy book)
+  }
 }

@@ -1,9 +1,10 @@
 // Short ways for tests to write parts and stacks.
 import random
 import ./aiming { landing }
-import ./job { Job, Placement }
+import ./job { Job }
 import ./moves { put }
 import ./parts { Part, Position, ShelfWidth }
+import ./plan { Placement, with_damper_open }
 import ./pots { Glaze, Length, Pot, Shape }
 import ./stack { Stack }
 
@@ -27,6 +28,10 @@ pub fn shelf(id: Int, width: ShelfWidth, left: Position, bottom: Position) -> Pa
 
 pub fn post(id: Int, height: Length, left: Position, bottom: Position) -> Part {
   Part { id, kind: :post(height), left, bottom }
+}
+
+pub fn stack_of(job: Job, placements: [Placement]) -> Stack {
+  job.stack_from(with_damper_open(placements)) else panic("the test's stack can't stand")
 }
 
 // Each try drops any of the job's pieces anywhere, and moves it if it's already in the kiln.

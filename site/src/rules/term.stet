@@ -3,6 +3,7 @@ import ./arrivals { arrivals, members, setting_of }
 import ./firing { Fired, Outcome, fire }
 import ./job { Job, Lot }
 import ./parts { Kind }
+import ./plan { empty_plan }
 import ./pots { Pot, Week, last_week }
 import ./score { Stars, score, worth }
 import ./stack { Stack }
@@ -117,7 +118,7 @@ pub fn Term.job(self) -> Job {
       .filter(ware => ware.is_waiting_in(week))
       .map(ware => Lot { count: 1, pot: ware.pot }),
     goals,
-    example: [],
+    example: empty_plan,
   }
 }
 
