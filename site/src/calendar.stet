@@ -51,7 +51,7 @@ view ComingWeek(week: Week) {
         role="img"
         aria-label="Its zones of heat"
       >
-        <HeatMap stack={Stack.empty(@kiln)}/>
+        <HeatMap stack={Stack.empty(@kiln, :open)}/>
       </svg>
     </header>
     <data_table.Table table={@table} label="Arriving in week {week}" cards={false}/>

@@ -2,10 +2,10 @@ import ./rules/firing { fire }
 import ./rules/jobs { jobs }
 import ./rules/kilns { Kiln }
 import ./rules/moves { arrange, put, staying }
-import ./rules/samples { bare, glazed, shelf }
+import ./rules/samples { bare, glazed, little_kiln, shelf }
 
 fn why_not(pieces: [Part], piece: Part, kiln: Kiln = :small) -> Text {
-  stack = arrange(kiln, pieces) catch _ { panic("the test's pieces don't fit") }
+  stack = arrange(kiln, pieces, :open) catch _ { panic("the test's pieces don't fit") }
   _ = put(stack, piece) catch fault { return refusal(fault, piece.id) }
   "It fits."
 }
@@ -52,7 +52,7 @@ test "whatever a refusal says would be pushed is something that the shelf carrie
 }
 
 test "each fired pot's explanation matches its result" {
-  stack = arrange(:small, [
+  stack = little_kiln([
     shelf(0, 15, 0, 5), glazed(1, :plum, :cup, 6, 0), glazed(2, :cobalt, :cup, 9, 0),
     glazed(3, :plum, :cup, 6, 6), bare(4, :cup, 10, 6), glazed(5, :honey, :bud_vase, 1, 0),
     glazed(6, :honey, :cup, 13, 6),

@@ -56,12 +56,13 @@ pub fn packs(stack: Stack) -> List<Pack> {
 expect Cone.all.map(cone => Int(slump(cone, 1195))) == [100, 50, 0]
 
 test "the little kiln's packs are in columns 2, 7 and 12 of rows 9, 5 and 1" {
-  expect packs(Stack.empty(:small)).map(pack => pack.heat)
+  expect packs(Stack.empty(:small, :open)).map(pack => pack.heat)
     == [1165, 1210, 1165, 1221, 1266, 1221, 1277, 1322, 1277]
 }
 
 test "each pack is named for where it stands" {
-  places = packs(Stack.empty(:gas)).map(pack => (pack.place, pack.square.column, pack.square.row))
+  places =
+    packs(Stack.empty(:gas, :open)).map(pack => (pack.place, pack.square.column, pack.square.row))
   expect places == [
     ("Top left", 3, 12), ("Top center", 11, 12), ("Top right", 18, 12),
     ("Middle left", 3, 7), ("Middle center", 11, 7), ("Middle right", 18, 7),

@@ -1,8 +1,7 @@
-import ./moves { arrange }
-import ./samples { bare, glazed, shelf }
+import ./samples { bare, glazed, little_kiln, shelf }
 
 fn outcomes(pieces: [Part]) -> List<Outcome> {
-  stack = arrange(:small, pieces) catch _ { panic("the test's pieces don't fit") }
+  stack = little_kiln(pieces) catch _ { panic("the test's pieces don't fit") }
   fire(stack).map(fired => fired.outcome)
 }
 

@@ -8,7 +8,7 @@ import ./stack { Fault, Stack, can_stand, has_own_ids, posts_have_their_shelfs_i
 part proofs/moves
 
 // The stack that has just these pots and shelves, with posts cut to fit under each shelf.
-pub fn arrange(kiln: Kiln, pieces: [Part], damper: Damper = :open) -> Stack {
+pub fn arrange(kiln: Kiln, pieces: [Part], damper: Damper) -> Stack {
   claim if succeeds {
     result.kiln == kiln and result.damper == damper and result.parts[..pieces.size] == pieces
   }

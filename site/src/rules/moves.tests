@@ -1,41 +1,37 @@
-import ./samples { bare, post, shelf }
+import ./samples { bare, little_kiln, post, shelf }
 
 fn posts(stack: Stack) -> List<Part> { stack.parts.filter(part => part.is_post()) }
 fn ids(stack: Stack) -> List<Int> { stack.pieces().map(piece => piece.id).sorted() }
 
 test "each post reaches down to the nearest shelf, or else to the floor" {
-  stack = arrange(:small, [shelf(0, 8, 0, 3), shelf(1, 8, 5, 7)])
+  stack = little_kiln([shelf(0, 8, 0, 3), shelf(1, 8, 5, 7)])
   expect posts(stack) == [post(0, 3, 0, 0), post(0, 3, 7, 0), post(1, 3, 5, 4), post(1, 7, 12, 0)]
 }
 
 test "a shelf that's slid in under another takes its posts" {
-  stack = put(arrange(:small, [shelf(0, 8, 0, 7)]), shelf(1, 8, 0, 2))
+  stack = put(little_kiln([shelf(0, 8, 0, 7)]), shelf(1, 8, 0, 2))
   expect posts(stack) == [post(0, 4, 0, 3), post(0, 4, 7, 3), post(1, 2, 0, 0), post(1, 2, 7, 0)]
 }
 
 test "a shelf is refused if it or its posts would hit a pot, or it has no room for posts" {
-  stack = arrange(:small, [bare(0, :mug, 6, 0)])
+  stack = little_kiln([bare(0, :mug, 6, 0)])
   expect fits(stack, shelf(1, 8, 2, 3))
   expect put(stack, shelf(1, 8, 2, 2)) fails :collision(_, _)
   expect put(stack, shelf(1, 8, 0, 5)) fails :collision(_, _)
-  expect put(Stack.empty(:small), shelf(1, 8, 0, 0)) fails :unsupported(_)
+  expect put(Stack.empty(:small, :open), shelf(1, 8, 0, 0)) fails :unsupported(_)
 }
 
 test "a shelf that's moved carries its pots and their nests, and nothing else" {
   under = bare(3, :cup, 3, 0)
-  stack = arrange(:small, [
-    shelf(0, 8, 0, 3),
-    bare(1, :soup_bowl, 1, 4),
-    bare(2, :rice_bowl, 2, 5),
-    under,
-  ])
+  stack =
+    little_kiln([shelf(0, 8, 0, 3), bare(1, :soup_bowl, 1, 4), bare(2, :rice_bowl, 2, 5), under])
   moved = put(stack, shelf(0, 8, 1, 6))
   expect moved.pots() == [under, bare(1, :soup_bowl, 2, 7), bare(2, :rice_bowl, 3, 8)]
   expect put(stack, shelf(0, 8, 0, 8)) fails :outside(_)
 }
 
 test "taking a shelf out takes all that rests on it, and leaves what's under it" {
-  stack = arrange(:small, [
+  stack = little_kiln([
     shelf(0, 8, 0, 3), shelf(1, 8, 5, 7), bare(2, :cup, 9, 8), bare(3, :cup, 1, 4),
     bare(4, :cup, 2, 0),
   ])
@@ -54,7 +50,7 @@ const stock: List<Part> = [
 
 test "no move loses a piece or doubles one, and any piece can be taken out" (moves: List<Move>) {
   var stack =
-    arrange(:small, [stock[2].at(0, 2), stock[3].at(1, 3), stock[4].at(1, 4), stock[0].at(7, 6)])
+    little_kiln([stock[2].at(0, 2), stock[3].at(1, 3), stock[4].at(1, 4), stock[0].at(7, 6)])
   for move in moves {
     before = ids(stack)
     match move {
@@ -72,7 +68,7 @@ test "no move loses a piece or doubles one, and any piece can be taken out" (mov
 }
 
 test "a loaded shelf that's put far outside the kiln is refused" {
-  stack = arrange(:small, [shelf(0, 8, 0, 3), bare(1, :cup, 4, 4)])
+  stack = little_kiln([shelf(0, 8, 0, 3), bare(1, :cup, 4, 4)])
   expect put(stack, shelf(0, 8, 999, 3)) fails :outside(_)
   expect put(stack, shelf(0, 8, 0, 999)) fails :outside(_)
 }

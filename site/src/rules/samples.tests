@@ -2,7 +2,7 @@
 import random
 import ./aiming { landing }
 import ./job { Job }
-import ./moves { put }
+import ./moves { arrange, put }
 import ./parts { Part, Position, ShelfWidth }
 import ./plan { Placement, with_damper_open }
 import ./pots { Glaze, Length, Pot, Shape }
@@ -30,6 +30,8 @@ pub fn post(id: Int, height: Length, left: Position, bottom: Position) -> Part {
   Part { id, kind: :post(height), left, bottom }
 }
 
+pub fn little_kiln(pieces: [Part]) -> Stack { arrange(:small, pieces, :open) }
+
 pub fn stack_of(job: Job, placements: [Placement]) -> Stack {
   job.stack_from(with_damper_open(placements)) else panic("the test's stack can't stand")
 }
@@ -46,7 +48,7 @@ pub fn drop_at_random(edit stack: Stack, job: Job, tries: Int, edit rng: random.
 
 // The whole rack is dropped in at random, with bowls aimed into nests and pots up against them.
 pub fn crammed(job: Job, seed: Int) -> Stack {
-  var rng = random.new(seed), stack = Stack.empty(job.kiln), pieces = job.stock()
+  var rng = random.new(seed), stack = Stack.empty(job.kiln, :open), pieces = job.stock()
   rng.shuffle(edit pieces)
   for piece in pieces.sorted_by(piece => (piece.is_pot(), not piece.is_bowl())) {
     for _ in 0..if piece.is_shelf() { 1 } else { 4 } {

@@ -77,13 +77,13 @@ pub type Fault =
   | repeated(Part)
   | stray(Part)
 
-pub fn Stack.empty(kiln: Kiln, damper: Damper = :open) -> Stack {
+pub fn Stack.empty(kiln: Kiln, damper: Damper) -> Stack {
   claim result.kiln == kiln and result.parts.is_empty() and result.damper == damper
 
   Stack { kiln, parts: [], damper }
 }
 
-pub fn Stack.of(kiln: Kiln, take parts: List<Part>, damper: Damper = :open) -> Stack {
+pub fn Stack.of(kiln: Kiln, take parts: List<Part>, damper: Damper) -> Stack {
   claim succeeds == can_stand(kiln, parts)
   claim if succeeds {
     result.kiln == kiln and result.parts == parts and result.damper == damper
