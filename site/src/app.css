@@ -45,11 +45,11 @@ main {
   /* A term's rack has more lots, and says more about each. */
   main.is-term { grid-template-columns: minmax(0, 1fr) clamp(27rem, 40vw, 34rem) }
 
-  /* The inspector grows upward, into room that's kept for it and then over the kiln's hearth. The
+  /* The inspector grows upward, into room that's left for it and then over the kiln's hearth. The
      narrower it is, the more room its lines take. */
-  main { --kept: max(0px, (1280px - 100vw) / 5) }
-  .stage { margin-bottom: var(--kept) }
-  .readout { display: flex; flex-direction: column; margin-top: calc(-40px - var(--kept)); pointer-events: none }
+  main { --inspector-room: max(0px, (1280px - 100vw) / 5) }
+  .stage { margin-bottom: var(--inspector-room) }
+  .readout { display: flex; flex-direction: column; margin-top: calc(-40px - var(--inspector-room)); pointer-events: none }
 
   /* A term that's over has no controls, so its summary takes their room. */
   .results:has(:global(.tally)) { grid-row-end: controls; z-index: 1 }
@@ -57,8 +57,8 @@ main {
 
 /* The page is taller than this window, so the inspector starts inside it, and grows downward. */
 @media (min-width: 900px) and (max-height: 599px) {
-  main { --kept: clamp(0px, 530px - 100svh, 100px) }
-  .readout { margin-top: calc(-1 * var(--kept)) }
+  main { --inspector-room: clamp(0px, 530px - 100svh, 100px) }
+  .readout { margin-top: calc(-1 * var(--inspector-room)) }
 }
 
 /* On a phone, the rack is a strip right under the kiln, so that a pot hasn't far to be dragged. */

@@ -1,7 +1,7 @@
 // The box that the rack scrolls in. Each edge that hides some of it has a button that says so.
 import icons { Icon }
 import page { Rect }
-import ./inspector { arrow_for }
+import ./art/arrows { arrow_for }
 import ./pointer
 import ./rack { Rack }
 import ./rules/aiming { Direction }

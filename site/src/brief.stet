@@ -2,6 +2,7 @@
 import ./studio
 import ./term_buttons { TermButtons }
 import ./term_words
+import ./words
 
 pub view Brief() {
   live best = studio.best_of(studio.job).points
@@ -24,7 +25,7 @@ pub view TermBrief() {
     <p>
       {term_words.standing(studio.term)}
       if studio.best_term is some(best) {
-        " " <small>"Your best is {term_words.figure(best.points)}"</small>
+        " " <small>"Your best is {words.figure(best.points)}"</small>
       }
     </p>
   </div>

@@ -4,7 +4,7 @@ import extra/data_table
 import ./art/heat_map { HeatMap }
 import ./art/scale { x_of, y_of }
 import ./reckoning { Reckoning }
-import ./rules/arrivals { Arrival, arrivals, setting_of }
+import ./rules/arrivals { Arrival, arrivals, kiln_of }
 import ./rules/pots { Week, last_week }
 import ./rules/stack { Stack }
 import ./rules/term { Term }
@@ -27,8 +27,7 @@ fn row_for(lot: Arrival) -> Row {
 }
 
 view ComingWeek(week: Week) {
-  live setting = setting_of(week)
-  live kiln = @setting.kiln
+  live kiln = kiln_of(week)
   live rows = arrivals.filter(lot => lot.week == week).map(row_for)
   live columns = [
     data_table.column("member", "Member", sortable: false),
@@ -43,7 +42,7 @@ view ComingWeek(week: Week) {
     <header>
       <hgroup>
         <h3>"Week {week}"</h3>
-        <p>{term_words.setting(@setting)}</p>
+        <p>{term_words.kiln_and_shelves(week)}</p>
       </hgroup>
       <svg
         viewBox="0 {y_of(@kiln.height)} {x_of(@kiln.width)} {-y_of(@kiln.height)}"

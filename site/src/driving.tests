@@ -35,7 +35,7 @@ pub const term_key = "stacking-the-kiln-term"
 // What's saved once these weeks have been fired, and the next has been loaded.
 pub fn logbook_of(fired: [Layout], loading: Layout = [], restarts: Int = 0) -> Logbook {
   var book = Logbook()
-  for _ in 0..restarts { book.restart(book.stage()) }
+  for _ in 0..restarts { book.restart(book.bookmark()) }
   play(edit book, fired)
   load(edit book, loading)
   book

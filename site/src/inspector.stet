@@ -1,6 +1,7 @@
 // Says all that decides the fate of the piece that's held or selected.
 import icons { Icon }
 import page { Rect }
+import ./art/arrows { arrow_for }
 import ./burn
 import ./commands
 import ./hand
@@ -82,13 +83,6 @@ view Handling() {
       <button class="small" on.click={hand.unload()}>"Back to the rack"</button>
     }
   </div>
-}
-
-pub table arrow_for(direction: Direction) -> icons.Drawing {
-  :left  => icons.arrow_left
-  :up    => icons.arrow_up
-  :down  => icons.arrow_down
-  :right => icons.arrow_right
 }
 
 view Facts(stack: Stack, piece: Part) {

@@ -5,7 +5,7 @@ import ./commands
 import ./rules/firing { fire }
 import ./rules/score { Score, score, worth }
 import ./studio
-import ./term_words { figure }
+import ./words { figure }
 
 pub view Meter() {
   live forecast: Score? = if commands.shows_heat { if_fired() } else { none }

@@ -1,6 +1,7 @@
 // How a week brings the term to its total: what its pots earn, and each cost with its cause.
 import ./rules/term { Account, promise_cost, unfairness_cost }
-import ./term_words { figure }
+import ./term_words
+import ./words { figure }
 
 pub view Reckoning(account: Account) {
   <dl class="reckoning">

@@ -77,7 +77,7 @@ view Verdict(firing: Firing) {
       </h2>
       <p>{term_words.summary(term)}</p>
       if term.is_over() and studio.best_term is some(best) {
-        <p class="best">"Your best is {term_words.figure(best.points)}"</p>
+        <p class="best">"Your best is {words.figure(best.points)}"</p>
       }
     }
   }

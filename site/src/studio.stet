@@ -6,7 +6,7 @@ import extra/undo { History }
 import ./rules/job { Job }
 import ./rules/jobs { jobs }
 import ./rules/keeping { Keeping }
-import ./rules/logbook { Logbook, Stage, term_from }
+import ./rules/logbook { Logbook, Bookmark, term_from }
 import ./rules/plan { JobPlans, Plan, plan_of }
 import ./rules/score { Best, Score }
 import ./rules/stack { Stack }
@@ -52,7 +52,7 @@ pub live is_term = @store.value.job == term_name
 live fired_plans = @logbook.value.fired_plans()
 
 pub live term = term_from(@fired_plans)
-pub live stage = @logbook.value.stage()
+pub live bookmark = @logbook.value.bookmark()
 pub live best_term = @logbook.value.best
 
 pub live job = if @is_term {
@@ -62,9 +62,9 @@ pub live job = if @is_term {
 }
 
 // What's being stacked. Whatever was in the hand or on show goes when this changes.
-pub type Round = job(name: Text) | week(Stage)
+pub type Round = job(name: Text) | week(Bookmark)
 
-pub live round: Round = if @is_term { :week(@stage) } else { :job(@job.name) }
+pub live round: Round = if @is_term { :week(@bookmark) } else { :job(@job.name) }
 
 pub live stack = if @is_term {
   @job.stack_or_empty(@logbook.value.plan())
@@ -105,7 +105,7 @@ pub fn light_week() -> Bool {
   @logbook.change(newest => newest.light(shown))
 }
 
-pub fn restart_term(shown: Stage) {
+pub fn restart_term(shown: Bookmark) {
   @history.clear()
   @logbook.change(newest => newest.restart(shown))
 }

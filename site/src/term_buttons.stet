@@ -11,7 +11,7 @@ import ./studio
 action ask_to_restart() {
   skip if running
 
-  asked_at = studio.stage
+  asked_at = studio.bookmark
   if not studio.term.is_over() {
     is_sure = await dialog.confirm(
       "Restart the term?",

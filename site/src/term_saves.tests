@@ -107,7 +107,7 @@ test "nor does one that slept through a restart, though the new term is loaded j
   before = loaded(tab)
   var book = json.decode<Logbook>(tab.stored(:local, term_key) else "")
   plan = book.plan()
-  book.restart(book.stage())
+  book.restart(book.bookmark())
   book.restack(copy book, plan)
   newest = json.encode(book)
   tab.store(:local, term_key, newest, is_heard: false)

@@ -1,13 +1,10 @@
 // The sentences in which the page tells how a term is going.
+import ./rules/arrivals { kiln_of, shelves_of }
 import ./rules/firing { Outcome }
-import ./rules/job { Job }
 import ./rules/pots { Pot, Week }
 import ./rules/term { Account, Term, goals }
 import ./rules/wares { Fate, fate_of }
-import ./words { listed }
-
-// A hyphen is too easily missed for a minus sign.
-pub fn figure(number: Int) -> Text { "{number}".replace("-", "−") }
+import ./words { figure, listed }
 
 pub fn points(number: Int) -> Text {
   "{figure(number)} {if number.abs() == 1 { "point" } else { "points" }}"
@@ -91,8 +88,8 @@ pub fn notes_on(pot: Pot, term: Term) -> Text {
   notes.join(" ")
 }
 
-// The kiln and the shelves that a week takes from this job.
-pub fn setting(job: Job) -> Text {
-  widths = listed(job.shelves.map(width => "{width}")) else panic("every job has a shelf")
-  "{job.kiln.label}, {job.kiln.width} × {job.kiln.height}, with shelves {widths} wide."
+pub fn kiln_and_shelves(week: Week) -> Text {
+  kiln = kiln_of(week)
+  widths = listed(shelves_of(week).map(width => "{width}")) else panic("every week has a shelf")
+  "{kiln.label}, {kiln.width} × {kiln.height}, with shelves {widths} wide."
 }

@@ -7,6 +7,9 @@ import ./rules/score { Score }
 import ./rules/stack { Fault, Stack }
 import ./rules/zones { Cone, zone_span }
 
+// A hyphen is too easily missed for a minus sign.
+pub fn figure(number: Int) -> Text { "{number}".replace("-", "−") }
+
 // Such as "Ines's cobalt mug", "a shelf" or "a post".
 pub fn name_of(part: Part) -> Text {
   match part.kind {

@@ -16,7 +16,7 @@ pub table Lettering | percent: Int | has_words: Bool {
 
 // The middle of a result, in the picture's points. A spoiled pot has a word if there's room for
 // one, and any other has its mark.
-pub data Place { x: Int, y: Int, is_word: Bool = false }
+pub data ResultPlace { x: Int, y: Int, is_word: Bool = false }
 
 // A middle, in points, and how far a drawing reaches from it, in hundredths of a point.
 data Extent { x: Int, y: Int, across: Int, upward: Int }
@@ -25,7 +25,7 @@ data Extent { x: Int, y: Int, across: Int, upward: Int }
 const side_margin = 2
 const end_margin = 3
 
-pub fn results_of(stack: Stack, lettering: Lettering) -> List<(Fired, Place)> {
+pub fn results_of(stack: Stack, lettering: Lettering) -> List<(Fired, ResultPlace)> {
   // Each pot has its own result, once, and wears it where no other pot is.
   claim result.map(((fired, _)) => fired) == fire(stack)
   claim every (fired, place) in result { shows_at(stack, fired.pot, place) }
@@ -46,7 +46,7 @@ pub fn results_of(stack: Stack, lettering: Lettering) -> List<(Fired, Place)> {
 
 // Whether a place is inside the pot's squares, and clear of any part that could hide it. The lower
 // of two is drawn in front.
-spec fn shows_at(stack: Stack, pot: Part, place: Place) -> Bool {
+spec fn shows_at(stack: Stack, pot: Part, place: ResultPlace) -> Bool {
   10 * pot.left < place.x < 10 * pot.right()
     and 10 * pot.bottom < -place.y < 10 * pot.top()
     and every other in stack.parts {
@@ -66,27 +66,27 @@ fn turn_of(stack: Stack, pot: Part) -> (Bool, Int, Int, Int) {
 
 fn is_nested(stack: Stack, pot: Part) -> Bool { stack.parts.any(outer => pot.nests_in(outer)) }
 
-fn top_middle(pot: Part) -> Place {
-  Place { x: x_of(pot.left + pot.right()) / 2, y: y_of(pot.top()) + unit / 2 }
+fn top_middle(pot: Part) -> ResultPlace {
+  ResultPlace { x: x_of(pot.left + pot.right()) / 2, y: y_of(pot.top()) + unit / 2 }
 }
 
 // Every shape has clay all down its middle, and a bowl has it along its top row too. That row is
 // all that shows of a nested bowl.
-fn places_on(stack: Stack, pot: Part) -> List<Place> {
+fn places_on(stack: Stack, pot: Part) -> List<ResultPlace> {
   require stack.parts.has(pot) and pot.is_pot()
   claim every place in result { shows_at(stack, pot, place) }
 
   middle = top_middle(pot)
-  var found: List<Place> = [middle]
+  var found: List<ResultPlace> = [middle]
   if pot.is_bowl() {
     for x in x_of(pot.left) + side_margin..=x_of(pot.right()) - side_margin {
-      found.push(Place { ..middle, x })
+      found.push(ResultPlace { ..middle, x })
     }
   }
 
   if not is_nested(stack, pot) {
     for y in y_of(pot.top()) + end_margin..=y_of(pot.bottom) - end_margin {
-      found.push(Place { ..middle, y })
+      found.push(ResultPlace { ..middle, y })
     }
   }
 
@@ -99,14 +99,14 @@ fn best_place(
   lettering: Lettering,
   shown_packs: [Extent],
   taken: [Extent],
-) -> Place {
+) -> ResultPlace {
   require stack.parts.has(fired.pot) and fired.pot.is_pot()
   claim shows_at(stack, fired.pot, result)
 
   (pot, middle) = (fired.pot, top_middle(fired.pot))
   places = places_on(stack, pot)
   if lettering.has_words and not fired.outcome.is_good {
-    words = places.map(place => Place { ..place, is_word: true }).filter(place => {
+    words = places.map(place => ResultPlace { ..place, is_word: true }).filter(place => {
       word = extent_of(fired, place, lettering)
       stays_on_pot = place.x == middle.x or holds_across(pot, word)
       stays_on_pot and (shown_packs + taken).all(other => depth(word, other) == 0)
@@ -118,7 +118,7 @@ fn best_place(
   // Marks that are taller than a row go up a nest in a zigzag.
   reach = extent_of(fired, middle, lettering).upward.ceil_div(100)
   aside = if is_nested(stack, pot) and 2 * reach > unit { reach } else { 0 }
-  wanted = Place { ..middle, x: middle.x + if pot.bottom % 2 == 0 { aside } else { -aside } }
+  wanted = ResultPlace { ..middle, x: middle.x + if pot.bottom % 2 == 0 { aside } else { -aside } }
   places.min_by(place => {
     mark = extent_of(fired, place, lettering)
     (
@@ -131,10 +131,10 @@ fn best_place(
   }) else panic("a pot has a place in its top row")
 }
 
-fn distance(a: Place, b: Place) -> Int { (a.x - b.x).abs() + (a.y - b.y).abs() }
+fn distance(a: ResultPlace, b: ResultPlace) -> Int { (a.x - b.x).abs() + (a.y - b.y).abs() }
 
 // These sizes are those of the drawings in fired_kiln, gauges and cone_pack, with their strokes.
-fn extent_of(fired: Fired, place: Place, lettering: Lettering) -> Extent {
+fn extent_of(fired: Fired, place: ResultPlace, lettering: Lettering) -> Extent {
   if place.is_word {
     return Extent { x: place.x, y: place.y, across: 1170, upward: 300 }
   }

@@ -1,13 +1,15 @@
 // The weeks of a term, and the work that arrives in each. A saved term has only its plans, which
 // refer to a pot by its place on that week's rack, so a change here changes what they mean.
-import ./job { Job }
 import ./jobs { jobs }
+import ./kilns { Kiln }
+import ./parts { ShelfWidth }
 import ./pots { Glaze, Pot, Shape, Week }
 
 pub const members: List<Text> = ["Bo", "Ines", "Kenji", "Noor", "Tomas", "Wren"]
 
-// The job whose kiln and shelves a week uses. Weeks 1 to 4 have those of jobs 2 to 5.
-pub fn setting_of(week: Week) -> Job { jobs[week] }
+// Weeks 1 to 4 have the kilns and shelves of jobs 2 to 5.
+pub fn kiln_of(week: Week) -> Kiln { jobs[week].kiln }
+pub fn shelves_of(week: Week) -> List<ShelfWidth> { jobs[week].shelves }
 
 pub data Arrival { week: Week, count: Size, pot: Pot }
 
@@ -61,8 +63,8 @@ test "38 pots arrive, 13 of them in the first week" {
 
 test "the weeks have the kilns and shelves of jobs 2 to 5" {
   weeks: List<Week> = [1, 2, 3, 4]
-  expect weeks.map(week => setting_of(week).kiln.name) == ["small", "gas", "bottle", "wood"]
-  expect weeks.map(week => setting_of(week).shelves)
+  expect weeks.map(week => kiln_of(week).name) == ["small", "gas", "bottle", "wood"]
+  expect weeks.map(week => shelves_of(week))
     == [[13, 7], [11, 11, 11, 11], [17, 10, 10, 7], [13, 13, 9, 9]]
 }
 

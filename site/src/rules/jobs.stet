@@ -1,4 +1,4 @@
-// The eight firings, in the order that they're played. Saved stacks refer to a job by its name and
+// The eight jobs, in the order that they're played. Saved stacks refer to a job by its name and
 // to a piece by its place in the stock, so change a job's name if you change its shelves or lots.
 import ./job { Job, lot }
 import ./plan { with_damper_open }

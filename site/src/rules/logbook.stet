@@ -45,10 +45,13 @@ fn Logbook.add_fired(edit self, plan: Plan) {
   @fired_dampers[@fired.size] = plan.damper
 }
 
-// Which term this is, and how many of its weeks have been fired.
-pub type Stage = (Int, Int)
+// Which term this is, and how far it has got.
+pub data Bookmark { restarts: Int, weeks_fired: Int }
+Bookmark is Ordered
 
-pub fn Logbook.stage(self) -> Stage { (@restarts, @fired.size) }
+pub fn Logbook.bookmark(self) -> Bookmark {
+  Bookmark { restarts: @restarts, weeks_fired: @fired.size }
+}
 
 const new_term = Term()
 
@@ -77,7 +80,7 @@ spec fn replayed(fired: [Plan]) -> Term? {
 
 // Each change below is given the logbook as its tab was showing it, which may be out of date.
 fn Logbook.has_kiln_as(self, shown: Logbook) -> Bool {
-  @fired.size < last_week and @stage() == shown.stage() and @plan() == shown.plan()
+  @fired.size < last_week and @bookmark() == shown.bookmark() and @plan() == shown.plan()
 }
 
 spec fn Logbook.is_as(self, shown: Logbook) -> Bool {
@@ -102,8 +105,8 @@ pub fn Logbook.light(edit self, shown: Logbook) -> Bool {
   claim result == ((old self).is_as(shown) and old @fired.size < 4)
   claim if not result { self == old self }
 
-  // The stage only ever goes forward, so no tab that was showing this week can light it again.
-  claim if result { @stage() > old @stage() }
+  // The bookmark only ever goes forward, so no tab that was showing this week can light it again.
+  claim if result { @bookmark() > old @bookmark() }
   claim if result {
     @fired == old @fired + [old @placements]
       and @placements.is_empty()
@@ -137,8 +140,8 @@ pub fn Logbook.light(edit self, shown: Logbook) -> Bool {
   true
 }
 
-pub fn Logbook.restart(edit self, shown: Stage) {
-  claim if shown == (old @restarts, old @fired.size) {
+pub fn Logbook.restart(edit self, shown: Bookmark) {
+  claim if shown.restarts == old @restarts and shown.weeks_fired == old @fired.size {
     @restarts > old @restarts
       and @fired.is_empty()
       and @placements.is_empty()
@@ -148,7 +151,7 @@ pub fn Logbook.restart(edit self, shown: Stage) {
     self == old self
   }
 
-  if @stage() == shown { self = Logbook { restarts: @restarts + 1, best: @best } }
+  if @bookmark() == shown { self = Logbook { restarts: @restarts + 1, best: @best } }
 }
 
 // The meter fires the kiln's stack in the term so far, and lighting adds it to those fired.

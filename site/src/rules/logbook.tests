@@ -4,7 +4,7 @@ import ./sample_terms { bad, good, idle, load, plan_in, play, with_extra_cup, wi
 test "only a finished term sets a best, which may be negative" {
   var book = Logbook()
   play(edit book, good[..3])
-  book.restart(book.stage())
+  book.restart(book.bookmark())
   expect book.best is none
   play(edit book, idle)
   expect book.best == Best { points: -131, stars: 0 }
@@ -14,7 +14,7 @@ test "the best total and the best stars may be from different terms, and outlast
   var book = Logbook()
   for weeks in [with_fused_mug(), with_extra_cup(), idle] {
     play(edit book, weeks)
-    book.restart(book.stage())
+    book.restart(book.bookmark())
   }
 
   expect book == Logbook { restarts: 3, best: Best { points: 293, stars: 3 } }
@@ -28,14 +28,14 @@ test "nothing comes of a tab that missed a firing or a restart" {
 
   // The new term's kiln is loaded just as the old one's was.
   if each(true, false) {
-    book.restart(book.stage())
+    book.restart(book.bookmark())
     load(edit book, good[0])
   }
 
   newest = copy book
   expect not book.light(shown)
   book.restack(shown, Plan { placements: [], damper: :closed })
-  book.restart(shown.stage())
+  book.restart(shown.bookmark())
   expect book == newest
 }
 
@@ -71,7 +71,7 @@ test "a week stays as its damper fired it, and the next week or term starts with
   load(edit book, [], :closed)
   expect term_from(book.fired_plans()).total() == 31
 
-  book.restart(book.stage())
+  book.restart(book.bookmark())
   expect book.damper == :open
   play(edit book, good[..1])
   expect term_from(book.fired_plans()).total() == 45

@@ -1,5 +1,5 @@
 // A term at the studio: four weekly firings, with the work carried over from each to the next.
-import ./arrivals { arrivals, members, setting_of }
+import ./arrivals { arrivals, kiln_of, members, shelves_of }
 import ./firing { Fired, Outcome, fire }
 import ./job { Job, Lot }
 import ./parts { Kind }
@@ -7,7 +7,7 @@ import ./plan { empty_plan }
 import ./pots { Pot, Week, last_week }
 import ./score { Stars, score, worth }
 import ./stack { Stack }
-import ./wares { Place, Ware }
+import ./wares { Whereabouts, Ware }
 
 part proofs/term
 
@@ -52,7 +52,7 @@ pub type Term { pub readonly wares: List<Ware>, pub readonly accounts: List<Acco
   }
 
 pub fn Term.new() -> Term {
-  claim result.accounts.is_empty() and every ware in result.wares { ware.place == :waiting }
+  claim result.accounts.is_empty() and every ware in result.wares { ware.whereabouts == :waiting }
 
   wares = arrivals.flat_map(lot => List.filled(lot.count, Ware { pot: lot.pot, arrives: lot.week }))
   Term { wares, accounts: [] }
@@ -79,14 +79,14 @@ pub fn Term.stars(self) -> Stars {
       0
     } else if @total() < 220 {
       1
-    } else if @total() < 270 or any ware in @wares { ware.place == :lost } {
+    } else if @total() < 270 or any ware in @wares { ware.whereabouts == :lost } {
       2
     } else {
       3
     }
 
   if not @is_over() { return 0 }
-  most = if @wares.any(ware => ware.place == :lost) { 2 } else { 3 }
+  most = if @wares.any(ware => ware.whereabouts == :lost) { 2 } else { 3 }
   min(goals.count(goal => @total() >= goal), most)
 }
 
@@ -100,9 +100,11 @@ pub fn Term.passed_over_last_week(self) -> List<Text> {
   @accounts.last()?.passed_over else []
 }
 
-// How many of a member's pots have arrived and are in this place.
-pub fn Term.count(self, member: Str, place: Place) -> Int {
-  @wares.count(ware => ware.pot.maker == member and ware.arrives <= @week() and ware.place == place)
+// How many of a member's pots have arrived and have these whereabouts.
+pub fn Term.count(self, member: Str, whereabouts: Whereabouts) -> Int {
+  @wares.count(
+    ware => ware.pot.maker == member and ware.arrives <= @week() and ware.whereabouts == whereabouts
+  )
 }
 
 // The week as a job, which is stacked like any other. Each pot that's waiting is a lot of its own.
@@ -112,8 +114,8 @@ pub fn Term.job(self) -> Job {
     name: "week-{week}",
     title: "Week {week} of {last_week}",
     brief: "",
-    kiln: setting_of(week).kiln,
-    shelves: setting_of(week).shelves,
+    kiln: kiln_of(week),
+    shelves: shelves_of(week),
     lots: @wares
       .filter(ware => ware.is_waiting_in(week))
       .map(ware => Lot { count: 1, pot: ware.pot }),
@@ -128,7 +130,7 @@ pub fn Term.id_of(self, number: Int) -> Int? {
 
   week = @week()
   if not @wares[number].is_waiting_in(week) { return none }
-  setting_of(week).shelves.size + @wares[..number].count(ware => ware.is_waiting_in(week))
+  shelves_of(week).size + @wares[..number].count(ware => ware.is_waiting_in(week))
 }
 
 // The week's pots are just the wares that are waiting, each once. A job's piece is on the rack or
@@ -137,7 +139,8 @@ pub proof fn each_waiting_pot_is_one_piece(term: Term, number: Int, other: Int) 
   require 0 <= number < term.wares.size and 0 <= other < term.wares.size
 
   spec ware = term.wares[number]
-  claim (term.id_of(number) is not none) == (ware.arrives <= term.week() and ware.place == :waiting)
+  claim (term.id_of(number) is not none)
+    == (ware.arrives <= term.week() and ware.whereabouts == :waiting)
   claim if term.id_of(number) is some(id) { term.job().rack().get(id) == Kind.pot(ware.pot) }
   claim if term.id_of(number) is some(id) and term.id_of(other) == id { other == number }
 
@@ -151,7 +154,7 @@ pub proof fn each_pot_on_the_rack_is_waiting(term: Term, id: Int) {
   }
 
   rack_is_what_waits(term)
-  spec place = id - setting_of(term.week()).shelves.size
+  spec place = id - shelves_of(term.week()).size
   if term.job().rack().get(id) is some(:pot(_)) {
     spec number = ware_in_place(term.wares, term.week(), place)
     prove term.id_of(number) == id
@@ -194,13 +197,14 @@ pub fn Term.after(self, stack: Stack) -> Term {
 
   // Nobody's pot is taken back from home, found again once it's lost, or touched before it arrives.
   claim every number, ware in @wares {
-    if ware.place != :waiting or ware.arrives > now { result.wares[number] == ware }
+    if ware.whereabouts != :waiting or ware.arrives > now { result.wares[number] == ware }
   }
 
   claim settled.earned
     == settled.results.filter(fired => fired.outcome.is_good).sum(fired => worth(fired.pot))
-  claim settled.late.size
-    == result.wares.count(ware => ware.pot.promised_for == now and ware.place is :waiting | :lost)
+  claim settled.late.size == result.wares.count(
+    ware => ware.pot.promised_for == now and ware.whereabouts is :waiting | :lost
+  )
   claim settled.passed_over == members.filter(member => @is_passed_over(member, settled.results))
   claim settled.slighted
     == settled.passed_over.filter(member => @passed_over_last_week().has(member))
@@ -217,7 +221,7 @@ pub fn Term.after(self, stack: Stack) -> Term {
     total_before: @total(),
     earned: score(results, goals).points,
     late: wares
-      .filter(ware => ware.pot.promised_for == week and ware.place != :home)
+      .filter(ware => ware.pot.promised_for == week and ware.whereabouts != :home)
       .map(ware => ware.pot),
     passed_over,
     slighted: passed_over.filter(member => @passed_over_last_week().has(member)),

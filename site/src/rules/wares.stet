@@ -3,14 +3,14 @@ import ./firing { Outcome }
 import ./pots { Pot, Week }
 
 // A pot that's waiting is on the rack or in the kiln, once its week has come.
-pub type Place = waiting | home | lost
+pub type Whereabouts = waiting | home | lost
 
-pub data Ware { pot: Pot, arrives: Week, place: Place = :waiting }
+pub data Ware { pot: Pot, arrives: Week, whereabouts: Whereabouts = :waiting }
 
 pub fn Ware.is_waiting_in(self, week: Int) -> Bool {
-  claim result == (@place is :waiting and week >= @arrives)
+  claim result == (@whereabouts is :waiting and week >= @arrives)
 
-  @arrives <= week and @place == :waiting
+  @arrives <= week and @whereabouts == :waiting
 }
 
 // What a firing does with a pot.
@@ -28,22 +28,22 @@ pub fn fate_of(pot: Pot, outcome: Outcome) -> Fate {
 pub fn Ware.after(self, outcome: Outcome?) -> Ware {
   claim result == match outcome {
     none | some(:underdone) => self
-    some(:fused) | some(:overfired) => Ware { ..self, place: :lost }
+    some(:fused) | some(:overfired) => Ware { ..self, whereabouts: :lost }
     some(:glossy) | some(:sound) => if @pot.glaze_to_come is some(glaze) {
       Ware { ..self, pot: Pot { ..@pot, glaze, glaze_to_come: none } }
     } else {
-      Ware { ..self, place: :home }
+      Ware { ..self, whereabouts: :home }
     }
   }
 
   fired = outcome else return self
   match fate_of(@pot, fired) {
-    :goes_home => Ware { ..self, place: :home }
+    :goes_home => Ware { ..self, whereabouts: :home }
     :is_glazed => Ware {
       ..self,
       pot: Pot { ..@pot, glaze: @pot.glaze_to_come, glaze_to_come: none },
     }
     :returns => self
-    :is_lost => Ware { ..self, place: :lost }
+    :is_lost => Ware { ..self, whereabouts: :lost }
   }
 }
