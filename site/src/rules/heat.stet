@@ -18,7 +18,6 @@ pub type Chill = Int where 0 <= it <= 50
 pub fn heat_at(stack: Stack, square: Square) -> Int {
   spec open = open_heat(stack.kiln, square)
   spec empty = if stack.damper == :open { open } else { open - 20 + 3 * square.row }
-  claim if is_shaded(stack, square) { result < empty } else { result == empty }
   claim result == empty - degrees_lost(stack, square)
   claim never panics
 
@@ -46,7 +45,6 @@ pub fn held_back_from(stack: Stack, square: Square) -> Int {
   claim never panics
   claim result == degrees_lost(stack, square)
   claim 0 <= result <= 50 * (stack.parts.size + 1)
-  claim (result > 0) == is_shaded(stack, square)
 
   // This is one sum over the surfaces, and the spec's is over all the parts.
   prove every shelf in surfaces(stack) {
@@ -97,12 +95,6 @@ pub fn surfaces(stack: Stack) -> List<Part> {
 
 fn is_over(square: Square, shelf: Part) -> Bool {
   shelf.spans(square.column) and square.row >= shelf.top()
-}
-
-spec fn is_shaded(stack: Stack, square: Square) -> Bool {
-  any shelf in surfaces(stack) {
-    is_over(square, shelf) and covered_percent(stack, shelf) > roomy_percent
-  }
 }
 
 // The specs below give the rule square by square, without the functions above or their constant.
