@@ -63,7 +63,7 @@ fn light_job() {
   results = fire(stack)
   earned = score(results, job.goals)
   begin(Firing { occasion: :job(job, earned), stack, results }, studio.best_of(job).stars)
-  studio.record(job.name, earned)
+  studio.record(job, earned)
   studio.keep_if_best(job, stack)
 }
 

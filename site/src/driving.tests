@@ -1,12 +1,38 @@
 // What the page tests share.
-import json
+import json { Json }
 import test_tabs { BoundingBox, BrowserTab, css, open_blank_tab }
 import ./rules/job { Job }
+import ./rules/job_book { JobBook }
+import ./rules/jobs { jobs }
 import ./rules/logbook { Logbook }
-import ./rules/plan { Placement }
+import ./rules/plan { Placement, Plan, empty_plan, with_damper_open }
 import ./rules/sample_terms { Layout, load, play }
 
-pub const storage_key = "stacking-the-kiln"
+pub const jobs_key = "stacking-the-kiln"
+pub const kept_key = "stacking-the-kiln-kept"
+pub const term_key = "stacking-the-kiln-term"
+
+// What's saved once a job has been opened and stacked.
+pub fn book_of(job: Job, plan: Plan) -> JobBook {
+  var book = JobBook()
+  book.turn_to(job)
+  book.restack(job, empty_plan, plan)
+  book
+}
+
+fn open_saved(book: JobBook, logbook: Logbook?, has_touch: Bool) -> BrowserTab {
+  tab = open_blank_tab()
+  if has_touch { tab.add_touch_screen() }
+  tab.store(:local, jobs_key, json.encode(book))
+  if logbook is some(saved) { tab.store(:local, term_key, json.encode(saved)) }
+  tab.visit("/")
+  tab
+}
+
+// Saves as another tab would, while this one is frozen or in the browser's back/forward cache.
+pub fn save_unheard<T: Json>(tab: BrowserTab, key: Str, save: T) {
+  tab.store(:local, key, json.encode(save), is_heard: false)
+}
 
 // Opens the page as it would be if this job had been left with these pieces in its kiln.
 pub fn open_job(
@@ -14,23 +40,13 @@ pub fn open_job(
   placements: List<Placement> = [],
   has_touch: Bool = false,
 ) -> BrowserTab {
-  tab = open_blank_tab()
-  if has_touch { tab.add_touch_screen() }
-  tab.store(
-    :local,
-    storage_key,
-    "\{\"job\":\"{name}\",\"plans\":\{\"{name}\":{json.encode(placements)}}}",
-  )
-  tab.visit("/")
-  tab
+  job = jobs.first_where(job => job.name == name) else panic("there's no job called {name}")
+  open_saved(book_of(job, with_damper_open(placements)), none, has_touch)
 }
 
-// The technician's damper is always open.
 pub fn open_example(job: Job, has_touch: Bool = false) -> BrowserTab {
-  open_job(job.name, job.example.placements, has_touch)
+  open_saved(book_of(job, job.example), none, has_touch)
 }
-
-pub const term_key = "stacking-the-kiln-term"
 
 // What's saved once these weeks have been fired, and the next has been loaded.
 pub fn logbook_of(fired: [Layout], loading: Layout = [], restarts: Int = 0) -> Logbook {
@@ -46,12 +62,9 @@ pub fn open_term(
   loading: Layout = [],
   has_touch: Bool = false,
 ) -> BrowserTab {
-  tab = open_blank_tab()
-  if has_touch { tab.add_touch_screen() }
-  tab.store(:local, storage_key, `{"job":"term"}`)
-  tab.store(:local, term_key, json.encode(logbook_of(fired, loading)))
-  tab.visit("/")
-  tab
+  var book = JobBook()
+  book.turn_to(none)
+  open_saved(book, logbook_of(fired, loading), has_touch)
 }
 
 pub fn is_within(inner: BoundingBox, outer: BoundingBox) -> Bool {

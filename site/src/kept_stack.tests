@@ -2,10 +2,11 @@
 import json
 import test_tabs { BrowserTab, css, open_blank_tab, open_tab }
 import ./driving {
-  damper_label, drag_in, fire_at_once, loaded, mixed, open_example, open_job, open_mixed,
-  storage_key,
+  book_of, damper_label, drag_in, fire_at_once, jobs_key, kept_key, loaded, mixed, open_example,
+  open_job, open_mixed, save_unheard,
 }
 import ./rules/jobs { jobs }
+import ./rules/keeping { Keeping }
 import ./rules/samples { cup_and_mug }
 
 with test_tabs
@@ -99,9 +100,12 @@ test "the technician's stack is never kept, and each job keeps its own" {
 
 test "a save from before stacks were kept opens whole, and keeps its next firing" {
   tab = open_blank_tab()
-  plans = "\"plans\":\{\"first-firing\":{json.encode(mixed)}}"
-  bests = `"bests":{"first-firing":{"points":60,"stars":3}}`
-  tab.store(:local, storage_key, "\{\"job\":\"first-firing\",{plans},{bests}}")
+  old_save = json.fill(
+    `{"job":"first-firing","plans":{"first-firing":?},"bests":{"first-firing":{"points":60,"stars":3}}}`,
+    mixed,
+  )
+
+  tab.store(:local, jobs_key, old_save)
   tab.visit("/")
   expect loaded(tab).size == 7 and offered(tab) == "nothing"
   expect tab.is_visible("Your best is 60") and tab.is_visible("First firing, 3 of 3 stars")
@@ -139,8 +143,7 @@ test "the best stack comes back with its damper, in one step of Undo, and earns 
 
 test "a stack that was kept before kilns had dampers comes back with it open" {
   tab = open_job("first-firing", cup_and_mug)
-  plans = "\"plans\":\{\"first-firing\":{json.encode(cup_and_mug)}}"
-  tab.store(:local, "stacking-the-kiln-kept", "\{{plans}}")
+  tab.store(:local, kept_key, `{"plans":{"first-firing":[[3,3,0],[4,10,0]]}}`)
   tab.click("Damper open")
   expect offered(tab) == "6 points, 0 of 3 stars"
   tab.click(css(button))
@@ -171,9 +174,10 @@ test "two tabs that fire at once keep the better stack, whichever is lit first" 
 
 // Saves what another tab would on firing the first job's example, without this one hearing it.
 fn sleep_through_best_firing(tab: BrowserTab) {
-  plans = "\"plans\":\{\"first-firing\":{json.encode(jobs[0].example.placements)}}"
-  tab.store(:local, storage_key, "\{\"job\":\"first-firing\",{plans}}", is_heard: false)
-  tab.store(:local, "stacking-the-kiln-kept", "\{{plans}}", is_heard: false)
+  var keeping = Keeping {}
+  keeping.offer(jobs[0], jobs[0].example)
+  save_unheard(tab, jobs_key, book_of(jobs[0], jobs[0].example))
+  save_unheard(tab, kept_key, keeping)
 }
 
 test "a tab that slept through a better firing doesn't replace its stack" {
@@ -196,7 +200,7 @@ test "a tab that slept doesn't bring its old best back over a newer stack, and c
 test "a save by a tab from before stacks were kept doesn't lose one" {
   tab = open_mixed()
   expect earned(tab) == "13 points, 0 of 3 stars"
-  tab.store(:local, storage_key, `{"job":"first-firing","plans":{},"bests":{}}`)
+  tab.store(:local, jobs_key, `{"job":"first-firing","plans":{},"bests":{}}`)
   tab.reload()
   expect offered(tab) == "13 points, 0 of 3 stars"
 }
@@ -213,9 +217,9 @@ test "a stack is kept until the page closes, even when nothing can be saved" {
 
 test "a tab that slept while another job was opened keeps its firing for its own job" {
   tab = open_example(jobs[0])
-  plans = "\"plans\":\{\"first-firing\":{json.encode(jobs[0].example.placements)}}"
-  opened = each("bowl-night", "term")
-  tab.store(:local, storage_key, "\{\"job\":\"{opened}\",{plans}}", is_heard: false)
+  var newer = book_of(jobs[0], jobs[0].example)
+  newer.turn_to(each(some(jobs[1]), none))
+  save_unheard(tab, jobs_key, newer)
   tab.click("Fire the kiln")
   expect offered(tab) == "nothing" and tab.is_visible("The kiln is empty")
   tab.click("First firing, 3 of 3 stars")

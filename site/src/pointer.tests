@@ -1,7 +1,10 @@
+import json
 import test_tabs { BrowserTab, css, role, wait }
 import ./driving {
-  click_at, drag_in, loaded, open_job, open_term, point, storage_key, tap_at, three_pots,
+  book_of, click_at, drag_in, jobs_key, loaded, open_job, open_term, point, tap_at, three_pots,
 }
+import ./rules/jobs { jobs }
+import ./rules/plan { empty_plan }
 import ./rules/sample_terms { idle }
 
 with test_tabs
@@ -120,7 +123,7 @@ test "a drag ends harmlessly if another tab opens another job, and the next one 
   tab.hover(mug)
   tab.pointer_down()
   point(tab, 7.5, 1.0)
-  tab.store(:local, storage_key, `{"job":"bowl-night"}`)
+  tab.store(:local, jobs_key, json.encode(book_of(jobs[1], empty_plan)))
   tab.pointer_up()
   expect loaded(tab).is_empty()
   drag_in(tab, "Bo's bare soup bowl", 4.5, 1.0)

@@ -1,11 +1,11 @@
 // The very texts that are in the browser's storage. They're spelled out here, and not made by the
 // game's own types, so that a change to those types can't go unnoticed.
 import test_tabs { BrowserTab, css, open_blank_tab, open_tab }
-import ./driving { damper_label, drag_in, fire_at_once, standing }
+import ./driving { damper_label, drag_in, fire_at_once, jobs_key, kept_key, standing, term_key }
 
 with test_tabs
 
-const keys: List<Text> = ["stacking-the-kiln", "stacking-the-kiln-kept", "stacking-the-kiln-term"]
+const keys: List<Text> = [jobs_key, kept_key, term_key]
 
 fn open_with(texts: [Text]) -> BrowserTab {
   tab = open_blank_tab()

@@ -1,37 +1,22 @@
 // The job or the week in hand and its stack, which are saved in the browser with all the others.
-import format { Flat }
-import json { Json }
 import storage
 import extra/undo { History }
 import ./rules/job { Job }
+import ./rules/job_book { JobBook }
 import ./rules/jobs { jobs }
 import ./rules/keeping { Keeping }
 import ./rules/logbook { Logbook, Bookmark, term_from }
-import ./rules/plan { JobPlans, Plan, plan_of }
+import ./rules/plan { plan_of }
 import ./rules/score { Best, Score }
 import ./rules/stack { Stack }
 import ./rules/term { Term }
 
-// This stands for a job's name while the term is open.
-const term_name = "term"
-
-// The bests are keyed by a job's name.
-data Saved {
-  job: Text = "",
-  plans: Flat<JobPlans> = Flat(JobPlans()),
-  bests: Map<Text, Best> = Map(),
-}
-
-Saved is Json { omits_defaults = true }
-
-fn Saved.plan_for(self, name: Str) -> Plan { @plans.value.get(name) }
-
 var history = History<Stack>.new()
 
-live store = storage.slot("stacking-the-kiln", Saved {}, on.outside_change: catch_up())
+live store = storage.slot("stacking-the-kiln", JobBook(), on.outside_change: catch_up())
 
 // These have a slot of their own, since a tab that was opened before stacks were kept would drop
-// them from `Saved` at its next move.
+// them from the job book at its next move.
 live keeping = storage.slot("stacking-the-kiln-kept", Keeping {})
 
 // So has the term, for that reason too.
@@ -46,7 +31,8 @@ fn catch_up() {
   @logbook.read_again()
 }
 
-pub live is_term = @store.value.job == term_name
+live open_job = @store.value.open_job()
+pub live is_term = @open_job is none
 
 // A move leaves these as they were, so it doesn't fire the earlier weeks over again.
 live fired_plans = @logbook.value.fired_plans()
@@ -55,11 +41,7 @@ pub live term = term_from(@fired_plans)
 pub live bookmark = @logbook.value.bookmark()
 pub live best_term = @logbook.value.best
 
-pub live job = if @is_term {
-  @term.job()
-} else {
-  jobs.first_where(job => job.name == @store.value.job) else jobs[0]
-}
+pub live job = @open_job else @term.job()
 
 // What's being stacked. Whatever was in the hand or on show goes when this changes.
 pub type Round = job(name: Text) | week(Bookmark)
@@ -69,7 +51,7 @@ pub live round: Round = if @is_term { :week(@bookmark) } else { :job(@job.name) 
 pub live stack = if @is_term {
   @job.stack_or_empty(@logbook.value.plan())
 } else {
-  @job.stack_or_empty(@store.value.plan_for(@job.name))
+  @job.stack_or_empty(@store.value.plan_for(@job))
 }
 
 pub live term_if_fired: Term? = if @is_term and not @term.is_over() {
@@ -86,16 +68,16 @@ pub live can_redo = @history.can_redo()
 pub live next_job = jobs.get((jobs.find(@job) else 0) + 1)
 
 pub fn open(chosen: Job) {
-  if chosen.name != @job.name { turn_to(chosen.name) }
+  if chosen.name != @job.name { turn_to(chosen) }
 }
 
 pub fn turn_to_term() {
-  if not @is_term { turn_to(term_name) }
+  if not @is_term { turn_to(none) }
 }
 
-fn turn_to(name: Str) {
+fn turn_to(chosen: read Job?) {
   @history.clear()
-  @store.change(saved => saved.job = name)
+  @store.change(newest => newest.turn_to(chosen))
 }
 
 // Settles the week for good. Returns false if this tab was out of date, and has only caught up.
@@ -110,14 +92,9 @@ pub fn restart_term(shown: Bookmark) {
   @logbook.change(newest => newest.restart(shown))
 }
 
-pub fn best_of(played: Job) -> Best { @store.value.bests.get(played.name) else Best {} }
+pub fn best_of(played: Job) -> Best { @store.value.best_of(played) }
 
-pub fn record(name: Str, score: Score) {
-  @store.change(saved => {
-    edit best = saved.bests.get_or_insert(name, Best {})
-    best = Best { points: max(best.points, score.points), stars: max(best.stars, score.stars) }
-  })
-}
+pub fn record(played: Job, earned: Score) { @store.change(newest => newest.record(played, earned)) }
 
 pub fn kept_score_of(played: Job) -> Score? { @keeping.value.kept_for(played)?.score }
 
@@ -158,9 +135,6 @@ fn save_week(changed: Stack) {
 }
 
 fn save_job(changed: Stack) {
-  name = copy @job.name
-  shown = @store.value.plan_for(name)
-  @store.change(saved => {
-    if saved.plan_for(name) == shown { saved.plans.value.set(name, plan_of(changed)) }
-  })
+  (played, shown) = (copy @job, @store.value.plan_for(@job))
+  @store.change(newest => newest.restack(played, shown, plan_of(changed)))
 }

@@ -1,5 +1,9 @@
+import json
 import test_tabs { BrowserTab, css, open_tab, wait }
-import ./driving { damper_label, fire_at_once, loaded, open_example, open_job, storage_key }
+import ./driving {
+  book_of, damper_label, fire_at_once, jobs_key, loaded, open_example, open_job, save_unheard,
+}
+import ./rules/plan { Plan, empty_plan, with_damper_open }
 
 with test_tabs
 
@@ -27,7 +31,7 @@ test "the best firing is remembered, and a worse one doesn't replace it" {
 test "a save that's damaged, or that can't stand, gives an empty kiln" {
   tab = open_job("first-firing", [(1, 4, 6)])
   expect tab.is_visible("The kiln is empty")
-  tab.store(:local, storage_key, "not JSON")
+  tab.store(:local, jobs_key, "not JSON")
   tab.reload()
   expect tab.is_visible("The kiln is empty")
 }
@@ -40,11 +44,9 @@ test "the game can still be played when nothing can be saved" {
   expect loaded(tab) == ["Ines's oxblood mug, 6 across and 0 up"]
 }
 
-// A tab that's frozen, or in the browser's back/forward cache, doesn't hear what another saves.
 test "a move in a tab that was asleep doesn't erase a pot that was loaded meanwhile" {
   tab = open_job("first-firing", [(1, 4, 0)])
-  newer = `{"job":"first-firing","plans":{"first-firing":[[1,4,0],[2,11,0]]}}`
-  tab.store(:local, storage_key, newer, is_heard: false)
+  save_unheard(tab, jobs_key, book_of(jobs[0], with_damper_open([(1, 4, 0), (2, 11, 0)])))
   tab.press_in(css("#piece-1"), "right")
   expect loaded(tab).has("Ines's oxblood mug, 11 across and 0 up") and tab.is_disabled("Undo")
 
@@ -85,23 +87,25 @@ test "whatever is done in a tab that missed a save, that save's stacks and score
   tab.press("right")
   tab.click("Undo")
 
-  var newer = Saved { job: each("first-firing", "bowl-night") }
+  var newer = JobBook()
   for job in jobs[..2] {
-    newer.plans.value.set(job.name, job.example)
-    newer.bests[job.name] = Best { points: 49, stars: 2 }
+    newer.restack(job, empty_plan, job.example)
+    newer.record(job, Score { points: 49, stars: 2, spoiled: 0 })
   }
 
-  tab.store(:local, storage_key, json.encode(newer), is_heard: false)
+  newer.turn_to(jobs[each(0, 1)])
+  save_unheard(tab, jobs_key, newer)
   carry_out(tab, Deed.all[each(0..Deed.all.size)])
-  saved = json.decode<Saved>(tab.stored(:local, storage_key) else "")
-  expect saved.plans == newer.plans and saved.bests == newer.bests
-  expect saved.plan_for("first-firing").damper == :open
+
+  // Only which job is open may differ.
+  var saved = json.decode<JobBook>(tab.stored(:local, jobs_key) else "")
+  saved.turn_to(newer.open_job())
+  expect saved == newer
 }
 
 test "a move in a tab that slept while the damper was closed doesn't open it again" {
   tab = open_job("first-firing", [(1, 4, 0)])
-  newer = `{"plans":{"first-firing":[[1,4,0]]},"dampers":{"first-firing":"closed"}}`
-  tab.store(:local, storage_key, newer, is_heard: false)
+  save_unheard(tab, jobs_key, book_of(jobs[0], Plan { placements: [(1, 4, 0)], damper: :closed }))
   tab.press_in(css("#piece-1"), "right")
   expect damper_label(tab) == "Damper closed" and tab.is_disabled("Undo")
   expect loaded(tab) == ["Ines's oxblood mug, 4 across and 0 up"]

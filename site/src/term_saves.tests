@@ -3,7 +3,7 @@ import json
 import test_tabs { BrowserTab, css, open_tab }
 import ./driving {
   damper_label, drag_in, fire_at_once, fire_week, loaded, logbook_of, open_term, pots_on_rack,
-  standing, term_key,
+  save_unheard, standing, term_key,
 }
 import ./rules/logbook { Logbook }
 import ./rules/plan { Plan }
@@ -93,11 +93,11 @@ fn wake_to(tab: BrowserTab, deed: TermDeed) {
 test "a tab that slept through a firing changes nothing, and catches up" {
   set_time_limit(120s)
   tab = open_sleeper()
-  newest = json.encode(logbook_of(good[..1]))
-  tab.store(:local, term_key, newest, is_heard: false)
+  newest = logbook_of(good[..1])
+  save_unheard(tab, term_key, newest)
   expect standing(tab)[0] == "Week 1 of 4"
   wake_to(tab, TermDeed.all[each(0..TermDeed.all.size)])
-  expect tab.stored(:local, term_key) == newest and standing(tab) == week_2
+  expect tab.stored(:local, term_key) == json.encode(newest) and standing(tab) == week_2
   expect loaded(tab).is_empty() and pots_on_rack(tab) == 20 and tab.is_disabled("Undo")
 }
 
@@ -105,31 +105,29 @@ test "nor does one that slept through a restart, though the new term is loaded j
   set_time_limit(120s)
   tab = open_sleeper()
   before = loaded(tab)
-  var book = json.decode<Logbook>(tab.stored(:local, term_key) else "")
-  plan = book.plan()
-  book.restart(book.bookmark())
-  book.restack(copy book, plan)
-  newest = json.encode(book)
-  tab.store(:local, term_key, newest, is_heard: false)
+  var newest = json.decode<Logbook>(tab.stored(:local, term_key) else "")
+  plan = newest.plan()
+  newest.restart(newest.bookmark())
+  newest.restack(copy newest, plan)
+  save_unheard(tab, term_key, newest)
   wake_to(tab, each(TermDeed.move, TermDeed.fire, TermDeed.restart))
-  expect tab.stored(:local, term_key) == newest
+  expect tab.stored(:local, term_key) == json.encode(newest)
   expect loaded(tab) == before and tab.is_disabled("Undo")
 }
 
 test "a tab that slept while the damper was closed can't light the week on its old meter" {
   tab = open_sleeper()
-  var book = json.decode<Logbook>(tab.stored(:local, term_key) else "")
-  book.restack(copy book, Plan { ..book.plan(), damper: :closed })
-  newest = json.encode(book)
-  tab.store(:local, term_key, newest, is_heard: false)
+  var newest = json.decode<Logbook>(tab.stored(:local, term_key) else "")
+  newest.restack(copy newest, Plan { ..newest.plan(), damper: :closed })
+  save_unheard(tab, term_key, newest)
   wake_to(tab, each(TermDeed.move, TermDeed.fire))
-  expect tab.stored(:local, term_key) == newest and tab.is_enabled("Damper closed")
+  expect tab.stored(:local, term_key) == json.encode(newest) and tab.is_enabled("Damper closed")
   expect tab.texts(css(".meter b")) == ["31"]
 }
 
 test "a tab that slept on a finished term can't wipe out the next one" {
   tab = open_term(idle)
-  tab.store(:local, term_key, json.encode(logbook_of(good[..1], restarts: 1)), is_heard: false)
+  save_unheard(tab, term_key, logbook_of(good[..1], restarts: 1))
   tab.click("Start a new term")
   expect standing(tab) == week_2
 }

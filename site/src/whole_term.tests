@@ -1,7 +1,7 @@
 // A term from its first week to its last, and on into the next.
 import json
 import test_tabs { BrowserTab, css, open_blank_tab }
-import ./driving { drag_in, fire_week, loaded, pots_on_rack, standing, storage_key }
+import ./driving { drag_in, fire_week, jobs_key, kept_key, loaded, pots_on_rack, standing }
 import ./rules/jobs { jobs }
 import ./rules/parts { Part }
 import ./rules/sample_terms { Layout, bad, good, played, stack_in }
@@ -30,11 +30,15 @@ fn look_in_on_first_job(tab: BrowserTab) {
 test "a whole term is played by mouse beside an older save, which stays as it was" {
   set_time_limit(300s)
   tab = open_blank_tab()
-  plans = "\"plans\":\{\"first-firing\":{json.encode(jobs[0].example.placements)}}"
-  bests = `"bests":{"first-firing":{"points":60,"stars":3}}`
-  (old_save, old_kept) = ("\{\"job\":\"first-firing\",{plans},{bests}}", "\{{plans}}")
-  tab.store(:local, storage_key, old_save)
-  tab.store(:local, "stacking-the-kiln-kept", old_kept)
+  example = jobs[0].example.placements
+  old_kept = json.fill(`{"plans":{"first-firing":?}}`, example)
+  old_save = json.fill(
+    `{"job":"first-firing","plans":{"first-firing":?},"bests":{"first-firing":{"points":60,"stars":3}}}`,
+    example,
+  )
+
+  tab.store(:local, jobs_key, old_save)
+  tab.store(:local, kept_key, old_kept)
   tab.visit("/")
   look_in_on_first_job(tab)
 
@@ -67,6 +71,6 @@ test "a whole term is played by mouse beside an older save, which stays as it wa
   look_in_on_first_job(tab)
   expect standing(tab)[1].starts_with("−8 points so far.")
   tab.click("First firing, 3 of 3 stars")
-  expect tab.stored(:local, storage_key) == old_save
-  expect tab.stored(:local, "stacking-the-kiln-kept") == old_kept
+  expect tab.stored(:local, jobs_key) == old_save
+  expect tab.stored(:local, kept_key) == old_kept
 }

@@ -78,8 +78,8 @@ test "a week stays as its damper fired it, and the next week or term starts with
 }
 
 test "a term from before kilns had dampers goes on, and closing one leaves its past weeks open" {
-  plan = json.encode(plan_in(new_term, good[0], :open).placements)
-  var book = json.decode<Logbook>("\{\"restarts\":2,\"fired\":[{plan}],\"plan\":[]}")
+  week = plan_in(new_term, good[0], :open).placements
+  var book = json.decode<Logbook>(json.fill(`{"restarts":2,"fired":[?],"plan":[]}`, week))
   expect book.damper == :open
   load(edit book, good[1], :closed)
   expect book.light(copy book)
