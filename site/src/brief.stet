@@ -1,11 +1,13 @@
 // What's asked of the player in a job, or how their term stands.
+import ./job_saves
 import ./studio
 import ./term_buttons { TermButtons }
+import ./term_saves
 import ./term_words
 import ./words
 
 pub view Brief() {
-  live best = studio.best_of(studio.job).points
+  live best = job_saves.best_of(studio.job).points
 
   <hgroup class="brief">
     <h2>
@@ -23,8 +25,8 @@ pub view TermBrief() {
       <TermButtons/>
     </div>
     <p>
-      {term_words.standing(studio.term)}
-      if studio.best_term is some(best) {
+      {term_words.standing(term_saves.term)}
+      if term_saves.best is some(best) {
         " " <small>"Your best is {words.figure(best.points)}"</small>
       }
     </p>

@@ -1,11 +1,14 @@
 // A firing, from lighting the kiln until the player goes back to stacking.
+import ./job_saves
 import ./rules/cones { Pack }
 import ./rules/firing { Fired, fire }
 import ./rules/job { Job }
+import ./rules/plan { plan_of }
 import ./rules/score { Score, Stars, score }
 import ./rules/stack { Stack }
 import ./rules/term { Term }
 import ./studio { Round }
+import ./term_saves
 
 // A week has the term as it left it.
 pub type Occasion = job(Job, Score) | example(Score) | week(Term)
@@ -24,26 +27,26 @@ var lit: Lit? = none
 // A term that's over has nothing to stack, so its last firing stays on show.
 pub live firing: Firing? = if @lit is some(lit) and lit.round == studio.round {
   lit.firing
-} else if studio.is_term and studio.term.is_over() {
-  last_firing_of(studio.term)
+} else if studio.is_term and term_saves.term.is_over() {
+  last_firing_of(term_saves.term)
 } else {
   none
 }
 
 // The player may leave at any moment, so their score is never only here.
 tested claim if @firing?.occasion is some(:job(job, earned)) {
-  best = studio.best_of(job)
+  best = job_saves.best_of(job)
   best.points >= earned.points and best.stars >= earned.stars
 }
 
 // Nor is their stack, unless one that's as good has been kept.
 tested claim if @firing?.occasion is some(:job(job, earned)) {
-  studio.kept_score_of(job) is some(kept)
+  job_saves.kept_for(job)?.score is some(kept)
     and (kept.stars, kept.points) >= (earned.stars, earned.points)
 }
 
 // Nor is a week of their term.
-tested claim if @firing?.occasion is some(:week(term)) { studio.term == term }
+tested claim if @firing?.occasion is some(:week(term)) { term_saves.term == term }
 
 // How far the kiln has heated, from 0 to 1. It's 1 unless the kiln is heating.
 var progress = 1.0
@@ -62,9 +65,8 @@ fn light_job() {
   (job, stack) = (copy studio.job, copy studio.stack)
   results = fire(stack)
   earned = score(results, job.goals)
-  begin(Firing { occasion: :job(job, earned), stack, results }, studio.best_of(job).stars)
-  studio.record(job, earned)
-  studio.keep_if_best(job, stack)
+  begin(Firing { occasion: :job(job, earned), stack, results }, job_saves.best_of(job).stars)
+  job_saves.record_firing(job, plan_of(stack), earned)
 }
 
 // This leaves the player's own stacks and best score as they are.
@@ -72,12 +74,12 @@ pub fn light_example() {
   stack = studio.job.stack_from(studio.job.example) else panic("the example can't stand")
   results = fire(stack)
   occasion = Occasion.example(score(results, studio.job.goals))
-  begin(Firing { occasion, stack, results }, studio.best_of(studio.job).stars)
+  begin(Firing { occasion, stack, results }, job_saves.best_of(studio.job).stars)
 }
 
 fn light_week() {
-  stars_before = studio.best_term?.stars else 0
-  if studio.light_week() { begin(last_firing_of(studio.term), stars_before) }
+  stars_before = term_saves.best?.stars else 0
+  if term_saves.light() { begin(last_firing_of(term_saves.term), stars_before) }
 }
 
 fn last_firing_of(term: Term) -> Firing {
@@ -109,10 +111,10 @@ pub fn open() { @progress = 1.0 }
 
 // A job's best stars, without giving away those of a kiln that's still shut.
 pub fn stars_on_show(job: Job) -> Stars {
-  stars_while_shut(job.name == studio.job.name) else studio.best_of(job).stars
+  stars_while_shut(job.name == studio.job.name) else job_saves.best_of(job).stars
 }
 
-pub live term_stars_on_show = stars_while_shut(studio.is_term) else studio.best_term?.stars else 0
+pub live term_stars_on_show = stars_while_shut(studio.is_term) else term_saves.best?.stars else 0
 
 fn stars_while_shut(is_in_hand: Bool) -> Stars? {
   if is_in_hand and @is_heating { @lit?.stars_before } else { none }

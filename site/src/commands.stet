@@ -2,9 +2,9 @@
 import widgets/shortcuts { Command }
 import ./burn
 import ./hand
+import ./history
 import ./pointer
 import ./rules/aiming { Direction }
-import ./studio
 
 pub type Action = nudge(Direction) | unload | deselect | undo | redo | toggle_heat
 
@@ -37,8 +37,8 @@ pub fn is_available(action: Action) -> Bool {
   match action {
     :nudge(_) | :unload => has_piece and pointer.dragged_to is none
     :deselect => has_piece
-    :undo => studio.can_undo
-    :redo => studio.can_redo
+    :undo => history.can_undo
+    :redo => history.can_redo
     :toggle_heat => true
   }
 }
@@ -50,11 +50,11 @@ pub fn run(action: Action) {
     :deselect => drop_everything()
     :undo => {
       drop_everything()
-      studio.undo()
+      history.undo()
     }
     :redo => {
       drop_everything()
-      studio.redo()
+      history.redo()
     }
     :toggle_heat => @shows_heat = not @shows_heat
   }

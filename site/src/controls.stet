@@ -3,6 +3,8 @@ import icons { Icon }
 import ./art/stars { Stars }
 import ./burn
 import ./commands
+import ./history
+import ./job_saves
 import ./leaflet { Leaflet }
 import ./reckoning { Reckoning }
 import ./rules/stack { Stack }
@@ -12,7 +14,7 @@ import ./term_words
 pub view Tools() {
   fn empty_kiln() {
     commands.drop_everything()
-    studio.change_to(Stack.empty(studio.job.kiln, studio.stack.damper))
+    history.change_to(Stack.empty(studio.job.kiln, studio.stack.damper))
   }
 
   <div class="tools" role="group" aria-label="Tools">
@@ -20,7 +22,7 @@ pub view Tools() {
       class="ghost icon"
       aria-label="Undo"
       data-tip="Undo"
-      disabled={not studio.can_undo}
+      disabled={not history.can_undo}
       on.click={commands.run(:undo)}
     >
       <Icon name={icons.undo_2}/>
@@ -29,7 +31,7 @@ pub view Tools() {
       class="ghost icon"
       aria-label="Redo"
       data-tip="Redo"
-      disabled={not studio.can_redo}
+      disabled={not history.can_redo}
       on.click={commands.run(:redo)}
     >
       <Icon name={icons.redo_2}/>
@@ -84,7 +86,7 @@ pub view FiringButtons() {
 view BringBack() {
   fn bring_back() {
     commands.drop_everything()
-    studio.change_to(studio.kept?.stack else return)
+    history.change_to(studio.kept?.stack else return)
   }
 
   if studio.kept is some(kept) {
@@ -125,7 +127,7 @@ view WhatNext() {
     :job(_, earned) => {
       <button autofocus on.click={burn.back_to_stacking()}>"Restack"</button>
       if earned.stars > 0 and studio.next_job is some(job) {
-        <button class="primary" on.click={studio.open(job)}>
+        <button class="primary" on.click={job_saves.turn_to(job)}>
           "Next firing" <Icon name={icons.arrow_right}/>
         </button>
       }

@@ -1,6 +1,7 @@
 // The button on the kiln's shoulder, which moves the damper and says how it's set.
 import ./art/masonry { picture_size }
 import ./burn
+import ./history
 import ./pointer
 import ./studio
 
@@ -11,7 +12,9 @@ pub view DamperButton() {
 
   // The hand is left alone, so that the inspector shows what this does to the pot in it.
   fn move_damper() {
-    studio.change_to(studio.stack.with_damper(if @stack.damper == :open { :closed } else { :open }))
+    history.change_to(
+      studio.stack.with_damper(if @stack.damper == :open { :closed } else { :open })
+    )
   }
 
   <div class="over-kiln" style.--wide={@size.0} style.--tall={@size.1}>

@@ -1,4 +1,5 @@
 // The piece that the player is holding or has selected, and what can be done with it.
+import ./history
 import ./rules/aiming { Direction, first_place, landing, step }
 import ./rules/moves { put, remove }
 import ./rules/parts { Part }
@@ -80,7 +81,7 @@ pub fn aim_away() { @aimed = none }
 // If the piece doesn't fit where it's aimed, it stays in the hand.
 pub fn put_down() {
   piece = @aimed else return
-  studio.change_to(@preview else return)
+  history.change_to(@preview else return)
   select(piece.id)
 }
 
@@ -97,7 +98,7 @@ pub fn let_go() {
 // Sends the held or the selected piece back to the rack, with whatever rests on it.
 pub fn unload() {
   piece = @held else @selected else return
-  studio.change_to(remove(studio.stack, piece.id))
+  history.change_to(remove(studio.stack, piece.id))
   clear()
 }
 

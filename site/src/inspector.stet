@@ -10,6 +10,7 @@ import ./rules/aiming { Direction }
 import ./rules/parts { Part }
 import ./rules/stack { Stack }
 import ./studio
+import ./term_saves
 import ./term_words
 import ./words
 
@@ -102,7 +103,7 @@ view Facts(stack: Stack, piece: Part) {
 
 view Notes(piece: Part) {
   if studio.is_term and piece.pot() is some(pot) {
-    notes = term_words.notes_on(pot, studio.term)
+    notes = term_words.notes_on(pot, term_saves.term)
     if not notes.is_empty() { <p class="notes">{notes}</p> }
   }
 }

@@ -1,6 +1,7 @@
 // A button for each job and one for the term, with the most stars that it has earned.
 import ./art/stars { Stars }
 import ./burn
+import ./job_saves
 import ./rules/jobs { jobs }
 import ./studio
 
@@ -12,7 +13,7 @@ pub view JobList() {
         aria-label="{job.title}, {burn.stars_on_show(job)} of 3 stars"
         aria-current={if job.name == studio.job.name { "page" } else { none }}
         data-tip={job.title}
-        on.click={studio.open(job)}
+        on.click={job_saves.turn_to(job)}
       >
         "{i + 1}"
         <small><Stars earned={burn.stars_on_show(job)}/></small>
@@ -23,7 +24,7 @@ pub view JobList() {
       aria-label="The term, {burn.term_stars_on_show} of 3 stars"
       aria-current={if studio.is_term { "page" } else { none }}
       data-tip="A term at the studio"
-      on.click={studio.turn_to_term()}
+      on.click={job_saves.turn_to(none)}
     >
       "Term"
       <small><Stars earned={burn.term_stars_on_show}/></small>

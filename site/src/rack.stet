@@ -11,6 +11,7 @@ import ./rules/pots { Pot }
 import ./rules/score { worth }
 import ./rules/zones { Cone }
 import ./studio
+import ./term_saves
 import ./term_words
 import ./words
 
@@ -83,7 +84,7 @@ view Row(title: Str, need: Str, pieces: [Part], ...div) {
 view Lot(pieces: [Part]) {
   live waiting = studio.job.waiting(studio.stack).filter(piece => pieces.has(piece))
   live term_pot = if studio.is_term { pieces[0].pot() } else { none }
-  live notes = @term_pot.map(pot => term_words.notes_on(pot, studio.term)) else ""
+  live notes = @term_pot.map(pot => term_words.notes_on(pot, term_saves.term)) else ""
   live is_held = @waiting.any(piece => piece.id == hand.held?.id)
 
   // From the keyboard, the first press offers a place, and the second takes it.
@@ -121,7 +122,9 @@ view Lot(pieces: [Part]) {
     <Pile piece={pieces[0]} count={pieces.size} waiting={@waiting.size}/>
     <span class="caption">
       if @term_pot is some(pot) {
-        <b class.is-passed-over={studio.term.passed_over_last_week().has(pot.maker)}>{pot.maker}</b>
+        <b class.is-passed-over={term_saves.term.passed_over_last_week().has(pot.maker)}>
+          {pot.maker}
+        </b>
         " "
       }
       if pieces[0].is_shelf() { "{pieces[0].width()} wide" } else { "{worth(pieces[0])} pts" }
@@ -130,7 +133,7 @@ view Lot(pieces: [Part]) {
 }
 
 view Labels(pot: Pot) {
-  live week = studio.term.week()
+  live week = term_saves.term.week()
 
   if pot.promised_for is some(due) {
     <span class="label promise" class.is-due={due == @week} class.is-past={due < @week}>

@@ -11,9 +11,9 @@ import ./rules/score { Score, worth }
 import ./rules/stack { Stack }
 import ./rules/wares { fate_of }
 import ./rules/zones { zone_of }
-import ./studio
 import ./tally { Tally }
 import ./term_buttons { TermButtons }
+import ./term_saves
 import ./term_words
 import ./words
 
@@ -76,7 +76,7 @@ view Verdict(firing: Firing) {
         if term.is_over() { <Stars earned={term.stars()}/> }
       </h2>
       <p>{term_words.summary(term)}</p>
-      if term.is_over() and studio.best_term is some(best) {
+      if term.is_over() and term_saves.best is some(best) {
         <p class="best">"Your best is {words.figure(best.points)}"</p>
       }
     }

@@ -5,14 +5,14 @@ import ./calendar { ComingWeeks, PastWeeks }
 import ./commands
 import ./leaflet { Leaflet }
 import ./rules/pots { last_week }
-import ./studio
+import ./term_saves
 
 // Another tab may move the term on while the question is open, and the answer wasn't about that.
 action ask_to_restart() {
   skip if running
 
-  asked_at = studio.bookmark
-  if not studio.term.is_over() {
+  asked_at = term_saves.bookmark
+  if not term_saves.term.is_over() {
     is_sure = await dialog.confirm(
       "Restart the term?",
       detail: "You'll be back at week 1, and this term won't count. Your best is kept.",
@@ -24,19 +24,19 @@ action ask_to_restart() {
   }
 
   commands.drop_everything()
-  studio.restart_term(asked_at)
+  term_saves.restart(asked_at)
   Window.scroll_to("top")
 }
 
 pub view TermButtons() {
   <div class="term-buttons">
-    if burn.firing is none and studio.term.week() < last_week {
-      <Opener title="Coming weeks"><ComingWeeks term={studio.term}/></Opener>
+    if burn.firing is none and term_saves.term.week() < last_week {
+      <Opener title="Coming weeks"><ComingWeeks term={term_saves.term}/></Opener>
     }
-    if burn.firing is none and not studio.term.accounts.is_empty() {
-      <Opener title="Past weeks"><PastWeeks term={studio.term}/></Opener>
+    if burn.firing is none and not term_saves.term.accounts.is_empty() {
+      <Opener title="Past weeks"><PastWeeks term={term_saves.term}/></Opener>
     }
-    if studio.term.is_over() and burn.is_open {
+    if term_saves.term.is_over() and burn.is_open {
       <button class="primary" on.click={ask_to_restart()}>"Start a new term"</button>
     } else {
       <button class="small ghost" aria-label="Restart the term" on.click={ask_to_restart()}>

@@ -5,8 +5,6 @@ import ./driving {
   damper_label, drag_in, fire_at_once, fire_week, loaded, logbook_of, open_term, pots_on_rack,
   save_unheard, standing, term_key,
 }
-import ./rules/logbook { Logbook }
-import ./rules/plan { Plan }
 import ./rules/sample_terms { good, idle }
 
 with test_tabs
@@ -106,9 +104,9 @@ test "nor does one that slept through a restart, though the new term is loaded j
   tab = open_sleeper()
   before = loaded(tab)
   var newest = json.decode<Logbook>(tab.stored(:local, term_key) else "")
-  plan = newest.plan()
+  as_it_was = newest.plan()
   newest.restart(newest.bookmark())
-  newest.restack(copy newest, plan)
+  newest.restack(copy newest, as_it_was)
   save_unheard(tab, term_key, newest)
   wake_to(tab, each(TermDeed.move, TermDeed.fire, TermDeed.restart))
   expect tab.stored(:local, term_key) == json.encode(newest)

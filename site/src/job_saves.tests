@@ -1,9 +1,11 @@
+// The jobs' save, through reloads and with other tabs.
 import json
 import test_tabs { BrowserTab, css, open_tab, wait }
 import ./driving {
   book_of, damper_label, fire_at_once, jobs_key, loaded, open_example, open_job, save_unheard,
 }
-import ./rules/plan { Plan, empty_plan, with_damper_open }
+import ./rules/jobs { jobs }
+import ./rules/plan { empty_plan, with_damper_open }
 
 with test_tabs
 
