@@ -36,13 +36,16 @@ view Page() {
         <Help/>
       </div>
     </header>
-    <main class.is-term={studio.is_term}>
+    <main class.is-term={studio.round is :week(_)}>
       if burn.firing is some(firing) {
         <div class="stage"><FiredKiln firing={firing}/><DamperButton/></div>
         <div class="results"><Report firing={firing}/></div>
       } else {
         <div class="briefing">
-          if studio.is_term { <TermBrief/> } else { <Brief/> }
+          match studio.round {
+            :job(job) => <Brief job={job}/>
+            :week(_) => <TermBrief/>
+          }
         </div>
         <div class="stage"><KilnPicture/><DamperButton/></div>
         <div class="waiting"><Bench/></div>

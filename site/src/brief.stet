@@ -1,20 +1,21 @@
 // What's asked of the player in a job, or how their term stands.
 import ./job_saves
+import ./rules/job { Job }
 import ./studio
 import ./term_buttons { TermButtons }
 import ./term_saves
 import ./term_words
 import ./words
 
-pub view Brief() {
-  live best = job_saves.best_of(studio.job).points
+pub view Brief(job: Job) {
+  live best = job_saves.best_of(job).points
 
   <hgroup class="brief">
     <h2>
-      {studio.job.title}
+      {job.title}
       if @best > 0 { " " <small>"Your best is {@best}"</small> }
     </h2>
-    <p>{studio.job.brief}</p>
+    <p>{job.brief}</p>
   </hgroup>
 }
 

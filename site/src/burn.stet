@@ -4,20 +4,17 @@ import ./rules/cones { Pack }
 import ./rules/firing { Fired, fire }
 import ./rules/job { Job }
 import ./rules/plan { plan_of }
-import ./rules/score { Score, Stars, score }
+import ./rules/score { Stars, score }
 import ./rules/stack { Stack }
-import ./rules/term { Term }
 import ./studio { Round }
 import ./term_saves
 
-// A week has the term as it left it.
-pub type Occasion = job(Job, Score) | example(Score) | week(Term)
+// A lit kiln. Everything is decided and saved as it's lit, and the wait is only for show. Lighting
+// a week moves the term on, so its `round` is the one that it led to.
+pub data Firing { round: Round, stack: Stack, results: List<Fired>, is_example: Bool = false }
 
-// Everything is decided and saved as the kiln is lit, and the wait is only for show.
-pub data Firing { occasion: Occasion, stack: Stack, results: List<Fired> }
-
-// The firing that was lit in this tab, which is on show for as long as `round` is in hand.
-data Lit { firing: Firing, round: Round, stars_before: Stars }
+// The firing that was lit in this tab, which is on show for as long as its round is in hand.
+data Lit { firing: Firing, stars_before: Stars }
 
 const heating_ms = 4000.0
 const room_heat = 20
@@ -25,28 +22,33 @@ const room_heat = 20
 var lit: Lit? = none
 
 // A term that's over has nothing to stack, so its last firing stays on show.
-pub live firing: Firing? = if @lit is some(lit) and lit.round == studio.round {
+pub live firing: Firing? = if @lit is some(lit) and lit.firing.round == studio.round {
   lit.firing
-} else if studio.is_term and term_saves.term.is_over() {
-  last_firing_of(term_saves.term)
+} else if studio.round is :week(_) and term_saves.term.is_over() {
+  last_week_fired()
 } else {
   none
 }
 
 // The player may leave at any moment, so their score is never only here.
-tested claim if @firing?.occasion is some(:job(job, earned)) {
-  best = job_saves.best_of(job)
+tested claim if @firing is some(firing) and firing.round is :job(job) and not firing.is_example {
+  (best, earned) = (job_saves.best_of(job), score(firing.results, job.goals))
   best.points >= earned.points and best.stars >= earned.stars
 }
 
 // Nor is their stack, unless one that's as good has been kept.
-tested claim if @firing?.occasion is some(:job(job, earned)) {
+tested claim if @firing is some(firing) and firing.round is :job(job) and not firing.is_example {
+  earned = score(firing.results, job.goals)
   job_saves.kept_for(job)?.score is some(kept)
     and (kept.stars, kept.points) >= (earned.stars, earned.points)
 }
 
 // Nor is a week of their term.
-tested claim if @firing?.occasion is some(:week(term)) { term_saves.term == term }
+tested claim if @firing is some(firing) and firing.round is :week(bookmark) {
+  bookmark == term_saves.bookmark
+    and term_saves.term.accounts.last() is some(saved)
+    and (saved.stack, saved.results) == (firing.stack, firing.results)
+}
 
 // How far the kiln has heated, from 0 to 1. It's 1 unless the kiln is heating.
 var progress = 1.0
@@ -57,38 +59,38 @@ pub live is_heating = @firing is not none and @progress < 1.0
 pub live is_open = @firing is not none and @progress >= 1.0
 
 pub fn light() {
-  if studio.is_term { light_week() } else { light_job() }
+  // Saving may bring news of another tab, which changes what's in hand.
+  match copy studio.round {
+    :job(job) => light_job(job, copy studio.stack)
+    :week(_) => light_week()
+  }
 }
 
-fn light_job() {
-  // Saving may bring news of another tab, which changes what's in hand.
-  (job, stack) = (copy studio.job, copy studio.stack)
+fn light_job(job: Job, stack: Stack) {
   results = fire(stack)
-  earned = score(results, job.goals)
-  begin(Firing { occasion: :job(job, earned), stack, results }, job_saves.best_of(job).stars)
-  job_saves.record_firing(job, plan_of(stack), earned)
+  begin(Firing { round: :job(job), stack, results }, job_saves.best_of(job).stars)
+  job_saves.record_firing(job, plan_of(stack), score(results, job.goals))
 }
 
 // This leaves the player's own stacks and best score as they are.
-pub fn light_example() {
-  stack = studio.job.stack_from(studio.job.example) else panic("the example can't stand")
-  results = fire(stack)
-  occasion = Occasion.example(score(results, studio.job.goals))
-  begin(Firing { occasion, stack, results }, job_saves.best_of(studio.job).stars)
+pub fn light_example(job: Job) {
+  stack = job.stack_from(job.example) else panic("the example can't stand")
+  example = Firing { round: :job(job), stack, results: fire(stack), is_example: true }
+  begin(example, job_saves.best_of(job).stars)
 }
 
 fn light_week() {
   stars_before = term_saves.best?.stars else 0
-  if term_saves.light() { begin(last_firing_of(term_saves.term), stars_before) }
+  if term_saves.light() { begin(last_week_fired(), stars_before) }
 }
 
-fn last_firing_of(term: Term) -> Firing {
-  account = term.accounts.last() else panic("a week has been fired")
-  Firing { occasion: :week(term), stack: account.stack, results: account.results }
+fn last_week_fired() -> Firing {
+  account = term_saves.term.accounts.last() else panic("a week has been fired")
+  Firing { round: :week(term_saves.bookmark), stack: account.stack, results: account.results }
 }
 
 fn begin(firing: Firing, stars_before: Stars) {
-  @lit = Lit { firing, round: studio.round, stars_before }
+  @lit = Lit { firing, stars_before }
   @progress = 0.0
   @inspected = none
   if Window.matches_media("(prefers-reduced-motion: reduce)") { open() }
@@ -111,10 +113,11 @@ pub fn open() { @progress = 1.0 }
 
 // A job's best stars, without giving away those of a kiln that's still shut.
 pub fn stars_on_show(job: Job) -> Stars {
-  stars_while_shut(job.name == studio.job.name) else job_saves.best_of(job).stars
+  stars_while_shut(studio.round.is_of(job)) else job_saves.best_of(job).stars
 }
 
-pub live term_stars_on_show = stars_while_shut(studio.is_term) else term_saves.best?.stars else 0
+pub live term_stars_on_show =
+  stars_while_shut(studio.round is :week(_)) else term_saves.best?.stars else 0
 
 fn stars_while_shut(is_in_hand: Bool) -> Stars? {
   if is_in_hand and @is_heating { @lit?.stars_before } else { none }
@@ -133,7 +136,7 @@ pub fn back_to_stacking() {
 task end_for_each_round {
   restart on studio.round
 
-  if @lit?.round != studio.round { back_to_stacking() }
+  if @lit?.firing.round != studio.round { back_to_stacking() }
 }
 
 // The heat so far, of a place that will reach `peak`. It climbs slowly toward the end, which gives

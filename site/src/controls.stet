@@ -7,8 +7,12 @@ import ./history
 import ./job_saves
 import ./leaflet { Leaflet }
 import ./reckoning { Reckoning }
+import ./rules/job { Job }
+import ./rules/jobs { job_after }
+import ./rules/score { score }
 import ./rules/stack { Stack }
 import ./studio
+import ./term_saves
 import ./term_words
 
 pub view Tools() {
@@ -64,8 +68,8 @@ pub view FiringButtons() {
     Window.scroll_to("top")
   }
 
-  if burn.is_open and burn.firing?.occasion is some(:job(_, _)) {
-    <button class="link" on.click={burn.light_example()}>
+  if burn.is_open and studio.round is :job(job) and burn.firing?.is_example == false {
+    <button class="link" on.click={burn.light_example(job)}>
       "See how the technician would stack it"
     </button>
   }
@@ -75,7 +79,10 @@ pub view FiringButtons() {
     } else if burn.is_open {
       <WhatNext/>
     } else {
-      if studio.is_term { <Costs/> } else { <BringBack/> }
+      match studio.round {
+        :job(job) => <BringBack job={job}/>
+        :week(_) => <Costs/>
+      }
       <button class="primary" disabled={studio.stack.pots().is_empty()} on.click={light()}>
         <Icon name={icons.flame}/>"Fire the kiln"
       </button>
@@ -83,13 +90,15 @@ pub view FiringButtons() {
   </div>
 }
 
-view BringBack() {
+view BringBack(job: Job) {
+  live kept = job_saves.kept_for(job)
+
   fn bring_back() {
     commands.drop_everything()
-    history.change_to(studio.kept?.stack else return)
+    history.change_to(@kept?.stack else return)
   }
 
-  if studio.kept is some(kept) {
+  if @kept is some(kept) {
     <button class="kept" disabled={kept.is_loaded_in(studio.stack)} on.click={bring_back()}>
       "Bring back my best "
       <small>"{kept.score.points} points " <Stars earned={kept.score.stars}/></small>
@@ -123,19 +132,21 @@ view Costs() {
 view WhatNext() {
   firing = burn.firing else return
 
-  match firing.occasion {
-    :job(_, earned) => {
+  match firing.round {
+    :job(_) if firing.is_example => {
+      <button autofocus on.click={burn.back_to_stacking()}>"Back to my stack"</button>
+    }
+    :job(job) => {
       <button autofocus on.click={burn.back_to_stacking()}>"Restack"</button>
-      if earned.stars > 0 and studio.next_job is some(job) {
-        <button class="primary" on.click={job_saves.turn_to(job)}>
+      if score(firing.results, job.goals).stars > 0 and job_after(job) is some(next) {
+        <button class="primary" on.click={job_saves.turn_to(next)}>
           "Next firing" <Icon name={icons.arrow_right}/>
         </button>
       }
     }
-    :example(_) => <button autofocus on.click={burn.back_to_stacking()}>"Back to my stack"</button>
-    :week(term) => if not term.is_over() {
+    :week(_) => if not term_saves.term.is_over() {
       <button class="primary" autofocus on.click={burn.back_to_stacking()}>
-        "On to week {term.week()}" <Icon name={icons.arrow_right}/>
+        "On to week {term_saves.term.week()}" <Icon name={icons.arrow_right}/>
       </button>
     }
   }

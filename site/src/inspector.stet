@@ -39,7 +39,7 @@ pub view Inspector() {
   >
     <div class="facts" role="status">
       if burn.firing is some(firing) {
-        <Aftermath stack={firing.stack} has_fates={firing.occasion is :week(_)}/>
+        <Aftermath stack={firing.stack}/>
       } else if hand.current is some(piece) and hand.refusal is none {
         <Facts stack={hand.shown} piece={piece}/>
       } else if hand.held is some(piece) {
@@ -102,21 +102,19 @@ view Facts(stack: Stack, piece: Part) {
 }
 
 view Notes(piece: Part) {
-  if studio.is_term and piece.pot() is some(pot) {
+  if studio.term_pot(piece) is some(pot) {
     notes = term_words.notes_on(pot, term_saves.term)
     if not notes.is_empty() { <p class="notes">{notes}</p> }
   }
 }
 
-view Aftermath(stack: Stack, has_fates: Bool) {
+view Aftermath(stack: Stack) {
   if burn.inspected is some(fired) {
     <h3>{words.title_of(fired.pot)} " " <small>{words.need_of(fired.pot)}</small></h3>
     <p>{words.heat_report(stack, fired.pot)}</p>
     <p class.trouble={not fired.outcome.is_good}>
       {words.explanation(stack, fired)}
-      if has_fates and fired.pot.pot() is some(pot) {
-        " {term_words.fate_report(pot, fired.outcome)}"
-      }
+      if studio.term_pot(fired.pot) is some(pot) { " {term_words.fate_report(pot, fired.outcome)}" }
     </p>
   } else if burn.is_open {
     <h3>"The kiln is open"</h3>

@@ -11,7 +11,7 @@ pub view JobList() {
       <button
         class="plain"
         aria-label="{job.title}, {burn.stars_on_show(job)} of 3 stars"
-        aria-current={if job.name == studio.job.name { "page" } else { none }}
+        aria-current={if studio.round.is_of(job) { "page" } else { none }}
         data-tip={job.title}
         on.click={job_saves.turn_to(job)}
       >
@@ -22,7 +22,7 @@ pub view JobList() {
     <button
       class="plain term"
       aria-label="The term, {burn.term_stars_on_show} of 3 stars"
-      aria-current={if studio.is_term { "page" } else { none }}
+      aria-current={if studio.round is :week(_) { "page" } else { none }}
       data-tip="A term at the studio"
       on.click={job_saves.turn_to(none)}
     >

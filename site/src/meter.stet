@@ -16,23 +16,28 @@ pub view Meter() {
       <b>{figure(@points)}</b>
       if @forecast is none {
         " points loaded"
-      } else if studio.is_term {
+      } else if studio.round is :week(_) {
         " total if fired"
       } else {
         " points if fired"
       }
     </p>
     // One week's load can't be measured against a whole term's goals.
-    if @forecast is not none or not studio.is_term {
+    if @forecast is not none or studio.round is :job(_) {
       <Track points={@points} forecast={@forecast}/>
     }
   </div>
 }
 
-fn if_fired() -> Score {
-  earned = score(fire(studio.stack), studio.job.goals)
-  term = studio.term_if_fired else return earned
-  Score { ..earned, points: term.total(), stars: term.stars() }
+fn if_fired() -> Score? {
+  match studio.round {
+    :job(job) => score(fire(studio.stack), job.goals)
+    :week(_) => {
+      term = try studio.term_if_fired
+      week = try term.accounts.last()
+      Score { points: term.total(), stars: term.stars(), spoiled: week.spoiled() }
+    }
+  }
 }
 
 view Track(points: Int, forecast: Score?) {

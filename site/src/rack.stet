@@ -24,7 +24,7 @@ pub view Rack() {
 
   <section
     class="rack"
-    class.is-term={studio.is_term}
+    class.is-term={studio.round is :week(_)}
     aria-label="The rack"
     style.--across={@size.0}
     style.--upward={@size.1}
@@ -83,7 +83,7 @@ view Row(title: Str, need: Str, pieces: [Part], ...div) {
 // Some pieces that are all alike. There's always at least one.
 view Lot(pieces: [Part]) {
   live waiting = studio.job.waiting(studio.stack).filter(piece => pieces.has(piece))
-  live term_pot = if studio.is_term { pieces[0].pot() } else { none }
+  live term_pot = studio.term_pot(pieces[0])
   live notes = @term_pot.map(pot => term_words.notes_on(pot, term_saves.term)) else ""
   live is_held = @waiting.any(piece => piece.id == hand.held?.id)
 

@@ -7,10 +7,11 @@ import ./burn { Firing }
 import ./reckoning { Reckoning }
 import ./rules/cones { Pack, packs }
 import ./rules/firing { Fired }
-import ./rules/score { Score, worth }
+import ./rules/score { score, worth }
 import ./rules/stack { Stack }
 import ./rules/wares { fate_of }
 import ./rules/zones { zone_of }
+import ./studio
 import ./tally { Tally }
 import ./term_buttons { TermButtons }
 import ./term_saves
@@ -27,13 +28,14 @@ pub view Report(firing: Firing) {
         <p>"Watch the cones. Each one slumps flat when it has had its heat."</p>
       }
     </div>
-    if firing.occasion is :week(term) {
+    if firing.round is :week(_) {
+      term = term_saves.term
       if burn.is_open and term.is_over() { <Tally term={term}/> }
       <TermButtons/>
       if burn.is_open and term.accounts.last() is some(account) {
         <h3>"Week {account.week}"</h3>
         <Reckoning account={account}/>
-        <Gallery results={firing.results} has_fates={true}/>
+        <Gallery results={firing.results}/>
       }
       <Cones stack={firing.stack}/>
     } else {
@@ -50,27 +52,29 @@ view Cones(stack: Stack) {
   </ul>
 }
 
-view Gallery(results: [Fired], has_fates: Bool = false) {
+view Gallery(results: [Fired]) {
   <h3>"The pots " <small>"Pick one to see why."</small></h3>
   <div class="gallery">
     for fired in results.sorted_by(fired => (fired.outcome.is_good, fired.pot.id))
         key fired.pot.id {
-      <PotCard fired={fired} has_fate={has_fates}/>
+      <PotCard fired={fired}/>
     }
   </div>
 }
 
 view Verdict(firing: Firing) {
-  match firing.occasion {
-    :job(job, earned) => {
-      <Points earned={earned}/>
-      <p>{words.summary(earned, firing.results.size, job.goals)}</p>
+  match firing.round {
+    :job(job) => {
+      earned = score(firing.results, job.goals)
+      <h2>{earned.points.with_noun("point", "points")} <Stars earned={earned.stars}/></h2>
+      if firing.is_example {
+        <p>"This is the technician's stack. Yours is as you left it."</p>
+      } else {
+        <p>{words.summary(earned, firing.results.size, job.goals)}</p>
+      }
     }
-    :example(earned) => {
-      <Points earned={earned}/>
-      <p>"This is the technician's stack. Yours is as you left it."</p>
-    }
-    :week(term) => {
+    :week(_) => {
+      term = term_saves.term
       <h2>
         "{term_words.points(term.total())}"
         if term.is_over() { <Stars earned={term.stars()}/> }
@@ -83,10 +87,6 @@ view Verdict(firing: Firing) {
   }
 }
 
-view Points(earned: Score) {
-  <h2>{earned.points.with_noun("point", "points")} <Stars earned={earned.stars}/></h2>
-}
-
 view PackCard(pack: Pack) {
   <li data-zone={zone_of(pack.heat).name}>
     <svg viewBox="-14 -11 28 11" aria-hidden="true"><ConePack heat={pack.heat}/></svg>
@@ -96,9 +96,9 @@ view PackCard(pack: Pack) {
   </li>
 }
 
-view PotCard(fired: Fired, has_fate: Bool) {
+view PotCard(fired: Fired) {
   live pot = fired.pot
-  live ware = if has_fate { @pot.pot() } else { none }
+  live ware = studio.term_pot(@pot)
 
   // A small pot is shown a little smaller than a large one, but not to scale.
   live side = max(@pot.width(), @pot.height()) * unit * 2 / 3 + 24

@@ -1,37 +1,49 @@
 // The job or the week in hand, and its stack.
 import ./job_saves
-import ./rules/jobs { jobs }
+import ./rules/job { Job }
 import ./rules/logbook { Bookmark }
+import ./rules/parts { Part }
 import ./rules/plan { plan_of }
+import ./rules/pots { Pot }
 import ./rules/stack { Stack }
 import ./rules/term { Term }
 import ./term_saves
 
-pub live is_term = job_saves.open_job is none
+// What's being stacked. This alone tells a job from the term, and whatever was in the hand or on
+// show goes when it changes.
+pub type Round = job(Job) | week(Bookmark)
+
+pub fn Round.is_of(self, job: Job) -> Bool { self is :job(own) and own.name == job.name }
+
+pub live round: Round = if job_saves.open_job is some(job) {
+  :job(job)
+} else {
+  :week(term_saves.bookmark)
+}
+
 pub live job = job_saves.open_job else term_saves.term.job()
 
-// What's being stacked. Whatever was in the hand or on show goes when this changes.
-pub type Round = job(name: Text) | week(Bookmark)
+pub live stack = match @round {
+  :job(job) => job.stack_or_empty(job_saves.plan_for(job))
+  :week(_) => @job.stack_or_empty(term_saves.plan)
+}
 
-pub live round: Round = if @is_term { :week(term_saves.bookmark) } else { :job(@job.name) }
-
-pub live stack =
-  @job.stack_or_empty(if @is_term { term_saves.plan } else { job_saves.plan_for(@job) })
-
-pub live term_if_fired: Term? = if @is_term and not term_saves.term.is_over() {
+pub live term_if_fired: Term? = if @round is :week(_) and not term_saves.term.is_over() {
   term_saves.term.after(@stack)
 } else {
   none
 }
 
-pub live kept = job_saves.kept_for(@job)
-pub live next_job = jobs.get((jobs.find(@job) else 0) + 1)
+// A pot that's part of the term, and so has a maker's name on the rack, notes and a fate. It's none
+// for a shelf, and for any piece of a job.
+pub fn term_pot(piece: Part) -> Pot? {
+  if @round is :week(_) { piece.pot() } else { none }
+}
 
 // A player's move comes here through history.stet, so that it can be undone.
 pub fn save(changed: Stack) {
-  if @is_term {
-    term_saves.restack(plan_of(changed))
-  } else {
-    job_saves.restack(copy @job, plan_of(changed))
+  match copy @round {
+    :job(job) => job_saves.restack(job, plan_of(changed))
+    :week(_) => term_saves.restack(plan_of(changed))
   }
 }

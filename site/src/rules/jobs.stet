@@ -200,3 +200,5 @@ pub const jobs: List<Job> = [
     ]),
   },
 ]
+
+pub fn job_after(job: Job) -> Job? { jobs.get((try jobs.find(job)) + 1) }

@@ -30,6 +30,8 @@ pub data Account {
 
 pub fn Account.costs(self) -> Int { promise_cost * @late.size + unfairness_cost * @slighted.size }
 
+pub fn Account.spoiled(self) -> Int { @results.count(fired => not fired.outcome.is_good) }
+
 pub fn Account.total(self) -> Int {
   claim result == @total_before + gain(self)
 
