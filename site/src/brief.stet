@@ -1,7 +1,7 @@
 // What's asked of the player in a job, or how their term stands.
 import ./job_saves
 import ./rules/job { Job }
-import ./studio
+import ./rules/pots { last_week }
 import ./term_buttons { TermButtons }
 import ./term_saves
 import ./term_words
@@ -22,7 +22,7 @@ pub view Brief(job: Job) {
 pub view TermBrief() {
   <div class="brief">
     <div class="heading">
-      <h2>{studio.job.title}</h2>
+      <h2>"Week {term_saves.term.week()} of {last_week}"</h2>
       <TermButtons/>
     </div>
     <p>

@@ -74,7 +74,7 @@ fn light_job(job: Job, stack: Stack) {
 
 // This leaves the player's own stacks and best score as they are.
 pub fn light_example(job: Job) {
-  stack = job.stack_from(job.example) else panic("the example can't stand")
+  stack = job.example_stack()
   example = Firing { round: :job(job), stack, results: fire(stack), is_example: true }
   begin(example, job_saves.best_of(job).stars)
 }

@@ -147,7 +147,7 @@ fn labels(stack: Stack) -> List<Text> {
 test "the page follows the rules and a plain list of undo steps, key by key" {
   set_time_limit(120s)
   tab = open_example(bowl_night)
-  var stacks: List<Stack> = [bowl_night.stack_or_empty(bowl_night.example)], at = 0
+  var stacks: List<Stack> = [bowl_night.example_stack()], at = 0
   for keystroke in keystrokes(each(1, 2)) {
     var changed: Stack? = none
     match keystroke {

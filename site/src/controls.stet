@@ -18,7 +18,7 @@ import ./term_words
 pub view Tools() {
   fn empty_kiln() {
     commands.drop_everything()
-    history.change_to(Stack.empty(studio.job.kiln, studio.stack.damper))
+    history.change_to(Stack.empty(studio.work.kiln, studio.stack.damper))
   }
 
   <div class="tools" role="group" aria-label="Tools">

@@ -103,8 +103,8 @@ fn middle_of(box: BoundingBox) -> (F64, F64) { (box.x + box.width / 2.0, box.y +
 // For each pot in the order of loading, the results whose middles are where that pot shows.
 fn worn(tab: BrowserTab, job: Job, placements: [Placement]) -> List<Text> {
   wait(100ms)
-  (stack, chamber) = (stack_of(job, placements), tab.bounding_box(css("#chamber")))
-  side = chamber.width / F64(job.kiln.width)
+  (stack, chamber) = (stack_of(job.work, placements), tab.bounding_box(css("#chamber")))
+  side = chamber.width / F64(job.work.kiln.width)
   var found = Map<Int, List<Text>>()
   for outcome in Outcome.all {
     results = css(".result:has([data-outcome={outcome.name}])")
@@ -159,7 +159,7 @@ fn core_of(box: BoundingBox) -> BoundingBox {
 test "in a crammed kiln of any size, each result is on its own pot's clay, and can be read" {
   set_time_limit(120s)
   (number, seed) = each((1, 1), (1, 2), (3, 1), (4, 1), (5, 1), (6, 1), (7, 1))
-  (job, stack) = (jobs[number], crammed(jobs[number], seed))
+  (job, stack) = (jobs[number], crammed(jobs[number].work, seed))
   tab = open_fired(job, plan_of(stack).placements)
   for (width, height) in [(1280, 800), (1024, 768), (390, 800), (740, 330)] {
     tab.resize(width, height)

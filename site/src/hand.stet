@@ -13,9 +13,9 @@ pub var held: Part? = none
 // The held piece in the place that it would be put, while it's over the kiln.
 pub var aimed: Part? = none
 
-// A saved plan has only ids, so a piece from another job would come back as something else.
-tested claim if @held is some(piece) { studio.job.stock().get(piece.id)?.kind == piece.kind }
-tested claim if @aimed is some(piece) { studio.job.stock().get(piece.id)?.kind == piece.kind }
+// A saved plan has only ids, so a piece from another job or week would come back as something else.
+tested claim if @held is some(piece) { studio.work.stock().get(piece.id)?.kind == piece.kind }
+tested claim if @aimed is some(piece) { studio.work.stock().get(piece.id)?.kind == piece.kind }
 
 pub var selected_id: Int? = none
 

@@ -18,9 +18,9 @@ test "each piece is drawn in the squares that the rules give it" {
   set_time_limit(120s)
   for job in [jobs[1], jobs[3], jobs[4], jobs[5]] {
     tab = open_example(job)
-    stack = job.stack_from(job.example) else panic("the example can't stand")
+    stack = job.example_stack()
     for piece in stack.pieces() {
-      expect edges(tab, css("#piece-{piece.id}"), job.kiln.width)
+      expect edges(tab, css("#piece-{piece.id}"), job.work.kiln.width)
         == [piece.left, piece.bottom, piece.right(), piece.top()]
     }
 

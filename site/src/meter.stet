@@ -4,6 +4,7 @@
 import ./commands
 import ./rules/firing { fire }
 import ./rules/score { Score, score, worth }
+import ./rules/term
 import ./studio
 import ./words { figure }
 
@@ -33,15 +34,18 @@ fn if_fired() -> Score? {
   match studio.round {
     :job(job) => score(fire(studio.stack), job.goals)
     :week(_) => {
-      term = try studio.term_if_fired
-      week = try term.accounts.last()
-      Score { points: term.total(), stars: term.stars(), spoiled: week.spoiled() }
+      after = try studio.term_if_fired
+      week = try after.accounts.last()
+      Score { points: after.total(), stars: after.stars(), spoiled: week.spoiled() }
     }
   }
 }
 
 view Track(points: Int, forecast: Score?) {
-  live goals = studio.job.goals
+  live goals = match studio.round {
+    :job(job) => job.goals
+    :week(_) => term.goals
+  }
 
   // The bar runs a little past the last goal.
   live full = (@goals.max() else 1) * 9 / 8

@@ -62,8 +62,8 @@ test "in every job, the meter and the marks foretell what the opened kiln shows"
   job = jobs[number]
 
   // It's the job's example, with a few pieces dropped in at random or moved.
-  var rng = random.new(u64(number)), stack = job.stack_or_empty(job.example)
-  drop_at_random(edit stack, job, 8, edit rng)
+  var rng = random.new(u64(number)), stack = job.example_stack()
+  drop_at_random(edit stack, job.work, 8, edit rng)
 
   tab = open_job(job.name, plan_of(stack).placements)
   if each(false, true) { tab.click("Damper open") }

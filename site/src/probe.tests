@@ -38,7 +38,7 @@ test "the keys read a square's heat too, starting from the middle of the kiln" {
 test "the keys read every square, stop at the walls, and move no piece" {
   set_time_limit(120s)
   tab = open_example(jobs[0])
-  (stack, before) = (jobs[0].stack_or_empty(jobs[0].example), loaded(tab))
+  (stack, before) = (jobs[0].example_stack(), loaded(tab))
   tab.focus(css("#piece-3"))
   tab.focus("Read a square's heat with the arrow keys")
   for key in ["left", "down"] {

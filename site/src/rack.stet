@@ -5,10 +5,10 @@ import ./art/scale { unit }
 import ./hand
 import ./pointer
 import ./rules/firing { bare_heat }
-import ./rules/job { Job }
 import ./rules/parts { Part }
 import ./rules/pots { Pot }
 import ./rules/score { worth }
+import ./rules/work { Work }
 import ./rules/zones { Cone }
 import ./studio
 import ./term_saves
@@ -19,8 +19,8 @@ import ./words
 const overlap_step = 14
 
 pub view Rack() {
-  live stock = studio.job.stock()
-  live size = extent(studio.job)
+  live stock = studio.work.stock()
+  live size = extent(studio.work)
 
   <section
     class="rack"
@@ -48,9 +48,9 @@ pub view Rack() {
 
 // The units across the widest row's pictures, and roughly those up all of the rows'. The styles use
 // them to choose one scale at which the whole rack fits.
-fn extent(job: Job) -> (Int, Int) {
+fn extent(work: Work) -> (Int, Int) {
   var counts = Map<Pot, Int>()
-  for batch in job.lots { counts.get_or_insert(batch.pot, 0) += batch.count }
+  for batch in work.lots { counts.get_or_insert(batch.pot, 0) += batch.count }
 
   var rows = Map<Cone?, (Int, Int)>()
   for pot, count in counts {
@@ -61,7 +61,10 @@ fn extent(job: Job) -> (Int, Int) {
     )
   }
 
-  (rows.values().map(row => row.0).max() else 1, rows.values().sum(row => row.1) + job.shelves.size)
+  (
+    rows.values().map(row => row.0).max() else 1,
+    rows.values().sum(row => row.1) + work.shelves.size,
+  )
 }
 
 view Row(title: Str, need: Str, pieces: [Part], ...div) {
@@ -82,7 +85,7 @@ view Row(title: Str, need: Str, pieces: [Part], ...div) {
 
 // Some pieces that are all alike. There's always at least one.
 view Lot(pieces: [Part]) {
-  live waiting = studio.job.waiting(studio.stack).filter(piece => pieces.has(piece))
+  live waiting = studio.work.waiting(studio.stack).filter(piece => pieces.has(piece))
   live term_pot = studio.term_pot(pieces[0])
   live notes = @term_pot.map(pot => term_words.notes_on(pot, term_saves.term)) else ""
   live is_held = @waiting.any(piece => piece.id == hand.held?.id)

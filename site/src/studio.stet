@@ -21,12 +21,17 @@ pub live round: Round = if job_saves.open_job is some(job) {
   :week(term_saves.bookmark)
 }
 
-pub live job = job_saves.open_job else term_saves.term.job()
-
-pub live stack = match @round {
-  :job(job) => job.stack_or_empty(job_saves.plan_for(job))
-  :week(_) => @job.stack_or_empty(term_saves.plan)
+pub live work = match @round {
+  :job(job) => job.work
+  :week(_) => term_saves.term.work()
 }
+
+live plan = match @round {
+  :job(job) => job_saves.plan_for(job)
+  :week(_) => term_saves.plan
+}
+
+pub live stack = @work.stack_or_empty(@plan)
 
 pub live term_if_fired: Term? = if @round is :week(_) and not term_saves.term.is_over() {
   term_saves.term.after(@stack)

@@ -37,7 +37,7 @@ test "a shelf that would carry its pot into another shelf's post doesn't blame t
 
 test "whatever a refusal says would be pushed is something that the shelf carries" {
   job = jobs[each(0..jobs.size)]
-  stack = job.stack_or_empty(job.example)
+  stack = job.example_stack()
   for board in stack.shelves() {
     still = staying(stack, board.id)
     carried = stack.pots().filter(pot => not still.has(pot))

@@ -2,7 +2,7 @@ import ../rules/jobs { jobs }
 
 test "each square of each example is colored once, in its own zone" {
   for job in jobs {
-    stack = job.stack_from(job.example) else panic("the example can't stand")
+    stack = job.example_stack()
     var colored = List<(Square, Zone)>(), expected = List<(Square, Zone)>()
     for run in runs_of(stack) {
       for i in 0..run.length {
@@ -10,8 +10,8 @@ test "each square of each example is colored once, in its own zone" {
       }
     }
 
-    for row in 0..job.kiln.height {
-      for column in 0..job.kiln.width {
+    for row in 0..job.work.kiln.height {
+      for column in 0..job.work.kiln.width {
         square = Square { column, row }
         expected.push((square, zone_of(heat_at(stack, square))))
       }

@@ -23,13 +23,13 @@ fn check_readable(stack: Stack, lettering: Lettering) {
 
 test "no result hides another, or more than the edge of a pack" (number: JobNumber, seed: u32) {
   set_time_limit(120s)
-  stack = crammed(jobs[number], seed)
+  stack = crammed(jobs[number].work, seed)
   for lettering in Lettering.all { check_readable(stack, lettering) }
 }
 
 test "the order of loading moves no result" (number: JobNumber, seed: u32, lettering: Lettering) {
   set_time_limit(120s)
-  stack = crammed(jobs[number], seed)
-  reloaded = stack_of(jobs[number], plan_of(stack).placements.reversed())
+  stack = crammed(jobs[number].work, seed)
+  reloaded = stack_of(jobs[number].work, plan_of(stack).placements.reversed())
   expect results_of(reloaded, lettering).reversed() == results_of(stack, lettering)
 }

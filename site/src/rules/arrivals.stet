@@ -8,8 +8,8 @@ import ./pots { Glaze, Pot, Shape, Week }
 pub const members: List<Text> = ["Bo", "Ines", "Kenji", "Noor", "Tomas", "Wren"]
 
 // Weeks 1 to 4 have the kilns and shelves of jobs 2 to 5.
-pub fn kiln_of(week: Week) -> Kiln { jobs[week].kiln }
-pub fn shelves_of(week: Week) -> List<ShelfWidth> { jobs[week].shelves }
+pub fn kiln_of(week: Week) -> Kiln { jobs[week].work.kiln }
+pub fn shelves_of(week: Week) -> List<ShelfWidth> { jobs[week].work.shelves }
 
 pub data Arrival { week: Week, count: Size, pot: Pot }
 

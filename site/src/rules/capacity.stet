@@ -3,22 +3,24 @@
 // round.
 import ./counting { debts_within_means, lengths_count_columns, lone_term, terms_within_sum }
 import ./firing { fire, has_clearance }
-import ./job { Job }
 import ./jobs { jobs }
 import ./kilns { Kiln }
 import ./parts { Part }
 import ./stack { Stack, posts_have_their_shelfs_id }
+import ./work { Work }
 
 part proofs/capacity
 
-pub proof fn no_firing_takes_an_overfull_rack(job: Job, stack: Stack) {
-  require job.owns(stack)
-  claim if is_overfull(job) and job.waiting(stack) returns waiting and fire(stack) returns results {
+pub proof fn no_firing_takes_an_overfull_rack(work: Work, stack: Stack) {
+  require work.owns(stack)
+  claim if is_overfull(work)
+      and work.waiting(stack) returns waiting
+      and fire(stack) returns results {
     waiting.any(piece => piece.is_pot()) or results.any(fired => fired.outcome == :fused)
   }
 
-  if job.stock() returns stock
-      and job.waiting(stack) returns waiting
+  if work.stock() returns stock
+      and work.waiting(stack) returns waiting
       and fire(stack) returns results {
     if not waiting.any(piece => piece.is_pot())
         and not results.any(fired => fired.outcome == :fused) {
@@ -28,11 +30,11 @@ pub proof fn no_firing_takes_an_overfull_rack(job: Job, stack: Stack) {
 }
 
 // The build works this out, so a job with too little on its rack fails the proof.
-const are_all_overfull: Bool = jobs.all(is_overfull)
+const are_all_overfull: Bool = jobs.all(job => is_overfull(job.work))
 
 pub proof fn every_rack_is_overfull() { claim are_all_overfull }
 
-fn is_overfull(job: Job) -> Bool { shortfall(job.kiln, job.stock()) > 0 }
+fn is_overfull(work: Work) -> Bool { shortfall(work.kiln, work.stock()) > 0 }
 
 // The least by which the floor and the shelves are too short for these pieces, in columns. All the
 // bare bowls might go in one nest.

@@ -1,124 +1,19 @@
-// One firing's worth of work, and the plan that says where its pieces have been put.
-import ./kilns { Kiln }
-import ./moves { arrange, put, remove, stand_alone_in }
-import ./parts { Kind, Part, ShelfWidth }
-import ./plan { Plan, plan_of }
-import ./pots { Glaze, Pot, Shape }
+// A puzzle of one firing, which can be tried again and again.
+import ./plan { Plan }
 import ./stack { Stack }
+import ./work { Work }
 
-pub data Lot { count: Int, pot: Pot }
-
-pub fn lot(count: Int, maker: Str, glaze: Glaze?, shape: Shape) -> Lot {
-  Lot { count, pot: Pot { maker, shape, glaze } }
-}
-
-// `goals` has the points that each star takes, and `example` is a plan that earns them all.
+// `goals` has the points that each star takes, and `example` is the technician's plan, which earns
+// them all.
 pub data Job {
   key name: Text,
   title: Text,
   brief: Text,
-  kiln: Kiln,
-  shelves: List<ShelfWidth>,
-  lots: List<Lot>,
+  work: Work,
   goals: List<Int>,
   example: Plan,
 }
 
-// Every shelf and pot, each with its position in this list as its id.
-pub fn Job.stock(self) -> List<Part> {
-  claim result.map(piece => piece.kind) == @rack()
-  claim every i, piece in result { piece.id == i and not piece.is_post() }
-
-  var stock = List<Part>()
-  for at, width in @shelves {
-    invariant stock.map(piece => piece.kind) == rack_of(@shelves[..at], [])
-
-    stock.push(Part { id: stock.size, kind: :shelf(width) })
-  }
-
-  for at, batch in @lots {
-    for done in 0..batch.count {
-      invariant stock.map(piece => piece.kind)
-        == rack_of(@shelves, @lots[..at]) + copies(batch.pot, done)
-
-      stock.push(Part { id: stock.size, kind: :pot(batch.pot) })
-    }
-  }
-
-  stock
-}
-
-// What each id stands for.
-pub spec fn Job.rack(self) -> List<Kind> { rack_of(@shelves, @lots) }
-
-pub spec fn rack_of(shelves: [ShelfWidth], lots: [Lot]) -> List<Kind> {
-  shelves.map(width => Kind.shelf(width)) + lots.flat_map(batch => copies(batch.pot, batch.count))
-}
-
-pub spec fn copies(pot: Pot, count: Int) -> List<Kind> {
-  range_list(0, count).map(_ => Kind.pot(pot))
-}
-
-pub spec fn Job.supplies(self, piece: Part) -> Bool { @rack().get(piece.id) == piece.kind }
-
-// Whether the stack is in this job's kiln, and each of its pieces is one from this job's rack.
-pub spec fn Job.owns(self, stack: Stack) -> Bool {
-  stack.kiln == @kiln and every piece in stack.pieces() { @supplies(piece) }
-}
-
-pub proof fn moves_keep_to_the_rack(job: Job, stack: Stack, piece: Part) {
-  require job.owns(stack) and job.supplies(piece) and not piece.is_post()
-  claim if put(stack, piece) returns changed { job.owns(changed) }
-  claim if remove(stack, piece.id) returns changed { job.owns(changed) }
-}
-
-// The pieces that are still on the rack.
-pub fn Job.waiting(self, stack: Stack) -> List<Part> {
-  claim every piece in result { @supplies(piece) and not piece.is_post() }
-
-  // Each piece is on the rack or in the kiln, and never both.
-  claim every id in 0..@rack().size {
-    result.any(piece => piece.id == id) != stack.pieces().any(piece => piece.id == id)
-  }
-
-  @stock().filter(piece => stack.piece(piece.id) is none)
-}
-
-// A saved plan could say anything, so this is none unless it uses each piece at most once, and
-// the result can stand.
-pub fn Job.stack_from(self, plan: Plan) -> Stack? {
-  claim if result is some(stack) { @owns(stack) and plan_of(stack) == plan }
-
-  // The page saves each move and loads it again, so a stack has to come back as it went.
-  claim every saved: Stack {
-    if @owns(saved) and plan_of(saved).placements == plan.placements {
-      result is some(stack) and stack.pieces() == saved.pieces()
-    }
-  }
-
-  stock = @stock()
-  var pieces = List<Part>()
-  for at, (id, left, bottom) in plan.placements {
-    invariant pieces.map(piece => (piece.id, piece.left, piece.bottom)) == plan.placements[..at]
-    invariant every piece in pieces { @supplies(piece) and not piece.is_post() }
-
-    if pieces.any(piece => piece.id == id) { return none }
-    pieces.push((try stock.get(id)).at(left, bottom))
-  }
-
-  prove every saved: Stack {
-    if @owns(saved) and plan_of(saved).placements == plan.placements {
-      pieces == saved.pieces() and stand_alone_in(pieces, saved)
-    }
-  }
-
-  arrange(@kiln, pieces, plan.damper) catch _ { none }
-}
-
-// The stack that the page shows, whatever was saved.
-pub fn Job.stack_or_empty(self, plan: Plan) -> Stack {
-  claim @owns(result) and result.damper == plan.damper
-  claim if @stack_from(plan) is some(stack) { result == stack } else { result.parts.is_empty() }
-
-  @stack_from(plan) else Stack.empty(@kiln, plan.damper)
+pub fn Job.example_stack(self) -> Stack {
+  @work.stack_from(@example) else panic("the example can't stand")
 }

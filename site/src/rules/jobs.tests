@@ -6,10 +6,10 @@ import ./score { score }
 test "each job's example earns three stars, and still leaves pots waiting" {
   var totals = List<Int>()
   for job in jobs {
-    stack = job.stack_from(job.example) else panic("the example can't stand")
+    stack = job.example_stack()
     earned = score(fire(stack), job.goals)
     expect earned.stars == 3
-    expect job.waiting(stack).any(piece => piece.is_pot())
+    expect job.work.waiting(stack).any(piece => piece.is_pot())
     expect plan_of(stack) == job.example
     totals.push(earned.points)
   }
@@ -27,10 +27,10 @@ test "every job has three goals, each higher than the last" {
 
 test "a plan is refused if it uses a piece twice, invents one or can't stand" {
   job = jobs[0]
-  expect job.stack_from(with_damper_open([(1, 1, 0), (2, 5, 0)])) is not none
-  expect job.stack_from(with_damper_open([(1, 1, 0), (1, 5, 0)])) is none
-  expect job.stack_from(with_damper_open([(99, 1, 0)])) is none
-  expect job.stack_from(with_damper_open([(-1, 1, 0)])) is none
-  expect job.stack_from(with_damper_open([(1, 1, 5)])) is none
-  expect job.stack_from(with_damper_open([(0, 999, 999)])) is none
+  expect job.work.stack_from(with_damper_open([(1, 1, 0), (2, 5, 0)])) is not none
+  expect job.work.stack_from(with_damper_open([(1, 1, 0), (1, 5, 0)])) is none
+  expect job.work.stack_from(with_damper_open([(99, 1, 0)])) is none
+  expect job.work.stack_from(with_damper_open([(-1, 1, 0)])) is none
+  expect job.work.stack_from(with_damper_open([(1, 1, 5)])) is none
+  expect job.work.stack_from(with_damper_open([(0, 999, 999)])) is none
 }

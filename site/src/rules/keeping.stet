@@ -17,14 +17,19 @@ pub data Kept { stack: Stack, score: Score }
 // A plan that can't stand counts as none, so that the next firing replaces it.
 pub fn Keeping.kept_for(self, job: Job) -> Kept? {
   claim result?.stack
-    == if @plans.value.has(job.name) { job.stack_from(@plans.value.get(job.name)) } else { none }
+    == if @plans.value.has(job.name) {
+      job.work.stack_from(@plans.value.get(job.name))
+    } else {
+      none
+    }
+
   claim if result is some(kept) { kept.score == score(fire(kept.stack), job.goals) }
 
   if @plans.value.has(job.name) { loaded(job, @plans.value.get(job.name)) } else { none }
 }
 
 fn loaded(job: Job, plan: Plan) -> Kept? {
-  stack = try job.stack_from(plan)
+  stack = try job.work.stack_from(plan)
   Kept { stack, score: score(fire(stack), job.goals) }
 }
 
@@ -33,7 +38,7 @@ pub fn Keeping.offer(edit self, job: Job, plan: Plan) {
   spec before = (old self).kept_for(job)
 
   // More stars wins, then more points, and on a tie the earlier one stays.
-  claim if job.stack_from(plan) is some(stack) {
+  claim if job.work.stack_from(plan) is some(stack) {
     earned = score(fire(stack), job.goals)
     if before is some(kept)
         and (kept.score.stars > earned.stars
@@ -77,7 +82,7 @@ fn has_all_of(stack: Stack, other: Stack) -> Bool {
 // The page brings a stack back by saving its plan as the kiln's, and fires what that gives.
 pub proof fn a_kept_stack_earns_its_score_again(keeping: Keeping, job: Job) {
   claim if keeping.kept_for(job) is some(kept) {
-    brought_back = job.stack_or_empty(plan_of(kept.stack))
+    brought_back = job.work.stack_or_empty(plan_of(kept.stack))
     score(fire(brought_back), job.goals) == kept.score
   }
 }

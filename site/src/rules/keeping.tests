@@ -46,11 +46,11 @@ test "a plan that can't stand is never kept, and one that was saved gives way to
 
 test "the kiln holds the kept stack if like pieces are in the same places, and nothing else is" {
   kept = after_firing(first, [[(1, 2, 0), (2, 6, 0)]]).kept_for(first) else panic("it was kept")
-  expect kept.is_loaded_in(stack_of(first, [(1, 6, 0), (2, 2, 0)]))
-  expect not kept.is_loaded_in(stack_of(first, [(1, 2, 0), (2, 7, 0)]))
-  expect not kept.is_loaded_in(stack_of(first, [(1, 2, 0), (4, 6, 0)]))
-  expect not kept.is_loaded_in(stack_of(first, [(1, 2, 0)]))
-  expect not kept.is_loaded_in(stack_of(first, [(1, 2, 0), (2, 6, 0), (3, 10, 0)]))
+  expect kept.is_loaded_in(stack_of(first.work, [(1, 6, 0), (2, 2, 0)]))
+  expect not kept.is_loaded_in(stack_of(first.work, [(1, 2, 0), (2, 7, 0)]))
+  expect not kept.is_loaded_in(stack_of(first.work, [(1, 2, 0), (4, 6, 0)]))
+  expect not kept.is_loaded_in(stack_of(first.work, [(1, 2, 0)]))
+  expect not kept.is_loaded_in(stack_of(first.work, [(1, 2, 0), (2, 6, 0), (3, 10, 0)]))
 }
 
 test "a stack is kept with its damper, and the same pieces under the other damper aren't it" {
@@ -62,9 +62,9 @@ test "a stack is kept with its damper, and the same pieces under the other dampe
   keeping.offer(first, open)
   kept = keeping.kept_for(first) else panic("it was kept")
   expect kept.score.points == 15 and kept.stack.damper == :closed
-  expect kept.is_loaded_in(first.stack_or_empty(closed))
-  expect not kept.is_loaded_in(first.stack_or_empty(open))
+  expect kept.is_loaded_in(first.work.stack_or_empty(closed))
+  expect not kept.is_loaded_in(first.work.stack_or_empty(open))
 
   keeping.offer(first, first.example)
-  expect keeping.kept_for(first)?.stack == first.stack_or_empty(first.example)
+  expect keeping.kept_for(first)?.stack == first.example_stack()
 }

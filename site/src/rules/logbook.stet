@@ -70,7 +70,7 @@ pub fn term_from(fired: FiredPlans) -> Term {
 
 // It's none if the term has no week left.
 fn with_week_fired(term: Term, plan: Plan) -> Term? {
-  if term.is_over() { none } else { term.after(term.job().stack_or_empty(plan)) }
+  if term.is_over() { none } else { term.after(term.work().stack_or_empty(plan)) }
 }
 
 spec fn replayed(fired: [Plan]) -> Term? {
@@ -158,6 +158,6 @@ pub fn Logbook.restart(edit self, shown: Bookmark) {
 pub proof fn lighting_gives_what_was_foretold(fired: FiredPlans, longer: FiredPlans, plan: Plan) {
   require longer == fired + [plan]
   claim if term_from(fired) returns before and term_from(longer) returns lit {
-    lit == before.after(before.job().stack_or_empty(plan))
+    lit == before.after(before.work().stack_or_empty(plan))
   }
 }

@@ -15,8 +15,8 @@ type Gesture = drop(Pick, left: Aim, row: Aim) | nudge(Pick, Direction) | unload
 type Gestures = List<Gesture> where it.size <= 12
 
 fn played(job: Job, gestures: [Gesture]) -> Stack {
-  stock = job.stock()
-  var stack = job.stack_or_empty(job.example)
+  stock = job.work.stock()
+  var stack = job.example_stack()
   for gesture in gestures {
     match gesture {
       :drop(pick, left, row) => {
@@ -52,8 +52,8 @@ test "a stack that's been played comes back from its plan, posts and all" (
   set_time_limit(120s)
   job = jobs[number]
   stack = played(job, gestures)
-  expect job.stack_from(plan_of(stack)) == stack
-  expect job.waiting(stack).size + stack.pieces().size == job.stock().size
+  expect job.work.stack_from(plan_of(stack)) == stack
+  expect job.work.waiting(stack).size + stack.pieces().size == job.work.stock().size
 }
 
 test "the player is told that there's no room only if no square would do" (
@@ -64,7 +64,7 @@ test "the player is told that there's no room only if no square would do" (
   set_time_limit(120s)
   job = jobs[number]
   stack = played(job, gestures)
-  waiting = job.waiting(stack)
+  waiting = job.work.waiting(stack)
   if waiting.is_empty() { return }
   piece = waiting[pick % waiting.size]
   expect (first_place(stack, piece) is none) == places_that_fit(stack, piece).is_empty()
@@ -92,8 +92,8 @@ test "the keys can take every shelf, and any pot, to each place where it fits" (
 ) {
   set_time_limit(120s)
   job = jobs[number]
-  (stack, stock) = (played(job, gestures), job.stock())
-  for piece in stock[..job.shelves.size] + [stock[pick % stock.size]] {
+  (stack, stock) = (played(job, gestures), job.work.stock())
+  for piece in stock[..job.work.shelves.size] + [stock[pick % stock.size]] {
     reached = places_by_keys(stack, piece)
     expect places_that_fit(stack, piece).filter(place => not reached.has(place)).is_empty()
   }

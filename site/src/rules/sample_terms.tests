@@ -72,7 +72,7 @@ fn short_name(piece: Part) -> Text { piece.pot()?.name() else "shelf {piece.widt
 pub fn plan_in(term: Term, layout: Layout, damper: Damper) -> Plan {
   var placements = List<Placement>()
   for (name, left, bottom) in layout {
-    piece = term.job().stock().first_where(piece => {
+    piece = term.work().stock().first_where(piece => {
       short_name(piece) == name and not placements.any(placed => placed.0 == piece.id)
     }) else panic("the rack has no {name}")
 
@@ -83,7 +83,7 @@ pub fn plan_in(term: Term, layout: Layout, damper: Damper) -> Plan {
 }
 
 pub fn stack_in(term: Term, layout: Layout) -> Stack {
-  term.job().stack_from(plan_in(term, layout, :open)) else panic("the layout can't stand")
+  term.work().stack_from(plan_in(term, layout, :open)) else panic("the layout can't stand")
 }
 
 pub fn played(weeks: [Layout]) -> Term {

@@ -1,12 +1,12 @@
 // Short ways for tests to write parts and stacks.
 import random
 import ./aiming { landing }
-import ./job { Job }
 import ./moves { arrange, put }
 import ./parts { Part, Position, ShelfWidth }
 import ./plan { Placement, with_damper_open }
 import ./pots { Glaze, Length, Pot, Shape }
 import ./stack { Stack }
+import ./work { Work }
 
 // A job's position in the list of jobs, for a test to generate.
 pub type JobNumber = Int where 0 <= it <= 7
@@ -32,27 +32,27 @@ pub fn post(id: Int, height: Length, left: Position, bottom: Position) -> Part {
 
 pub fn little_kiln(pieces: [Part]) -> Stack { arrange(:small, pieces, :open) }
 
-pub fn stack_of(job: Job, placements: [Placement]) -> Stack {
-  job.stack_from(with_damper_open(placements)) else panic("the test's stack can't stand")
+pub fn stack_of(work: Work, placements: [Placement]) -> Stack {
+  work.stack_from(with_damper_open(placements)) else panic("the test's stack can't stand")
 }
 
-// Each try drops any of the job's pieces anywhere, and moves it if it's already in the kiln.
-pub fn drop_at_random(edit stack: Stack, job: Job, tries: Int, edit rng: random.Rng) {
-  stock = job.stock()
+// Each try drops any of the pieces anywhere, and moves it if it's already in the kiln.
+pub fn drop_at_random(edit stack: Stack, work: Work, tries: Int, edit rng: random.Rng) {
+  stock = work.stock()
   for _ in 0..tries {
     piece = stock[rng.below(stock.size)]
-    place = landing(stack, piece, rng.below(job.kiln.width), rng.below(job.kiln.height))
+    place = landing(stack, piece, rng.below(work.kiln.width), rng.below(work.kiln.height))
     stack = put(stack, place) catch _ { continue }
   }
 }
 
 // The whole rack is dropped in at random, with bowls aimed into nests and pots up against them.
-pub fn crammed(job: Job, seed: Int) -> Stack {
-  var rng = random.new(seed), stack = Stack.empty(job.kiln, :open), pieces = job.stock()
+pub fn crammed(work: Work, seed: Int) -> Stack {
+  var rng = random.new(seed), stack = Stack.empty(work.kiln, :open), pieces = work.stock()
   rng.shuffle(edit pieces)
   for piece in pieces.sorted_by(piece => (piece.is_pot(), not piece.is_bowl())) {
     for _ in 0..if piece.is_shelf() { 1 } else { 4 } {
-      var (left, row) = (rng.below(job.kiln.width), rng.below(job.kiln.height))
+      var (left, row) = (rng.below(work.kiln.width), rng.below(work.kiln.height))
       if rng.choice(stack.pots()) is some(other) and rng.chance(0.7) {
         is_nesting = piece.is_bowl() and rng.chance(0.7)
         beside = if rng.chance(0.5) { other.right() } else { other.left - piece.width() }

@@ -1,13 +1,12 @@
 // A term at the studio: four weekly firings, with the work carried over from each to the next.
 import ./arrivals { arrivals, kiln_of, members, shelves_of }
 import ./firing { Fired, Outcome, fire }
-import ./job { Job, Lot }
 import ./parts { Kind }
-import ./plan { empty_plan }
 import ./pots { Pot, Week, last_week }
 import ./score { Stars, score, worth }
 import ./stack { Stack }
 import ./wares { Whereabouts, Ware }
+import ./work { Lot, Work }
 
 part proofs/term
 
@@ -109,24 +108,19 @@ pub fn Term.count(self, member: Str, whereabouts: Whereabouts) -> Int {
   )
 }
 
-// The week as a job, which is stacked like any other. Each pot that's waiting is a lot of its own.
-pub fn Term.job(self) -> Job {
+// What there is to stack this week. Each pot that's waiting is a lot of its own.
+pub fn Term.work(self) -> Work {
   week = @week()
-  Job {
-    name: "week-{week}",
-    title: "Week {week} of {last_week}",
-    brief: "",
+  Work {
     kiln: kiln_of(week),
     shelves: shelves_of(week),
     lots: @wares
       .filter(ware => ware.is_waiting_in(week))
       .map(ware => Lot { count: 1, pot: ware.pot }),
-    goals,
-    example: empty_plan,
   }
 }
 
-// The id that one of the wares has as a piece of this week's job, if it's waiting.
+// The id that one of the wares has as a piece of this week's work, if it's waiting.
 pub fn Term.id_of(self, number: Int) -> Int? {
   require 0 <= number < @wares.size
 
@@ -135,7 +129,7 @@ pub fn Term.id_of(self, number: Int) -> Int? {
   shelves_of(week).size + @wares[..number].count(ware => ware.is_waiting_in(week))
 }
 
-// The week's pots are just the wares that are waiting, each once. A job's piece is on the rack or
+// The week's pots are just the wares that are waiting, each once. A piece is on the rack or
 // in the kiln and never both, so every pot that has arrived is there, or else home or lost.
 pub proof fn each_waiting_pot_is_one_piece(term: Term, number: Int, other: Int) {
   require 0 <= number < term.wares.size and 0 <= other < term.wares.size
@@ -143,7 +137,7 @@ pub proof fn each_waiting_pot_is_one_piece(term: Term, number: Int, other: Int) 
   spec ware = term.wares[number]
   claim (term.id_of(number) is not none)
     == (ware.arrives <= term.week() and ware.whereabouts == :waiting)
-  claim if term.id_of(number) is some(id) { term.job().rack().get(id) == Kind.pot(ware.pot) }
+  claim if term.id_of(number) is some(id) { term.work().rack().get(id) == Kind.pot(ware.pot) }
   claim if term.id_of(number) is some(id) and term.id_of(other) == id { other == number }
 
   rack_is_what_waits(term)
@@ -151,13 +145,13 @@ pub proof fn each_waiting_pot_is_one_piece(term: Term, number: Int, other: Int) 
 }
 
 pub proof fn each_pot_on_the_rack_is_waiting(term: Term, id: Int) {
-  claim if term.job().rack().get(id) is some(:pot(_)) {
+  claim if term.work().rack().get(id) is some(:pot(_)) {
     any number in 0..term.wares.size { term.id_of(number) == id }
   }
 
   rack_is_what_waits(term)
   spec place = id - shelves_of(term.week()).size
-  if term.job().rack().get(id) is some(:pot(_)) {
+  if term.work().rack().get(id) is some(:pot(_)) {
     spec number = ware_in_place(term.wares, term.week(), place)
     prove term.id_of(number) == id
   }

@@ -3,7 +3,7 @@ import ./kilns { Damper }
 import ./sample_terms { Layout, bad, good, idle, played, with_extra_cup, with_fused_mug }
 import ./samples { drop_at_random }
 
-fn rack(term: Term) -> List<Text> { term.job().stock().filter_map(piece => piece.pot()?.name()) }
+fn rack(term: Term) -> List<Text> { term.work().stock().filter_map(piece => piece.pot()?.name()) }
 
 // The pots that are home, lost and waiting.
 fn tally(term: Term) -> List<Int> {
@@ -126,12 +126,12 @@ test "a term that's stacked at random agrees with a plain model" (seed: u64) {
   var rng = random.new(seed), term = Term(), model = Model {}
   for week in 1..=4 {
     model.receive(week)
-    (job, stock) = (term.job(), term.job().stock())
-    expect described(stock.filter_map(piece => piece.pot())) == described(model.rack)
+    work = term.work()
+    expect described(work.stock().filter_map(piece => piece.pot())) == described(model.rack)
 
-    var stack = Stack.empty(job.kiln, Damper.all[rng.below(2)])
+    var stack = Stack.empty(work.kiln, Damper.all[rng.below(2)])
     tries = rng.below(25)
-    drop_at_random(edit stack, job, tries, edit rng)
+    drop_at_random(edit stack, work, tries, edit rng)
     term = term.after(stack)
     model.settle(week, fire(stack))
     expect term.total() == model.total and term.passed_over_last_week() == model.passed_over

@@ -2,7 +2,7 @@ part of term
 
 proof fn rack_is_what_waits(term: Term) {
   spec waiting = term.wares.filter(ware => ware.is_waiting_in(term.week()))
-  claim term.job().rack()
+  claim term.work().rack()
     == shelves_of(term.week()).map(width => Kind.shelf(width))
       + waiting.map(ware => Kind.pot(ware.pot))
 }
