@@ -109,6 +109,12 @@ class Tab:
             kind = "touchMove" if i else "touchStart"
             self.call("Input.dispatchTouchEvent", type=kind, touchPoints=[finger])
 
+    def tap_with_second_finger(self, first, second):
+        """The first finger is already down, and stays where it is."""
+        fingers = [{"x": x, "y": y, "id": i} for i, (x, y) in enumerate([first, second])]
+        self.call("Input.dispatchTouchEvent", type="touchStart", touchPoints=fingers)
+        self.call("Input.dispatchTouchEvent", type="touchEnd", touchPoints=fingers[1:])
+
     def end_touch(self, kind="touchEnd"):
         self.call("Input.dispatchTouchEvent", type=kind, touchPoints=[])
         self.settle()

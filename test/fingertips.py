@@ -112,6 +112,20 @@ def a_canceled_drag_from_under_the_damper_changes_nothing(tab):
     expect(text(tab, ".damper"), "Damper open", f"a tap after {when}")
 
 
+def a_second_finger_leaves_a_drag_from_under_the_damper_alone(tab):
+    tab.open(390, 800, "long-fire", [(0, 13, 10), (17, 20, 11)])
+    path = [point_in(tab, "long-fire", 20.5 - i / 2, 12.5) for i in range(9)]
+    tab.slide(path, 40)
+    tab.tap_with_second_finger(path[-1], point_in(tab, "long-fire", 3.5, 3.5))
+    tab.tap_with_second_finger(path[-1], tab.middle(".damper"))
+    tab.end_touch()
+    expect(
+        (text(tab, ".damper"), loaded(tab)[0], tab.each("[aria-label=Undo]", "it.disabled")),
+        ("Damper open", "Noor's cobalt cup, 16 across and 11 up", [False]),
+        "a drag from under the damper, while a second finger taps",
+    )
+
+
 def a_tap_in_the_opened_kiln_inspects_its_own_pot(tab):
     # Each pot has a name, and the squares where it shows.
     pots = [
@@ -146,3 +160,6 @@ with chromium.Tab(os.environ["SITE"]) as tab:
         taps = sum(a_tap_near_a_button_reads_its_own_square(tab, job, window) for job in KILNS)
         expect(taps > 0, True, f"at {window}, some square is near a button")
         a_tap_anywhere_on_the_damper_moves_it(tab, "long-fire", window)
+
+    # This is last, since after two fingers Chromium sends the next page no pointer events.
+    a_second_finger_leaves_a_drag_from_under_the_damper_alone(tab)

@@ -13,7 +13,7 @@ import ./inspector { Inspector }
 import ./job_list { JobList }
 import ./kiln { KilnPicture }
 import ./meter { Meter }
-import ./pointer
+import ./near_kiln
 import ./rack { Carried }
 import ./report { Report }
 import ./studio
@@ -23,9 +23,9 @@ view Page() {
     id="top"
     class="studio dark"
     on.keydown={commands.press(event)}
-    on.pointermove={pointer.follow_stray(event)}
-    on.pointerup={pointer.release_stray(event)}
-    on.pointercancel={pointer.cancel_stray(event)}
+    on.pointermove={near_kiln.follow(event)}
+    on.pointerup={near_kiln.lift(event, is_canceled: false)}
+    on.pointercancel={near_kiln.lift(event, is_canceled: true)}
   >
     <Paints/>
     <header>

@@ -2,7 +2,7 @@
 import icons { Icon }
 import page { Rect }
 import ./art/arrows { arrow_for }
-import ./pointer
+import ./near_kiln { NearKilnButton }
 import ./rack { Rack }
 import ./rules/aiming { Direction }
 
@@ -43,14 +43,13 @@ pub view Bench() {
     <div id="bench" class="bench"><Rack/></div>
     for direction in @signs {
       <div class="more {direction.name}">
-        <button
+        <NearKilnButton
           class="small"
           aria-label="More of the rack, further {direction.name}"
-          on.pointerdown={pointer.press_near_kiln(event)}
-          on.click={if pointer.is_meant(event) { scroll(direction) }}
+          on.choose={scroll(direction)}
         >
           "More" <Icon name={arrow_for(direction)}/>
-        </button>
+        </NearKilnButton>
       </div>
     }
   </div>

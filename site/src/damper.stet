@@ -2,7 +2,7 @@
 import ./art/masonry { picture_size }
 import ./burn
 import ./history
-import ./pointer
+import ./near_kiln { NearKilnButton }
 import ./studio
 
 pub view DamperButton() {
@@ -18,12 +18,11 @@ pub view DamperButton() {
   }
 
   <div class="over-kiln" style.--wide={@size.0} style.--tall={@size.1}>
-    <button
+    <NearKilnButton
       class="damper plain"
       class.is-closed={@stack.damper == :closed}
       disabled={burn.firing is not none}
-      on.pointerdown={pointer.press_near_kiln(event)}
-      on.click={if pointer.is_meant(event) { move_damper() }}
+      on.choose={move_damper()}
     >
       <svg viewBox="-8 -11 16 22" aria-hidden="true">
         <path class="flue" d="M-7-10v20M7-10v20"/>
@@ -31,6 +30,6 @@ pub view DamperButton() {
         <circle r="2"/>
       </svg>
       <span>"Damper " <b>{@stack.damper.name}</b></span>
-    </button>
+    </NearKilnButton>
   </div>
 }

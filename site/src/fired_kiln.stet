@@ -8,7 +8,7 @@ import ./art/pieces { PartArt }
 import ./art/result_places { Lettering, results_of }
 import ./art/scale { at_base, x_of, y_of }
 import ./burn { Firing }
-import ./pointer
+import ./chamber { square_under }
 import ./rules/cones { packs }
 import ./rules/firing { Fired }
 import ./rules/kilns { Kiln }
@@ -26,7 +26,7 @@ pub view FiredKiln(firing: Firing) {
 
   // The browser would give a fingertip's click to any pot that's near it.
   fn inspect_under(event: PointerEvent) {
-    part = firing.stack.part_at(pointer.square_under(event, @kiln) else return) else return
+    part = firing.stack.part_at(square_under(event, @kiln) else return) else return
     burn.inspect(firing.results.first_where(fired => fired.pot == part) else return)
   }
 

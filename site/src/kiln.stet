@@ -7,6 +7,7 @@ import ./art/pieces { PartArt }
 import ./art/scale { at_base, unit, x_of, y_of }
 import ./commands
 import ./hand
+import ./near_kiln
 import ./pointer
 import ./probe { Probe }
 import ./rules/parts { Part }
@@ -24,7 +25,7 @@ pub view KilnPicture() {
     role="group"
     aria-label={@kiln.label}
     class.is-holding={hand.held is not none}
-    on.pointerdown={pointer.press_in_kiln(event)}
+    on.pointerdown={near_kiln.press_kiln(event)}
     on.pointermove={pointer.follow(event)}
     on.pointerup={pointer.release_in_kiln(event)}
     on.pointerleave={pointer.leave_kiln(event)}
