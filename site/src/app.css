@@ -32,7 +32,8 @@ main {
 .controls { grid-area: controls; display: grid; align-content: end; gap: 8px }
 .results { grid-area: brief / brief / bench / bench; overflow: auto; scrollbar-width: thin; contain: size }
 
-/* As the picture shrinks, its words and marks are drawn larger in it, so that they can still be read. */
+/* As the picture shrinks, its words and marks are drawn larger in it, so that they can still be read.
+   A fired kiln's results and packs are the exception: see Lettering in art/sizes.stet. */
 @container stage (max-width: 640px) {
   .stage > :global(#kiln) { --enlarge: max(1, var(--wide) / 215) }
 }

@@ -23,7 +23,7 @@
 }
 
 .tag { pointer-events: none }
-.tag rect { fill: #2b0d12; stroke: var(--alarm); stroke-width: 0.4 }
+.tag rect { fill: #2b0d12; stroke: var(--alarm) }
 .tag text { fill: #ffd6dc; font-size: 3.9px; font-weight: 600; text-anchor: middle; dominant-baseline: central }
 
 /* Pointing at the report's cones, or tabbing to them, picks them out in the kiln. */

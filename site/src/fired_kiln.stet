@@ -5,12 +5,13 @@ import ./art/contacts { Bridges, Welds }
 import ./art/gauges { Badge, Pyrometer }
 import ./art/masonry { Masonry, picture_size, view_box }
 import ./art/pieces { PartArt }
-import ./art/result_places { Lettering, results_of }
+import ./art/result_places { results_of }
 import ./art/scale { at_base, x_of, y_of }
+import ./art/sizes { Lettering, scale_of, tag }
 import ./burn { Firing }
 import ./chamber { square_under }
 import ./rules/cones { packs }
-import ./rules/firing { Fired }
+import ./rules/firing { Fired, Outcome }
 import ./rules/kilns { Kiln }
 import ./rules/stack { Stack }
 
@@ -49,7 +50,7 @@ pub view FiredKiln(firing: Firing) {
     />
     <Load firing={firing}/>
     // The cones stand at the back, but there the pots would hide them.
-    <Niches packs={@final_packs.map(burn.pack_so_far)} enlarge={enlargement(@lettering)}/>
+    <Niches packs={@final_packs.map(burn.pack_so_far)} percent={@lettering.pack_percent}/>
     if burn.is_open { <Results stack={firing.stack} lettering={@lettering}/> }
     <Pyrometer
       kiln={@kiln}
@@ -73,24 +74,29 @@ view Load(firing: Firing) {
 
 view Results(stack: Stack, lettering: Lettering) {
   for (fired, place) in results_of(stack, lettering) key fired.pot.id {
-    <g
-      class="result"
-      transform="translate({place.x} {place.y})"
-      style.--enlarge={enlargement(lettering)}
-    >
+    <g class="result" transform="translate({place.x} {place.y})">
       if place.is_word {
-        <g class="tag" data-outcome={fired.outcome.name}>
-          <rect x="-11.5" y="-2.8" width="23" height="5.6" rx="2.8"/>
-          <text>{fired.outcome.name}</text>
-        </g>
+        <Tag outcome={fired.outcome}/>
       } else {
-        <Badge fired={fired}/>
+        <Badge fired={fired} transform="scale({scale_of(lettering.mark_percent)})"/>
       }
     </g>
   }
 }
 
-fn enlargement(lettering: Lettering) -> F64 { F64(lettering.percent) / 100.0 }
+view Tag(outcome: Outcome) {
+  <g class="tag" data-outcome={outcome.name}>
+    <rect
+      x={-tag.width / 2.0}
+      y={-tag.height / 2.0}
+      width={tag.width}
+      height={tag.height}
+      rx={tag.height / 2.0}
+      stroke-width={tag.stroke}
+    />
+    <text>{outcome.name}</text>
+  </g>
+}
 
 // Words would be too small to read in a box that's as narrow as a phone's, or in a low one.
 fn lettering_for(box: Rect, kiln: Kiln) -> Lettering {

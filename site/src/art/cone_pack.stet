@@ -2,15 +2,27 @@
 import ../rules/cones { Pack, Percent, slump }
 import ../rules/zones { Cone }
 import ./scale { at_square }
+import ./sizes { niche_scale, recess, scale_of }
 
 const length = 9.0
 const segments = 8
 
-pub view Niches(packs: [Pack], enlarge: F64) {
+// A pack stands this far above the foot of its recess.
+const sill = 1.0
+
+pub view Niches(packs: [Pack], percent: Int) {
   for pack in packs {
-    <g class="niche" transform={at_square(pack.square)} style.--enlarge={enlarge}>
-      <g class="sized">
-        <rect class="recess" x="-15" y="-12" width="30" height="13" rx="2.5"/>
+    <g class="niche" transform={at_square(pack.square)}>
+      <g transform="scale({niche_scale * scale_of(percent)}) translate(0 {recess.height / 2.0 - sill})">
+        <rect
+          class="recess"
+          x={-recess.width / 2.0}
+          y={sill - recess.height}
+          width={recess.width}
+          height={recess.height}
+          rx="2.5"
+          stroke-width={recess.stroke}
+        />
         <ConePack heat={pack.heat}/>
       </g>
     </g>

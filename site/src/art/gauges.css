@@ -2,11 +2,11 @@ g { pointer-events: none }
 text { text-anchor: middle; dominant-baseline: central }
 
 /* The badges of nested bowls are only a unit apart, which limits their size. */
-.heat-badge > * { scale: min(var(--enlarge), 1.8) }
-.heat-badge.is-spoiled > * { scale: min(var(--enlarge), 1.55) }
-.heat-badge circle { fill: #17100e; stroke: var(--zone); stroke-width: 0.9 }
+.forecast > * { scale: min(var(--enlarge), 1.8) }
+.forecast.is-spoiled > * { scale: min(var(--enlarge), 1.55) }
+.heat-badge circle { fill: #17100e; stroke: var(--zone) }
 .heat-badge path { fill: none; stroke: var(--zone); stroke-width: 0.9; stroke-linecap: round; stroke-linejoin: round }
-.heat-badge.is-spoiled circle { r: 4.2px; fill: #fff; stroke-width: 1.3 }
+.heat-badge.is-spoiled circle { fill: #fff }
 .heat-badge[data-outcome="underdone"] path { stroke: #1668c4 }
 .heat-badge[data-outcome="overfired"] path { fill: #d92d12; stroke: none }
 .heat-badge[data-outcome="fused"] path { stroke: #17100e; stroke-width: 1.3 }

@@ -5,16 +5,19 @@ import ../rules/kilns { Kiln }
 import ../rules/stack { Stack }
 import ../rules/zones { zone_of }
 import ./scale { at_square, x_of, y_of }
+import ./sizes { good_badge, spoiled_badge }
 
 // How each pot would come out. A pot hides the square that decides its heat, so its badge stands
 // on that square, and has the color of its zone.
 pub view HeatBadges(stack: Stack) {
   for fired in fire(stack) key fired.pot.id {
-    <Badge fired={fired} transform={at_square(fired.pot.middle())}/>
+    <Badge fired={fired} class="forecast" transform={at_square(fired.pot.middle())}/>
   }
 }
 
 pub view Badge(fired: Fired, ...g) {
+  live disc = if fired.outcome.is_good { good_badge } else { spoiled_badge }
+
   <g
     class="heat-badge"
     class.is-spoiled={not fired.outcome.is_good}
@@ -22,7 +25,7 @@ pub view Badge(fired: Fired, ...g) {
     data-outcome={fired.outcome.name}
     ...
   >
-    <circle r="3.4"/>
+    <circle r={@disc.width / 2.0} stroke-width={@disc.stroke}/>
     <path d={symbol_for(fired.outcome)}/>
   </g>
 }

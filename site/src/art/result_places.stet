@@ -5,14 +5,7 @@ import ../rules/firing { Fired, fire }
 import ../rules/parts { Part, Square }
 import ../rules/stack { Stack }
 import ./scale { unit, x_of, y_of }
-
-// As the picture shrinks, its marks and packs are enlarged by this percent, and then words give way
-// to marks.
-pub table Lettering | percent: Int | has_words: Bool {
-  roomy             | 100          | true
-  snug              | 115          | true
-  tight             | 145          | false
-}
+import ./sizes { Lettering, Reach, good_badge_reach, niche_reach, spoiled_badge_reach, tag_reach }
 
 // The middle of a result, in the picture's points. A spoiled pot has a word if there's room for
 // one, and any other has its mark.
@@ -133,24 +126,19 @@ fn best_place(
 
 fn distance(a: ResultPlace, b: ResultPlace) -> Int { (a.x - b.x).abs() + (a.y - b.y).abs() }
 
-// These sizes are those of the drawings in fired_kiln, gauges and cone_pack, with their strokes.
-fn extent_of(fired: Fired, place: ResultPlace, lettering: Lettering) -> Extent {
-  if place.is_word {
-    return Extent { x: place.x, y: place.y, across: 1170, upward: 300 }
-  }
+fn extent_at(x: Int, y: Int, reach: Reach) -> Extent {
+  Extent { x, y, across: reach.across, upward: reach.upward }
+}
 
-  radius = (if fired.outcome.is_good { 385 } else { 485 }) * lettering.percent / 100
-  Extent { x: place.x, y: place.y, across: radius, upward: radius }
+fn extent_of(fired: Fired, place: ResultPlace, lettering: Lettering) -> Extent {
+  if place.is_word { return extent_at(place.x, place.y, tag_reach) }
+  badge = if fired.outcome.is_good { good_badge_reach } else { spoiled_badge_reach }
+  extent_at(place.x, place.y, badge.enlarged(lettering.mark_percent))
 }
 
 fn pack_extent(square: Square, lettering: Lettering) -> Extent {
-  percent = min(lettering.percent, 115)
-  Extent {
-    x: x_of(square.column) + unit / 2,
-    y: y_of(square.row) - unit / 2,
-    across: 1224 * percent / 100,
-    upward: 544 * percent / 100,
-  }
+  (x, y) = (x_of(square.column) + unit / 2, y_of(square.row) - unit / 2)
+  extent_at(x, y, niche_reach.enlarged(lettering.pack_percent))
 }
 
 // All but a pack's edges. A mark at the end of the narrowest bowl just clears this.
