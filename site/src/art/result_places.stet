@@ -7,12 +7,23 @@ import ../rules/stack { Stack }
 import ./scale { unit, x_of, y_of }
 import ./sizes { Lettering, Reach, good_badge_reach, niche_reach, spoiled_badge_reach, tag_reach }
 
-// The middle of a result, in the picture's points. A spoiled pot has a word if there's room for
-// one, and any other has its mark.
+// The middle of a result, in the picture's points. It's a mark unless it's a word.
 pub data ResultPlace { x: Int, y: Int, is_word: Bool = false }
 
 // A middle, in points, and how far a drawing reaches from it, in hundredths of a point.
 data Extent { x: Int, y: Int, across: Int, upward: Int }
+
+// What's wrong with a place for a mark, worst first. Each only breaks a tie in those before it.
+data Drawbacks {
+  hides_a_pack: Bool,
+  // Each overlap's area is squared, so two small ones are better than one that's as large as both.
+  cover_of_results: Int,
+  depth_in_packs: Int,
+  distance_from_wanted: Int,
+  pots_touched: Int,
+}
+
+Drawbacks is Ordered
 
 // A place is at least this many points inside its pot's squares, which keeps it on the clay.
 const side_margin = 2
@@ -86,6 +97,7 @@ fn places_on(stack: Stack, pot: Part) -> List<ResultPlace> {
   found
 }
 
+// A spoiled pot has a word if there's room for one, and any other has its mark.
 fn best_place(
   stack: Stack,
   fired: Fired,
@@ -96,32 +108,47 @@ fn best_place(
   require stack.parts.has(fired.pot) and fired.pot.is_pot()
   claim shows_at(stack, fired.pot, result)
 
-  (pot, middle) = (fired.pot, top_middle(fired.pot))
-  places = places_on(stack, pot)
+  places = places_on(stack, fired.pot)
   if lettering.has_words and not fired.outcome.is_good {
-    words = places.map(place => ResultPlace { ..place, is_word: true }).filter(place => {
-      word = extent_of(fired, place, lettering)
-      stays_on_pot = place.x == middle.x or holds_across(pot, word)
-      stays_on_pot and (shown_packs + taken).all(other => depth(word, other) == 0)
-    })
-
-    if words.min_by(place => distance(place, middle)) is some(place) { return place }
+    if place_for_word(fired.pot, places, shown_packs + taken) is some(place) { return place }
   }
 
-  // Marks that are taller than a row go up a nest in a zigzag.
-  reach = extent_of(fired, middle, lettering).upward.ceil_div(100)
-  aside = if is_nested(stack, pot) and 2 * reach > unit { reach } else { 0 }
-  wanted = ResultPlace { ..middle, x: middle.x + if pot.bottom % 2 == 0 { aside } else { -aside } }
+  wanted = wanted_for_mark(stack, fired, lettering)
   places.min_by(place => {
     mark = extent_of(fired, place, lettering)
-    (
-      shown_packs.any(pack => depth(mark, core_of(pack)) > 0),
-      taken.sum(other => area(mark, other).pow(2)),
-      shown_packs.sum(pack => depth(mark, pack)),
-      distance(place, wanted),
-      stack.pots().count(other => depth(mark, pot_extent(other)) > 0),
-    )
+    Drawbacks {
+      hides_a_pack: shown_packs.any(pack => depth(mark, core_of(pack)) > 0),
+      cover_of_results: taken.sum(other => area(mark, other).pow(2)),
+      depth_in_packs: shown_packs.sum(pack => depth(mark, pack)),
+      distance_from_wanted: distance(place, wanted),
+      pots_touched: stack.pots().count(other => depth(mark, pot_extent(other)) > 0),
+    }
   }) else panic("a pot has a place in its top row")
+}
+
+// A word has to be clear of all the others. It may be wider than its pot only if it's centered.
+fn place_for_word(pot: Part, places: [ResultPlace], others: [Extent]) -> ResultPlace? {
+  claim if result is some(word) {
+    any place in places { (place.x, place.y) == (word.x, word.y) }
+  }
+
+  middle = top_middle(pot)
+  clear = places.filter(place => {
+    word = extent_at(place.x, place.y, tag_reach)
+    stays_on_pot = place.x == middle.x or holds_across(pot, word)
+    stays_on_pot and others.all(other => depth(word, other) == 0)
+  })
+
+  ResultPlace { ..try clear.min_by(place => distance(place, middle)), is_word: true }
+}
+
+// It's the middle of the pot's top row, but marks that are taller than a row go up a nest in a
+// zigzag.
+fn wanted_for_mark(stack: Stack, fired: Fired, lettering: Lettering) -> ResultPlace {
+  (pot, middle) = (fired.pot, top_middle(fired.pot))
+  reach = extent_of(fired, middle, lettering).upward.ceil_div(100)
+  aside = if is_nested(stack, pot) and 2 * reach > unit { reach } else { 0 }
+  ResultPlace { ..middle, x: middle.x + if pot.bottom % 2 == 0 { aside } else { -aside } }
 }
 
 fn distance(a: ResultPlace, b: ResultPlace) -> Int { (a.x - b.x).abs() + (a.y - b.y).abs() }
