@@ -11,8 +11,8 @@ type FiredPlacements = List<List<Placement>> where it.size <= last_week
 type FiredPlans = List<Plan> where it.size <= last_week
 
 // Counting the restarts tells one term from the next. There's no best until a term has been
-// finished. The private fields are plans in the form that's stored, and the rest of the code has
-// them from `plan` and `fired_plans`.
+// finished. The other fields are plans in the form that's stored, which is private to this file.
+// The defaults are a new term's.
 pub type Logbook {
   restarts: Int = 0,
   fired: FiredPlacements = [],
@@ -115,7 +115,8 @@ pub fn Logbook.light(edit self, shown: Logbook) -> Bool {
 
   // The week keeps the damper that it was lit with, and the next one starts with it open.
   claim if result {
-    @fired_plans() == old @fired_plans() + [old @plan()] and @damper == :open
+    lit = Plan { placements: old @placements, damper: old @damper }
+    @fired_plans() == old @fired_plans() + [lit] and @damper == :open
   }
 
   // Only a finished term counts toward the best, which never gets worse.

@@ -40,10 +40,17 @@ pub JobPlans is Json {
 
 pub fn JobPlans.new() -> JobPlans { JobPlans {} }
 
-pub fn JobPlans.has(self, name: Str) -> Bool { @placements.has(name) }
+pub fn JobPlans.has(self, name: Str) -> Bool {
+  claim result == (@placements.get(name) is not none)
+
+  @placements.has(name)
+}
 
 // A job that has none yet starts empty.
 pub fn JobPlans.get(self, name: Str) -> Plan {
+  claim result.placements == (@placements.get(name) else [])
+  claim result.damper == (@dampers.get(name) else :open)
+
   saved_plan(@placements.get(name) else [], @dampers.get(name))
 }
 
