@@ -11,9 +11,11 @@ const segments = 8
 const sill = 1.0
 
 pub view Niches(packs: [Pack], percent: Int) {
+  live middle = recess.height / 2.0 - sill
+
   for pack in packs {
     <g class="niche" transform={at_square(pack.square)}>
-      <g transform="scale({niche_scale * scale_of(percent)}) translate(0 {recess.height / 2.0 - sill})">
+      <g transform="scale({niche_scale * scale_of(percent)}) translate(0 {@middle})">
         <rect
           class="recess"
           x={-recess.width / 2.0}
